@@ -1,0 +1,46 @@
+// The command line. Only this module touches files, and the others work on plain values.
+import cli
+import io
+import system
+import time
+import ./spectrum { Table }
+
+// Follows ocean swells from one buoy reading to the next.
+data Options { table: cli.File }
+
+Options is cli.Cli { table as "TABLE" }
+
+// The ways that a run can fail. Each one holds the message for the user.
+type Failure = bad_input(Text) | output_lost(Text)
+
+fn read_table(file: cli.File) -> Table {
+  text = io.read_text(file.path()) catch e { fail Failure.bad_input(e.unquoted()) }
+  spectrum.parse(text) catch e {
+    place = if e.line is some(line) { "{file.text()}: line {line}" } else { "{file.text()}" }
+    fail Failure.bad_input("{place}: {e.problem}")
+  }
+}
+
+fn run(options: Options) {
+  table = read_table(options.table)
+  summary = if table.spectrum is some(sea) { "{sea.height().to_fixed(1)} m" } else { "outage" }
+  io.write_stdout("{time.Timestamp.of(table.time)}: {summary}\n") catch e {
+    fail Failure.output_lost("the report is incomplete: {e.unquoted()}")
+  }
+}
+
+fn report_error(exit_code: u8, message: Str) -> u8 {
+  io.report(exit_code, "swells: {system.unquoted_line(message)}")
+}
+
+fn main() -> u8 {
+  options = cli.read<Options>("swells") catch e { return cli.report(e) }
+  run(options) catch failure {
+    return match failure {
+      :bad_input(message) => report_error(2, message)
+      :output_lost(message) => report_error(3, message)
+    }
+  }
+
+  0
+}

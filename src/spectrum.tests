@@ -1,0 +1,63 @@
+const heading = "time,2024-01-09T06:00:00Z\nperiod,0,90,180,270\n"
+const rows = "20,0,0,0,0\n10,0,0,0,0.25\n5,0,0,0,0\n"
+
+fn spectrum_of(text: Str) -> Spectrum { parse(text).spectrum else panic("the buoy was working") }
+
+test "the height counts each cell by its width in frequency and direction" {
+  // The 10 s band runs from 0.075 to 0.15 Hz, and a direction is 90 degrees wide.
+  expect spectrum_of(heading + rows).height().is_near(4.0 * (0.25 * 0.075 * 90.0).sqrt(), 1e-9)
+  expect parse(heading + rows).time == time.parse("2024-01-09T06:00:00Z")
+}
+
+test "rows and columns may come in any order, as a spreadsheet saves them" {
+  shuffled = "\u{feff}Time,2024-01-08T22:00:00-08:00,,,\r\nPeriod, 270,180,90,360\r\n"
+    + "5,0,0,0,0\r\n\r\n20,0,0,0,0\r\n10, 2.5e-1,0,0,0\r\n"
+  expect parse(shuffled) == parse(heading + rows)
+}
+
+test "a table with a missing measurement, only zeros or no rows is an outage" {
+  cell = each("", "MM", "NaN")
+  expect parse(heading + rows.replace("20,0", "20,{cell}")).spectrum is none
+  expect parse(heading + rows.replace("0.25", "0")).spectrum is none
+  expect parse(heading).spectrum is none
+}
+
+test "a bad cell is refused with its line" {
+  (good, bad, line) = each(
+    ("06:00:00Z", "06:00:00", 1),
+    ("period", "frequency", 2),
+    (",270", "", 2),
+    (",270", ",200", 2),
+    (",270", ",360", 2),
+    (",270", ",630", 2),
+    ("20,0,", "20,", 3),
+    ("20,0,", "0,0,", 3),
+    ("0.25", "-0.25", 4),
+    ("0.25", "inf", 4),
+    ("0.25", "high", 4),
+    ("0.25", "0\"", 4),
+    ("\n5,", "\n10.0,", 5),
+  )
+  _ = parse((heading + rows).replace(good, bad)) catch e {
+    expect e.line == line
+    return
+  }
+
+  panic("the table was accepted")
+}
+
+test "a table that's empty, too short or impossibly rough is refused" {
+  expect parse("") fails BadTable { line: none, .. }
+  expect parse(heading + "10,0,0,0,1\n") fails BadTable { line: none, .. }
+  expect parse(heading + rows.replace("0.25", each("999", "1e308"))) fails BadTable {
+    line: none,
+    ..,
+  }
+}
+
+test "a damaged table is read or refused, and never crashes" (position: u8, new_byte: u8?) {
+  var input = copy (heading + rows).bytes
+  index = Int(position) % input.size
+  if new_byte is some(byte) { input[index] = byte } else { input.truncate(index) }
+  _ = parse(input.utf8_lossy()) catch _ {}
+}
