@@ -2,8 +2,10 @@
 import cli
 import io
 import system
-import time
+import ./peaks
+import ./report
 import ./spectrum { Table }
+import ./wording
 
 // Follows ocean swells from one buoy reading to the next.
 data Options { table: cli.File }
@@ -23,8 +25,14 @@ fn read_table(file: cli.File) -> Table {
 
 fn run(options: Options) {
   table = read_table(options.table)
-  summary = if table.spectrum is some(sea) { "{sea.height().to_fixed(1)} m" } else { "outage" }
-  io.write_stdout("{time.Timestamp.of(table.time)}: {summary}\n") catch e {
+  var output = "Reading of {wording.moment(table.time)}\n"
+  if table.spectrum is some(sea) {
+    for peak in peaks.separate(sea) { output += "{report.describe(peak)}\n" }
+  } else {
+    output += "The buoy was down.\n"
+  }
+
+  io.write_stdout(output) catch e {
     fail Failure.output_lost("the report is incomplete: {e.unquoted()}")
   }
 }

@@ -8,9 +8,11 @@ fn with_tool(scene: fn()) {
   scenarios.run(main, autostart: false, files: [("small.csv", small_table)], scene)
 }
 
-test "a table is summed up" with scenarios {
+test "a table's peaks are listed" with scenarios {
   with_tool(() => {
-    expect run_command("small.csv") == CommandResult { stdout: "2024-01-09T06:00:00Z: 1.9 m\n" }
+    expect run_command("small.csv") == CommandResult {
+      stdout: "Reading of 2024-01-09 06:00 UTC\n1.9 m at 14.0 s from W (270°)\n",
+    }
   })
 }
 

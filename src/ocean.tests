@@ -1,0 +1,46 @@
+// A made-up ocean for the tests. It knows the true answers, and uses none of the program's code.
+import random
+import time
+
+// A bell-shaped heap of wave energy.
+pub data Waves {
+  period: F64,         // seconds
+  direction: F64,      // degrees
+  height: F64,         // meters
+  width: F64 = 0.004,  // the standard deviation of its frequency, in Hz
+}
+
+// Returns the time this many hours after 2024-01-01T00:00Z.
+pub fn hour(hours: Int) -> Moment { Moment.from_seconds(1_704_067_200 + hours * 3600) }
+
+// Returns the table that a buoy would send, whose bands are twice as wide above 0.1 Hz, as a real
+// one's are. `noise` is the relative error of each band, and a real buoy's is about 0.25.
+pub fn table_text(hours: Int, sea: [Waves], noise: F64 = 0.0, seed: Int = 0) -> Text {
+  var rng = random.stream(seed, hours)
+  directions = List.filled_by(24, index => index * 15)
+  var text = "time,{time.format(hour(hours))}\n"
+  text += "period,{directions.map(degrees => "{degrees}").join(",")}\n"
+  for band in 0..28 {
+    frequency = if band < 14 { 0.035 + 0.005 * F64(band) } else { 0.01 * F64(band - 3) }
+    band_error = (noise * rng.normal() - noise * noise / 2.0).exp()
+    text += (1.0 / frequency).to_fixed(3)
+    for direction in directions {
+      var density = 1e-6
+      for waves in sea { density += waves.density(frequency, F64(direction)) }
+      text += ",{(density * band_error * (noise / 2.0 * rng.normal()).exp()).to_fixed(6)}"
+    }
+
+    text += "\n"
+  }
+
+  text
+}
+
+fn Waves.density(self, frequency: F64, direction: F64) -> F64 {
+  turn = (direction - @direction + 180.0).floor_mod(360.0) - 180.0
+  (@height / 4.0).powi(2) * bell(frequency - 1.0 / @period, @width) * bell(turn, 15.0)
+}
+
+fn bell(offset: F64, deviation: F64) -> F64 {
+  (-0.5 * (offset / deviation).powi(2)).exp() / (deviation * 2.506_628)
+}

@@ -1,0 +1,120 @@
+// Separates a spectrum into its peaks, as a map is divided into hills.
+import graph { UnionFind }
+import ./compass { Bearing }
+import ./spectrum { Spectrum }
+
+// Shorter waves are local chop, and longer ones aren't raised by wind.
+const shortest_period_ms = 6_000
+const longest_period_ms = 30_000
+const lowest_height_mm = 100
+
+// Two hills are separate peaks only if the dip between them is below this share of the lower one.
+const dip_share = 0.65
+
+pub type PeriodMs = Int where shortest_period_ms <= it <= longest_period_ms
+pub type HeightMm = Int where lowest_height_mm <= it <= 100_000
+
+pub data Peak { period_ms: PeriodMs, direction: Bearing, height_mm: HeightMm }
+
+// Returns the frequency in Hz.
+pub fn Peak.frequency(self) -> F64 { 1000.0 / F64(@period_ms) }
+
+// Returns the peaks that could be swells, highest first.
+pub fn separate(sea: Spectrum) -> List<Peak> {
+  grid = Grid { bands: sea.bands.size, directions: sea.directions.size }
+  var sums_by_hill = Map<Size, HillSums>()
+  for cell, hill in label_hills(grid, smoothed_levels(grid, sea)) {
+    sums_by_hill.get_or_insert(hill, HillSums {}).add(sea, grid.band(cell), grid.direction(cell))
+  }
+
+  sums_by_hill.values().filter_map(sums => sums.peak()).sorted_by(peak => -peak.height_mm)
+}
+
+// Numbers a spectrum's cells, one band after another.
+type Grid { bands: Size, directions: Size }
+
+fn Grid.band(self, cell: Int) -> Int { cell / @directions }
+fn Grid.direction(self, cell: Int) -> Int { cell % @directions }
+
+// Returns a cell and those that touch it. Directions wrap around at north, and bands don't.
+fn Grid.around(self, cell: Int) -> List<Size> {
+  var cells = List<Size>()
+  for band in max(@band(cell) - 1, 0)..min(@band(cell) + 2, @bands) {
+    for turn in -1..=1 {
+      cells.push(band * @directions + (@direction(cell) + turn).floor_mod(@directions))
+    }
+  }
+
+  cells
+}
+
+// Evens out a buoy's sampling noise. It does so lightly, so that one empty row of a coarse table
+// still separates two peaks.
+fn smoothed_levels(grid: Grid, sea: Spectrum) -> List<F64> {
+  List.filled_by(grid.bands * grid.directions, cell => {
+    var sum = 0.0, total_weight = 0.0
+    for near in grid.around(cell) {
+      band = grid.band(near)
+      direction = grid.direction(near)
+      weight = (if band == grid.band(cell) { 4.0 } else { 1.0 })
+        * (if direction == grid.direction(cell) { 4.0 } else { 1.0 })
+      sum += weight * sea.bands[band].densities[direction]
+      total_weight += weight
+    }
+
+    sum / total_weight
+  })
+}
+
+// Returns a label for each cell, which is the same for all the cells of one hill. It works from the
+// highest cell down. Each joins the hill of its highest neighbor, and if it touches another hill
+// too, then it's the dip between them.
+fn label_hills(grid: Grid, levels: [F64]) -> List<Size> {
+  // A set's root is its lowest number. These are ranks by level, so a hill's root is its top.
+  var hills = UnionFind.new()
+  cells_by_rank = List.filled_by(levels.size, cell => cell).sorted_by(cell => -levels[cell])
+  var ranks = List<Size>.filled(levels.size, 0)
+  for rank, cell in cells_by_rank { ranks[cell] = rank }
+
+  for rank, cell in cells_by_rank {
+    higher = grid.around(cell).map(near => ranks[near]).filter(near => near < rank).sorted()
+    _ = hills.union(rank, higher.first() else continue)
+    for neighbor in higher[1..] {
+      lower_top = cells_by_rank[max(hills.find(rank), hills.find(neighbor))]
+      if levels[cell] >= dip_share * levels[lower_top] { _ = hills.union(rank, neighbor) }
+    }
+  }
+
+  ranks.map(rank => hills.find(rank))
+}
+
+// A peak's period and direction are averages over its hill, so they move smoothly between a table's
+// rows and columns. A cell's weight grows with the square of its density, to favor the top.
+type HillSums {
+  energy: F64 = 0.0,
+  weight: F64 = 0.0,
+  frequency: F64 = 0.0,
+  east: F64 = 0.0,
+  north: F64 = 0.0,
+}
+
+fn HillSums.add(edit self, sea: Spectrum, band: Int, direction: Int) {
+  energy = sea.energy(band, direction)
+  weight = energy * sea.bands[band].densities[direction]
+  angle = sea.directions[direction].to_radians()
+  @energy += energy
+  @weight += weight
+  @frequency += weight * sea.bands[band].frequency
+  @east += weight * angle.sin()
+  @north += weight * angle.cos()
+}
+
+// Returns none if the hill is too low to be a swell, or its period isn't a swell's.
+fn HillSums.peak(self) -> Peak? {
+  height_mm = try HeightMm.of(nearest(1000.0 * spectrum.height_of(@energy)))
+  period_ms = try PeriodMs.of(nearest(1000.0 * @weight / @frequency))
+  direction = nearest(@east.atan2(@north).to_degrees()).floor_mod(360)
+  Peak { period_ms, direction, height_mm }
+}
+
+fn nearest(x: F64) -> Int { x.round().to_int() else panic("a table's energy is bounded") }

@@ -1,0 +1,74 @@
+import ./ocean { Waves }
+
+fn sea_of(text: Str) -> Spectrum {
+  spectrum.parse(text).spectrum else panic("the buoy was working")
+}
+
+fn peaks_of(sea: [Waves], noise: F64 = 0.0, seed: Int = 0) -> List<Peak> {
+  separate(sea_of(ocean.table_text(0, sea, noise, seed)))
+}
+
+fn Peak.matches(self, waves: Waves) -> Bool {
+  (F64(@period_ms) / 1000.0 - waves.period).abs() < 0.2
+    and F64(@direction) == waves.direction
+    and (F64(@height_mm) / 1000.0 - waves.height).abs() < 0.05
+}
+
+const northwest = Waves { period: 15.3, direction: 290.0, height: 2.0 }
+
+test "a peak is measured between the rows and columns, even across north" {
+  waves = Waves { ..northwest, direction: each(0.0, 7.0, 290.0, 356.0), period: each(11.8, 19.0) }
+  expect peaks_of([waves]) is [peak] and peak.matches(waves)
+}
+
+test "two swells are told apart by period or by direction, and the higher comes first" {
+  other = each(
+    Waves { period: 10.0, direction: 290.0, height: 1.0, width: 0.006 },
+    Waves { period: 15.3, direction: 190.0, height: 1.0 },
+    Waves { period: 22.0, direction: 190.0, height: 0.15 },
+  )
+  expect peaks_of([other, northwest]) is [first, second]
+    and first.matches(northwest)
+    and second.matches(other)
+}
+
+test "a shoulder on a swell isn't a peak of its own" {
+  expect peaks_of([northwest, Waves { period: 12.9, direction: 290.0, height: 1.6 }]).size == 1
+}
+
+test "local chop, ripples and very long waves aren't swells" {
+  waves = each(
+    Waves { period: 4.5, direction: 90.0, height: 1.0, width: 0.02 },
+    Waves { period: 14.0, direction: 90.0, height: 0.05 },
+  )
+  expect peaks_of([waves]).is_empty()
+
+  surge = "time,2024-01-09T06:00:00Z\nperiod,0,90,180,270\n50,0,0,0,0\n40,1,0,0,0\n30,0,0,0,0\n"
+  expect separate(sea_of(surge)).is_empty()
+}
+
+test "a buoy's noise neither splits nor hides a swell" {
+  south = Waves { period: 17.0, direction: 190.0, height: 0.6 }
+  for seed in 0..100 { expect peaks_of([northwest, south], 0.25, seed).size == 2 }
+}
+
+test "one empty row separates two peaks, and a flat top is one peak" {
+  text = "time,2024-01-09T06:00:00Z\nperiod,0,90,180,270\n"
+    + "20,0,0,0,0\n18,0,0,0,0.1\n16,0,0,0,0\n14,0,0,0,0.1\n12,0,0,0,0\n"
+  expect separate(sea_of(text)).map(peak => peak.period_ms) == [14_000, 18_000]
+  expect separate(sea_of(text.replace("16,0,0,0,0", "16,0,0,0,0.1"))).size == 1
+}
+
+type Level = Int where 0 <= it <= 5
+
+test "every cell's energy is counted in exactly one peak" (levels: [[Level; 6]; 6]) {
+  var text = "time,2024-01-09T06:00:00Z\nperiod,0,60,120,180,240,300\n"
+  for index, row in levels {
+    text += "{18 - 2 * index},{row.map(level => "{F64(level * level) / 100.0}").join(",")}\n"
+  }
+
+  sea = spectrum.parse(text).spectrum else return
+  var squares = 0.0
+  for peak in separate(sea) { squares += (F64(peak.height_mm) / 1000.0).powi(2) }
+  expect (squares.sqrt() - sea.height()).abs() < 0.002
+}

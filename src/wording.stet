@@ -1,0 +1,17 @@
+// How measurements and times are written for the forecaster.
+import time
+import ./compass { Bearing }
+
+pub fn meters(height_mm: Int) -> Text { "{(F64(height_mm) / 1000.0).to_fixed(1)} m" }
+
+pub fn seconds(period_ms: Int) -> Text { "{(F64(period_ms) / 1000.0).to_fixed(1)} s" }
+
+pub fn direction(bearing: Bearing) -> Text { "{compass.point(bearing)} ({bearing}°)" }
+
+pub fn moment(at: Moment) -> Text {
+  clock = time.time_of_day(at)
+  "{time.date(at)} {clock.hour.zero_pad(2)}:{clock.minute.zero_pad(2)} UTC"
+}
+
+expect meters(1_960) == "2.0 m" and seconds(15_340) == "15.3 s" and direction(290) == "WNW (290°)"
+expect moment(Moment.from_seconds(3_959)) == "1970-01-01 01:05 UTC"
