@@ -1,0 +1,77 @@
+// Decides which of a reading's peaks is which remembered swell.
+import graph
+import ./compass
+import ./peaks { Peak }
+import ./swells { Swell }
+
+// How far a peak may be from where its swell is expected.
+const direction_tolerance = 30.0  // degrees
+const frequency_tolerance = 0.15  // as a share of the frequency
+
+// A swell's frequency rises this fast if its storm was only 1,000 km away. However long an outage
+// is, it doesn't rise by more than half before the swell is gone.
+const fastest_rise = 0.0028  // Hz per hour
+const largest_rise = 0.5
+
+// The solver takes whole numbers. Leaving a swell unlinked costs more than any one link does.
+const cost_scale = 100_000.0
+const unlinked_cost: u32 = 200_001
+
+// Returns the rank of each swell's peak, or none if it has no peak in this reading.
+pub fn link(known: [Swell], time: Moment, found: [Peak]) -> List<Size?> {
+  claim result.size == known.size
+  claim every link in result {
+    if link is some(rank) { rank < found.size }
+  }
+
+  claim every i in 0..result.size {
+    every j in 0..i { result[i] is none or result[i] != result[j] }
+  }
+
+  owners = choose_owners(known, time, found)
+  List.filled_by(known.size, index => owners.find(index))
+}
+
+// Returns the position of each peak's swell. It finds the best pairing overall, since taking the
+// nearest pair first would swap two swells that have both moved on during an outage.
+fn choose_owners(known: [Swell], time: Moment, found: [Peak]) -> List<Int?> {
+  claim result.size == found.size
+
+  expectations = known.map(swell => expectation(swell, time))
+  var costs = List<u32>()
+  for peak in found {
+    for expected in expectations { costs.push(expected.cost(peak) else unlinked_cost) }
+  }
+
+  columns = graph.min_cost_assignment(found.size, known.size, costs)
+  List.filled_by(found.size, rank => {
+    index = Int(try columns[rank])
+    if costs[rank * known.size + index] < unlinked_cost { index } else { none }
+  })
+}
+
+// Where a swell should be by now. The frequencies are in Hz.
+type Expectation { direction: compass.Bearing, lowest: F64, likeliest: F64, highest: F64 }
+
+fn expectation(swell: Swell, time: Moment) -> Expectation {
+  hours = (time - swell.latest.time).float_seconds() / 3600.0
+  frequency = swell.latest.peak.frequency()
+  margin = frequency_tolerance * frequency
+  Expectation {
+    direction: swell.latest.peak.direction,
+    lowest: frequency - margin,
+    likeliest: frequency,
+    highest: frequency + margin + min(fastest_rise * hours, largest_rise * frequency),
+  }
+}
+
+// Returns how badly a peak fits, or none if it can't be this swell's.
+fn Expectation.cost(self, peak: Peak) -> u32? {
+  turn = F64(compass.angle_between(@direction, peak.direction)) / direction_tolerance
+  if turn > 1.0 or not @lowest <= peak.frequency() <= @highest { return none }
+
+  offset = peak.frequency() - @likeliest
+  shift = offset / if offset < 0.0 { @likeliest - @lowest } else { @highest - @likeliest }
+  cost = (cost_scale * (turn * turn + shift * shift)).to_int() else panic("each term is at most 1")
+  u32(cost)
+}

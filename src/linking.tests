@@ -1,0 +1,39 @@
+import ./ocean { hour }
+import ./swells { Sighting }
+
+fn peak(period_ms: Int, direction: Int) -> Peak { Peak { period_ms, direction, height_mm: 1000 } }
+
+fn swell(period_ms: Int, direction: Int) -> Swell {
+  Swell { number: 1, latest: Sighting { time: hour(0), rank: 0, peak: peak(period_ms, direction) } }
+}
+
+test "a peak is linked if it's close in both direction and period" {
+  known = [swell(15_000, 350)]
+  expect link(known, hour(1), [each(peak(14_000, 20), peak(17_000, 320))]) == [0]
+  expect link(known, hour(1), [each(peak(15_000, 21), peak(18_000, 350), peak(12_000, 350))])
+    == [none]
+}
+
+test "after an outage, the period may have fallen further, but not risen" {
+  known = [swell(15_000, 290)]
+  hours = each(48, 24 * 365)
+  expect link(known, hour(hours), [each(peak(15_000, 290), peak(10_000, 290))]) == [0]
+  expect link(known, hour(hours), [each(peak(18_000, 290), peak(8_000, 290))]) == [none]
+}
+
+test "when two swells fit one peak, the closer gets it, and a tie still has one winner" {
+  found = [peak(15_000, 290)]
+  expect link([swell(15_000, 275), swell(15_000, 295)], hour(1), found) == [none, 0]
+  expect link([swell(15_000, 280), swell(15_000, 300)], hour(1), found).count(rank => rank == 0)
+    == 1
+}
+
+test "a swell isn't handed the peak of the one behind it" {
+  known = [swell(14_000, 290), swell(18_000, 290)]
+  expect link(known, hour(24), [peak(14_100, 290), peak(11_500, 290)]) == [1, 0]
+}
+
+test "there may be no swells, or no peaks" {
+  expect link([], hour(1), [peak(15_000, 290)]).is_empty()
+  expect link([swell(15_000, 290)], hour(1), []) == [none]
+}
