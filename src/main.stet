@@ -5,12 +5,13 @@ import system
 import ./peaks
 import ./report
 import ./spectrum { Table }
+import ./tracker { Reading, Tracker }
 import ./wording
 
 // Follows ocean swells from one buoy reading to the next.
-data Options { table: cli.File }
+data Options { tables: List<cli.File> }
 
-Options is cli.Cli { table as "TABLE" }
+Options is cli.Cli { tables as "TABLE" }
 
 // The ways that a run can fail. Each one holds the message for the user.
 type Failure = bad_input(Text) | output_lost(Text)
@@ -23,16 +24,28 @@ fn read_table(file: cli.File) -> Table {
   }
 }
 
-fn run(options: Options) {
-  table = read_table(options.table)
-  var output = "Reading of {wording.moment(table.time)}\n"
-  if table.spectrum is some(sea) {
-    for peak in peaks.separate(sea) { output += "{report.describe(peak)}\n" }
-  } else {
-    output += "The buoy was down.\n"
+// Takes the tables in order of time, and returns a report for each.
+fn follow(edit memory: Tracker, tables: [Table]) -> List<Text> {
+  var reports = List<Text>()
+  for table in tables.sorted_by(table => table.time) {
+    time = wording.moment(table.time)
+    if not memory.is_behind(table.time) {
+      reports.push("Skipped the table of {time}, which is no newer than the latest reading.\n")
+    } else if table.spectrum is some(sea) {
+      memory.advance(Reading { time: table.time, peaks: peaks.separate(sea) })
+      reports.push(report.latest_reading(memory))
+    } else {
+      reports.push("The buoy was down at {time}, so nothing has changed.\n")
+    }
   }
 
-  io.write_stdout(output) catch e {
+  reports
+}
+
+fn run(options: Options) {
+  var memory = Tracker.new()
+  reports = follow(edit memory, options.tables.map(file => read_table(file)))
+  io.write_stdout(reports.join("\n")) catch e {
     fail Failure.output_lost("the report is incomplete: {e.unquoted()}")
   }
 }

@@ -8,10 +8,20 @@ fn with_tool(scene: fn()) {
   scenarios.run(main, autostart: false, files: [("small.csv", small_table)], scene)
 }
 
-test "a table's peaks are listed" with scenarios {
+test "tables are taken in order of time, and a swell keeps its name" with scenarios {
   with_tool(() => {
-    expect run_command("small.csv") == CommandResult {
-      stdout: "Reading of 2024-01-09 06:00 UTC\n1.9 m at 14.0 s from W (270°)\n",
+    write_file("later.csv", small_table.replace("T06", "T09"))
+    expect run_command("later.csv small.csv") == CommandResult {
+      stdout: """
+        Reading of 2024-01-09 06:00 UTC
+
+        Ada-1 is new: 1.9 m at 14.0 s from W (270°)
+
+        Reading of 2024-01-09 09:00 UTC
+
+        Ada-1 goes on: 1.9 m at 14.0 s from W (270°)
+
+        """,
     }
   })
 }
