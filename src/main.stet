@@ -6,7 +6,6 @@ import ./peaks
 import ./report
 import ./spectrum { Table }
 import ./tracker { Reading, Tracker }
-import ./wording
 
 // Follows ocean swells from one buoy reading to the next.
 data Options { tables: List<cli.File> }
@@ -28,15 +27,9 @@ fn read_table(file: cli.File) -> Table {
 fn follow(edit memory: Tracker, tables: [Table]) -> List<Text> {
   var reports = List<Text>()
   for table in tables.sorted_by(table => table.time) {
-    time = wording.moment(table.time)
-    if not memory.is_behind(table.time) {
-      reports.push("Skipped the table of {time}, which is no newer than the latest reading.\n")
-    } else if table.spectrum is some(sea) {
-      memory.advance(Reading { time: table.time, peaks: peaks.separate(sea) })
-      reports.push(report.latest_reading(memory))
-    } else {
-      reports.push("The buoy was down at {time}, so nothing has changed.\n")
-    }
+    reading = Reading { time: table.time, survey: table.spectrum.map(sea => peaks.survey(sea)) }
+    outcome = memory.observe(reading)
+    reports.push(report.outcome(memory, reading.time, outcome))
   }
 
   reports

@@ -19,8 +19,21 @@ pub data Peak { period_ms: PeriodMs, direction: Bearing, height_mm: HeightMm }
 // Returns the frequency in Hz.
 pub fn Peak.frequency(self) -> F64 { 1000.0 / F64(@period_ms) }
 
+// What a working buoy found, and the range of periods that it looked at.
+pub data Survey { peaks: List<Peak>, shortest_ms: Int, longest_ms: Int }
+
+pub fn survey(sea: Spectrum) -> Survey {
+  Survey {
+    peaks: separate(sea),
+    shortest_ms: nearest((1000.0 / sea.bands[sea.bands.size - 1].frequency).floor()),
+    longest_ms: nearest((1000.0 / sea.bands[0].frequency).ceil()),
+  }
+}
+
+pub fn Survey.covers(self, peak: Peak) -> Bool { @shortest_ms <= peak.period_ms <= @longest_ms }
+
 // Returns the peaks that could be swells, highest first.
-pub fn separate(sea: Spectrum) -> List<Peak> {
+fn separate(sea: Spectrum) -> List<Peak> {
   grid = Grid { bands: sea.bands.size, directions: sea.directions.size }
   var sums_by_hill = Map<Size, HillSums>()
   for cell, hill in label_hills(grid, smoothed_levels(grid, sea)) {

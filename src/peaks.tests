@@ -59,6 +59,13 @@ test "one empty row separates two peaks, and a flat top is one peak" {
   expect separate(sea_of(text.replace("16,0,0,0,0", "16,0,0,0,0.1"))).size == 1
 }
 
+test "a survey covers the periods that its table lists, and no others" {
+  edge = "time,2024-01-09T06:00:00Z\nperiod,0,90,180,270\n16,0,0,0,0\n14,0,0,0,0\n12,0,0,0,0.1\n"
+  found = survey(sea_of(edge))
+  expect found.peaks is [peak] and found.covers(peak)
+  expect not found.covers(Peak { ..found.peaks[0], period_ms: each(11_900, 16_100) })
+}
+
 type Level = Int where 0 <= it <= 5
 
 test "every cell's energy is counted in exactly one peak" (levels: [[Level; 6]; 6]) {

@@ -1,20 +1,36 @@
 // Writes what the forecaster reads.
 import ./peaks { Peak }
 import ./swells { Swell }
-import ./tracker { Tracker }
+import ./tracker { Outcome, Tracker }
 import ./wording
+
+// Says what came of the table for this time, which `memory` has just observed.
+pub fn outcome(memory: Tracker, time: Moment, result: Outcome) -> Text {
+  when = wording.moment(time)
+  match result {
+    :followed => latest_reading(memory)
+    :outage => "The buoy was down at {when}, so nothing has changed.\n"
+    :too_old => "Skipped the table of {when}, which is no newer than the latest reading.\n"
+  }
+}
 
 pub fn latest_reading(memory: Tracker) -> Text {
   read_at = memory.read_at else return "No readings yet.\n"
   var text = "Reading of {wording.moment(read_at)}\n"
   if memory.swells.is_empty() { text += "No swells.\n" }
-  for swell in memory.swells { text += "\n{paragraph(swell)}" }
+  for swell in memory.swells { text += "\n{paragraph(swell, read_at)}" }
   text
 }
 
-fn paragraph(swell: Swell) -> Text {
+fn paragraph(swell: Swell, read_at: Moment) -> Text {
+  name = swells.name(swell.number)
+  if swell.latest.time < read_at {
+    news = if swell.has_ended() { "has ended" } else { "is missing" }
+    return "{name} {news}: last seen {wording.moment(swell.latest.time)}\n"
+  }
+
   news = if swell.is_new() { "is new" } else { "goes on" }
-  "{swells.name(swell.number)} {news}: {measurements(swell.latest.peak)}\n"
+  "{name} {news}: {measurements(swell.latest.peak)}\n"
 }
 
 fn measurements(peak: Peak) -> Text {

@@ -1,39 +1,50 @@
 // Follows swells from one reading to the next. This is everything that's remembered.
 import ./linking
-import ./peaks { Peak }
+import ./peaks { Survey }
 import ./swells { Sighting, Swell }
 
-pub data Reading { time: Moment, peaks: List<Peak> }
+pub data Reading {
+  time: Moment,
+  survey: Survey?,  // This is none if the buoy was down.
+}
+
+pub type Outcome = followed | outage | too_old
 
 pub type Tracker {
-  pub readonly read_at: Moment? = none,  // the time of the latest reading
+  // The time of the latest reading from a working buoy.
+  pub readonly read_at: Moment? = none,
   pub readonly names_given: Int = 0,
-  pub readonly swells: List<Swell> = [],  // oldest first
+  // Oldest first. A swell that has ended stays until the next reading, so that it can be reported.
+  pub readonly swells: List<Swell> = [],
 }
 
 pub fn Tracker.new() -> Tracker { Tracker {} }
 
-pub fn Tracker.is_behind(self, time: Moment) -> Bool {
-  if @read_at is some(read_at) { read_at < time } else { true }
+pub fn Tracker.observe(edit self, reading: Reading) -> Outcome {
+  if @read_at is some(read_at) and reading.time <= read_at { return :too_old }
+  survey = reading.survey else return :outage
+  @advance(reading.time, survey)
+  :followed
 }
 
-pub fn Tracker.advance(edit self, reading: Reading) {
-  require @is_behind(reading.time)
+fn Tracker.advance(edit self, time: Moment, survey: Survey) {
+  gap = time - (@read_at else time)
+  @read_at = time
+  @swells.retain(swell => not swell.has_ended())
 
-  links = linking.link(@swells, reading.time, reading.peaks)
+  links = linking.link(@swells, time, survey.peaks)
   for index, link in links {
-    if link is some(rank) { @swells[index].see(reading.sighting(rank)) }
+    edit swell = @swells[index]
+    if link is some(rank) {
+      swell.see(Sighting { time, rank, peak: survey.peaks[rank] })
+    } else if survey.covers(swell.latest.peak) {
+      swell.miss(gap)
+    }
   }
 
-  for rank in 0..reading.peaks.size {
+  for rank, peak in survey.peaks {
     if links.has(rank) { continue }
     @names_given += 1
-    @swells.push(Swell { number: @names_given, latest: reading.sighting(rank) })
+    @swells.push(Swell { number: @names_given, latest: Sighting { time, rank, peak } })
   }
-
-  @read_at = reading.time
-}
-
-fn Reading.sighting(self, rank: Size) -> Sighting {
-  Sighting { time: @time, rank, peak: @peaks[rank] }
 }
