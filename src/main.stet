@@ -1,44 +1,91 @@
 // The command line. Only this module touches files, and the others work on plain values.
 import cli
 import io
+import json
 import system
 import ./peaks
 import ./report
-import ./spectrum { Table }
+import ./spectrum
 import ./tracker { Reading, Tracker }
+import ./wording
+
+// One mistyped year would make every later table too old. This allows for a wrong time zone.
+const furthest_ahead = 24h
 
 // Follows ocean swells from one buoy reading to the next.
-data Options { tables: List<cli.File> }
+data Options {
+  state: cli.File?,  // where the swells are remembered (default: swells.json)
+  command: Command,
+}
 
-Options is cli.Cli { tables as "TABLE" }
+type Command =
+  | read(tables: Tables)  // take in new buoy tables, and report on each
+  | show                  // report on the latest reading again
+
+type Tables = List<cli.File> where it.size > 0
+
+Options is cli.Cli { state as "--state FILE", command as "COMMAND" }
 
 // The ways that a run can fail. Each one holds the message for the user.
-type Failure = bad_input(Text) | output_lost(Text)
+type Failure = bad_state(Text) | bad_input(Text) | output_lost(Text)
 
-fn read_table(file: cli.File) -> Table {
+fn load_reading(file: cli.File) -> Reading {
   text = io.read_text(file.path()) catch e { fail Failure.bad_input(e.unquoted()) }
-  spectrum.parse(text) catch e {
+  table = spectrum.parse(text) catch e {
     place = if e.line is some(line) { "{file.text()}: line {line}" } else { "{file.text()}" }
     fail Failure.bad_input("{place}: {e.problem}")
   }
-}
 
-// Takes the tables in order of time, and returns a report for each.
-fn follow(edit memory: Tracker, tables: [Table]) -> List<Text> {
-  var reports = List<Text>()
-  for table in tables.sorted_by(table => table.time) {
-    reading = Reading { time: table.time, survey: table.spectrum.map(sea => peaks.survey(sea)) }
-    outcome = memory.observe(reading)
-    reports.push(report.outcome(memory, reading.time, outcome))
+  if table.time > Clock.now() + furthest_ahead {
+    fail Failure.bad_input("{file.text()}: {wording.moment(table.time)} is in the future")
   }
 
-  reports
+  Reading { time: table.time, survey: table.spectrum.map(sea => peaks.survey(sea)) }
+}
+
+// Starting afresh from a damaged file would reuse names, so that's a failure.
+fn decode_state(saved: [u8]) -> Tracker {
+  json.decode_saved<Tracker>(saved) catch e {
+    fail Failure.bad_state("the state file is damaged: {e}")
+  }
+}
+
+fn load_state(state: Path) -> Tracker {
+  saved = io.read(state) catch e {
+    if e.reason is :missing { return Tracker.new() }
+    fail Failure.bad_state(e.unquoted())
+  }
+
+  decode_state(saved)
+}
+
+// Takes the readings in order of time, saves the result, and returns a report for each.
+fn follow(state: Path, readings: [Reading]) -> Text {
+  var reports = List<Text>()
+  io.update(state, contents => {
+    var memory = if contents is some(saved) { decode_state(saved) } else { Tracker.new() }
+    reports.clear()  // This closure runs again if the file changes meanwhile.
+    for reading in readings.sorted_by(reading => reading.time) {
+      outcome = memory.observe(reading)
+      reports.push(report.outcome(memory, reading.time, outcome))
+    }
+
+    "{json.encode(memory)}\n".into_bytes()
+  }) catch io.Error(e) {
+    fail Failure.bad_state(e.unquoted())
+  }
+
+  reports.join("\n")
 }
 
 fn run(options: Options) {
-  var memory = Tracker.new()
-  reports = follow(edit memory, options.tables.map(file => read_table(file)))
-  io.write_stdout(reports.join("\n")) catch e {
+  state: Path = options.state?.path() else "swells.json"
+  output = match options.command {
+    :read(tables) => follow(state, tables.map(file => load_reading(file)))
+    :show => report.latest_reading(load_state(state))
+  }
+
+  io.write_stdout(output) catch e {
     fail Failure.output_lost("the report is incomplete: {e.unquoted()}")
   }
 }
@@ -51,6 +98,7 @@ fn main() -> u8 {
   options = cli.read<Options>("swells") catch e { return cli.report(e) }
   run(options) catch failure {
     return match failure {
+      :bad_state(message) => report_error(1, message)
       :bad_input(message) => report_error(2, message)
       :output_lost(message) => report_error(3, message)
     }

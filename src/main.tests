@@ -1,18 +1,27 @@
 // These tests run the real main on a simulated machine.
-import server/scenarios { CommandResult, run_command, write_file }
+import server/scenarios {
+  CommandResult, check_all_or_nothing, check_concurrent, read_file, run_command, start_command,
+  write_file,
+}
 import ./ocean
 
 const small_table =
   "time,2024-01-09T06:00:00Z\nperiod,0,90,180,270\n" + "16,0,0,0,0\n14,0,0,0,0.25\n12,0,0,0,0\n"
 
+const later_table = small_table.replace("T06", "T09")
+
 fn with_tool(scene: fn()) {
-  scenarios.run(main, autostart: false, files: [("small.csv", small_table)], scene)
+  scenarios.run(
+    main,
+    autostart: false,
+    files: [("small.csv", small_table), ("later.csv", later_table)],
+    scene,
+  )
 }
 
 test "tables are taken in order of time, and a swell keeps its name" with scenarios {
   with_tool(() => {
-    write_file("later.csv", small_table.replace("T06", "T09"))
-    expect run_command("later.csv small.csv") == CommandResult {
+    expect run_command("read later.csv small.csv") == CommandResult {
       stdout: """
         Reading of 2024-01-09 06:00 UTC
 
@@ -31,7 +40,7 @@ test "an outage is reported, and only a working buoy ends a swell" with scenario
   with_tool(() => {
     write_file("down.csv", ocean.table_text(300, []).replace("0.000001", "MM"))
     for hours in [400, 403, 406, 409] { write_file("{hours}.csv", ocean.table_text(hours, [])) }
-    expect run_command("small.csv down.csv 400.csv 403.csv 406.csv 409.csv").stdout == """
+    expect run_command("read small.csv down.csv 400.csv 403.csv 406.csv 409.csv").stdout == """
       Reading of 2024-01-09 06:00 UTC
 
       Ada-1 is new: 1.9 m at 14.0 s from W (270°)
@@ -59,13 +68,97 @@ test "an outage is reported, and only a working buoy ends a swell" with scenario
 
 test "a table that can't be read is named" with scenarios {
   with_tool(() => {
-    expect run_command("x.csv")
+    expect run_command("read x.csv")
       == CommandResult { exit_code: 2, stderr: "swells: x.csv: no such file or folder\n" }
 
     write_file("x.csv", small_table.replace(",0.25", ""))
-    expect run_command("x.csv") == CommandResult {
+    expect run_command("read x.csv") == CommandResult {
       exit_code: 2,
       stderr: "swells: x.csv: line 4: expected a period and 4 energies\n",
     }
+  })
+}
+
+test "swells are remembered between runs, and each state file has its own" with scenarios {
+  with_tool(() => {
+    expect run_command("show") == CommandResult { stdout: "No readings yet.\n" }
+    expect run_command("read small.csv").stdout.contains("Ada-1 is new")
+
+    second = run_command("read later.csv")
+    expect second.stdout.contains("Ada-1 goes on")
+    expect run_command("show") == second
+    expect run_command("read --state other.json later.csv").stdout.contains("Ada-1 is new")
+  })
+}
+
+test "a repeated, late, bad or future table leaves the state as it was" with scenarios {
+  with_tool(() => {
+    _ = run_command("read later.csv")
+    before = read_file("swells.json")
+    expect run_command("read small.csv later.csv") == CommandResult {
+      stdout: "Skipped the table of 2024-01-09 06:00 UTC, which is no newer than the latest reading.\n"
+        + "\nSkipped the table of 2024-01-09 09:00 UTC, which is no newer than the latest reading.\n",
+    }
+
+    write_file("good.csv", small_table.replace("T06", "T12"))
+    write_file("future.csv", small_table.replace("2024", "2204"))
+    expect run_command("read good.csv missing.csv").exit_code == 2
+    expect run_command("read good.csv future.csv") == CommandResult {
+      exit_code: 2,
+      stderr: "swells: future.csv: 2204-01-09 06:00 UTC is in the future\n",
+    }
+
+    expect read_file("swells.json") == before
+  })
+}
+
+test "a table that comes in after its outage was reported is still taken" with scenarios {
+  with_tool(() => {
+    write_file("down.csv", small_table.replace("0.25", "MM"))
+    expect run_command("read down.csv").stdout.contains("The buoy was down")
+    expect run_command("read small.csv").stdout.contains("Ada-1 is new")
+  })
+}
+
+test "a damaged state file is refused and kept" with scenarios {
+  with_tool(() => {
+    for damaged in ["", `{}`, `{"names_given":3,"swe`] {
+      write_file("swells.json", damaged)
+      for command in ["read small.csv", "show"] {
+        result = run_command(command)
+        expect result.exit_code == 1 and result.stderr.contains("the state file is damaged")
+      }
+
+      expect read_file("swells.json") == damaged
+    }
+  })
+}
+
+table Concurrent | arguments: Str {
+  first          | "read small.csv"
+  second         | "read later.csv"
+  show           | "show"
+}
+
+test "two commands at once act as if one ran after the other" (
+  first: Concurrent,
+  second: Concurrent,
+) with scenarios {
+  with_tool(() => check_concurrent(first.arguments, second.arguments))
+}
+
+test "whatever fails, the state is the old one or the new one" with scenarios {
+  with_tool(() => {
+    _ = run_command("read small.csv")
+    check_all_or_nothing("read later.csv", reads: ["show"])
+  })
+}
+
+test "if the report is lost, the reading is still kept" with scenarios {
+  with_tool(() => {
+    process = start_command("read small.csv")
+    process.close_output()
+    expect process.wait_for_exit(1m) == 3
+    expect run_command("show").stdout.contains("Ada-1 is new")
   })
 }

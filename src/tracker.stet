@@ -1,4 +1,5 @@
 // Follows swells from one reading to the next. This is everything that's remembered.
+import json { Json }
 import ./linking
 import ./peaks { Survey }
 import ./swells { Sighting, Swell }
@@ -12,13 +13,15 @@ pub type Outcome = followed | outage | too_old
 
 pub type Tracker {
   // The time of the latest reading from a working buoy.
-  pub readonly read_at: Moment? = none,
-  pub readonly names_given: Int = 0,
+  pub readonly read_at: Moment?,
+  pub readonly names_given: Int,
   // Oldest first. A swell that has ended stays until the next reading, so that it can be reported.
-  pub readonly swells: List<Swell> = [],
+  pub readonly swells: List<Swell>,
 }
 
-pub fn Tracker.new() -> Tracker { Tracker {} }
+pub Tracker is Json { is_saved = true }
+
+pub fn Tracker.new() -> Tracker { Tracker { read_at: none, names_given: 0, swells: [] } }
 
 pub fn Tracker.observe(edit self, reading: Reading) -> Outcome {
   if @read_at is some(read_at) and reading.time <= read_at { return :too_old }

@@ -19,10 +19,10 @@ expect_text() {
 }
 
 printf 'time,2024-01-09T06:00:00Z\nperiod,0,90,180,270\n16,0,0,0,0\n14,0,0,0,0.25\n12,0,0,0,0\n' > in
-expect_exit 0 "$PROGRAM" in
+expect_exit 0 "$PROGRAM" read in
 expect_text out '1.9 m'
 
-expect_exit 2 "$PROGRAM" missing
+expect_exit 2 "$PROGRAM" read missing
 expect_text err 'no such file or folder'
 
 expect_exit 0 "$PROGRAM" --help
