@@ -26,10 +26,12 @@ test "tables are taken in order of time, and a swell keeps its name" with scenar
         Reading of 2024-01-09 06:00 UTC
 
         Ada-1 is new: 1.9 m at 14.0 s from W (270°)
+          Storm:   unknown until enough readings show the period falling
 
         Reading of 2024-01-09 09:00 UTC
 
         Ada-1 goes on: 1.9 m at 14.0 s from W (270°)
+          Storm:   unknown until enough readings show the period falling
 
         """,
     }
@@ -44,6 +46,7 @@ test "an outage is reported, and only a working buoy ends a swell" with scenario
       Reading of 2024-01-09 06:00 UTC
 
       Ada-1 is new: 1.9 m at 14.0 s from W (270°)
+        Storm:   unknown until enough readings show the period falling
 
       The buoy was down at 2024-01-13 12:00 UTC, so nothing has changed.
 
@@ -130,6 +133,19 @@ test "a damaged state file is refused and kept" with scenarios {
       }
 
       expect read_file("swells.json") == damaged
+    }
+  })
+}
+
+test "the storm is given from the sixth reading of a falling period" with scenarios {
+  with_tool(() => {
+    for count in 1..=6 {
+      hours = 108 + 3 * count
+      period = ocean.arriving_period(6000.0, F64(hours - 12))
+      waves = ocean.Waves { period, direction: 290.0, height: 1.0 }
+      write_file("table.csv", ocean.table_text(hours, [waves]))
+      storm = if count < 6 { "unknown" } else { "about 6,000 km away, on 2024-01-01" }
+      expect run_command("read table.csv").stdout.contains("Storm:   {storm}")
     }
   })
 }

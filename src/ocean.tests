@@ -13,6 +13,10 @@ pub data Waves {
 // Returns the time this many hours after 2024-01-01T00:00Z.
 pub fn hour(hours: Int) -> Moment { Moment.from_seconds(1_704_067_200 + hours * 3600) }
 
+// Returns the period of the waves that have come this far in this time. Swell travels at 2.81 km/h
+// for each second of its period.
+pub fn arriving_period(kilometers: F64, hours: F64) -> F64 { kilometers / hours / 2.8104 }
+
 // Returns the table that a buoy would send, whose bands are twice as wide above 0.1 Hz, as a real
 // one's are. `noise` is the relative error of each band, and a real buoy's is about 0.25.
 pub fn table_text(hours: Int, sea: [Waves], noise: F64 = 0.0, seed: Int = 0) -> Text {

@@ -1,12 +1,14 @@
 // Writes what the forecaster reads.
+import time
 import ./peaks { Peak }
+import ./storms
 import ./swells { Swell }
 import ./tracker { Outcome, Tracker }
 import ./wording
 
 // Says what came of the table for this time, which `memory` has just observed.
-pub fn outcome(memory: Tracker, time: Moment, result: Outcome) -> Text {
-  when = wording.moment(time)
+pub fn outcome(memory: Tracker, taken_at: Moment, result: Outcome) -> Text {
+  when = wording.moment(taken_at)
   match result {
     :followed => latest_reading(memory)
     :outage => "The buoy was down at {when}, so nothing has changed.\n"
@@ -30,7 +32,13 @@ fn paragraph(swell: Swell, read_at: Moment) -> Text {
   }
 
   news = if swell.is_new() { "is new" } else { "goes on" }
-  "{name} {news}: {measurements(swell.latest.peak)}\n"
+  "{name} {news}: {measurements(swell.latest.peak)}\n{storm_lines(swell)}"
+}
+
+fn storm_lines(swell: Swell) -> Text {
+  storm = storms.estimate(swell)
+    else return "  Storm:   unknown until enough readings show the period falling\n"
+  "  Storm:   about {wording.distance(storm.distance_km)} away, on {time.date(storm.time)}\n"
 }
 
 fn measurements(peak: Peak) -> Text {

@@ -31,6 +31,8 @@ pub data Swell {
 // The words come round again, but the number makes each name different.
 pub fn name(number: Number) -> Text { "{words[(number - 1) % words.size]}-{number}" }
 
+pub fn Swell.sightings(self) -> List<Sighting> { @earlier + [@latest] }
+
 pub fn Swell.is_new(self) -> Bool { @earlier.is_empty() }
 
 pub fn Swell.has_ended(self) -> Bool { @missed_seconds >= seconds_to_end }

@@ -1,0 +1,97 @@
+// Works back from a swell's falling period to the storm that raised it.
+//
+// In deep water, waves of frequency f travel at g / (4π f). So if they all left one place at one
+// time, the frequency that's arriving rises in a straight line. The line's slope gives the
+// distance, and it reaches zero at the time of the storm.
+import math { pi }
+import ./swells { Sighting, Swell }
+
+const gravity = 9.81  // m/s²
+
+// What it takes to show that a period is falling.
+const fewest_sightings = 6
+const fewest_falls = 4
+const shortest_span = 12h
+const smallest_fall_ms = 500
+const least_explained = 0.7  // the share of the frequency's variance that the line accounts for
+
+// A link across a longer gap is too uncertain to draw a line through.
+const longest_gap = 72h
+
+// Half of the way around the Earth.
+pub type DistanceKm = Int where 1 <= it <= 20_000
+
+pub data Storm { distance_km: DistanceKm, time: Moment }
+
+// Returns none until enough of the swell's sightings show its period falling steadily.
+pub fn estimate(swell: Swell) -> Storm? {
+  sightings = since_last_gap(swell.sightings())
+  if not shows_falling_period(sightings) { return none }
+
+  line = fit_line(sightings)
+  if not (line.slope > 0.0 and line.explained >= least_explained) { return none }
+
+  kilometers = (gravity / (4.0 * pi * line.slope) / 1000.0).round()
+  distance_km = try DistanceKm.of(try kilometers.to_int())
+  travel_time = try Duration.from_float_seconds(line.start / line.slope)
+  if travel_time <= 0s { return none }
+  Storm { distance_km, time: sightings[0].time - travel_time }
+}
+
+// Returns how fast the frequency at the buoy rises, in Hz per second.
+pub fn Storm.frequency_rise(self) -> F64 { gravity / (4.0 * pi * 1000.0 * F64(@distance_km)) }
+
+fn since_last_gap(sightings: [Sighting]) -> List<Sighting> {
+  for index in reverse 1..sightings.size {
+    if sightings[index].time - sightings[index - 1].time > longest_gap {
+      return copy sightings[index..]
+    }
+  }
+
+  copy sightings
+}
+
+fn shows_falling_period(sightings: [Sighting]) -> Bool {
+  if sightings.size < fewest_sightings { return false }
+
+  var falls = 0
+  for index in 1..sightings.size {
+    if sightings[index].peak.period_ms < sightings[index - 1].peak.period_ms { falls += 1 }
+  }
+
+  first = sightings[0]
+  last = sightings[sightings.size - 1]
+  falls >= fewest_falls
+    and last.time - first.time >= shortest_span
+    and first.peak.period_ms - last.peak.period_ms >= smallest_fall_ms
+}
+
+type Line {
+  start: F64,  // Hz, at the first sighting
+  slope: F64,  // Hz per second
+  explained: F64,
+}
+
+// Fits frequency to time, by least squares.
+fn fit_line(sightings: [Sighting]) -> Line {
+  points = sightings.map(sighting => {
+    ((sighting.time - sightings[0].time).float_seconds(), sighting.peak.frequency())
+  })
+
+  mean_time = points.sum(point => point.0) / F64(points.size)
+  mean_frequency = points.sum(point => point.1) / F64(points.size)
+
+  var time_squares = 0.0, frequency_squares = 0.0, products = 0.0
+  for (time, frequency) in points {
+    time_squares += (time - mean_time).powi(2)
+    frequency_squares += (frequency - mean_frequency).powi(2)
+    products += (time - mean_time) * (frequency - mean_frequency)
+  }
+
+  slope = products / time_squares
+  Line {
+    start: mean_frequency - slope * mean_time,
+    slope,
+    explained: slope * products / frequency_squares,
+  }
+}

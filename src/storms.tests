@@ -1,0 +1,81 @@
+import random
+import ./ocean { hour }
+import ./peaks { Peak }
+
+// Takes pairs of an hour and a period in milliseconds.
+fn swell_of(periods: [(Int, Int)]) -> Swell {
+  sightings = periods.map(((hours, period_ms)) => {
+    Sighting {
+      time: hour(hours),
+      rank: 0,
+      peak: Peak { period_ms, direction: 290, height_mm: 1000 },
+    }
+  })
+
+  Swell {
+    number: 1,
+    latest: sightings[sightings.size - 1],
+    earlier: sightings[..sightings.size - 1],
+  }
+}
+
+fn spaced(step: Int, periods: [Int]) -> Swell {
+  swell_of(List.filled_by(periods.size, index => (index * step, periods[index])))
+}
+
+// The periods that arrive at these hours, from a storm at hour 0.
+fn from_storm(kilometers: Int, hours: [Int]) -> Swell {
+  swell_of(hours.map(at => {
+    (at, (1000.0 * ocean.arriving_period(F64(kilometers), F64(at))).to_int() else panic("finite"))
+  }))
+}
+
+test "the distance and the date are recovered, from near or far, and across a short outage" {
+  (kilometers, hours) = each(
+    (1_500, List<Int>.filled_by(6, index => 30 + 3 * index)),
+    (6_000, [110, 111, 115, 160, 161, 175]),
+    (15_000, List<Int>.filled_by(48, index => 280 + index)),
+  )
+  storm = estimate(from_storm(kilometers, hours)) else panic("there's enough to go on")
+  expect (storm.distance_km - kilometers).abs() <= kilometers / 200
+  expect (storm.time - hour(0)).abs() < 1h
+}
+
+test "the evidence has to be just enough in each way" {
+  expect estimate(spaced(3, [12_000, 11_900, 11_800, 11_700, 11_700, 11_500])) is not none
+  expect estimate(spaced(3, [12_000, 11_800, 11_600, 11_400, 11_200])) is none  // five readings
+  expect estimate(spaced(2, [12_000, 11_800, 11_600, 11_400, 11_200, 11_000])) is none  // ten hours
+
+  // three falls
+  expect estimate(spaced(3, [12_000, 11_800, 11_800, 11_600, 11_600, 11_400])) is none
+  expect estimate(spaced(3, [12_000, 11_900, 11_800, 11_700, 11_600, 11_501])) is none  // 0.499 s
+}
+
+test "a period that's level, rising or erratic gives no storm" {
+  periods = each(
+    [15_000, 15_000, 15_000, 15_000, 15_000, 15_000],
+    [12_000, 12_500, 13_000, 13_500, 14_000, 14_500],
+    [15_000, 14_000, 13_000, 16_000, 15_000, 14_000],
+    [15_000, 14_990, 14_980, 14_970, 14_960, 13_000],
+  )
+  expect estimate(spaced(3, periods)) is none
+}
+
+test "a period that falls too slowly for any storm on Earth gives none" {
+  expect estimate(from_storm(25_000, [500, 520, 540, 560, 580, 600])) is none
+}
+
+test "two level stretches on either side of a long outage aren't a falling period" {
+  periods = [(0, 16_000), (1, 15_990), (2, 15_980), (200, 12_000), (201, 11_990), (202, 11_980)]
+  expect estimate(swell_of(periods)) is none
+}
+
+test "noise on a level period isn't taken for a storm" {
+  var rng = random.new(1), mistakes = 0
+  for _ in 0..1000 {
+    periods = List<Int>.filled_by(24, _ => 14_000 + rng.between(-400, 400))
+    if estimate(spaced(1, periods)) is not none { mistakes += 1 }
+  }
+
+  expect mistakes == 0
+}
