@@ -30,7 +30,7 @@ test "tables are taken in order of time, and a swell keeps its name" with scenar
 
         Reading of 2024-01-09 09:00 UTC
 
-        Ada-1 goes on: 1.9 m at 14.0 s from W (270°)
+        Ada-1 is steady: 1.9 m at 14.0 s from W (270°)
           Storm:   unknown until enough readings show the period falling
 
         """,
@@ -88,7 +88,7 @@ test "swells are remembered between runs, and each state file has its own" with 
     expect run_command("read small.csv").stdout.contains("Ada-1 is new")
 
     second = run_command("read later.csv")
-    expect second.stdout.contains("Ada-1 goes on")
+    expect second.stdout.contains("Ada-1 is steady")
     expect run_command("show") == second
     expect run_command("read --state other.json later.csv").stdout.contains("Ada-1 is new")
   })

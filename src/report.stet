@@ -1,5 +1,6 @@
 // Writes what the forecaster reads.
 import time
+import ./outlook { Fade, Trend }
 import ./peaks { Peak }
 import ./storms
 import ./swells { Swell }
@@ -31,17 +32,35 @@ fn paragraph(swell: Swell, read_at: Moment) -> Text {
     return "{name} {news}: last seen {wording.moment(swell.latest.time)}\n"
   }
 
-  news = if swell.is_new() { "is new" } else { "goes on" }
-  "{name} {news}: {measurements(swell.latest.peak)}\n{storm_lines(swell)}"
+  trend = outlook.trend(swell)
+  "{name} is {trend.name}: {measurements(swell.latest.peak)}\n{storm_lines(swell, trend)}"
 }
 
-fn storm_lines(swell: Swell) -> Text {
+fn storm_lines(swell: Swell, trend: Trend) -> Text {
   storm = storms.estimate(swell)
     else return "  Storm:   unknown until enough readings show the period falling\n"
   "  Storm:   about {wording.distance(storm.distance_km)} away, on {time.date(storm.time)}\n"
+    + "  Fades:   {forecast(outlook.fade(swell, storm), trend, swell.latest.time)}\n"
+}
+
+fn forecast(fade: Fade, trend: Trend, now: Moment) -> Text {
+  if fade.time <= now { return "any time now" }
+
+  // The next whole hour is always still to come.
+  when = wording.moment(fade.time.round_up(1h))
+  how_sure = if trend is :building { "not before" } else { "around" }
+  "{how_sure} {when}, when the period is down to {wording.seconds(fade.period_ms)}"
 }
 
 fn measurements(peak: Peak) -> Text {
   height = wording.meters(peak.height_mm)
   "{height} at {wording.seconds(peak.period_ms)} from {wording.direction(peak.direction)}"
+}
+
+test "a forecast is hedged while the swell builds, and is never in the past" {
+  fade = Fade { time: Moment.epoch() + 90m, period_ms: 10_000 }
+  rest = "1970-01-01 02:00 UTC, when the period is down to 10.0 s"
+  expect forecast(fade, :building, Moment.epoch()) == "not before {rest}"
+  expect forecast(fade, :fading, Moment.epoch()) == "around {rest}"
+  expect forecast(fade, :fading, fade.time) == "any time now"
 }

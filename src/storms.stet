@@ -41,6 +41,13 @@ pub fn estimate(swell: Swell) -> Storm? {
 // Returns how fast the frequency at the buoy rises, in Hz per second.
 pub fn Storm.frequency_rise(self) -> F64 { gravity / (4.0 * pi * 1000.0 * F64(@distance_km)) }
 
+// Returns when the storm's waves of this frequency reach the buoy.
+pub fn Storm.arrival(self, frequency: F64) -> Moment {
+  travel_time = Duration.from_float_seconds(frequency / @frequency_rise())
+    else panic("a swell's frequency and its storm's distance are bounded")
+  @time + travel_time
+}
+
 fn since_last_gap(sightings: [Sighting]) -> List<Sighting> {
   for index in reverse 1..sightings.size {
     if sightings[index].time - sightings[index - 1].time > longest_gap {

@@ -1,0 +1,55 @@
+// Says how a swell is changing, and when it will fade.
+import ./storms { Storm }
+import ./swells { Swell }
+
+// One reading's height is noisy, so heights are averaged over blocks of time, and a small
+// difference doesn't count.
+const block = 3h
+const blocks_compared = 8
+const notable_ratio = 1.1
+
+// At one and a half times the peak frequency, a typical storm's spectrum (JONSWAP) has about a
+// third of its peak's height.
+const faded_frequency_ratio = 1.5
+
+pub type Trend = new | building | steady | fading
+
+// Compares the swell's height with the most recent one that's notably different.
+pub fn trend(swell: Swell) -> Trend {
+  if swell.is_new() { return :new }
+
+  heights = block_heights(swell)
+  for before in heights[1..] {
+    if heights[0] >= before * notable_ratio { return :building }
+    if heights[0] * notable_ratio <= before { return :fading }
+  }
+
+  :steady
+}
+
+// Returns mean heights for the last day, newest first. There are at least two unless the swell is
+// new, even if it's less than a block old or has just come through an outage.
+fn block_heights(swell: Swell) -> List<F64> {
+  var by_age = Map<Int, List<F64>>()
+  for sighting in reverse swell.sightings() {
+    age = (swell.latest.time - sighting.time) / block
+    if age > blocks_compared and by_age.size >= 2 { break }
+    by_age.get_or_insert(age, []).push(F64(sighting.peak.height_mm))
+  }
+
+  blocks = by_age.values()
+  if blocks is [only] { return only }
+  blocks.map(heights => heights.sum() / F64(heights.size))
+}
+
+pub data Fade { time: Moment, period_ms: Int }
+
+// Returns when the period will have fallen to two thirds of what it was at the swell's highest.
+// While the swell builds, its highest is still to come, so this keeps moving later.
+pub fn fade(swell: Swell, storm: Storm) -> Fade {
+  highest = swell.sightings().reversed().max_by(sighting => sighting.peak.height_mm)
+    else panic("a swell has a sighting")
+  frequency = faded_frequency_ratio * highest.peak.frequency()
+  period_ms = (1000.0 / frequency).round().to_int() else panic("a period is bounded")
+  Fade { time: storm.arrival(frequency), period_ms }
+}

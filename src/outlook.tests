@@ -1,0 +1,50 @@
+import ./ocean { hour }
+import ./peaks { Peak }
+import ./swells { Sighting }
+
+// Its period starts at 18 s, and falls by a second with each sighting, down to 10 s.
+fn swell_of(step_hours: Int, heights_mm: [Int]) -> Swell {
+  sightings = List.filled_by(heights_mm.size, index => {
+    period_ms = max(18_000 - 1000 * index, 10_000)
+    peak = Peak { period_ms, direction: 290, height_mm: heights_mm[index] }
+    Sighting { time: hour(index * step_hours), rank: 0, peak }
+  })
+
+  Swell {
+    number: 1,
+    latest: sightings[sightings.size - 1],
+    earlier: sightings[..sightings.size - 1],
+  }
+}
+
+test "a second reading gives a trend, however soon or late it comes" {
+  step = each(1, 3, 24, 1000)
+  expect trend(swell_of(step, [1000])) == :new
+  expect trend(swell_of(step, [1000, 1200])) == :building
+  expect trend(swell_of(step, [1000, 1050])) == :steady
+  expect trend(swell_of(step, [1000, 800])) == :fading
+}
+
+test "the latest notable change decides" {
+  expect trend(swell_of(3, [1000, 1400, 1800, 1500])) == :fading
+  expect trend(swell_of(3, [1800, 1400, 1000, 1200])) == :building
+}
+
+test "a slow change adds up over a day, and an older one is forgotten" {
+  expect trend(swell_of(3, [1000, 1030, 1060, 1090, 1120])) == :building
+  expect trend(swell_of(12, [500, 1000, 1000])) == :building
+  expect trend(swell_of(12, [500, 1000, 1000, 1000])) == :steady
+}
+
+test "one low reading in the hour doesn't turn a building swell" {
+  expect trend(swell_of(1, [1000, 1000, 1000, 1200, 1300, 1100])) == :building
+}
+
+test "a swell fades when two thirds of its highest reading's period arrives" {
+  storm = Storm { distance_km: 5000, time: hour(-100) }
+  faded = fade(swell_of(6, [500, 900, 1400, 2000, 1700]), storm)
+  expect faded.period_ms == 10_000
+
+  hours_travelled = (faded.time - storm.time).float_seconds() / 3600.0
+  expect ocean.arriving_period(5000.0, hours_travelled).is_near(10.0, 0.001)
+}
