@@ -2,15 +2,17 @@
 import graph
 import ./compass
 import ./peaks { Peak }
+import ./storms
 import ./swells { Swell }
 
 // How far a peak may be from where its swell is expected.
 const direction_tolerance = 30.0  // degrees
 const frequency_tolerance = 0.15  // as a share of the frequency
+const rise_tolerance = 0.5        // as a share of the rise in frequency that its storm predicts
 
-// A swell's frequency rises this fast if its storm was only 1,000 km away. However long an outage
-// is, it doesn't rise by more than half before the swell is gone.
-const fastest_rise = 0.0028  // Hz per hour
+// Until its storm is known, a swell's frequency may rise as fast as if that were 1,000 km away.
+// However long an outage is, it doesn't rise by more than half before the swell is gone.
+const fastest_rise = 7.8e-7  // Hz per second
 const largest_rise = 0.5
 
 // The solver takes whole numbers. Leaving a swell unlinked costs more than any one link does.
@@ -54,14 +56,21 @@ fn choose_owners(known: [Swell], time: Moment, found: [Peak]) -> List<Int?> {
 type Expectation { direction: compass.Bearing, lowest: F64, likeliest: F64, highest: F64 }
 
 fn expectation(swell: Swell, time: Moment) -> Expectation {
-  hours = (time - swell.latest.time).float_seconds() / 3600.0
+  seconds = (time - swell.latest.time).float_seconds()
   frequency = swell.latest.peak.frequency()
+  (least, likeliest, most) = if storms.estimate(swell) is some(storm) {
+    rise = storm.frequency_rise() * seconds
+    (rise * (1.0 - rise_tolerance), rise, rise * (1.0 + rise_tolerance))
+  } else {
+    (0.0, 0.0, min(fastest_rise * seconds, largest_rise * frequency))
+  }
+
   margin = frequency_tolerance * frequency
   Expectation {
     direction: swell.latest.peak.direction,
-    lowest: frequency - margin,
-    likeliest: frequency,
-    highest: frequency + margin + min(fastest_rise * hours, largest_rise * frequency),
+    lowest: frequency + least - margin,
+    likeliest: frequency + likeliest,
+    highest: frequency + most + margin,
   }
 }
 

@@ -33,6 +33,17 @@ test "a swell isn't handed the peak of the one behind it" {
   expect link(known, hour(24), [peak(14_100, 290), peak(11_500, 290)]) == [1, 0]
 }
 
+test "a swell with a known storm is looked for along its line" {
+  var known = swell(18_000, 290)
+  for index, period_ms in [17_500, 17_030, 16_580, 16_150, 15_750] {
+    known.see(Sighting { time: hour(3 * (index + 1)), rank: 0, peak: peak(period_ms, 290) })
+  }
+
+  // After three days it's down to 9.8 s, so a peak where it used to be is from a later storm.
+  expect link([known], hour(87), [peak(15_750, 290), peak(9_800, 290)]) == [1]
+  expect link([known], hour(87), [peak(15_750, 290)]) == [none]
+}
+
 test "there may be no swells, or no peaks" {
   expect link([], hour(1), [peak(15_000, 290)]).is_empty()
   expect link([swell(15_000, 290)], hour(1), []) == [none]

@@ -17,6 +17,18 @@ pub fn hour(hours: Int) -> Moment { Moment.from_seconds(1_704_067_200 + hours * 
 // for each second of its period.
 pub fn arriving_period(kilometers: F64, hours: F64) -> F64 { kilometers / hours / 2.8104 }
 
+pub data Gale { hour: Int, kilometers: F64, direction: F64, peak_period: F64, height: F64 }
+
+// Returns what's reaching the buoy from this gale. Its swell rises quickly to its peak period, and
+// dies away more slowly.
+pub fn Gale.waves(self, hours: Int) -> Waves? {
+  if hours <= @hour { return none }
+  period = arriving_period(@kilometers, F64(hours - @hour))
+  past_peak = @peak_period / period - 1.0
+  height = @height * (-0.5 * (past_peak / if past_peak < 0.0 { 0.12 } else { 0.3 }).powi(2)).exp()
+  Waves { period, direction: @direction, height, width: 0.06 / period }
+}
+
 // Returns the table that a buoy would send, whose bands are twice as wide above 0.1 Hz, as a real
 // one's are. `noise` is the relative error of each band, and a real buoy's is about 0.25.
 pub fn table_text(hours: Int, sea: [Waves], noise: F64 = 0.0, seed: Int = 0) -> Text {

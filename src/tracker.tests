@@ -1,5 +1,7 @@
-import ./ocean { hour }
+import ./ocean { Gale, Waves, hour }
 import ./peaks { Peak }
+import ./spectrum
+import ./storms
 
 fn peak(period_ms: Int, direction: Int) -> Peak { Peak { period_ms, direction, height_mm: 1000 } }
 
@@ -85,4 +87,51 @@ test "a repeated or late reading changes nothing" {
   var tracker = with_one_swell()
   expect tracker.observe(reading(each(0, -1), [peak(9_000, 90)])) == :too_old
   expect tracker == with_one_swell()
+}
+
+// Two gales lie in the same direction, and the third's swell crosses both of theirs in period.
+const gales = [
+  Gale { hour: -40, kilometers: 4000.0, direction: 295.0, peak_period: 15.0, height: 2.5 },
+  Gale { hour: 30, kilometers: 5500.0, direction: 285.0, peak_period: 16.0, height: 1.8 },
+  Gale { hour: -130, kilometers: 9500.0, direction: 200.0, peak_period: 16.0, height: 1.0 },
+]
+
+// Returns the swell that holds the peak of these waves.
+fn Tracker.swell_of(self, waves: Waves) -> Swell? {
+  copy @swells.first_where(swell => {
+    swell.latest.time == @read_at
+      and (F64(swell.latest.peak.direction) - waves.direction).abs() < 10.0
+      and (F64(swell.latest.peak.period_ms) / 1000.0 / waves.period - 1.0).abs() < 0.06
+  })
+}
+
+test "three gales keep a name each through noise and an outage, and are traced back" {
+  set_time_limit(120s)
+  seed = each(0..30)
+  var tracker = Tracker.new(), numbers = Map<Int, Int>(), traced = Set<Int>()
+  for hours in 0..260 {
+    if 90 <= hours < 120 { continue }
+
+    var sea = gales.filter_map(gale => gale.waves(hours))
+    sea.push(Waves { period: 4.5, direction: 320.0, height: 0.8, width: 0.03 })
+    table = spectrum.parse(ocean.table_text(hours, sea, 0.25, seed))
+    survey = table.spectrum.map(measured => peaks.survey(measured))
+    expect tracker.observe(Reading { time: table.time, survey }) == :followed
+
+    for index, gale in gales {
+      waves = gale.waves(hours) else continue
+      if waves.height < 0.3 { continue }
+      swell = tracker.swell_of(waves) else panic("gale {index} has no swell at hour {hours}")
+      expect numbers.get_or_insert(index, swell.number) == swell.number
+
+      // Once a swell is past its peak, there's plenty to go on.
+      if waves.period > gale.peak_period * 0.9 { continue }
+      storm = storms.estimate(swell) else panic("gale {index} has no storm at hour {hours}")
+      expect (F64(storm.distance_km) / gale.kilometers - 1.0).abs() < 0.1
+      expect (storm.time - hour(gale.hour)).abs() < 18h
+      traced.add(index)
+    }
+  }
+
+  expect traced.size == 3 and Set.of(numbers.values()).size == 3
 }
