@@ -11,13 +11,17 @@ const frequency_tolerance = 0.15  // as a share of the frequency
 const rise_tolerance = 0.5        // as a share of the rise in frequency that its storm predicts
 
 // Until its storm is known, a swell's frequency may rise as fast as if that were 1,000 km away.
-// However long an outage is, it doesn't rise by more than half before the swell is gone.
+// However long an outage is, it doesn't more than double before the swell is gone.
 const fastest_rise = 7.8e-7  // Hz per second
-const largest_rise = 0.5
+const largest_rise = 1.0
+
+// Noise can split a peak for a reading or two, and the splinter shouldn't then inherit the swell.
+// So a link costs this much more, divided by the number of its swell's sightings.
+const newcomer_doubt = 0.5
 
 // The solver takes whole numbers. Leaving a swell unlinked costs more than any one link does.
 const cost_scale = 100_000.0
-const unlinked_cost: u32 = 200_001
+const unlinked_cost: u32 = 250_001
 
 // Returns the rank of each swell's peak, or none if it has no peak in this reading.
 pub fn link(known: [Swell], time: Moment, found: [Peak]) -> List<Size?> {
@@ -53,7 +57,13 @@ fn choose_owners(known: [Swell], time: Moment, found: [Peak]) -> List<Int?> {
 }
 
 // Where a swell should be by now. The frequencies are in Hz.
-type Expectation { direction: compass.Bearing, lowest: F64, likeliest: F64, highest: F64 }
+type Expectation {
+  direction: compass.Bearing,
+  lowest: F64,
+  likeliest: F64,
+  highest: F64,
+  doubt: F64,
+}
 
 fn expectation(swell: Swell, time: Moment) -> Expectation {
   seconds = (time - swell.latest.time).float_seconds()
@@ -71,6 +81,7 @@ fn expectation(swell: Swell, time: Moment) -> Expectation {
     lowest: frequency + least - margin,
     likeliest: frequency + likeliest,
     highest: frequency + most + margin,
+    doubt: newcomer_doubt / F64(swell.earlier.size + 1),
   }
 }
 
@@ -81,6 +92,7 @@ fn Expectation.cost(self, peak: Peak) -> u32? {
 
   offset = peak.frequency() - @likeliest
   shift = offset / if offset < 0.0 { @likeliest - @lowest } else { @highest - @likeliest }
-  cost = (cost_scale * (turn * turn + shift * shift)).to_int() else panic("each term is at most 1")
+  cost = (cost_scale * (turn * turn + shift * shift + @doubt)).to_int()
+    else panic("each term is at most 1")
   u32(cost)
 }

@@ -18,7 +18,7 @@ test "after an outage, the period may have fallen further, but not risen" {
   known = [swell(15_000, 290)]
   hours = each(48, 24 * 365)
   expect link(known, hour(hours), [each(peak(15_000, 290), peak(10_000, 290))]) == [0]
-  expect link(known, hour(hours), [each(peak(18_000, 290), peak(8_000, 290))]) == [none]
+  expect link(known, hour(hours), [each(peak(18_000, 290), peak(6_500, 290))]) == [none]
 }
 
 test "when two swells fit one peak, the closer gets it, and a tie still has one winner" {
@@ -42,6 +42,22 @@ test "a swell with a known storm is looked for along its line" {
   // After three days it's down to 9.8 s, so a peak where it used to be is from a later storm.
   expect link([known], hour(87), [peak(15_750, 290), peak(9_800, 290)]) == [1]
   expect link([known], hour(87), [peak(15_750, 290)]) == [none]
+}
+
+test "when a peak splits for one reading, the older swell gets it back" {
+  var older = swell(15_000, 290)
+  for hours in 1..=5 { older.see(Sighting { ..older.latest, time: hour(hours) }) }
+  splinter = Swell {
+    number: 2,
+    latest: Sighting { time: hour(5), rank: 1, peak: peak(14_000, 300) },
+  }
+
+  expect link([older, splinter], hour(6), [peak(14_300, 297)]) == [0, none]
+  expect link([older, splinter], hour(6), [peak(13_500, 315)]) == [none, 0]
+}
+
+test "a forerunner that was seen just before an outage may come back at half its period" {
+  expect link([swell(20_000, 290)], hour(72), [peak(10_000, 290)]) == [0]
 }
 
 test "there may be no swells, or no peaks" {
