@@ -3,6 +3,7 @@ import cli
 import io
 import json
 import system
+import ./beaches { Beach }
 import ./peaks
 import ./report
 import ./spectrum
@@ -14,7 +15,8 @@ const furthest_ahead = 24h
 
 // Follows ocean swells from one buoy reading to the next.
 data Options {
-  state: cli.File?,  // where the swells are remembered (default: swells.json)
+  state: cli.File?,    // where the swells are remembered (default: swells.json)
+  beaches: cli.File?,  // the list of beaches (default: beaches.csv, if it exists)
   command: Command,
 }
 
@@ -24,7 +26,9 @@ type Command =
 
 type Tables = List<cli.File> where it.size > 0
 
-Options is cli.Cli { state as "--state FILE", command as "COMMAND" }
+Options is cli.Cli {
+  state as "--state FILE", beaches as "--beaches FILE", command as "COMMAND"
+}
 
 // The ways that a run can fail. Each one holds the message for the user.
 type Failure = bad_state(Text) | bad_input(Text) | output_lost(Text)
@@ -41,6 +45,17 @@ fn load_reading(file: cli.File) -> Reading {
   }
 
   Reading { time: table.time, survey: table.spectrum.map(sea => peaks.survey(sea)) }
+}
+
+fn load_beaches(file: cli.File?) -> List<Beach> {
+  text = io.read_text(file?.path() else "beaches.csv") catch e {
+    if file is none and e.reason is :missing { return [] }
+    fail Failure.bad_input(e.unquoted())
+  }
+
+  beaches.parse(text) catch e {
+    fail Failure.bad_input("{file?.text() else "beaches.csv"}: {e}")
+  }
 }
 
 // Starting afresh from a damaged file would reuse names, so that's a failure.
@@ -60,14 +75,14 @@ fn load_state(state: Path) -> Tracker {
 }
 
 // Takes the readings in order of time, saves the result, and returns a report for each.
-fn follow(state: Path, readings: [Reading]) -> Text {
+fn follow(state: Path, readings: [Reading], coast: [Beach]) -> Text {
   var reports = List<Text>()
   io.update(state, contents => {
     var memory = if contents is some(saved) { decode_state(saved) } else { Tracker.new() }
     reports.clear()  // This closure runs again if the file changes meanwhile.
     for reading in readings.sorted_by(reading => reading.time) {
       outcome = memory.observe(reading)
-      reports.push(report.outcome(memory, reading.time, outcome))
+      reports.push(report.outcome(memory, reading.time, outcome, coast))
     }
 
     "{json.encode(memory)}\n".into_bytes()
@@ -80,9 +95,10 @@ fn follow(state: Path, readings: [Reading]) -> Text {
 
 fn run(options: Options) {
   state: Path = options.state?.path() else "swells.json"
+  coast = load_beaches(options.beaches)
   output = match options.command {
-    :read(tables) => follow(state, tables.map(file => load_reading(file)))
-    :show => report.latest_reading(load_state(state))
+    :read(tables) => follow(state, tables.map(file => load_reading(file)), coast)
+    :show => report.latest_reading(load_state(state), coast)
   }
 
   io.write_stdout(output) catch e {

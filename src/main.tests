@@ -150,6 +150,30 @@ test "the storm is given from the sixth reading of a falling period" with scenar
   })
 }
 
+test "beaches come from beaches.csv, or from the file that's named" with scenarios {
+  with_tool(() => {
+    write_file("beaches.csv", "name,faces\nCove,250\nHarbor,90\nStrand,275\n")
+    write_file("east.csv", "name,faces\nHarbor,90\n")
+    expect run_command("read small.csv").stdout.ends_with("  Beaches: Strand, Cove\n")
+    expect run_command("show --beaches east.csv").stdout.ends_with("  Beaches: none face it\n")
+  })
+}
+
+test "a bad list of beaches is refused before anything is saved" with scenarios {
+  with_tool(() => {
+    expect run_command("read small.csv --beaches x.csv")
+      == CommandResult { exit_code: 2, stderr: "swells: x.csv: no such file or folder\n" }
+
+    write_file("beaches.csv", "name,faces\nCove,400\n")
+    expect run_command("read small.csv") == CommandResult {
+      exit_code: 2,
+      stderr: "swells: beaches.csv: faces: must be 0 to 360, on line 2\n",
+    }
+
+    expect read_file("swells.json") is none
+  })
+}
+
 table Concurrent | arguments: Str {
   first          | "read small.csv"
   second         | "read later.csv"

@@ -1,5 +1,7 @@
 // Writes what the forecaster reads.
+import printf
 import time
+import ./beaches { Beach }
 import ./outlook { Fade, Trend }
 import ./peaks { Peak }
 import ./storms
@@ -8,24 +10,24 @@ import ./tracker { Outcome, Tracker }
 import ./wording
 
 // Says what came of the table for this time, which `memory` has just observed.
-pub fn outcome(memory: Tracker, taken_at: Moment, result: Outcome) -> Text {
+pub fn outcome(memory: Tracker, taken_at: Moment, result: Outcome, coast: [Beach]) -> Text {
   when = wording.moment(taken_at)
   match result {
-    :followed => latest_reading(memory)
+    :followed => latest_reading(memory, coast)
     :outage => "The buoy was down at {when}, so nothing has changed.\n"
     :too_old => "Skipped the table of {when}, which is no newer than the latest reading.\n"
   }
 }
 
-pub fn latest_reading(memory: Tracker) -> Text {
+pub fn latest_reading(memory: Tracker, coast: [Beach]) -> Text {
   read_at = memory.read_at else return "No readings yet.\n"
   var text = "Reading of {wording.moment(read_at)}\n"
   if memory.swells.is_empty() { text += "No swells.\n" }
-  for swell in memory.swells { text += "\n{paragraph(swell, read_at)}" }
+  for swell in memory.swells { text += "\n{paragraph(swell, read_at, coast)}" }
   text
 }
 
-fn paragraph(swell: Swell, read_at: Moment) -> Text {
+fn paragraph(swell: Swell, read_at: Moment, coast: [Beach]) -> Text {
   name = swells.name(swell.number)
   if swell.latest.time < read_at {
     news = if swell.has_ended() { "has ended" } else { "is missing" }
@@ -33,7 +35,17 @@ fn paragraph(swell: Swell, read_at: Moment) -> Text {
   }
 
   trend = outlook.trend(swell)
-  "{name} is {trend.name}: {measurements(swell.latest.peak)}\n{storm_lines(swell, trend)}"
+  "{name} is {trend.name}: {measurements(swell.latest.peak)}\n"
+    + storm_lines(swell, trend)
+    + beach_line(swell.latest.peak, coast)
+}
+
+fn beach_line(peak: Peak, coast: [Beach]) -> Text {
+  if coast.is_empty() { return "" }
+
+  names =
+    beaches.facing(coast, peak.direction).map(beach => printf.replace_control_chars(beach.name))
+  if names.is_empty() { "  Beaches: none face it\n" } else { "  Beaches: {names.join(", ")}\n" }
 }
 
 fn storm_lines(swell: Swell, trend: Trend) -> Text {
