@@ -174,6 +174,15 @@ test "a bad list of beaches is refused before anything is saved" with scenarios 
   })
 }
 
+test "a state file that could lead to a reused name is refused" with scenarios {
+  with_tool(() => {
+    _ = run_command("read small.csv")
+    saved = read_file("swells.json") else panic("the reading was saved")
+    write_file("swells.json", saved.replace(`"names_given":1`, `"names_given":0`))
+    expect run_command("read later.csv").exit_code == 1
+  })
+}
+
 table Concurrent | arguments: Str {
   first          | "read small.csv"
   second         | "read later.csv"

@@ -21,6 +21,10 @@ pub type Number = Int where it >= 1
 // A time and a rank identify a peak. The rank is its position among its reading's peaks.
 pub data Sighting { time: Moment, rank: Size, peak: Peak }
 
+pub fn Sighting.is_same_peak(self, other: Sighting) -> Bool {
+  @time == other.time and @rank == other.rank
+}
+
 pub data Swell {
   number: Number,
   latest: Sighting,
@@ -35,7 +39,11 @@ pub fn Swell.sightings(self) -> List<Sighting> { @earlier + [@latest] }
 
 pub fn Swell.is_new(self) -> Bool { @earlier.is_empty() }
 
-pub fn Swell.has_ended(self) -> Bool { @missed_seconds >= seconds_to_end }
+pub fn Swell.has_ended(self) -> Bool {
+  claim result == (@missed_seconds >= 9 * 3600)
+
+  @missed_seconds >= seconds_to_end
+}
 
 // Notes that a reading didn't show this swell. `gap` is the time since the reading before.
 pub fn Swell.miss(edit self, gap: Duration) {

@@ -1,7 +1,7 @@
 // Follows swells from one reading to the next. This is everything that's remembered.
 import json { Json }
 import ./linking
-import ./peaks { Survey }
+import ./peaks { Peak, Survey }
 import ./swells { Sighting, Swell }
 
 pub data Reading {
@@ -18,36 +18,137 @@ pub type Tracker {
   // Oldest first. A swell that has ended stays until the next reading, so that it can be reported.
   pub readonly swells: List<Swell>,
 }
+  claim @names_given >= 0
+  claim every swell in @swells { swell.number <= @names_given }
+  claim every swell in @swells { @read_at is some(read_at) and swell.latest.time <= read_at }
+
+  // No two swells have the same name.
+  // allow(slow-guard): a sea has only a few swells at once.
+  claim every i in 0..@swells.size {
+    every j in 0..i { @swells[j].number < @swells[i].number }
+  }
+
+  // No two swells have the same peak.
+  // allow(slow-guard): a sea has only a few swells at once.
+  claim every i in 0..@swells.size {
+    every j in 0..i { not @swells[i].latest.is_same_peak(@swells[j].latest) }
+  }
 
 pub Tracker is Json { is_saved = true }
 
 pub fn Tracker.new() -> Tracker { Tracker { read_at: none, names_given: 0, swells: [] } }
 
 pub fn Tracker.observe(edit self, reading: Reading) -> Outcome {
+  // An outage or an old table changes nothing, and any other is followed.
+  claim if result is not :followed { self == old self }
+  claim (result is :followed)
+    == (reading.survey is not none
+      and not (old @read_at is some(read_at) and reading.time <= read_at))
+
+  // Every peak is given to a swell.
+  claim if result is :followed and reading.survey is some(survey) {
+    every rank, peak in survey.peaks {
+      any swell in @swells { swell.latest == Sighting { time: reading.time, rank, peak } }
+    }
+  }
+
+  // A swell keeps its name until it has ended.
+  claim every before in old @swells {
+    before.has_ended() or any after in @swells { continues(before, after, reading.time) }
+  }
+
+  // A name that was given before is only ever found on the same swell, which hadn't ended.
+  claim @names_given >= old @names_given
+  claim if result is :followed {
+    every after in @swells {
+      if after.number > old @names_given {
+        after.is_new() and after.missed_seconds == 0
+      } else {
+        any before in old @swells {
+          not before.has_ended() and continues(before, after, reading.time)
+        }
+      }
+    }
+  }
+
   if @read_at is some(read_at) and reading.time <= read_at { return :too_old }
   survey = reading.survey else return :outage
   @advance(reading.time, survey)
   :followed
 }
 
-fn Tracker.advance(edit self, time: Moment, survey: Survey) {
-  gap = time - (@read_at else time)
-  @read_at = time
-  @swells.retain(swell => not swell.has_ended())
-
-  links = linking.link(@swells, time, survey.peaks)
-  for index, link in links {
-    edit swell = @swells[index]
-    if link is some(rank) {
-      swell.see(Sighting { time, rank, peak: survey.peaks[rank] })
-    } else if survey.covers(swell.latest.peak) {
-      swell.miss(gap)
+// Either the swell was seen again, or it's at most three hours closer to its end.
+spec fn continues(before: Swell, after: Swell, time: Moment) -> Bool {
+  after.number == before.number
+    and if after.latest == before.latest {
+      after.earlier == before.earlier and after.missed_seconds <= before.missed_seconds + 3 * 3600
+    } else {
+      after.latest.time == time
+        and after.earlier.last() == before.latest
+        and after.missed_seconds == 0
     }
+}
+
+fn Tracker.advance(edit self, time: Moment, survey: Survey) {
+  require if @read_at is some(read_at) { read_at < time }
+
+  gap = time - (@read_at else time)
+  known = @swells.filter(swell => not swell.has_ended())
+  links = linking.link(known, time, survey.peaks)
+  carried = List.filled_by(known.size, i => carry(known[i], links[i], time, gap, survey))
+  fresh = newcomers(links, time, survey.peaks, @names_given)
+  self = Tracker { read_at: time, names_given: @names_given + fresh.size, swells: carried + fresh }
+}
+
+// Returns a swell as it is after a reading, in which it has the peak of this rank or none.
+fn carry(take swell: Swell, link: Size?, time: Moment, gap: Duration, survey: Survey) -> Swell {
+  require swell.latest.time < time
+  claim continues(old swell, result, time)
+  claim result.latest
+    == if link is some(rank) {
+      Sighting { time, rank, peak: survey.peaks[rank] }
+    } else {
+      old swell.latest
+    }
+
+  if link is some(rank) {
+    swell.see(Sighting { time, rank, peak: survey.peaks[rank] })
+  } else if survey.covers(swell.latest.peak) {
+    swell.miss(gap)
   }
 
-  for rank, peak in survey.peaks {
-    if links.has(rank) { continue }
-    @names_given += 1
-    @swells.push(Swell { number: @names_given, latest: Sighting { time, rank, peak } })
+  swell
+}
+
+// Makes a swell of each peak that isn't linked to one.
+fn newcomers(links: [Size?], time: Moment, found: [Peak], names_given: Int) -> List<Swell> {
+  require names_given >= 0
+  claim every i, swell in result {
+    swell.number == names_given + i + 1
+      and swell.is_new()
+      and swell.missed_seconds == 0
+      and swell.latest.time == time
+      and not links.has(swell.latest.rank)
   }
+
+  claim every i in 0..result.size {
+    every j in 0..i { result[j].latest.rank < result[i].latest.rank }
+  }
+
+  claim every rank, peak in found {
+    links.has(rank) or any swell in result { swell.latest == Sighting { time, rank, peak } }
+  }
+
+  var fresh = List<Swell>()
+  for rank, peak in found {
+    invariant every swell in fresh { swell.latest.rank < rank }
+
+    if links.has(rank) { continue }
+    fresh.push(Swell {
+      number: names_given + fresh.size + 1,
+      latest: Sighting { time, rank, peak },
+    })
+  }
+
+  fresh
 }
