@@ -22,9 +22,19 @@ pub fn parse(text: Str) -> List<Beach> fails csv.ParseError | csv.RecordError {
 
 // Returns the beaches that are open to a swell from this direction, the most direct first.
 pub fn facing(coast: [Beach], direction: Bearing) -> List<Beach> {
+  claim every beach in result { coast.has(beach) }
+  claim every beach in coast { result.has(beach) == is_open_to(beach, direction) }
+
   coast
     .filter(beach => beach.angle_to(direction) <= (beach.window else usual_window))
     .sorted_by(beach => beach.angle_to(direction))
+}
+
+// The swell is within the window, turning either way from where the beach faces.
+spec fn is_open_to(beach: Beach, direction: Int) -> Bool {
+  window = beach.window else 60
+  (direction - beach.faces).floor_mod(360) <= window
+    or (beach.faces - direction).floor_mod(360) <= window
 }
 
 fn Beach.angle_to(self, direction: Bearing) -> Int {

@@ -25,7 +25,12 @@ pub data Storm { distance_km: DistanceKm, time: Moment }
 
 // Returns none until enough of the swell's sightings show its period falling steadily.
 pub fn estimate(swell: Swell) -> Storm? {
-  sightings = since_last_gap(swell.sightings())
+  claim if result is not none {
+    any start in 0..swell.sightings().size { is_enough_evidence(swell.sightings()[start..]) }
+  }
+
+  history = swell.sightings()
+  sightings = history[end_of_last_gap(history)..]
   if not shows_falling_period(sightings) { return none }
 
   line = fit_line(sightings)
@@ -48,17 +53,25 @@ pub fn Storm.arrival(self, frequency: F64) -> Moment {
   @time + travel_time
 }
 
-fn since_last_gap(sightings: [Sighting]) -> List<Sighting> {
+fn end_of_last_gap(sightings: [Sighting]) -> Size {
   for index in reverse 1..sightings.size {
-    if sightings[index].time - sightings[index - 1].time > longest_gap {
-      return copy sightings[index..]
-    }
+    if sightings[index].time - sightings[index - 1].time > longest_gap { return index }
   }
 
-  copy sightings
+  0
+}
+
+// The rule as README.md gives it, apart from the code and its constants.
+spec fn is_enough_evidence(run: [Sighting]) -> Bool {
+  run.size >= 6
+    and run[run.size - 1].time - run[0].time >= 12h
+    and run[run.size - 1].peak.period_ms <= run[0].peak.period_ms - 500
+    and range_list(1, run.size).count(i => run[i].peak.period_ms < run[i - 1].peak.period_ms) >= 4
 }
 
 fn shows_falling_period(sightings: [Sighting]) -> Bool {
+  claim result == is_enough_evidence(sightings)
+
   if sightings.size < fewest_sightings { return false }
 
   var falls = 0

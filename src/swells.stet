@@ -35,6 +35,11 @@ pub data Swell {
 // The words come round again, but the number makes each name different.
 pub fn name(number: Number) -> Text { "{words[(number - 1) % words.size]}-{number}" }
 
+pub proof fn names_differ(a: Number, b: Number) {
+  require a != b
+  claim name(a) != name(b)
+}
+
 pub fn Swell.sightings(self) -> List<Sighting> { @earlier + [@latest] }
 
 pub fn Swell.is_new(self) -> Bool { @earlier.is_empty() }
