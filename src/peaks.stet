@@ -11,6 +11,12 @@ const lowest_height_mm = 100
 // Two hills are separate peaks only if the dip between them is below this share of the lower one.
 const dip_share = 0.65
 
+// Smoothing is light, and raises a cell only so much. Noise doesn't make deep dips, so filling one
+// in would hide a real peak beside a larger one.
+const row_weight = 0.25
+const smoothing_degrees = 9.0
+const most_raised = 1.5
+
 pub type PeriodMs = Int where shortest_period_ms <= it <= longest_period_ms
 pub type HeightMm = Int where lowest_height_mm <= it <= 100_000
 
@@ -61,21 +67,23 @@ fn Grid.around(self, cell: Int) -> List<Size> {
   cells
 }
 
-// Evens out a buoy's sampling noise. It does so lightly, so that one empty row of a coarse table
-// still separates two peaks.
+// Evens out a buoy's sampling noise.
 fn smoothed_levels(grid: Grid, sea: Spectrum) -> List<F64> {
+  // Columns that are far apart hold different swells, so they count for less. At 15°, it's 0.25.
+  column_weight = (-0.5 * (360.0 / F64(grid.directions) / smoothing_degrees).powi(2)).exp()
   List.filled_by(grid.bands * grid.directions, cell => {
     var sum = 0.0, total_weight = 0.0
     for near in grid.around(cell) {
       band = grid.band(near)
       direction = grid.direction(near)
-      weight = (if band == grid.band(cell) { 4.0 } else { 1.0 })
-        * (if direction == grid.direction(cell) { 4.0 } else { 1.0 })
+      weight = (if band == grid.band(cell) { 1.0 } else { row_weight })
+        * (if direction == grid.direction(cell) { 1.0 } else { column_weight })
       sum += weight * sea.bands[band].densities[direction]
       total_weight += weight
     }
 
-    sum / total_weight
+    own_density = sea.bands[grid.band(cell)].densities[grid.direction(cell)]
+    min(sum / total_weight, most_raised * own_density)
   })
 }
 

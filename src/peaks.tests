@@ -59,6 +59,28 @@ test "one empty row separates two peaks, and a flat top is one peak" {
   expect separate(sea_of(text.replace("16,0,0,0,0", "16,0,0,0,0.1"))).size == 1
 }
 
+test "smoothing doesn't bury a small peak that a deep dip sets apart from a large one" {
+  text = "time,2024-01-09T06:00:00Z\nperiod,0,90,180,270\n" + each(
+    "18,0,0,0,0.01\n16,0,0,0,0.001\n14,0,0,0,0.5\n",
+    "18,0,0,0,0\n16,0.001,0.01,0.001,0.5\n14,0,0,0,0\n",
+  )
+  expect separate(sea_of(text)).size == 2
+}
+
+test "a forerunner stands out from a larger swell two columns away, in a table of 30° columns" {
+  rows = [
+    "22,0,0.001,0.014,0.005",
+    "20,0.005,0.004,0.032,0.01",
+    "19,0.029,0.004,0.016,0.005",
+    "18,0.106,0.01,0.003,0.001",
+    "17,0.186,0.018,0,0",
+    "16,0.136,0.013,0,0",
+  ]
+  text = "time,2024-01-09T06:00:00Z\nperiod,210,240,270,300,330,0,30,60,90,120,150,180\n"
+    + rows.map(row => "{row}{",0".repeat(8)}\n").join("")
+  expect separate(sea_of(text)).size == 2
+}
+
 test "a survey covers the periods that its table lists, and no others" {
   edge = "time,2024-01-09T06:00:00Z\nperiod,0,90,180,270\n16,0,0,0,0\n14,0,0,0,0\n12,0,0,0,0.1\n"
   found = survey(sea_of(edge))
