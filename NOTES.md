@@ -17,3 +17,25 @@
 4. A swell doesn't end just because the buoy was down.
 5. I'm not given a storm distance until enough readings show the period falling.
 6. A bad table, a repeated table or a crash never spoils what's remembered.
+
+## Other rules
+- A peak is a swell only if its period is 6 to 30 s and it's at least 0.1 m high.
+- Two peaks count as one unless the energy between them dips below 65% of the lower one. So swells
+  that arrive with much the same period and direction are followed as one, with a blended storm.
+- A peak can continue a swell if it's within 30° and 15% in frequency of where that's expected. The
+  allowance for a falling period grows with the time since the swell was seen.
+- No outage is too long for a name to survive. If a swell's storm wasn't yet known, a similar peak
+  gets its name even weeks later.
+- A table whose periods don't reach a swell's doesn't count toward its end. If a buoy's range shrinks
+  for good, such a swell stays "missing".
+- A swell is "new" in its first reading only, and is reported as ended just once.
+- A swell is building or fading if its three-hour mean height differs by a tenth from one in the last
+  day. The most recent such difference decides.
+- A storm's line is fitted to the last two weeks, starting afresh after a gap of over three days. It
+  has to explain 70% of the variance and give at most 20,000 km, so an estimate can be withdrawn.
+- A fading time is given only with a storm. It's too late if the swell had peaked before it was
+  first seen.
+- Tables are taken in order of time. One that's no newer than the latest reading is skipped, with a
+  line that says so. An outage isn't remembered, so a mended table for that time is still taken.
+- A table is refused if it's dated over a day ahead of the clock, lists a period outside 0.1 to
+  1,000 s, or adds up to a sea of over 30 m. If one table is refused, none of that run's is taken.

@@ -1,6 +1,40 @@
 # swells
 
-Follows ocean swells from one buoy reading to the next.
+Recognizes the same ocean swells in successive buoy readings. Each swell keeps its name, and its
+falling period shows how far away its storm was, when it blew, and when the swell will fade.
+
+## Running it
+Build it with `stet build -o tmp/swells`. Then run it on each new table, or on several to catch up.
+The ones in examples/ are made up, and cover two days:
+
+    tmp/swells read --beaches examples/beaches.csv examples/buoy/*.csv
+    tmp/swells show --beaches examples/beaches.csv
+
+`read` prints a report for each table, and `show` prints the latest one again:
+
+    Reading of 2024-01-10 18:00 UTC
+
+    Ada-1 has ended: last seen 2024-01-09 18:00 UTC
+
+    Bruno-2 is fading: 1.6 m at 11.8 s from WNW (298°)
+      Storm:   about 4,200 km away, on 2024-01-05
+      Fades:   around 2024-01-11 22:00 UTC, when the period is down to 9.7 s
+      Beaches: North Cove, Long Strand
+
+    Cleo-3 is building: 1.1 m at 16.8 s from SSW (208°)
+      Storm:   about 9,900 km away, on 2024-01-02
+      Fades:   not before 2024-01-15 03:00 UTC, when the period is down to 11.2 s
+      Beaches: Harbor Wall, Long Strand
+
+    Dario-4 is new: 0.4 m at 20.2 s from W (273°)
+      Storm:   unknown until enough readings show the period falling
+      Beaches: Long Strand
+
+Swells are remembered in swells.json, or in the file that `--state` names. Keep one for each buoy.
+Without it, the names start again from Ada-1.
+
+The exit code is 1 if the state file can't be read or saved, and 2 for a bad table, beach list or
+argument. It's 3 if the readings were saved but the report couldn't be written.
 
 ## A buoy table
 A table is a CSV file with the reading's time, the directions that waves come from, and then a row
@@ -15,3 +49,36 @@ for each period in seconds:
 A cell is spectral density, in m²/Hz/degree. There have to be three or more periods, and four or
 more directions that are evenly spaced around the compass, each in any order. A table counts as an
 outage if it has no rows, only zeros, or any cell that's empty, `MM` or `NaN`.
+
+## Beaches
+These come from beaches.csv if there is one, or from the file that `--beaches` names:
+
+    name,faces,window
+    North Cove,325,35
+    Harbor Wall,190,
+
+`faces` is the direction out to sea, and `window` is how many degrees to either side a swell can
+come from, or 60 if it's left out. The beach that faces a swell most directly is listed first.
+
+## What's proved
+These hold once a table has been separated into peaks:
+- Every peak goes to a swell, and no two swells have the same peak.
+- A swell stays in the list, under the same name, until it has ended.
+- A new swell gets a name that was never given before, and an ended one never comes back.
+- An outage changes nothing, and nor does a table that's no newer than the latest reading.
+- A swell ends only after nine hours unseen. A reading counts for at most three of them, however
+  long the gap before it, so it takes at least three readings from a working buoy.
+- A storm is estimated only from six or more readings of the swell over twelve hours or more, in
+  which the period fell at least four times, and by at least half a second in all.
+- The beaches found for a swell are exactly those whose window it's in.
+
+## What's only tested
+- Reading a table, telling that it's an outage, separating its peaks, and choosing the right swell
+  for each.
+- That a swell that's gone does end, and that a storm is estimated when there's enough to go on.
+- The storm's distance and date, the trend, the time of fading and the report's text. In a simulated
+  sea with noise and an outage, a swell past its peak gives its storm to within 10% and 18 hours.
+  Nothing has been compared with a real buoy's data.
+- That bad input, a crash, a failing disk or two runs at once can't spoil the state file.
+
+The state file is checked for repeated names and shared peaks each time that it's read.

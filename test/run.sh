@@ -18,9 +18,20 @@ expect_text() {
   grep -qF -- "$2" "$1" || { echo "expected '$2' in $1, but got: $(cat "$1")"; exit 1; }
 }
 
-printf 'time,2024-01-09T06:00:00Z\nperiod,0,90,180,270\n16,0,0,0,0\n14,0,0,0,0.25\n12,0,0,0,0\n' > in
-expect_exit 0 "$PROGRAM" read in
-expect_text out '1.9 m'
+# The example in README.md, whose report has to be the one that's shown there.
+project=$(dirname "$0")/..
+cp "$project/examples/beaches.csv" .
+expect_exit 0 "$PROGRAM" read "$project"/examples/buoy/*.csv
+expect_text out 'The buoy was down at 2024-01-10 00:00 UTC'
+expect_exit 0 "$PROGRAM" show
+sed -n '/^    Reading of/,/^      Beaches: Long Strand$/s/^ \{0,4\}//p' "$project/README.md" > expected
+diff expected out
+
+# One run for each table ends in the same state.
+for table in "$project"/examples/buoy/*.csv; do
+  expect_exit 0 "$PROGRAM" read --state stepwise.json "$table"
+done
+cmp swells.json stepwise.json
 
 expect_exit 2 "$PROGRAM" read missing
 expect_text err 'no such file or folder'

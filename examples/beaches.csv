@@ -1,0 +1,4 @@
+name,faces,window
+Long Strand,270,75
+North Cove,325,35
+Harbor Wall,190,

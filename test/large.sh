@@ -1,0 +1,35 @@
+#!/bin/sh
+# Runs the built program, $PROGRAM, on far more than a buoy sends. It runs in an empty folder.
+set -eu
+
+# Four tables of 500 periods by 360 directions, all noise, which has thousands of peaks.
+awk 'BEGIN {
+  srand(1)
+  for (table = 0; table < 4; table++) {
+    file = "noise-" table ".csv"
+    printf "time,2024-01-01T%02d:00:00Z\nperiod", 3 * table > file
+    for (direction = 0; direction < 360; direction++) printf ",%d", direction > file
+    for (band = 0; band < 500; band++) {
+      printf "\n%.5f", 1 / (0.03 + band * 0.0003) > file
+      for (direction = 0; direction < 360; direction++) printf ",%.4f", rand() ^ 3 / 5 > file
+    }
+    close(file)
+  }
+}'
+"$PROGRAM" read --state noise.json noise-*.csv > out
+test "$(grep -c '^Reading of' out)" = 4
+test -z "$(grep ' is new' out | cut -d ' ' -f 1 | sort | uniq -d)"
+"$PROGRAM" show --state noise.json > out
+
+# Most of a year of hourly tables, with one swell that never changes.
+awk 'BEGIN {
+  for (month = 1; month <= 12; month++) for (day = 1; day <= 28; day++) for (hour = 0; hour < 24; hour++) {
+    time = sprintf("2023-%02d-%02dT%02d", month, day, hour)
+    file = "year-" time ".csv"
+    printf "time,%s:00:00Z\nperiod,0,90,180,270\n9,0,0,0,0\n8,0,0.1,0,0\n7,0,0,0,0\n", time > file
+    close(file)
+  }
+}'
+"$PROGRAM" read --state year.json year-*.csv > out
+test "$(grep -c '^Ada-1 is steady' out)" = 8063
+test "$(wc -c < year.json)" -lt 50000
