@@ -22,6 +22,11 @@ pub type Tracker {
   claim every swell in @swells { swell.number <= @names_given }
   claim every swell in @swells { @read_at is some(read_at) and swell.latest.time <= read_at }
 
+  // A swell is never held to have been missing for longer than it has really been unseen.
+  claim every swell in @swells {
+    @read_at is some(read_at) and swell.missed_seconds <= (read_at - swell.latest.time).seconds()
+  }
+
   // No two swells have the same name.
   // allow(slow-guard): a sea has only a few swells at once.
   claim every i in 0..@swells.size {
@@ -85,6 +90,8 @@ spec fn continues(before: Swell, after: Swell, time: Moment) -> Bool {
     } else {
       after.latest.time == time
         and after.earlier.last() == before.latest
+        and after.earlier.size <= before.earlier.size + 1
+        and after.earlier.all(past => past == before.latest or before.earlier.has(past))
         and after.missed_seconds == 0
     }
 }
@@ -103,7 +110,10 @@ fn Tracker.advance(edit self, time: Moment, survey: Survey) {
 // Returns a swell as it is after a reading, in which it has the peak of this rank or none.
 fn carry(take swell: Swell, link: Size?, time: Moment, gap: Duration, survey: Survey) -> Swell {
   require swell.latest.time < time
+  require gap >= 0s
   claim continues(old swell, result, time)
+  claim result.missed_seconds
+    <= if link is none { old swell.missed_seconds + gap.seconds() } else { 0 }
   claim result.latest
     == if link is some(rank) {
       Sighting { time, rank, peak: survey.peaks[rank] }
