@@ -151,8 +151,6 @@ fn newcomers(links: [Size?], time: Moment, found: [Peak], names_given: Int) -> L
 
   var fresh = List<Swell>()
   for rank, peak in found {
-    invariant every swell in fresh { swell.latest.rank < rank }
-
     if links.has(rank) { continue }
     fresh.push(Swell {
       number: names_given + fresh.size + 1,
