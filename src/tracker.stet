@@ -57,6 +57,14 @@ pub fn Tracker.observe(edit self, reading: Reading) -> Outcome {
     }
   }
 
+  // Whatever a swell is said to have shown in this reading is one of its peaks, under that peak's
+  // own rank. So no second swell can hold a copy of a peak.
+  claim if result is :followed and reading.survey is some(survey) {
+    @read_at == reading.time and every swell in @swells {
+      if swell.latest.time == reading.time { is_one_of(swell.latest, survey.peaks) }
+    }
+  }
+
   // A swell keeps its name until it has ended.
   claim every before in old @swells {
     before.has_ended() or any after in @swells { continues(before, after, reading.time) }
@@ -67,7 +75,7 @@ pub fn Tracker.observe(edit self, reading: Reading) -> Outcome {
   claim if result is :followed {
     every after in @swells {
       if after.number > old @names_given {
-        after.is_new() and after.missed_seconds == 0
+        after.is_new() and after.latest.time == reading.time and after.missed_seconds == 0
       } else {
         any before in old @swells {
           not before.has_ended() and continues(before, after, reading.time)
@@ -80,6 +88,10 @@ pub fn Tracker.observe(edit self, reading: Reading) -> Outcome {
   survey = reading.survey else return :outage
   @advance(reading.time, survey)
   :followed
+}
+
+spec fn is_one_of(sighting: Sighting, found: [Peak]) -> Bool {
+  sighting.rank < found.size and found[sighting.rank] == sighting.peak
 }
 
 // Either the swell was seen again, or it's at most three hours closer to its end.
@@ -138,6 +150,7 @@ fn newcomers(links: [Size?], time: Moment, found: [Peak], names_given: Int) -> L
       and swell.is_new()
       and swell.missed_seconds == 0
       and swell.latest.time == time
+      and is_one_of(swell.latest, found)
       and not links.has(swell.latest.rank)
   }
 
