@@ -81,4 +81,5 @@ These hold once a table has been separated into peaks:
   Nothing has been compared with a real buoy's data.
 - That bad input, a crash, a failing disk or two runs at once can't spoil the state file.
 
-The state file is checked for repeated names and shared peaks each time that it's read.
+Each time that the state file is read, it's checked for repeated names, a peak that's anywhere in two
+swells' histories, a history that's out of order or repeats a reading, and an impossible missing time.

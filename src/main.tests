@@ -183,6 +183,81 @@ test "a state file that could lead to a reused name is refused" with scenarios {
   })
 }
 
+// Takes each sighting as an hour and a rank, with the latest one last.
+fn saved_swell(number: Int, history: [(Int, Int)], missed_seconds: Int = 0) -> Text {
+  peak = `{"period_ms":14000,"direction":270,"height_mm":1000}`
+  sightings = history.map(((hours, rank)) => {
+    "\{\"time\":\"{ocean.hour(hours)}\",\"rank\":{rank},\"peak\":{peak}}"
+  })
+
+  earlier = sightings[..sightings.size - 1].join(",")
+  "\{\"number\":{number},\"latest\":{sightings[sightings.size - 1]},\"earlier\":[{earlier}],"
+    + "\"missed_seconds\":{missed_seconds}}"
+}
+
+// Returns a state file as of hour 9, with a sound swell and then this one.
+fn state_with(second: Str) -> Text {
+  first = saved_swell(1, [(0, 0), (3, 0), (6, 0), (9, 0)])
+  "\{\"read_at\":\"{ocean.hour(9)}\",\"names_given\":2,\"swells\":[{first},{second}]}"
+}
+
+test "a state file is accepted if its swells only share readings" with scenarios {
+  second = each(
+    saved_swell(2, [(0, 1), (3, 1), (6, 1), (9, 1)]),
+    saved_swell(2, [(1, 0), (4, 0), (7, 0)], 7200),
+  )
+  with_tool(() => {
+    write_file("swells.json", state_with(second))
+    expect run_command("show").exit_code == 0
+    expect run_command("read small.csv").exit_code == 0
+  })
+}
+
+fn expect_refused(state: Str, fields: Str) {
+  with_tool(() => {
+    write_file("swells.json", state)
+    for command in ["read small.csv", "show"] {
+      expect run_command(command) == CommandResult {
+        exit_code: 1,
+        stderr: "swells: the state file is damaged: breaks a rule on {fields}\n",
+      }
+    }
+
+    expect read_file("swells.json") == state
+  })
+}
+
+test "a state file in which two swells have the same name or peak is refused" with scenarios {
+  second = each(
+    saved_swell(1, [(9, 1)]),
+    saved_swell(2, [(9, 0)]),
+    saved_swell(2, [(0, 0), (3, 0), (6, 0), (9, 1)]),
+    saved_swell(2, [(0, 1), (3, 0), (6, 1), (9, 1)]),
+    saved_swell(2, [(6, 0)]),
+  )
+  expect_refused(state_with(second), `"swells"`)
+}
+
+test "a state file whose history runs backward or repeats itself is refused" with scenarios {
+  second = each(
+    saved_swell(2, [(6, 1), (3, 1), (9, 1)]),
+    saved_swell(2, [(9, 1), (6, 1)]),
+    saved_swell(2, [(3, 1), (3, 1), (9, 1)]),
+    saved_swell(2, [(3, 1), (3, 2), (9, 1)]),
+    saved_swell(2, [(9, 1), (9, 1)]),
+  )
+  expect_refused(state_with(second), `"swells"`)
+}
+
+test "a state file with an impossible time is refused" with scenarios {
+  (second, fields) = each(
+    (saved_swell(2, [(6, 1)], -1), `"swells"`),
+    (saved_swell(2, [(6, 1)], 3 * 3600 + 1), `"read_at" and "swells"`),
+    (saved_swell(2, [(12, 1)]), `"read_at" and "swells"`),
+  )
+  expect_refused(state_with(second), fields)
+}
+
 table Concurrent | arguments: Str {
   first          | "read small.csv"
   second         | "read later.csv"

@@ -42,6 +42,46 @@ pub proof fn names_differ(a: Number, b: Number) {
 
 pub fn Swell.sightings(self) -> List<Sighting> { @earlier + [@latest] }
 
+// Each sighting is later than the one before, so no reading is counted twice.
+pub spec fn Swell.is_in_order(self) -> Bool {
+  (every past in @earlier { past.time < @latest.time })
+    and every i in 1..@earlier.size { @earlier[i - 1].time < @earlier[i].time }
+}
+
+// The proofs need the order of every two sightings, which would be slow to test as a file is read.
+proof fn all_in_order(run: [Sighting]) {
+  claim if every i in 1..run.size { run[i - 1].time < run[i].time } {
+    every i in 0..run.size {
+      every j in 0..i { run[j].time < run[i].time }
+    }
+  }
+
+  if run.size > 0 { all_in_order(run[..run.size - 1]) }
+}
+
+pub spec fn Swell.has_peak(self, sighting: Sighting) -> Bool {
+  @latest.is_same_peak(sighting) or any past in @earlier { past.is_same_peak(sighting) }
+}
+
+pub spec fn Swell.is_apart_from(self, other: Swell) -> Bool {
+  not other.has_peak(@latest) and every past in @earlier { not other.has_peak(past) }
+}
+
+// This runs on every two swells as the state file is read, so it uses a binary search.
+pub fn Swell.shares_a_peak_with(self, other: Swell) -> Bool {
+  claim if other.is_in_order() { result == not @is_apart_from(other) }
+
+  other.finds_peak(@latest) or @earlier.any(past => other.finds_peak(past))
+}
+
+fn Swell.finds_peak(self, sighting: Sighting) -> Bool {
+  claim if @is_in_order() { result == @has_peak(sighting) }
+
+  proof all_in_order(@earlier)
+  index = @earlier.partition_point(past => past.time < sighting.time)
+  (if index < @earlier.size { @earlier[index] } else { @latest }).is_same_peak(sighting)
+}
+
 pub fn Swell.is_new(self) -> Bool { @earlier.is_empty() }
 
 pub fn Swell.has_ended(self) -> Bool {
@@ -56,6 +96,9 @@ pub fn Swell.miss(edit self, gap: Duration) {
 }
 
 pub fn Swell.see(edit self, sighting: Sighting) {
+  claim if (old self).is_in_order() and old @latest.time < sighting.time { @is_in_order() }
+
+  proof all_in_order(@earlier)
   @earlier.retain(past => @latest.time - past.time <= history_kept)
   @earlier.push(@latest)
   @latest = sighting

@@ -27,16 +27,19 @@ pub type Tracker {
     @read_at is some(read_at) and swell.missed_seconds <= (read_at - swell.latest.time).seconds()
   }
 
+  claim every swell in @swells { swell.missed_seconds >= 0 }
+  claim every swell in @swells { swell.is_in_order() }
+
   // No two swells have the same name.
   // allow(slow-guard): a sea has only a few swells at once.
   claim every i in 0..@swells.size {
     every j in 0..i { @swells[j].number < @swells[i].number }
   }
 
-  // No two swells have the same peak.
+  // No two swells have the same peak, now or anywhere in their histories.
   // allow(slow-guard): a sea has only a few swells at once.
   claim every i in 0..@swells.size {
-    every j in 0..i { not @swells[i].latest.is_same_peak(@swells[j].latest) }
+    every j in 0..i { not @swells[i].shares_a_peak_with(@swells[j]) }
   }
 
 pub Tracker is Json { is_saved = true }
@@ -98,7 +101,8 @@ spec fn is_one_of(sighting: Sighting, found: [Peak]) -> Bool {
 spec fn continues(before: Swell, after: Swell, time: Moment) -> Bool {
   after.number == before.number
     and if after.latest == before.latest {
-      after.earlier == before.earlier and after.missed_seconds <= before.missed_seconds + 3 * 3600
+      after.earlier == before.earlier
+        and before.missed_seconds <= after.missed_seconds <= before.missed_seconds + 3 * 3600
     } else {
       after.latest.time == time
         and after.earlier.last() == before.latest
@@ -116,7 +120,41 @@ fn Tracker.advance(edit self, time: Moment, survey: Survey) {
   links = linking.link(known, time, survey.peaks)
   carried = List.filled_by(known.size, i => carry(known[i], links[i], time, gap, survey))
   fresh = newcomers(links, time, survey.peaks, @names_given)
+
+  prove every i in 0..known.size {
+    every j in 0..i { known[i].is_apart_from(known[j]) }
+  }
+
+  prove every i in 0..known.size {
+    every j in 0..i { carried[i].is_apart_from(carried[j]) }
+  } by {
+    stay_apart(known[i], known[j], carried[i], carried[j], time)
+  }
+
+  prove every i in 0..known.size {
+    every swell in fresh { swell.is_apart_from(carried[i]) }
+  }
+
+  prove every i in 0..fresh.size {
+    every j in 0..i { fresh[i].is_apart_from(fresh[j]) }
+  }
+
+  spec all = carried + fresh
+  prove every swell in all { swell.is_in_order() }
+  prove every i in 0..all.size {
+    every j in 0..i { all[i].is_apart_from(all[j]) }
+  }
+
   self = Tracker { read_at: time, names_given: @names_given + fresh.size, swells: carried + fresh }
+}
+
+// Two swells can come to share a peak only by being given the same one in this reading.
+proof fn stay_apart(a: Swell, b: Swell, next_a: Swell, next_b: Swell, time: Moment) {
+  require a.is_apart_from(b), a.is_in_order(), b.is_in_order()
+  require a.latest.time < time, b.latest.time < time
+  require continues(a, next_a, time), continues(b, next_b, time)
+  require not next_a.latest.is_same_peak(next_b.latest)
+  claim next_a.is_apart_from(next_b)
 }
 
 // Returns a swell as it is after a reading, in which it has the peak of this rank or none.
@@ -124,6 +162,7 @@ fn carry(take swell: Swell, link: Size?, time: Moment, gap: Duration, survey: Su
   require swell.latest.time < time
   require gap >= 0s
   claim continues(old swell, result, time)
+  claim if (old swell).is_in_order() { result.is_in_order() }
   claim result.missed_seconds
     <= if link is none { old swell.missed_seconds + gap.seconds() } else { 0 }
   claim result.latest
