@@ -7,6 +7,8 @@
   was when the swell was highest. In a typical storm's spectrum, that's a third of the height.
 - **How many readings are enough for a storm distance?** We ask for six over twelve hours, of which
   four show a shorter period than the one before.
+- **Is a table that has lost rows an outage?** Only for the swells that those rows would have shown.
+  We can't tell a lost row from one that a buoy never had, so we go by the spacing, as below.
 - **Is every swell new, building or fading?** We say "steady" of one whose height isn't changing,
   and "missing" of one that a reading didn't show but that hasn't ended yet.
 
@@ -26,8 +28,9 @@
   allowance for a falling period grows with the time since the swell was seen.
 - No outage is too long for a name to survive. If a swell's storm wasn't yet known, a similar peak
   gets its name even weeks later.
-- A table whose periods don't reach a swell's doesn't count toward its end. If a buoy's range shrinks
-  for good, such a swell stays "missing".
+- A table counts toward a swell's end only if it has rows on both sides of the swell's last period,
+  or one right on it. They can be at most a quarter of that period apart, or else as far apart as in
+  the table that last showed it. If a buoy loses such rows for good, the swell stays "missing".
 - A swell is "new" in its first reading only, and is reported as ended just once.
 - A swell is building or fading if its three-hour mean height differs by a tenth from one in the last
   day. The most recent such difference decides.

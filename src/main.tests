@@ -69,6 +69,25 @@ test "an outage is reported, and only a working buoy ends a swell" with scenario
   })
 }
 
+test "tables that have lost their middle rows don't end a swell" with scenarios {
+  with_tool(() => {
+    waves = [ocean.Waves { period: 15.0, direction: 290.0, height: 1.0 }]
+    write_file("table.csv", ocean.table_text(0, waves))
+    _ = run_command("read table.csv")
+
+    for hours in [3, 6, 9, 12] {
+      heading = "time,{ocean.hour(hours)}\nperiod,0,90,180,270\n"
+      rows = [20, 19, 7, 6, 5].map(period => "{period},0,0,0,0.000001\n")
+      write_file("table.csv", heading + rows.join(""))
+      expect run_command("read table.csv").stdout
+        .ends_with("\n\nAda-1 is missing: last seen 2024-01-01 00:00 UTC\n")
+    }
+
+    write_file("table.csv", ocean.table_text(15, waves))
+    expect run_command("read table.csv").stdout.contains("Ada-1 is steady")
+  })
+}
+
 test "a table that can't be read is named" with scenarios {
   with_tool(() => {
     expect run_command("read x.csv")

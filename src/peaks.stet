@@ -25,18 +25,32 @@ pub data Peak { period_ms: PeriodMs, direction: Bearing, height_mm: HeightMm }
 // Returns the frequency in Hz.
 pub fn Peak.frequency(self) -> F64 { 1000.0 / F64(@period_ms) }
 
-// What a working buoy found, and the range of periods that it looked at.
-pub data Survey { peaks: List<Peak>, shortest_ms: Int, longest_ms: Int }
+// What a working buoy found, and the periods of its table's rows.
+pub data Survey { peaks: List<Peak>, rows_ms: List<Size> }
 
 pub fn survey(sea: Spectrum) -> Survey {
-  Survey {
-    peaks: separate(sea),
-    shortest_ms: nearest((1000.0 / sea.bands[sea.bands.size - 1].frequency).floor()),
-    longest_ms: nearest((1000.0 / sea.bands[0].frequency).ceil()),
-  }
+  // The first and last rows are rounded outward, so that every peak lies between them.
+  rows_ms = List<Size>.filled_by(sea.bands.size, band => {
+    ms = 1000.0 / sea.bands[band].frequency
+    nearest(
+      if band == 0 { ms.ceil() } else if band == sea.bands.size - 1 { ms.floor() } else { ms }
+    )
+  })
+
+  Survey { peaks: separate(sea), rows_ms }
 }
 
-pub fn Survey.covers(self, peak: Peak) -> Bool { @shortest_ms <= peak.period_ms <= @longest_ms }
+// Returns how far apart the rows on either side of a peak's period are, or none if the table
+// doesn't reach that period.
+pub fn Survey.spacing_at(self, peak: Peak) -> Size? {
+  var below: Size? = none, above: Size? = none
+  for row in @rows_ms {
+    if row <= peak.period_ms { below = max(row, below else row) }
+    if row >= peak.period_ms { above = min(row, above else row) }
+  }
+
+  (try above) - (try below)
+}
 
 // Returns the peaks that could be swells, highest first.
 fn separate(sea: Spectrum) -> List<Peak> {

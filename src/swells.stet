@@ -1,5 +1,5 @@
 // One swell, and what the buoy has seen of it.
-import ./peaks { Peak }
+import ./peaks { Peak, Survey }
 
 // A swell crosses the widest ocean in less, and a trade wind's would otherwise pile up for months.
 const history_kept = 336h
@@ -9,6 +9,9 @@ const history_kept = 336h
 // one.
 const seconds_to_end = 9 * 3600
 const most_seconds_per_miss = 3 * 3600
+
+// A swell can hide between two rows that are further apart than this share of its period.
+const widest_spacing_percent = 25
 
 const words: [Str; 26] = [
   "Ada", "Bruno", "Cleo", "Dario", "Edie", "Finn", "Greta", "Hugo", "Ines", "Jonas", "Kaia", "Leo",
@@ -30,6 +33,7 @@ pub data Swell {
   latest: Sighting,
   earlier: List<Sighting> = [],  // oldest first
   missed_seconds: Int = 0,       // how long a working buoy has looked for it since it was last seen
+  spacing_ms: Size = 0,          // how far apart the rows around it were, when it was last seen
 }
 
 // The words come round again, but the number makes each name different.
@@ -88,6 +92,13 @@ pub fn Swell.has_ended(self) -> Bool {
   claim result == (@missed_seconds >= 9 * 3600)
 
   @missed_seconds >= seconds_to_end
+}
+
+// Returns false if the table has lost the rows that would show this swell. A buoy's rows may always
+// be far apart, so a table also counts if it's as fine as the one that last showed it.
+pub fn Swell.would_show_in(self, survey: Survey) -> Bool {
+  spacing_ms = survey.spacing_at(@latest.peak) else return false
+  spacing_ms <= max(@latest.peak.period_ms * widest_spacing_percent / 100, @spacing_ms)
 }
 
 // Notes that a reading didn't show this swell. `gap` is the time since the reading before.

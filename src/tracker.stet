@@ -119,7 +119,7 @@ fn Tracker.advance(edit self, time: Moment, survey: Survey) {
   known = @swells.filter(swell => not swell.has_ended())
   links = linking.link(known, time, survey.peaks)
   carried = List.filled_by(known.size, i => carry(known[i], links[i], time, gap, survey))
-  fresh = newcomers(links, time, survey.peaks, @names_given)
+  fresh = newcomers(links, time, survey, @names_given)
 
   prove every i in 0..known.size {
     every j in 0..i { known[i].is_apart_from(known[j]) }
@@ -174,7 +174,8 @@ fn carry(take swell: Swell, link: Size?, time: Moment, gap: Duration, survey: Su
 
   if link is some(rank) {
     swell.see(Sighting { time, rank, peak: survey.peaks[rank] })
-  } else if survey.covers(swell.latest.peak) {
+    swell.spacing_ms = survey.spacing_at(survey.peaks[rank]) else 0
+  } else if swell.would_show_in(survey) {
     swell.miss(gap)
   }
 
@@ -182,14 +183,14 @@ fn carry(take swell: Swell, link: Size?, time: Moment, gap: Duration, survey: Su
 }
 
 // Makes a swell of each peak that isn't linked to one.
-fn newcomers(links: [Size?], time: Moment, found: [Peak], names_given: Int) -> List<Swell> {
+fn newcomers(links: [Size?], time: Moment, survey: Survey, names_given: Int) -> List<Swell> {
   require names_given >= 0
   claim every i, swell in result {
     swell.number == names_given + i + 1
       and swell.is_new()
       and swell.missed_seconds == 0
       and swell.latest.time == time
-      and is_one_of(swell.latest, found)
+      and is_one_of(swell.latest, survey.peaks)
       and not links.has(swell.latest.rank)
   }
 
@@ -197,16 +198,17 @@ fn newcomers(links: [Size?], time: Moment, found: [Peak], names_given: Int) -> L
     every j in 0..i { result[j].latest.rank < result[i].latest.rank }
   }
 
-  claim every rank, peak in found {
+  claim every rank, peak in survey.peaks {
     links.has(rank) or any swell in result { swell.latest == Sighting { time, rank, peak } }
   }
 
   var fresh = List<Swell>()
-  for rank, peak in found {
+  for rank, peak in survey.peaks {
     if links.has(rank) { continue }
     fresh.push(Swell {
       number: names_given + fresh.size + 1,
       latest: Sighting { time, rank, peak },
+      spacing_ms: survey.spacing_at(peak) else 0,
     })
   }
 

@@ -5,11 +5,11 @@ import ./storms
 
 fn peak(period_ms: Int, direction: Int) -> Peak { Peak { period_ms, direction, height_mm: 1000 } }
 
-fn reading(hours: Int, found: [Peak]) -> Reading {
-  Reading {
-    time: hour(hours),
-    survey: Survey { peaks: found, shortest_ms: 4000, longest_ms: 25_000 },
-  }
+// A row for each second from 4 to 25.
+const all_rows = List<Size>.filled_by(22, index => 4000 + 1000 * index)
+
+fn reading(hours: Int, found: [Peak], rows_ms: [Size] = all_rows) -> Reading {
+  Reading { time: hour(hours), survey: Survey { peaks: found, rows_ms } }
 }
 
 fn Tracker.feed(edit self, hours: Int, found: [Peak]) {
@@ -75,12 +75,33 @@ test "a month of outages changes nothing, and the swell then goes on" {
 
 test "tables that leave out a swell's period don't end it" {
   var tracker = with_one_swell()
-  partial = Survey { peaks: [], shortest_ms: 4000, longest_ms: 12_000 }
+  rows_ms: List<Size> = each(
+    [4000, 8000, 12_000],
+    [15_001, 16_000, 17_000],
+    [20_000, 19_000, 7000, 6000, 5000],
+    [20_000, 16_000, 12_249],
+    [20_000, 15_100, 7000],
+  )
   for hours in 1..48 {
-    _ = tracker.observe(Reading { time: hour(hours), survey: partial })
+    expect tracker.observe(reading(hours, [], rows_ms)) == :followed
   }
 
   expect tracker.swells == with_one_swell().swells
+}
+
+test "a table that still has rows close to a swell's period counts toward its end" {
+  var tracker = with_one_swell()
+  rows_ms: List<Size> = each([20_000, 16_000, 12_250], [20_000, 15_000, 7000])
+  _ = tracker.observe(reading(3, [], rows_ms))
+  expect tracker.swells[0].missed_seconds == 3 * 3600
+}
+
+test "a buoy whose rows are always far apart still ends a swell" {
+  coarse: List<Size> = [20_000, 10_000, 5000]
+  var tracker = if each(true, false) { with_one_swell() } else { Tracker.new() }
+  _ = tracker.observe(reading(3, [peak(15_000, 290)], coarse))
+  for hours in [6, 9, 12] { _ = tracker.observe(reading(hours, [], coarse)) }
+  expect tracker.swells is [swell] and swell.has_ended()
 }
 
 test "a repeated or late reading changes nothing" {
