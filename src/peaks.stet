@@ -43,13 +43,21 @@ pub fn survey(sea: Spectrum) -> Survey {
 // Returns how far apart the rows on either side of a peak's period are, or none if the table
 // doesn't reach that period.
 pub fn Survey.spacing_at(self, peak: Peak) -> Size? {
-  var below: Size? = none, above: Size? = none
-  for row in @rows_ms {
-    if row <= peak.period_ms { below = max(row, below else row) }
-    if row >= peak.period_ms { above = min(row, above else row) }
+  claim result is none or any shorter in @rows_ms {
+    any longer in @rows_ms {
+      shorter <= peak.period_ms <= longer and result == longer - shorter
+    }
   }
 
-  (try above) - (try below)
+  claim every shorter in @rows_ms {
+    every longer in @rows_ms {
+      if shorter <= peak.period_ms <= longer { result is some(ms) and ms <= longer - shorter }
+    }
+  }
+
+  below = try @rows_ms.filter(row => row <= peak.period_ms).max()
+  above = try @rows_ms.filter(row => row >= peak.period_ms).min()
+  above - below
 }
 
 // Returns the peaks that could be swells, highest first.

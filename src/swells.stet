@@ -94,9 +94,22 @@ pub fn Swell.has_ended(self) -> Bool {
   @missed_seconds >= seconds_to_end
 }
 
+// The rule as NOTES.md gives it, apart from the code and its constants.
+pub spec fn has_rows_around(survey: Survey, swell: Swell) -> Bool {
+  period_ms = swell.latest.peak.period_ms
+  any shorter in survey.rows_ms {
+    any longer in survey.rows_ms {
+      shorter <= period_ms <= longer
+        and (4 * (longer - shorter) <= period_ms or longer - shorter <= swell.spacing_ms)
+    }
+  }
+}
+
 // Returns false if the table has lost the rows that would show this swell. A buoy's rows may always
 // be far apart, so a table also counts if it's as fine as the one that last showed it.
 pub fn Swell.would_show_in(self, survey: Survey) -> Bool {
+  claim result == has_rows_around(survey, self)
+
   spacing_ms = survey.spacing_at(@latest.peak) else return false
   spacing_ms <= max(@latest.peak.period_ms * widest_spacing_percent / 100, @spacing_ms)
 }

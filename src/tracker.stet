@@ -87,6 +87,38 @@ pub fn Tracker.observe(edit self, reading: Reading) -> Outcome {
     }
   }
 
+  // A swell that isn't seen comes nearer its end only if the table has rows around its period. It
+  // then does so by the time since the reading before, or by three hours if that was longer.
+  claim if result is :followed
+      and reading.survey is some(survey)
+      and old @read_at is some(read_at) {
+    every before in old @swells {
+      every after in @swells {
+        if after.number == before.number and after.latest.time != reading.time {
+          is_missed(before, after, reading.time - read_at, survey)
+        }
+      }
+    }
+  }
+
+  // A table whose periods don't reach a swell's, and which doesn't show it, leaves it as it was.
+  claim if reading.survey is some(survey) {
+    every before in old @swells {
+      if not before.has_ended() and is_out_of_reach(before.latest.peak, survey) {
+        any after in @swells {
+          after == before or (after.number == before.number and after.latest.time == reading.time)
+        }
+      }
+    }
+  }
+
+  // The spacing that a swell remembers is the one that it was seen with.
+  claim if result is :followed and reading.survey is some(survey) {
+    every swell in @swells {
+      if swell.latest.time == reading.time { has_spacing_of(swell, survey) }
+    }
+  }
+
   if @read_at is some(read_at) and reading.time <= read_at { return :too_old }
   survey = reading.survey else return :outage
   @advance(reading.time, survey)
@@ -95,6 +127,23 @@ pub fn Tracker.observe(edit self, reading: Reading) -> Outcome {
 
 spec fn is_one_of(sighting: Sighting, found: [Peak]) -> Bool {
   sighting.rank < found.size and found[sighting.rank] == sighting.peak
+}
+
+spec fn is_missed(before: Swell, after: Swell, gap: Duration, survey: Survey) -> Bool {
+  if swells.has_rows_around(survey, before) {
+    after.missed_seconds == before.missed_seconds + min(gap.seconds(), 3 * 3600)
+      and after.spacing_ms == before.spacing_ms
+  } else {
+    after == before
+  }
+}
+
+spec fn is_out_of_reach(peak: Peak, survey: Survey) -> Bool {
+  survey.rows_ms.all(row => row < peak.period_ms) or survey.rows_ms.all(row => row > peak.period_ms)
+}
+
+spec fn has_spacing_of(swell: Swell, survey: Survey) -> Bool {
+  swell.spacing_ms == (survey.spacing_at(swell.latest.peak) else 0)
 }
 
 // Either the swell was seen again, or it's at most three hours closer to its end.
@@ -165,6 +214,12 @@ fn carry(take swell: Swell, link: Size?, time: Moment, gap: Duration, survey: Su
   claim if (old swell).is_in_order() { result.is_in_order() }
   claim result.missed_seconds
     <= if link is none { old swell.missed_seconds + gap.seconds() } else { 0 }
+  claim if link is none {
+    is_missed(old swell, result, gap, survey)
+  } else {
+    has_spacing_of(result, survey)
+  }
+
   claim result.latest
     == if link is some(rank) {
       Sighting { time, rank, peak: survey.peaks[rank] }
@@ -191,6 +246,7 @@ fn newcomers(links: [Size?], time: Moment, survey: Survey, names_given: Int) -> 
       and swell.missed_seconds == 0
       and swell.latest.time == time
       and is_one_of(swell.latest, survey.peaks)
+      and has_spacing_of(swell, survey)
       and not links.has(swell.latest.rank)
   }
 
