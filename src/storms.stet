@@ -17,6 +17,7 @@ const least_explained = 0.7  // the share of the frequency's variance that the l
 
 // A link across a longer gap is too uncertain to draw a line through.
 const longest_gap = 72h
+const longest_run = 336h
 
 // Half of the way around the Earth.
 pub type DistanceKm = Int where 1 <= it <= 20_000
@@ -30,7 +31,7 @@ pub fn estimate(swell: Swell) -> Storm? {
   }
 
   history = swell.sightings()
-  sightings = history[end_of_last_gap(history)..]
+  sightings = history[start_of_run(history)..]
   if not shows_falling_period(sightings) { return none }
 
   line = fit_line(sightings)
@@ -53,9 +54,12 @@ pub fn Storm.arrival(self, frequency: F64) -> Moment {
   @time + travel_time
 }
 
-fn end_of_last_gap(sightings: [Sighting]) -> Size {
-  for index in reverse 1..sightings.size {
-    if sightings[index].time - sightings[index - 1].time > longest_gap { return index }
+// Returns the position of the first sighting that the line is drawn through.
+fn start_of_run(history: [Sighting]) -> Size {
+  for index in reverse 1..history.size {
+    before = history[index - 1].time
+    if history[index].time - before > longest_gap { return index }
+    if history[history.size - 1].time - before > longest_run { return index }
   }
 
   0

@@ -79,3 +79,21 @@ test "noise on a level period isn't taken for a storm" {
 
   expect mistakes == 0
 }
+
+test "the line is fitted to the last two weeks, and to nothing older" {
+  (age, is_used) = each((336, true), (337, false))
+  recent = from_storm(10_000, List<Int>.filled_by(7, index => 250 + 48 * index))
+  stray = swell_of([(538 - age, 16_000)]).latest
+  expect estimate(recent) is not none
+  expect (estimate(Swell { ..recent, earlier: [stray] + recent.earlier }) != estimate(recent))
+    == is_used
+}
+
+test "the line starts afresh after a gap of over three days" {
+  (gap, is_used) = each((72, true), (73, false))
+  recent = from_storm(10_000, List<Int>.filled_by(7, index => 250 + 12 * index))
+  stray = swell_of([(250 - gap, 16_000)]).latest
+  expect estimate(recent) is not none
+  expect (estimate(Swell { ..recent, earlier: [stray] + recent.earlier }) != estimate(recent))
+    == is_used
+}
