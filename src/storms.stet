@@ -26,13 +26,27 @@ pub data Storm { distance_km: DistanceKm, time: Moment }
 
 // Returns none until enough of the swell's sightings show its period falling steadily.
 pub fn estimate(swell: Swell) -> Storm? {
-  claim if result is not none {
-    any start in 0..swell.sightings().size { is_enough_evidence(swell.sightings()[start..]) }
+  // The sightings that have to be enough evidence are the very ones that the storm comes from.
+  claim any start in 0..swell.sightings().size {
+    is_latest_run(swell.sightings(), start)
+      and if is_enough_evidence(swell.sightings()[start..]) {
+        result == trace_back(swell.sightings()[start..])
+      } else {
+        result is none
+      }
   }
 
   history = swell.sightings()
-  sightings = history[start_of_run(history)..]
-  if not shows_falling_period(sightings) { return none }
+  run = history[start_of_run(history)..]
+  if shows_falling_period(run) { trace_back(run) } else { none }
+}
+
+// Returns none if the sightings aren't near a line that leads back to a storm on Earth.
+fn trace_back(sightings: [Sighting]) -> Storm? {
+  proved require is_enough_evidence(sightings)
+
+  // A storm blew before its waves arrived.
+  claim if result is some(storm) { storm.time <= sightings[0].time }
 
   line = fit_line(sightings)
   if not (line.slope > 0.0 and line.explained >= least_explained) { return none }
@@ -56,6 +70,8 @@ pub fn Storm.arrival(self, frequency: F64) -> Moment {
 
 // Returns the position of the first sighting that the line is drawn through.
 fn start_of_run(history: [Sighting]) -> Size {
+  claim history.is_empty() or is_latest_run(history, result)
+
   for index in reverse 1..history.size {
     before = history[index - 1].time
     if history[index].time - before > longest_gap { return index }
@@ -63,6 +79,21 @@ fn start_of_run(history: [Sighting]) -> Size {
   }
 
   0
+}
+
+// From `start` on, the history has no gap of over three days and is within two weeks of its end. No
+// earlier start would do.
+spec fn is_latest_run(history: [Sighting], start: Int) -> Bool {
+  0 <= start < history.size
+    and (every i in start + 1..history.size { reaches_back(history, i) })
+    and (start == 0 or not reaches_back(history, start))
+}
+
+spec fn reaches_back(history: [Sighting], i: Int) -> Bool {
+  require 0 < i < history.size
+
+  history[i].time - history[i - 1].time <= 72h
+    and history[history.size - 1].time - history[i - 1].time <= 336h
 }
 
 // The rule as README.md gives it, apart from the code and its constants.

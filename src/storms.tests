@@ -97,3 +97,26 @@ test "the line starts afresh after a gap of over three days" {
   expect (estimate(Swell { ..recent, earlier: [stray] + recent.earlier }) != estimate(recent))
     == is_used
 }
+
+type Kilometers = Int where 1000 <= it <= 19_000
+type Steps = List<Step> where 5 <= it.size <= 30
+type Step = Int where 3 <= it <= 8
+
+// The waves are first seen at about 20 s, and then after each of these numbers of hours.
+test "any storm is traced back from exact periods" (kilometers: Kilometers, steps: Steps) {
+  var hours: List<Int> = [kilometers / 56]
+  for step in steps {
+    next = hours[hours.size - 1] + step
+    if ocean.arriving_period(F64(kilometers), F64(next)) >= 6.0 { hours.push(next) }
+  }
+
+  storm = estimate(from_storm(kilometers, hours)) else panic("there's enough to go on")
+  expect (storm.distance_km - kilometers).abs() <= kilometers / 200
+  expect (storm.time - hour(0)).abs() < 1h
+}
+
+test "the line has to explain 70% of the variance" {
+  // It explains 70.5% of the first and 69.3% of the second.
+  expect estimate(spaced(3, [15_000, 14_500, 14_000, 14_810, 13_500, 13_000])) is not none
+  expect estimate(spaced(3, [15_000, 14_500, 14_000, 14_840, 13_500, 13_000])) is none
+}
