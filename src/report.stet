@@ -10,9 +10,16 @@ import ./tracker { Outcome, Tracker }
 import ./wording
 
 // Says what came of the table for this time, which `memory` has just observed.
-pub fn outcome(memory: Tracker, taken_at: Moment, result: Outcome, coast: [Beach]) -> Text {
+pub fn outcome(memory: Tracker, taken_at: Moment, status: Outcome, coast: [Beach]) -> Text {
+  // A table that wasn't followed gets a line that says nothing of any swell.
+  claim result == match status {
+    :followed => latest_reading(memory, coast)
+    :outage => "The buoy was down at {wording.moment(taken_at)}, so nothing has changed.\n"
+    :too_old => "Skipped the table of {wording.moment(taken_at)}, which is no newer than the latest reading.\n"
+  }
+
   when = wording.moment(taken_at)
-  match result {
+  match status {
     :followed => latest_reading(memory, coast)
     :outage => "The buoy was down at {when}, so nothing has changed.\n"
     :too_old => "Skipped the table of {when}, which is no newer than the latest reading.\n"
@@ -20,6 +27,19 @@ pub fn outcome(memory: Tracker, taken_at: Moment, result: Outcome, coast: [Beach
 }
 
 pub fn latest_reading(memory: Tracker, coast: [Beach]) -> Text {
+  // Below the heading there's one paragraph for each swell, and nothing else.
+  claim if memory.read_at is some(read_at) {
+    result
+      == "Reading of {wording.moment(read_at)}\n".bytes
+        + if memory.swells.is_empty() {
+          "No swells.\n".bytes
+        } else {
+          memory.swells.flat_map(swell => "\n{paragraph(swell, read_at, coast)}".bytes)
+        }
+  } else {
+    result == "No readings yet.\n"
+  }
+
   read_at = memory.read_at else return "No readings yet.\n"
   var text = "Reading of {wording.moment(read_at)}\n"
   if memory.swells.is_empty() { text += "No swells.\n" }
@@ -28,6 +48,26 @@ pub fn latest_reading(memory: Tracker, coast: [Beach]) -> Text {
 }
 
 fn paragraph(swell: Swell, read_at: Moment, coast: [Beach]) -> Text {
+  proved require swell.latest.time <= read_at
+  proved require swell.missed_seconds <= (read_at - swell.latest.time).seconds()
+
+  // A swell is said to have ended exactly when a working buoy has missed it for nine hours.
+  claim result.starts_with("{swells.name(swell.number)} has ended")
+    == (swell.missed_seconds >= 9 * 3600)
+
+  // Only storm_lines is given the swell's history, so no other part can tell of its storm.
+  claim if swell.latest.time == read_at {
+    result
+      == "{swells.name(swell.number)} is {outlook.trend(swell).name}: {measurements(swell.latest.peak)}\n"
+        + storm_lines(swell, outlook.trend(swell))
+        + beach_line(swell.latest.peak, coast)
+  } else {
+    ["has ended", "is missing"].any(
+      news => result
+        == "{swells.name(swell.number)} {news}: last seen {wording.moment(swell.latest.time)}\n"
+    )
+  }
+
   name = swells.name(swell.number)
   if swell.latest.time < read_at {
     news = if swell.has_ended() { "has ended" } else { "is missing" }
@@ -49,6 +89,15 @@ fn beach_line(peak: Peak, coast: [Beach]) -> Text {
 }
 
 fn storm_lines(swell: Swell, trend: Trend) -> Text {
+  // A distance is printed exactly when there's an estimate, and it's that estimate's.
+  claim if storms.estimate(swell) is some(storm) {
+    result
+      == "  Storm:   about {wording.distance(storm.distance_km)} away, on {time.date(storm.time)}\n"
+        + "  Fades:   {forecast(outlook.fade(swell, storm), trend, swell.latest.time)}\n"
+  } else {
+    result == "  Storm:   unknown until enough readings show the period falling\n"
+  }
+
   storm = storms.estimate(swell)
     else return "  Storm:   unknown until enough readings show the period falling\n"
   "  Storm:   about {wording.distance(storm.distance_km)} away, on {time.date(storm.time)}\n"
