@@ -13,6 +13,20 @@ import ./wording
 // One mistyped year would make every later table too old. This allows for a wrong time zone.
 const furthest_ahead = 24h
 
+// All that's printed is the report on the state file, or else on the readings that were just saved.
+claim before io.write_stdout(bytes) {
+  (last follow returned text and bytes == text.bytes)
+    or (last report.latest_reading(memory, _) returned text
+      and bytes == text.bytes
+      and last load_state returned memory)
+}
+
+claim never uses Stdout except [io.write_stdout, cli.read, cli.report]
+
+// Only `follow` changes a file, and never once a table or the list of beaches has been refused.
+claim never uses files except [files.read, follow]
+claim before follow(_, _, _) { load_reading never failed and load_beaches never failed }
+
 // Follows ocean swells from one buoy reading to the next.
 data Options {
   state: cli.File?,    // where the swells are remembered (default: swells.json)
@@ -74,20 +88,38 @@ fn load_state(state: Path) -> Tracker {
   decode_state(saved)
 }
 
-// Takes the readings in order of time, saves the result, and returns a report for each.
+// Adds the readings to the state file, and returns their reports.
 fn follow(state: Path, readings: [Reading], coast: [Beach]) -> Text {
-  var reports = List<Text>()
+  claim never uses files except [io.update]
+  claim if succeeds {
+    io.update returned _ and last catch_up returned text and result == text
+  }
+
+  var reports = ""
   io.update(state, contents => {
     var memory = if contents is some(saved) { decode_state(saved) } else { Tracker.new() }
-    reports.clear()  // This closure runs again if the file changes meanwhile.
-    for reading in readings.sorted_by(reading => reading.time) {
-      outcome = memory.observe(reading)
-      reports.push(report.outcome(memory, reading.time, outcome, coast))
-    }
-
+    reports = catch_up(edit memory, readings, coast)
     "{json.encode(memory)}\n".into_bytes()
   }) catch io.Error(e) {
     fail Failure.bad_state(e.unquoted())
+  }
+
+  reports
+}
+
+// Takes the readings in order of time, and returns a report for each.
+fn catch_up(edit memory: Tracker, readings: [Reading], coast: [Beach]) -> Text {
+  claim Tracker.observe.calls.size == readings.size
+  claim report.outcome.calls.size == readings.size
+  claim result == report.outcome.calls.map(call => call.result else "").join("\n")
+  claim before report.outcome(_, _, status, _) { last Tracker.observe returned status }
+
+  var reports = List<Text>()
+  for reading in readings.sorted_by(reading => reading.time) {
+    invariant reports == report.outcome.calls.map(call => call.result else "")
+
+    outcome = memory.observe(reading)
+    reports.push(report.outcome(memory, reading.time, outcome, coast))
   }
 
   reports.join("\n")
