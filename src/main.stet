@@ -79,6 +79,14 @@ fn decode_state(saved: [u8]) -> Tracker {
   }
 }
 
+fn encode_state(memory: Tracker) -> List<u8> { "{json.encode(memory)}\n".into_bytes() }
+
+// Whatever is saved passes the next run's checks, and is read as it was.
+pub proof fn state_reads_back(memory: Tracker) {
+  claim decode_state(encode_state(memory)) == memory
+  prove json.is_lossless<Tracker>()
+}
+
 fn load_state(state: Path) -> Tracker {
   saved = io.read(state) catch e {
     if e.reason is :missing { return Tracker.new() }
@@ -99,7 +107,7 @@ fn follow(state: Path, readings: [Reading], coast: [Beach]) -> Text {
   io.update(state, contents => {
     var memory = if contents is some(saved) { decode_state(saved) } else { Tracker.new() }
     reports = catch_up(edit memory, readings, coast)
-    "{json.encode(memory)}\n".into_bytes()
+    encode_state(memory)
   }) catch io.Error(e) {
     fail Failure.bad_state(e.unquoted())
   }

@@ -42,6 +42,15 @@ pub type Tracker {
     every j in 0..i { not @swells[i].shares_a_peak_with(@swells[j]) }
   }
 
+  // No method, including one that's added later, takes back a name or brings a retired one back.
+  claim every method {
+    @names_given >= old @names_given and every after in @swells {
+      after.number > old @names_given or any before in old @swells {
+        before.number == after.number and (not before.has_ended() or after == before)
+      }
+    }
+  }
+
 pub Tracker is Json { is_saved = true }
 
 pub fn Tracker.new() -> Tracker { Tracker { read_at: none, names_given: 0, swells: [] } }
