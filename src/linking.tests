@@ -14,6 +14,11 @@ test "a peak is linked if it's close in both direction and period" {
     == [none]
 }
 
+test "a peak's frequency may be 15% below its swell's" {
+  expect link([swell(17_000, 290)], hour(1), [peak(19_990, 290)]) == [0]
+  expect link([swell(17_000, 290)], hour(1), [peak(20_010, 290)]) == [none]
+}
+
 test "after an outage, the period may have fallen further, but not risen" {
   known = [swell(15_000, 290)]
   hours = each(48, 24 * 365)

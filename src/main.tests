@@ -134,6 +134,27 @@ test "a repeated, late, bad or future table leaves the state as it was" with sce
   })
 }
 
+test "a table may be up to a day ahead of the clock" with scenarios {
+  (ahead, exit_code) = each((24h - 1m, 0), (24h + 1m, 2))
+  with_tool(() => {
+    write_file("x.csv", small_table.replace("2024-01-09T06:00:00Z", "{Clock.now() + ahead}"))
+    expect Int(run_command("read x.csv").exit_code) == exit_code
+  })
+}
+
+test "a state file or a list of beaches that can't be read isn't taken to be missing"
+    with scenarios {
+  (name, exit_code) = each(("swells.json", 1), ("beaches.csv", 2))
+  with_tool(() => {
+    write_file("{name}/inside", "")
+    for command in ["read small.csv", "show"] {
+      result = run_command(command)
+      expect Int(result.exit_code) == exit_code and result.stdout == ""
+      expect result.stderr.starts_with("swells: {name}: ")
+    }
+  })
+}
+
 test "a table that comes in after its outage was reported is still taken" with scenarios {
   with_tool(() => {
     write_file("down.csv", small_table.replace("0.25", "MM"))

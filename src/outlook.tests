@@ -25,6 +25,12 @@ test "a second reading gives a trend, however soon or late it comes" {
   expect trend(swell_of(step, [1000, 800])) == :fading
 }
 
+test "a change is notable once it's a tenth" {
+  expect trend(swell_of(3, [1000, 1101])) == :building
+  expect trend(swell_of(3, [1101, 1000])) == :fading
+  expect trend(swell_of(3, each([1000, 1099], [1099, 1000]))) == :steady
+}
+
 test "the latest notable change decides" {
   expect trend(swell_of(3, [1000, 1400, 1800, 1500])) == :fading
   expect trend(swell_of(3, [1800, 1400, 1000, 1200])) == :building

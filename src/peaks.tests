@@ -59,6 +59,12 @@ test "one empty row separates two peaks, and a flat top is one peak" {
   expect separate(sea_of(text.replace("16,0,0,0,0", "16,0,0,0,0.1"))).size == 1
 }
 
+test "two hills are one unless the dip between them is below 65% of the lower" {
+  (dip, count) = each((0.64, 2), (0.66, 1))
+  levels = [2.0, dip, 1.0].flat_map(level => List.filled(4, level))
+  expect Set.of(label_hills(Grid { bands: 3, directions: 4 }, levels)).size == count
+}
+
 test "smoothing doesn't bury a small peak that a deep dip sets apart from a large one" {
   text = "time,2024-01-09T06:00:00Z\nperiod,0,90,180,270\n" + each(
     "18,0,0,0,0.01\n16,0,0,0,0.001\n14,0,0,0,0.5\n",

@@ -55,6 +55,15 @@ test "a table that's empty, too short or impossibly rough is refused" {
   }
 }
 
+test "a sea may be up to 30 m high, and a period from 0.1 to 1,000 s" {
+  // These densities make seas of 29.9 and 30.1 m.
+  expect parse(heading + rows.replace("0.25", "8.3")) succeeds
+  expect parse(heading + rows.replace("0.25", "8.4")) fails BadTable { line: none, .. }
+
+  expect parse(heading + rows + "0.1,0,0,0,0\n1000,0,0,0,0\n") succeeds
+  expect parse(heading + rows + "{each("0.099", "1001")},0,0,0,0\n") fails BadTable { line: 6, .. }
+}
+
 test "a damaged table is read or refused, and never crashes" (position: u8, new_byte: u8?) {
   var input = copy (heading + rows).bytes
   index = Int(position) % input.size

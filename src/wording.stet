@@ -20,4 +20,5 @@ pub fn moment(at: Moment) -> Text {
 
 expect meters(1_960) == "2.0 m" and seconds(15_340) == "15.3 s" and direction(290) == "WNW (290°)"
 expect distance(7_950) == "8,000 km" and distance(7_949) == "7,900 km"
+expect distance(1) == "100 km" and distance(20_000) == "20,000 km"
 expect moment(Moment.from_seconds(3_959)) == "1970-01-01 01:05 UTC"
