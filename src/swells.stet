@@ -44,7 +44,13 @@ pub proof fn names_differ(a: Number, b: Number) {
   claim name(a) != name(b)
 }
 
-pub fn Swell.sightings(self) -> List<Sighting> { @earlier + [@latest] }
+pub fn Swell.sightings(self) -> List<Sighting> {
+  // A storm's evidence is counted in these, so none may be repeated or made up.
+  claim result.size == @earlier.size + 1 and result[..@earlier.size] == @earlier
+  claim result.last() == @latest
+
+  @earlier + [@latest]
+}
 
 // Each sighting is later than the one before, so no reading is counted twice.
 pub spec fn Swell.is_in_order(self) -> Bool {
@@ -64,7 +70,8 @@ proof fn all_in_order(run: [Sighting]) {
 }
 
 pub spec fn Swell.has_peak(self, sighting: Sighting) -> Bool {
-  @latest.is_same_peak(sighting) or any past in @earlier { past.is_same_peak(sighting) }
+  (@latest.time == sighting.time and @latest.rank == sighting.rank)
+    or any past in @earlier { past.time == sighting.time and past.rank == sighting.rank }
 }
 
 pub spec fn Swell.is_apart_from(self, other: Swell) -> Bool {
