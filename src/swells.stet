@@ -88,7 +88,6 @@ pub fn Swell.shares_a_peak_with(self, other: Swell) -> Bool {
 fn Swell.finds_peak(self, sighting: Sighting) -> Bool {
   claim if @is_in_order() { result == @has_peak(sighting) }
 
-  proof all_in_order(@earlier)
   index = @earlier.partition_point(past => past.time < sighting.time)
   (if index < @earlier.size { @earlier[index] } else { @latest }).is_same_peak(sighting)
 }
