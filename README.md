@@ -61,25 +61,48 @@ These come from beaches.csv if there is one, or from the file that `--beaches` n
 come from, or 60 if it's left out. The beach that faces a swell most directly is listed first.
 
 ## What's proved
-These hold once a table has been separated into peaks:
-- Every peak goes to a swell, and no two swells have the same peak.
+These hold once a table has been separated into peaks and the periods of its rows:
+- Every peak goes to a swell, and every new sighting is one of that reading's peaks. No two swells
+  have the same peak, now or earlier, and a swell has at most one sighting from each reading.
 - A swell stays in the list, under the same name, until it has ended.
 - A new swell gets a name that was never given before, and an ended one never comes back.
 - An outage changes nothing, and nor does a table that's no newer than the latest reading.
 - A swell ends only after nine hours unseen. A reading counts for at most three of them, however
   long the gap before it, so it takes at least three readings from a working buoy.
-- A storm is estimated only from six or more readings of the swell over twelve hours or more, in
-  which the period fell at least four times, and by at least half a second in all.
+- A table that doesn't reach a swell's last period, or has no rows close around it (see NOTES.md),
+  leaves it no nearer its end. Any other that doesn't show it counts for the time since the reading
+  before, up to those three hours, and nine hours of that do end it.
+- A storm is worked out only from the swell's latest run of readings, which goes back at most two
+  weeks and has no gap of over three days. That run has six or more readings over twelve hours or
+  more, in which the period fell at least four times, and by at least half a second in all. The
+  storm is dated no later than the first of them.
 - The beaches found for a swell are exactly those whose window it's in.
+
+And of what's printed and saved:
+- A report has one paragraph for each swell. It begins with the name and "has ended" exactly when
+  the swell has ended by the rules above. For a swell in that reading, the storm's line gives a
+  distance exactly when there's an estimate, and otherwise says that it's unknown.
+- Apart from help, nothing else goes to standard output but a line for each outage or skipped table.
+  `read` prints only after it has saved, and saves nothing if a table or the beach list was refused.
+- The text that's saved for a state passes the next run's checks, and is read back as that state.
+
+The claims about results are for calls that return. It isn't proved that the program never panics.
+
+## What's checked on each run
+The state file is refused if it has a repeated name, a name that it doesn't count as given, a peak
+that's anywhere in two swells' histories, a history that runs backward or repeats a reading, a
+sighting after the latest reading, or a missing time that's negative or longer than the swell has
+been unseen. A peak is known by its reading's time and its rank there, so an edit that gives a copy
+another rank isn't noticed. Nor is an older state file that's put back.
 
 ## What's only tested
 - Reading a table, telling that it's an outage, separating its peaks, and choosing the right swell
   for each.
-- That a swell that's gone does end, and that a storm is estimated when there's enough to go on.
-- The storm's distance and date, the trend, the time of fading and the report's text. In a simulated
-  sea with noise and an outage, a swell past its peak gives its storm to within 10% and 18 hours.
-  Nothing has been compared with a real buoy's data.
-- That bad input, a crash, a failing disk or two runs at once can't spoil the state file.
-
-Each time that the state file is read, it's checked for repeated names, a peak that's anywhere in two
-swells' histories, a history that's out of order or repeats a reading, and an impossible missing time.
+- The line that's fitted to a run, so the storm's distance and date, and whether a run with enough
+  readings gives a storm at all. In a simulated sea with noise and an outage, a swell past its peak
+  gives its storm to within 10% and 18 hours. Nothing has been compared with a real buoy's data.
+- The trend, the time of fading, the line of beaches, and how numbers and times are rounded and
+  written.
+- That `read` starts from the saved state, takes the tables in order, and saves the state that it
+  last reported on.
+- That a crash, a failing disk or two runs at once can't spoil the state file.
