@@ -83,7 +83,8 @@ And of what's printed and saved:
   the swell has ended by the rules above. For a swell in that reading, the storm's line gives a
   distance exactly when there's an estimate, and otherwise says that it's unknown.
 - Apart from help, nothing else goes to standard output but a line for each outage or skipped table.
-  `read` prints only after it has saved, and saves nothing if a table or the beach list was refused.
+- Reports on new tables are printed only after the state file has been updated. It's never updated
+  once a table or the beach list has been refused.
 - The text that's saved for a state passes the next run's checks, and is read back as that state.
 
 The claims about results are for calls that return. It isn't proved that the program never panics.

@@ -179,6 +179,7 @@ fn Tracker.advance(edit self, time: Moment, survey: Survey) {
   carried = List.filled_by(known.size, i => carry(known[i], links[i], time, gap, survey))
   fresh = newcomers(links, time, survey, @names_given)
 
+  // No two share a peak, whether both were carried over, one is new or both are.
   prove every i in 0..known.size {
     every j in 0..i { known[i].is_apart_from(known[j]) }
   }
