@@ -52,6 +52,16 @@ pub fn table_text(hours: Int, sea: [Waves], noise: F64 = 0.0, seed: Int = 0) -> 
   text
 }
 
+// Returns a table as it would be if it had lost its rows for these periods, in seconds.
+pub fn without_rows(text: Str, shortest: F64, longest: F64) -> Text {
+  text.lines()
+    .filter(
+      line => not (line.cut(',').0.to_float() is some(period) and shortest <= period <= longest)
+    )
+    .map(line => "{line}\n")
+    .join("")
+}
+
 fn Waves.density(self, frequency: F64, direction: F64) -> F64 {
   turn = (direction - @direction + 180.0).floor_mod(360.0) - 180.0
   (@height / 4.0).powi(2) * bell(frequency - 1.0 / @period, @width) * bell(turn, 15.0)

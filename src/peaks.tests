@@ -119,3 +119,12 @@ test "every cell's energy is counted in exactly one peak" (levels: [[Level; 6]; 
   for peak in separate(sea) { squares += (F64(peak.height_mm) / 1000.0).powi(2) }
   expect (squares.sqrt() - sea.height()).abs() < 0.002
 }
+
+test "lost rows don't make the swell beside them higher, or join it to the one beyond them" {
+  long = Waves { period: 20.0, direction: 290.0, height: 1.0, width: 0.002 }
+  short = Waves { period: 7.7, direction: 290.0, height: 0.8, width: 0.006 }
+  sea: List<Waves> = each([long], [long, short])
+  found = separate(sea_of(ocean.without_rows(ocean.table_text(0, sea), 9.0, 18.0)))
+  expect found.size == sea.size
+  for index, waves in sea { expect found[index].matches(waves) }
+}
