@@ -128,3 +128,14 @@ test "lost rows don't make the swell beside them higher, or join it to the one b
   expect found.size == sea.size
   for index, waves in sea { expect found[index].matches(waves) }
 }
+
+type Tenths = Int where 60 <= it <= 280
+
+// A swell can lie just beside a few lost rows, which are then taken to be as high as it is.
+test "losing rows never makes a sea much higher" (period: Tenths, one_end: Tenths, other: Tenths) {
+  whole = ocean.table_text(0, [Waves { ..northwest, period: F64(period) / 10.0 }])
+  shortest = F64(min(one_end, other)) / 10.0
+  longest = F64(max(one_end, other)) / 10.0
+  damaged = sea_of(ocean.without_rows(whole, shortest, longest))
+  for peak in separate(damaged) { expect F64(peak.height_mm) < 1300.0 * northwest.height }
+}
