@@ -24,6 +24,8 @@
 - A peak is a swell only if its period is 6 to 30 s and it's at least 0.1 m high.
 - Two peaks count as one unless the energy between them dips below 65% of the lower one. So swells
   that arrive with much the same period and direction are followed as one, with a blended storm.
+- A table has a gap where one row's period is over a quarter longer than the next, if that step is
+  also over three times one beside it. No peak reaches across a gap, and no energy is counted in it.
 - A peak can continue a swell if it's within 30° and 15% in frequency of where that's expected. The
   allowance for a falling period grows with the time since the swell was seen.
 - No outage is too long for a name to survive. If a swell's storm wasn't yet known, a similar peak

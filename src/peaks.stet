@@ -60,15 +60,19 @@ pub fn Survey.spacing_at(self, peak: Peak) -> Size? {
   above - below
 }
 
-// Returns the peaks that could be swells, highest first.
+// Returns the peaks that could be swells, highest first. No hill reaches across a gap.
 fn separate(sea: Spectrum) -> List<Peak> {
+  sea.stretches().flat_map(stretch => peaks_in(stretch)).sorted_by(peak => -peak.height_mm)
+}
+
+fn peaks_in(sea: Spectrum) -> List<Peak> {
   grid = Grid { bands: sea.bands.size, directions: sea.directions.size }
   var sums_by_hill = Map<Size, HillSums>()
   for cell, hill in label_hills(grid, smoothed_levels(grid, sea)) {
     sums_by_hill.get_or_insert(hill, HillSums {}).add(sea, grid.band(cell), grid.direction(cell))
   }
 
-  sums_by_hill.values().filter_map(sums => sums.peak()).sorted_by(peak => -peak.height_mm)
+  sums_by_hill.values().filter_map(sums => sums.peak())
 }
 
 // Numbers a spectrum's cells, one band after another.

@@ -1,6 +1,7 @@
 // Reads a buoy's table of wave energy by period and direction. README.md describes the format.
 import csv
 import time
+import ./gaps
 
 // No buoy has measured a sea of even 20 m. A table that adds up to more than this is in the wrong
 // units, or has a filler such as 999 in place of a measurement.
@@ -62,6 +63,13 @@ pub fn Spectrum.height(self) -> F64 {
   }
 
   height_of(energy)
+}
+
+// Returns the parts of the table that lie between its gaps.
+pub fn Spectrum.stretches(self) -> List<Spectrum> {
+  gaps.stretches(@bands.map(band => band.frequency)).map(stretch => {
+    Spectrum { directions: @directions, bands: @bands[stretch.start..stretch.end] }
+  })
 }
 
 fn Row.error(self, problem: Str) -> BadTable { BadTable { line: @line, problem } }
@@ -161,19 +169,28 @@ fn number_between(cell: Str, low: F64, high: F64) -> F64? {
 fn assemble(directions: [F64], periods: [PeriodRow]) -> Spectrum? {
   columns =
     List.filled_by(directions.size, column => column).sorted_by(column => directions[column])
+  widths = band_widths(periods.map(period => period.frequency))
   var bands = List<Band>()
   for index, period in periods {
     var densities = List<F64>()
     for column in columns { densities.push(try period.densities[column]) }
-    bands.push(Band { frequency: period.frequency, width: band_width(periods, index), densities })
+    bands.push(Band { frequency: period.frequency, width: widths[index], densities })
   }
 
   Spectrum { directions: columns.map(column => directions[column]), bands }
 }
 
-// A band reaches halfway to each neighbor. The first and the last reach as far out as they do in.
-fn band_width(periods: [PeriodRow], index: Int) -> F64 {
-  below = max(index - 1, 0)
-  above = min(index + 1, periods.size - 1)
-  (periods[above].frequency - periods[below].frequency) / F64(above - below)
+// A band reaches halfway to each neighbor. At a gap or the end of the table, it reaches as far out
+// as it does in, and one that has no neighbor is as fine as the table's finest.
+fn band_widths(frequencies: [F64]) -> List<F64> {
+  gaps.stretches(frequencies).flat_map(stretch => {
+    rows = frequencies[stretch.start..stretch.end]
+    List.filled_by(rows.size, index => {
+      if rows is [only] { return only * gaps.finest_step(frequencies) }
+
+      below = max(index - 1, 0)
+      above = min(index + 1, rows.size - 1)
+      (rows[above] - rows[below]) / F64(above - below)
+    })
+  })
 }

@@ -70,3 +70,14 @@ test "a damaged table is read or refused, and never crashes" (position: u8, new_
   if new_byte is some(byte) { input[index] = byte } else { input.truncate(index) }
   _ = parse(input.utf8_lossy()) catch _ {}
 }
+
+test "a row beside a gap is no wider than it would be at the end of the table" {
+  near = "20,0,0,0,0\n19,0,0,0,0.25\n"
+  sea = spectrum_of(heading + near + each("7,0,0,0,0\n", "7,0,0,0,0\n6,0,0,0,0\n"))
+  expect sea.bands[1].width.is_near(1.0 / 19.0 - 1.0 / 20.0, 1e-9)
+}
+
+test "a row with a gap on each side is as fine as the finest rows" {
+  sea = spectrum_of(heading + [20, 19, 12, 6, 5].map(period => "{period},0,0,0,0.1\n").join(""))
+  expect sea.bands[2].width.is_near(1.0 / 12.0 * (20.0 / 19.0).ln(), 1e-9)
+}
