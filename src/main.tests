@@ -326,3 +326,18 @@ test "if the report is lost, the reading is still kept" with scenarios {
     expect run_command("show").stdout.contains("Ada-1 is new")
   })
 }
+
+test "tables that are cut short don't end a swell whose period fell during an outage"
+    with scenarios {
+  with_tool(() => {
+    for hours in [72, 75, 78, 81, 84, 87, 135, 138, 141, 144] {
+      period = ocean.arriving_period(4000.0, F64(hours))
+      text = ocean.table_text(hours, [ocean.Waves { period, direction: 290.0, height: 1.5 }])
+      is_cut_short = 135 <= hours <= 141
+      write_file("table.csv", if is_cut_short { ocean.without_rows(text, 0.0, 14.0) } else { text })
+      report = run_command("read table.csv").stdout
+      expect report.contains(if is_cut_short { "Ada-1 is missing" } else { "Ada-1 is" })
+      expect not report.contains("Bruno-2")
+    }
+  })
+}
