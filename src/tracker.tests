@@ -156,3 +156,34 @@ test "three gales keep a name each through noise and an outage, and are traced b
 
   expect traced.size == 3 and Set.of(numbers.values()).size == 3
 }
+
+type Kilometers = Int where 2000 <= it <= 12_000
+type Count = Int where 1 <= it <= 8
+type Percent = Int where 0 <= it <= 100
+
+// The swell is there throughout, and its period falls from 20 to 10 s.
+test "no loss of rows ends a swell that's still there" (
+  kilometers: Kilometers,
+  whole_tables: Count,
+  outage: Percent,
+  shortest_lost: Percent,
+  longest_lost: Percent,
+) {
+  first = kilometers / 56
+  outage_end = first + first * outage / 150
+  var tracker = Tracker.new()
+  for hours in first..2 * first by 3 {
+    is_whole = hours < first + 3 * whole_tables
+    if not is_whole and hours < outage_end { continue }
+
+    period_ms = (1000.0 * ocean.arriving_period(F64(kilometers), F64(hours))).to_int()
+      else panic("a period is finite")
+    shortest_ms = 4000 + 60 * shortest_lost
+    longest_ms = 14_000 + 50 * longest_lost
+    rows_ms = all_rows.filter(row => is_whole or not shortest_ms <= row <= longest_ms)
+    is_shown = is_whole or period_ms >= longest_ms + 1000
+    found: List<Peak> = if is_shown { [peak(period_ms, 290)] } else { [] }
+    _ = tracker.observe(reading(hours, found, rows_ms))
+    expect tracker.swells is [swell] and swell.number == 1 and not swell.has_ended()
+  }
+}
