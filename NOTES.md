@@ -32,8 +32,11 @@
   gets its name even weeks later.
 - A table counts toward a swell's end only if it has rows on both sides of the swell's last period,
   or one right on it. They can be at most a quarter of that period apart, or else as far apart as in
-  the table that last showed it. If a buoy loses such rows for good, the swell stays "missing".
-- A swell from a state file that doesn't record that spacing gets only the quarter, until it's seen.
+  the table that last showed it. The rows also have to go on without a gap to the shortest period
+  that the swell may have fallen to, or else as far as in any table that showed it. If a buoy loses
+  such rows for good, the swell stays "missing".
+- A swell from a state file that doesn't record those rows needs just the two that are within a
+  quarter, until it's seen.
 - A swell is "new" in its first reading only, and is reported as ended just once.
 - A swell is building or fading if its three-hour mean height differs by a tenth from one in the last
   day. The most recent such difference decides.

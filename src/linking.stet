@@ -56,6 +56,28 @@ fn choose_owners(known: [Swell], time: Moment, found: [Peak]) -> List<Int?> {
   })
 }
 
+// Returns the shortest period that a swell may have fallen to by this time.
+pub fn fallen_period_ms(swell: Swell, time: Moment) -> Int {
+  frequency = swell.latest.peak.frequency() + rise_by(swell, time).most
+  period_ms = (1000.0 / frequency).to_int() else panic("a frequency only rises")
+  max(period_ms, peaks.shortest_period_ms)
+}
+
+// How far a swell's frequency has risen since it was seen, in Hz.
+type Rise { least: F64, likeliest: F64, most: F64 }
+
+fn rise_by(swell: Swell, time: Moment) -> Rise {
+  seconds = (time - swell.latest.time).float_seconds()
+  if storms.estimate(swell) is some(storm) {
+    likeliest = storm.frequency_rise() * seconds
+    leeway = likeliest * rise_tolerance
+    Rise { least: likeliest - leeway, likeliest, most: likeliest + leeway }
+  } else {
+    most = min(fastest_rise * seconds, largest_rise * swell.latest.peak.frequency())
+    Rise { least: 0.0, likeliest: 0.0, most }
+  }
+}
+
 // Where a swell should be by now. The frequencies are in Hz.
 type Expectation {
   direction: compass.Bearing,
@@ -66,21 +88,14 @@ type Expectation {
 }
 
 fn expectation(swell: Swell, time: Moment) -> Expectation {
-  seconds = (time - swell.latest.time).float_seconds()
   frequency = swell.latest.peak.frequency()
-  (least, likeliest, most) = if storms.estimate(swell) is some(storm) {
-    rise = storm.frequency_rise() * seconds
-    (rise * (1.0 - rise_tolerance), rise, rise * (1.0 + rise_tolerance))
-  } else {
-    (0.0, 0.0, min(fastest_rise * seconds, largest_rise * frequency))
-  }
-
+  rise = rise_by(swell, time)
   margin = frequency_tolerance * frequency
   Expectation {
     direction: swell.latest.peak.direction,
-    lowest: frequency + least - margin,
-    likeliest: frequency + likeliest,
-    highest: frequency + most + margin,
+    lowest: frequency + rise.least - margin,
+    likeliest: frequency + rise.likeliest,
+    highest: frequency + rise.most + margin,
     doubt: newcomer_doubt / F64(swell.earlier.size + 1),
   }
 }

@@ -1,10 +1,11 @@
 // Separates a spectrum into its peaks, as a map is divided into hills.
 import graph { UnionFind }
 import ./compass { Bearing }
+import ./gaps
 import ./spectrum { Spectrum }
 
 // Shorter waves are local chop, and longer ones aren't raised by wind.
-const shortest_period_ms = 6_000
+pub const shortest_period_ms = 6_000
 const longest_period_ms = 30_000
 const lowest_height_mm = 100
 
@@ -58,6 +59,21 @@ pub fn Survey.spacing_at(self, peak: Peak) -> Size? {
   below = try @rows_ms.filter(row => row <= peak.period_ms).max()
   above = try @rows_ms.filter(row => row >= peak.period_ms).min()
   above - below
+}
+
+// Returns the shortest period that the rows go down to from a peak's, before they end or have a
+// gap.
+pub fn Survey.reach_from(self, peak: Peak) -> Size {
+  claim result <= peak.period_ms
+  claim result == peak.period_ms or @rows_ms.has(result)
+
+  rows = @rows_ms.sorted()
+  var reach: Size = peak.period_ms
+  for stretch in gaps.stretches(rows.map(row => F64(row))) {
+    if rows[stretch.start] <= peak.period_ms { reach = rows[stretch.start] }
+  }
+
+  reach
 }
 
 // Returns the peaks that could be swells, highest first. No hill reaches across a gap.

@@ -34,6 +34,7 @@ pub data Swell {
   earlier: List<Sighting> = [],  // oldest first
   missed_seconds: Int = 0,       // how long a working buoy has looked for it since it was last seen
   spacing_ms: Size = 0,          // how far apart the rows around it were, when it was last seen
+  reach_ms: Size = 30_000,       // the furthest that the rows went below it, whenever it was seen
 }
 
 // The words come round again, but the number makes each name different.
@@ -111,13 +112,21 @@ pub spec fn has_rows_around(survey: Survey, swell: Swell) -> Bool {
   }
 }
 
-// Returns false if the table has lost the rows that would show this swell. A buoy's rows may always
-// be far apart, so a table also counts if it's as fine as the one that last showed it.
-pub fn Swell.would_show_in(self, survey: Survey) -> Bool {
-  claim result == has_rows_around(survey, self)
+// The rows go on down to `fallen_ms`, or as far as they ever did when the swell was seen.
+pub spec fn has_rows_below(survey: Survey, swell: Swell, fallen_ms: Int) -> Bool {
+  reach_ms = survey.reach_from(swell.latest.peak)
+  reach_ms <= fallen_ms or reach_ms <= swell.reach_ms
+}
+
+// Returns false if the table has lost the rows that would show this swell, whose period may by now
+// be as short as `fallen_ms`. A buoy's rows may always be far apart or stop early, so a table also
+// counts if it's as good as those that showed the swell.
+pub fn Swell.would_show_in(self, survey: Survey, fallen_ms: Int) -> Bool {
+  claim result == (has_rows_around(survey, self) and has_rows_below(survey, self, fallen_ms))
 
   spacing_ms = survey.spacing_at(@latest.peak) else return false
   spacing_ms <= max(@latest.peak.period_ms * widest_spacing_percent / 100, @spacing_ms)
+    and survey.reach_from(@latest.peak) <= max(fallen_ms, @reach_ms)
 }
 
 // Notes that a reading didn't show this swell. `gap` is the time since the reading before.

@@ -96,15 +96,16 @@ pub fn Tracker.observe(edit self, reading: Reading) -> Outcome {
     }
   }
 
-  // A swell that isn't seen comes nearer its end only if the table has rows around its period. It
-  // then does so by the time since the reading before, or by three hours if that was longer.
+  // A swell that isn't seen comes nearer its end only if the table has rows around its last period,
+  // and on down to where that may have fallen. It then does so by the time since the reading
+  // before, or by three hours if that was longer.
   claim if result is :followed
       and reading.survey is some(survey)
       and old @read_at is some(read_at) {
     every before in old @swells {
       every after in @swells {
         if after.number == before.number and after.latest.time != reading.time {
-          is_missed(before, after, reading.time - read_at, survey)
+          is_missed(before, after, reading.time, reading.time - read_at, survey)
         }
       }
     }
@@ -138,10 +139,18 @@ spec fn is_one_of(sighting: Sighting, found: [Peak]) -> Bool {
   sighting.rank < found.size and found[sighting.rank] == sighting.peak
 }
 
-spec fn is_missed(before: Swell, after: Swell, gap: Duration, survey: Survey) -> Bool {
-  if swells.has_rows_around(survey, before) {
+spec fn is_missed(
+  before: Swell,
+  after: Swell,
+  time: Moment,
+  gap: Duration,
+  survey: Survey,
+) -> Bool {
+  if swells.has_rows_around(survey, before)
+      and swells.has_rows_below(survey, before, linking.fallen_period_ms(before, time)) {
     after.missed_seconds == before.missed_seconds + min(gap.seconds(), 3 * 3600)
       and after.spacing_ms == before.spacing_ms
+      and after.reach_ms == before.reach_ms
   } else {
     after == before
   }
@@ -225,7 +234,7 @@ fn carry(take swell: Swell, link: Size?, time: Moment, gap: Duration, survey: Su
   claim result.missed_seconds
     <= if link is none { old swell.missed_seconds + gap.seconds() } else { 0 }
   claim if link is none {
-    is_missed(old swell, result, gap, survey)
+    is_missed(old swell, result, time, gap, survey)
   } else {
     has_spacing_of(result, survey)
   }
@@ -240,7 +249,8 @@ fn carry(take swell: Swell, link: Size?, time: Moment, gap: Duration, survey: Su
   if link is some(rank) {
     swell.see(Sighting { time, rank, peak: survey.peaks[rank] })
     swell.spacing_ms = survey.spacing_at(survey.peaks[rank]) else 0
-  } else if swell.would_show_in(survey) {
+    swell.reach_ms = min(swell.reach_ms, survey.reach_from(survey.peaks[rank]))
+  } else if swell.would_show_in(survey, linking.fallen_period_ms(swell, time)) {
     swell.miss(gap)
   }
 
@@ -275,6 +285,7 @@ fn newcomers(links: [Size?], time: Moment, survey: Survey, names_given: Int) -> 
       number: names_given + fresh.size + 1,
       latest: Sighting { time, rank, peak },
       spacing_ms: survey.spacing_at(peak) else 0,
+      reach_ms: survey.reach_from(peak),
     })
   }
 

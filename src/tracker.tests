@@ -104,6 +104,26 @@ test "a buoy whose rows are always far apart still ends a swell" {
   expect tracker.swells is [swell] and swell.has_ended()
 }
 
+test "a buoy whose rows always stop early still ends a swell, even after an outage" {
+  rows_ms: List<Size> = each([16_000, 14_000, 12_000], [16_000, 15_000, 14_000, 7000, 6000])
+  var tracker = Tracker.new()
+  _ = tracker.observe(reading(0, [peak(15_000, 290)], rows_ms))
+  for hours in [500, 503, 506] { _ = tracker.observe(reading(hours, [], rows_ms)) }
+  expect tracker.swells is [swell] and swell.has_ended()
+}
+
+test "a table needs only the rows that a swell may have fallen to, and none under 6 s" {
+  // With no storm, a period of 15 s can be 13.3 s in three hours, and is never under half.
+  (period_ms, hours, shortest_ms) =
+    each((15_000, 3, 13_000), (15_000, 500, 7000), (9000, 500, 6000))
+  is_reached = each(true, false)
+  var tracker = Tracker.new()
+  tracker.feed(0, [peak(period_ms, 290)])
+  rows_ms = all_rows.filter(row => if is_reached { row >= shortest_ms } else { row > shortest_ms })
+  _ = tracker.observe(reading(hours, [], rows_ms))
+  expect (tracker.swells[0].missed_seconds > 0) == is_reached
+}
+
 test "a repeated or late reading changes nothing" {
   var tracker = with_one_swell()
   expect tracker.observe(reading(each(0, -1), [peak(9_000, 90)])) == :too_old
@@ -181,7 +201,7 @@ test "no loss of rows ends a swell that's still there" (
     shortest_ms = 4000 + 60 * shortest_lost
     longest_ms = 14_000 + 50 * longest_lost
     rows_ms = all_rows.filter(row => is_whole or not shortest_ms <= row <= longest_ms)
-    is_shown = is_whole or period_ms >= longest_ms + 1000
+    is_shown = is_whole or rows_ms.any(row => longest_ms < row <= period_ms)
     found: List<Peak> = if is_shown { [peak(period_ms, 290)] } else { [] }
     _ = tracker.observe(reading(hours, found, rows_ms))
     expect tracker.swells is [swell] and swell.number == 1 and not swell.has_ended()
