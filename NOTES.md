@@ -26,6 +26,7 @@
   that arrive with much the same period and direction are followed as one, with a blended storm.
 - A table has a gap where one row's period is over a quarter longer than the next, if that step is
   also over three times one beside it. No peak reaches across a gap, and no energy is counted in it.
+  Any other step between rows counts as at most twice the wider of the two beside it.
 - A peak can continue a swell if it's within 30° and 15% in frequency of where that's expected. The
   allowance for a falling period grows with the time since the swell was seen.
 - No outage is too long for a name to survive. If a swell's storm wasn't yet known, a similar peak

@@ -139,3 +139,8 @@ test "losing rows never makes a sea much higher" (period: Tenths, one_end: Tenth
   damaged = sea_of(ocean.without_rows(whole, shortest, longest))
   for peak in separate(damaged) { expect F64(peak.height_mm) < 1300.0 * northwest.height }
 }
+
+test "two lost rows, which are too few to make a gap, don't make a swell much higher" {
+  whole = ocean.table_text(0, [Waves { ..northwest, period: 7.6 }])
+  expect separate(sea_of(ocean.without_rows(whole, 6.3, 7.2))) is [peak] and peak.height_mm < 2600
+}

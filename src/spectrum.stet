@@ -188,9 +188,15 @@ fn band_widths(frequencies: [F64]) -> List<F64> {
     List.filled_by(rows.size, index => {
       if rows is [only] { return only * gaps.finest_step(frequencies) }
 
-      below = max(index - 1, 0)
-      above = min(index + 1, rows.size - 1)
-      (rows[above] - rows[below]) / F64(above - below)
+      (step_to(rows, max(index, 1)) + step_to(rows, min(index + 1, rows.size - 1))) / 2.0
     })
   })
+}
+
+// A step that's much wider than those on both sides of it has lost rows, even if they're too few to
+// make a gap. It counts as at most twice the wider of them.
+fn step_to(rows: [F64], index: Int) -> F64 {
+  step = rows[index] - rows[index - 1]
+  if index == 1 or index == rows.size - 1 { return step }
+  min(step, 2.0 * max(rows[index - 1] - rows[index - 2], rows[index + 1] - rows[index]))
 }
