@@ -207,3 +207,13 @@ test "no loss of rows ends a swell that's still there" (
     expect tracker.swells is [swell] and swell.number == 1 and not swell.has_ended()
   }
 }
+
+test "a swell keeps its name when the one ahead of it goes and one behind it arrives" {
+  var tracker = Tracker.new()
+  for index, period_ms in [16_810, 16_420, 16_050, 15_700, 15_360, 15_030] {
+    tracker.feed(3 * index, [peak(period_ms, 290), peak(12_900, 290)])
+  }
+
+  tracker.feed(18, [peak(14_720, 290), peak(17_300, 290)])
+  expect tracker.periods() == [(1, 14_720), (2, 12_900), (3, 17_300)]
+}
