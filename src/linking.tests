@@ -69,3 +69,36 @@ test "there may be no swells, or no peaks" {
   expect link([], hour(1), [peak(15_000, 290)]).is_empty()
   expect link([swell(15_000, 290)], hour(1), []) == [none]
 }
+
+// A place that's plainly apart from a swell of 15 s from 290°, though it may be near enough to
+// link.
+type Beside = longer(Nudge) | shorter(Nudge) | left(Nudge) | right(Nudge)
+type Nudge = Int where 0 <= it <= 8
+
+fn Beside.peak(self) -> Peak {
+  match self {
+    :longer(nudge) => peak(17_000 + 100 * nudge, 290)
+    :shorter(nudge) => peak(13_000 - 100 * nudge, 290)
+    :left(nudge) => peak(15_000, 266 - nudge)
+    :right(nudge) => peak(15_000, 314 + nudge)
+  }
+}
+
+fn followed_for_six_hours(found: Peak) -> Swell {
+  var followed = swell(found.period_ms, found.direction)
+  for hours in 1..=6 {
+    followed.see(Sighting { ..followed.latest, time: hour(hours) })
+  }
+
+  followed
+}
+
+test "a swell that's just where it's expected keeps its peak, whatever comes and goes beside it" (
+  other_swells: List<Beside>,
+  other_peaks: List<Beside>,
+) {
+  own = peak(15_000, 290)
+  known =
+    [followed_for_six_hours(own)] + other_swells.map(place => followed_for_six_hours(place.peak()))
+  expect link(known, hour(7), [own] + other_peaks.map(place => place.peak()))[0] == 0
+}
