@@ -28,7 +28,8 @@
   also over three times one beside it. No peak reaches across a gap, and no energy is counted in it.
   Any other step between rows counts as at most twice the wider of the two beside it.
 - A peak can continue a swell if it's within 30° and 15% in frequency of where that's expected. The
-  allowance for a falling period grows with the time since the swell was seen.
+  allowance for a falling period grows with the time since the swell was seen. One close match is
+  chosen over two poor ones, even if that leaves a swell missing and makes another peak new.
 - No outage is too long for a name to survive. If a swell's storm wasn't yet known, a similar peak
   gets its name even weeks later.
 - A table counts toward a swell's end only if it has rows on both sides of the swell's last period,

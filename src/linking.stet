@@ -16,12 +16,11 @@ const fastest_rise = 7.8e-7  // Hz per second
 const largest_rise = 1.0
 
 // Noise can split a peak for a reading or two, and the splinter shouldn't then inherit the swell.
-// So a link costs this much more, divided by the number of its swell's sightings.
+// So a link's misfit is this much more, divided by the number of its swell's sightings.
 const newcomer_doubt = 0.5
 
 // The solver takes whole numbers. Leaving a swell unlinked costs more than any one link does.
-const cost_scale = 100_000.0
-const unlinked_cost: u32 = 250_001
+const unlinked_cost: u32 = 1_000_000
 
 // Returns the rank of each swell's peak, or none if it has no peak in this reading.
 pub fn link(known: [Swell], time: Moment, found: [Peak]) -> List<Size?> {
@@ -107,7 +106,10 @@ fn Expectation.cost(self, peak: Peak) -> u32? {
 
   offset = peak.frequency() - @likeliest
   shift = offset / if offset < 0.0 { @likeliest - @lowest } else { @highest - @likeliest }
-  cost = (cost_scale * (turn * turn + shift * shift + @doubt)).to_int()
-    else panic("each term is at most 1")
+  misfit = turn * turn + shift * shift + @doubt
+
+  // What a link saves falls off as a bell curve does, so one close link beats two poor ones.
+  likelihood = (-2.0 * misfit).exp()
+  cost = (F64(unlinked_cost) * (1.0 - likelihood)).to_int() else panic("each term is at most 1")
   u32(cost)
 }
