@@ -120,3 +120,7 @@ test "the line has to explain 70% of the variance" {
   expect estimate(spaced(3, [15_000, 14_500, 14_000, 14_810, 13_500, 13_000])) is not none
   expect estimate(spaced(3, [15_000, 14_500, 14_000, 14_840, 13_500, 13_000])) is none
 }
+
+test "a level period that drops once and stays level gives no storm" {
+  expect estimate(spaced(3, [15_020, 15_010, 15_000, 13_520, 13_510, 13_500])) is none
+}
