@@ -124,3 +124,17 @@ test "the line has to explain 70% of the variance" {
 test "a level period that drops once and stays level gives no storm" {
   expect estimate(spaced(3, [15_020, 15_010, 15_000, 13_520, 13_510, 13_500])) is none
 }
+
+type Jitters = List<Jitter> where 1 <= it.size <= 24
+type Jitter = Int where -50 <= it <= 50
+type Drop = Int where 500 <= it <= 3000
+
+test "noise never makes a storm of a single drop" (
+  before: Jitters,
+  drop: Drop,
+  after: Jitters,
+  step: Step,
+) {
+  periods = before.map(jitter => 15_000 + jitter) + after.map(jitter => 15_000 - drop + jitter)
+  expect estimate(spaced(step, periods)) is none
+}
