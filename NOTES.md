@@ -43,7 +43,8 @@
 - A swell is building or fading if its three-hour mean height differs by a tenth from one in the last
   day. The most recent such difference decides.
 - A storm's line is fitted to the last two weeks, starting afresh after a gap of over three days. It
-  has to explain 70% of the variance and give at most 20,000 km, so an estimate can be withdrawn.
+  has to explain 70% of the variance, fit better than a single drop between two level periods, and
+  give at most 20,000 km. So an estimate can be withdrawn.
 - A fading time is given only with a storm. It's too late if the swell had peaked before it was
   first seen.
 - Tables are taken in order of time. One that's no newer than the latest reading is skipped, with a

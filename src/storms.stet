@@ -51,6 +51,9 @@ fn trace_back(sightings: [Sighting]) -> Storm? {
   line = fit_line(sightings)
   if not (line.slope > 0.0 and line.explained >= least_explained) { return none }
 
+  // A line fits a single drop fairly well, and noise supplies the other falls.
+  if line.explained <= explained_by_one_step(sightings) { return none }
+
   kilometers = (gravity / (4.0 * pi * line.slope) / 1000.0).round()
   distance_km = try DistanceKm.of(try kilometers.to_int())
   travel_time = try Duration.from_float_seconds(line.start / line.slope)
@@ -149,4 +152,20 @@ fn fit_line(sightings: [Sighting]) -> Line {
     slope,
     explained: slope * products / frequency_squares,
   }
+}
+
+// Returns the share of the frequency's variance that the best two level stretches account for.
+fn explained_by_one_step(sightings: [Sighting]) -> F64 {
+  frequencies = sightings.map(sighting => sighting.peak.frequency())
+  count = F64(frequencies.size)
+  mean = frequencies.sum() / count
+
+  var offset_sum = 0.0, most_squares = 0.0
+  for before in 1..frequencies.size {
+    offset_sum += frequencies[before - 1] - mean
+    squares = offset_sum.powi(2) * (1.0 / F64(before) + 1.0 / (count - F64(before)))
+    most_squares = max(most_squares, squares)
+  }
+
+  most_squares / frequencies.sum(frequency => (frequency - mean).powi(2))
 }

@@ -116,9 +116,16 @@ test "any storm is traced back from exact periods" (kilometers: Kilometers, step
 }
 
 test "the line has to explain 70% of the variance" {
-  // It explains 70.5% of the first and 69.3% of the second.
-  expect estimate(spaced(3, [15_000, 14_500, 14_000, 14_810, 13_500, 13_000])) is not none
-  expect estimate(spaced(3, [15_000, 14_500, 14_000, 14_840, 13_500, 13_000])) is none
+  // It explains 70.1% of the first and 69.5% of the second, and one step explains 65% or less.
+  closer = [15_000, 13_830, 14_970, 13_800, 13_400, 12_230, 13_370, 12_200]
+  further = [15_000, 13_820, 14_980, 13_800, 13_400, 12_220, 13_380, 12_200]
+  expect estimate(spaced(3, closer)) is not none
+  expect estimate(spaced(3, further)) is none
+}
+
+test "the line has to explain more than a single step does" {
+  // The line explains 70.5% of this, and a step after the fourth reading explains 78%.
+  expect estimate(spaced(3, [15_000, 14_500, 14_000, 14_810, 13_500, 13_000])) is none
 }
 
 test "a level period that drops once and stays level gives no storm" {
