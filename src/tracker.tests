@@ -217,3 +217,33 @@ test "a swell keeps its name when the one ahead of it goes and one behind it arr
   tracker.feed(18, [peak(14_720, 290), peak(17_300, 290)])
   expect tracker.periods() == [(1, 14_720), (2, 12_900), (3, 17_300)]
 }
+
+// Follows a gale 4,000 km away, from when its period is 19.8 s. Each item is a table, three hours
+// after the last, with the range of periods that it has lost. Returns each distance that's given.
+fn distances_despite(losses: [(F64, F64)?]) -> List<Int> {
+  var tracker = Tracker.new(), distances = List<Int>()
+  for index, loss in losses {
+    hours = 72 + 3 * index
+    period = ocean.arriving_period(4000.0, F64(hours))
+    whole = ocean.table_text(hours, [Waves { period, direction: 290.0, height: 1.5 }])
+    table = spectrum.parse(
+      if loss is some((shortest, longest)) {
+        ocean.without_rows(whole, shortest, longest)
+      } else {
+        whole
+      }
+    )
+    survey = table.spectrum.map(measured => peaks.survey(measured))
+    _ = tracker.observe(Reading { time: table.time, survey })
+    for swell in tracker.swells {
+      if storms.estimate(swell) is some(storm) { distances.push(storm.distance_km) }
+    }
+  }
+
+  distances
+}
+
+test "a table that's cut short in the middle of a swell doesn't move its storm" {
+  distances = distances_despite([none, none, none, none, none, none, (0.0, 16.0), none])
+  expect distances.size == 3 and distances.all(kilometers => 3900 <= kilometers <= 4100)
+}
