@@ -247,3 +247,23 @@ test "a table that's cut short in the middle of a swell doesn't move its storm" 
   distances = distances_despite([none, none, none, none, none, none, (0.0, 16.0), none])
   expect distances.size == 3 and distances.all(kilometers => 3900 <= kilometers <= 4100)
 }
+
+type Losses = List<Loss> where it.size <= 6
+type Loss = nothing | below(Seconds) | above(Seconds) | between(Seconds, Seconds)
+type Seconds = Int where 10 <= it <= 20
+
+fn Loss.periods(self) -> (F64, F64)? {
+  match self {
+    :nothing => none
+    :below(seconds) => (0.0, F64(seconds))
+    :above(seconds) => (F64(seconds), 30.0)
+    :between(a, b) => (F64(min(a, b)), F64(max(a, b)))
+  }
+}
+
+test "no loss of rows moves a storm by more than a tenth" (losses: Losses) {
+  tables = List.filled(6, Loss.nothing) + losses
+  for kilometers in distances_despite(tables.map(loss => loss.periods())) {
+    expect 3600 <= kilometers <= 4400
+  }
+}
