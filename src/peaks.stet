@@ -21,7 +21,13 @@ const most_raised = 1.5
 pub type PeriodMs = Int where shortest_period_ms <= it <= longest_period_ms
 pub type HeightMm = Int where lowest_height_mm <= it <= 100_000
 
-pub data Peak { period_ms: PeriodMs, direction: Bearing, height_mm: HeightMm }
+pub data Peak {
+  period_ms: PeriodMs,
+  direction: Bearing,
+  height_mm: HeightMm,
+  // Its top is at the end of the table or beside lost rows, so its true period may lie beyond.
+  is_cut_off: Bool = false,
+}
 
 // Returns the frequency in Hz.
 pub fn Peak.frequency(self) -> F64 { 1000.0 / F64(@period_ms) }
@@ -159,17 +165,24 @@ type HillSums {
   frequency: F64 = 0.0,
   east: F64 = 0.0,
   north: F64 = 0.0,
+  top_density: F64 = 0.0,
+  is_cut_off: Bool = false,
 }
 
 fn HillSums.add(edit self, sea: Spectrum, band: Int, direction: Int) {
   energy = sea.energy(band, direction)
-  weight = energy * sea.bands[band].densities[direction]
+  density = sea.bands[band].densities[direction]
+  weight = energy * density
   angle = sea.directions[direction].to_radians()
   @energy += energy
   @weight += weight
   @frequency += weight * sea.bands[band].frequency
   @east += weight * angle.sin()
   @north += weight * angle.cos()
+  if density > @top_density {
+    @top_density = density
+    @is_cut_off = sea.bands[band].is_at_edge
+  }
 }
 
 // Returns none if the hill is too low to be a swell, or its period isn't a swell's.
@@ -177,7 +190,7 @@ fn HillSums.peak(self) -> Peak? {
   height_mm = try HeightMm.of(nearest(1000.0 * spectrum.height_of(@energy)))
   period_ms = try PeriodMs.of(nearest(1000.0 * @weight / @frequency))
   direction = nearest(@east.atan2(@north).to_degrees()).floor_mod(360)
-  Peak { period_ms, direction, height_mm }
+  Peak { period_ms, direction, height_mm, is_cut_off: @is_cut_off }
 }
 
 fn nearest(x: F64) -> Int { x.round().to_int() else panic("a table's energy is bounded") }

@@ -144,3 +144,19 @@ test "two lost rows, which are too few to make a gap, don't make a swell much hi
   whole = ocean.table_text(0, [Waves { ..northwest, period: 7.6 }])
   expect separate(sea_of(ocean.without_rows(whole, 6.3, 7.2))) is [peak] and peak.height_mm < 2600
 }
+
+test "a peak is cut off only if its top is at the end of the table or beside lost rows" {
+  (shortest, longest, is_cut_off) = each(
+    (0.0, 15.0, true),
+    (0.0, 14.0, false),
+    (16.0, 30.0, true),
+    (17.0, 30.0, false),
+    (9.0, 15.0, true),
+    (13.0, 15.0, true),
+    (14.0, 15.0, true),
+    (13.0, 14.0, false),
+    (16.0, 23.0, true),
+  )
+  text = ocean.without_rows(ocean.table_text(0, [northwest]), shortest, longest)
+  expect separate(sea_of(text)) is [peak] and peak.is_cut_off == is_cut_off
+}

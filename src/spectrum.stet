@@ -20,6 +20,7 @@ pub data Band {
   frequency: F64,        // Hz
   width: F64,            // Hz
   densities: List<F64>,  // m²/Hz/degree
+  is_at_edge: Bool,      // whether the table ends or has lost rows beside it
 }
 
 pub data BadTable { line: Int?, problem: Text }
@@ -169,34 +170,48 @@ fn number_between(cell: Str, low: F64, high: F64) -> F64? {
 fn assemble(directions: [F64], periods: [PeriodRow]) -> Spectrum? {
   columns =
     List.filled_by(directions.size, column => column).sorted_by(column => directions[column])
-  widths = band_widths(periods.map(period => period.frequency))
+  frequencies = periods.map(period => period.frequency)
   var bands = List<Band>()
-  for index, period in periods {
-    var densities = List<F64>()
-    for column in columns { densities.push(try period.densities[column]) }
-    bands.push(Band { frequency: period.frequency, width: widths[index], densities })
+  for stretch in gaps.stretches(frequencies) {
+    rows = frequencies[stretch.start..stretch.end]
+    for index, frequency in rows {
+      var densities = List<F64>()
+      for column in columns {
+        densities.push(try periods[stretch.start + index].densities[column])
+      }
+
+      // A band that has no neighbor is as fine as the table's finest.
+      width = if rows.size == 1 {
+        frequency * gaps.finest_step(frequencies)
+      } else {
+        band_width(rows, index)
+      }
+
+      bands.push(Band { frequency, width, densities, is_at_edge: is_at_edge(rows, index) })
+    }
   }
 
   Spectrum { directions: columns.map(column => directions[column]), bands }
 }
 
-// A band reaches halfway to each neighbor. At a gap or the end of the table, it reaches as far out
-// as it does in, and one that has no neighbor is as fine as the table's finest.
-fn band_widths(frequencies: [F64]) -> List<F64> {
-  gaps.stretches(frequencies).flat_map(stretch => {
-    rows = frequencies[stretch.start..stretch.end]
-    List.filled_by(rows.size, index => {
-      if rows is [only] { return only * gaps.finest_step(frequencies) }
-
-      (step_to(rows, max(index, 1)) + step_to(rows, min(index + 1, rows.size - 1))) / 2.0
-    })
-  })
+// A band reaches halfway to each neighbor. The first and the last reach as far out as they do in.
+fn band_width(rows: [F64], index: Int) -> F64 {
+  sides = [max(index, 1), min(index + 1, rows.size - 1)]
+  sides.sum(side => min(step_to(rows, side), 2.0 * usual_step_to(rows, side))) / 2.0
 }
 
-// A step that's much wider than those on both sides of it has lost rows, even if they're too few to
-// make a gap. It counts as at most twice the wider of them.
-fn step_to(rows: [F64], index: Int) -> F64 {
-  step = rows[index] - rows[index - 1]
-  if index == 1 or index == rows.size - 1 { return step }
-  min(step, 2.0 * max(rows[index - 1] - rows[index - 2], rows[index + 1] - rows[index]))
+// One lost row makes a step twice as wide as usual. Rounding to whole seconds makes it up to 1.7.
+fn is_at_edge(rows: [F64], index: Int) -> Bool {
+  index == 0
+    or index == rows.size - 1
+    or [index, index + 1].any(side => step_to(rows, side) > 1.8 * usual_step_to(rows, side))
+}
+
+fn step_to(rows: [F64], index: Int) -> F64 { rows[index] - rows[index - 1] }
+
+// Returns the wider of the steps on either side of this one. A step that's much wider than both has
+// lost rows, even if they're too few to make a gap.
+fn usual_step_to(rows: [F64], index: Int) -> F64 {
+  if index == 1 or index == rows.size - 1 { return step_to(rows, index) }
+  max(step_to(rows, index - 1), step_to(rows, index + 1))
 }

@@ -81,3 +81,9 @@ test "a row with a gap on each side is as fine as the finest rows" {
   sea = spectrum_of(heading + [20, 19, 12, 6, 5].map(period => "{period},0,0,0,0.1\n").join(""))
   expect sea.bands[2].width.is_near(1.0 / 12.0 * (20.0 / 19.0).ln(), 1e-9)
 }
+
+test "periods that were rounded to whole seconds haven't lost rows" {
+  periods = [29, 25, 22, 20, 18, 17, 15, 14, 13, 12, 11, 10, 9, 8, 7, 6]
+  sea = spectrum_of(heading + periods.map(period => "{period},0,0,0,0.1\n").join(""))
+  expect sea.bands.count(band => band.is_at_edge) == 2
+}

@@ -27,17 +27,18 @@ pub data Storm { distance_km: DistanceKm, time: Moment }
 // Returns none until enough of the swell's sightings show its period falling steadily.
 pub fn estimate(swell: Swell) -> Storm? {
   // The sightings that have to be enough evidence are the very ones that the storm comes from.
+  // None of them has a period that the edge of a table cut off.
   claim any start in 0..swell.sightings().size {
     is_latest_run(swell.sightings(), start)
-      and if is_enough_evidence(swell.sightings()[start..]) {
-        result == trace_back(swell.sightings()[start..])
+      and if is_enough_evidence(without_cut_off(swell.sightings()[start..])) {
+        result == trace_back(without_cut_off(swell.sightings()[start..]))
       } else {
         result is none
       }
   }
 
   history = swell.sightings()
-  run = history[start_of_run(history)..]
+  run = history[start_of_run(history)..].filter(sighting => not sighting.peak.is_cut_off)
   if shows_falling_period(run) { trace_back(run) } else { none }
 }
 
@@ -97,6 +98,10 @@ spec fn reaches_back(history: [Sighting], i: Int) -> Bool {
 
   history[i].time - history[i - 1].time <= 72h
     and history[history.size - 1].time - history[i - 1].time <= 336h
+}
+
+spec fn without_cut_off(run: [Sighting]) -> List<Sighting> {
+  run.filter(sighting => not sighting.peak.is_cut_off)
 }
 
 // The rule as README.md gives it, apart from the code and its constants.

@@ -124,7 +124,7 @@ test "the line has to explain 70% of the variance" {
 }
 
 test "the line has to explain more than a single step does" {
-  // The line explains 70.5% of this, and a step after the fourth reading explains 78%.
+  // The line explains 70.5% of this, and a step after the fourth reading explains 78.6%.
   expect estimate(spaced(3, [15_000, 14_500, 14_000, 14_810, 13_500, 13_000])) is none
 }
 

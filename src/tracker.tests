@@ -243,8 +243,9 @@ fn distances_despite(losses: [(F64, F64)?]) -> List<Int> {
   distances
 }
 
-test "a table that's cut short in the middle of a swell doesn't move its storm" {
-  distances = distances_despite([none, none, none, none, none, none, (0.0, 16.0), none])
+test "a table that ends or has lost a row in the middle of a swell doesn't move its storm" {
+  loss = each((0.0, 16.0), (15.0, 16.0))
+  distances = distances_despite([none, none, none, none, none, none, loss, none])
   expect distances.size == 3 and distances.all(kilometers => 3900 <= kilometers <= 4100)
 }
 
