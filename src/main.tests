@@ -341,3 +341,23 @@ test "tables that are cut short don't end a swell whose period fell during an ou
     }
   })
 }
+
+test "a swell's fading isn't timed from waves that came before its storm blew" with scenarios {
+  with_tool(() => {
+    earlier = ocean.Waves { period: 18.0, direction: 290.0, height: 2.5 }
+    write_file("table.csv", ocean.table_text(0, [earlier]))
+    _ = run_command("read table.csv")
+
+    // After ten days of outage, the swell of a storm at hour 192 is given the same name.
+    for step in 0..6 {
+      period = ocean.arriving_period(2000.0, F64(48 + 3 * step))
+      waves = ocean.Waves { period, direction: 290.0, height: 0.5 + 0.15 * F64(step) }
+      write_file("table.csv", ocean.table_text(240 + 3 * step, [waves]))
+      _ = run_command("read table.csv")
+    }
+
+    report = run_command("show").stdout
+    expect report.contains("Ada-1 is building") and report.contains("2,000 km away")
+    expect report.contains("not before 2024-01-12 23:00 UTC, when the period is down to 7.5 s")
+  })
+}
