@@ -54,3 +54,16 @@ test "a swell fades when two thirds of its highest reading's period arrives" {
   hours_travelled = (faded.time - storm.time).float_seconds() / 3600.0
   expect ocean.arriving_period(5000.0, hours_travelled).is_near(10.0, 0.001)
 }
+
+type HoursBefore = Int where 73 <= it <= 330
+
+// The storm is 5,000 km away. Its first waves that count as swell, of 30 s, arrive at hour -41.
+test "a sighting from before the storm's waves came has no say in the fading" (
+  hours_before: HoursBefore,
+  peak: Peak,
+) {
+  storm = Storm { distance_km: 5000, time: hour(-100) }
+  own = swell_of(6, [500, 900, 1400, 2000, 1700])
+  stray = Sighting { time: hour(-hours_before), rank: 0, peak }
+  expect fade(Swell { ..own, earlier: [stray] + own.earlier }, storm) == fade(own, storm)
+}
