@@ -48,7 +48,7 @@
 - A peak whose top is on a table's first or last row, or beside a gap or a step 1.8 times as wide
   as those around it, is cut off. It continues its swell, but isn't evidence of its storm.
 - A fading time is given only with a storm. It's too late if the swell had peaked before it was
-  first seen.
+  first seen. The swell's highest is taken from the sightings within 15% of the storm's line.
 - Tables are taken in order of time. One that's no newer than the latest reading is skipped, with a
   line that says so. An outage isn't remembered, so a mended table for that time is still taken.
 - A table is refused if it's dated over a day ahead of the clock, lists a period outside 0.1 to

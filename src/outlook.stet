@@ -47,7 +47,9 @@ pub data Fade { time: Moment, period_ms: Int }
 // Returns when the period will have fallen to two thirds of what it was at the swell's highest.
 // While the swell builds, its highest is still to come, so this keeps moving later.
 pub fn fade(swell: Swell, storm: Storm) -> Fade {
-  highest = swell.sightings().reversed().max_by(sighting => sighting.peak.height_mm)
+  // A name can pass to a later storm's swell in an outage, so this storm's own waves come first.
+  newest_first = swell.sightings().reversed()
+  highest = newest_first.max_by(seen => (storm.could_have_raised(seen), seen.peak.height_mm))
     else panic("a swell has a sighting")
   frequency = faded_frequency_ratio * highest.peak.frequency()
   period_ms = (1000.0 / frequency).round().to_int() else panic("a period is bounded")

@@ -55,6 +55,17 @@ test "a swell fades when two thirds of its highest reading's period arrives" {
   expect ocean.arriving_period(5000.0, hours_travelled).is_near(10.0, 0.001)
 }
 
+test "a swell's highest may be before a long outage, if it's within 15% of the storm's line" {
+  // The line is at 17.8 s when the first sighting is made.
+  (period_ms, is_used) = each((15_200, true), (15_000, false), (20_400, true), (20_600, false))
+  own = swell_of(80, [1000, 1000])
+  first = Sighting { ..own.earlier[0], peak: Peak { period_ms, direction: 290, height_mm: 2000 } }
+  latest = Sighting { ..own.latest, peak: Peak { ..own.latest.peak, period_ms: 9900 } }
+  faded =
+    fade(Swell { ..own, earlier: [first], latest }, Storm { distance_km: 5000, time: hour(-100) })
+  expect (faded.period_ms != 6600) == is_used
+}
+
 type HoursBefore = Int where 73 <= it <= 330
 
 // The storm is 5,000 km away. Its first waves that count as swell, of 30 s, arrive at hour -41.

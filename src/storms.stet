@@ -19,6 +19,9 @@ const least_explained = 0.7  // the share of the frequency's variance that the l
 const longest_gap = 72h
 const longest_run = 336h
 
+// How far a storm's own waves may be from its line, as a share of their frequency.
+const line_tolerance = 0.15
+
 // Half of the way around the Earth.
 pub type DistanceKm = Int where 1 <= it <= 20_000
 
@@ -70,6 +73,11 @@ pub fn Storm.arrival(self, frequency: F64) -> Moment {
   travel_time = Duration.from_float_seconds(frequency / @frequency_rise())
     else panic("a swell's frequency and its storm's distance are bounded")
   @time + travel_time
+}
+
+pub fn Storm.could_have_raised(self, sighting: Sighting) -> Bool {
+  arriving = @frequency_rise() * (sighting.time - @time).float_seconds()
+  (sighting.peak.frequency() - arriving).abs() <= line_tolerance * sighting.peak.frequency()
 }
 
 // Returns the position of the first sighting that the line is drawn through.
