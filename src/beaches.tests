@@ -20,3 +20,8 @@ test "a beach with no name or a bad angle is refused" {
   row = each(",270,20", "Cove,west,20", "Cove,361,20", "Cove,-1,20", "Cove,270,181")
   expect parse("name,faces,window\n{row}\n") fails csv.RecordError { line: 2, .. }
 }
+
+test "the headings may be in any case" {
+  heading = each("name,faces,Window", "Name, FACES, Window ")
+  expect names_facing("{heading}\nCove,320,10\nStrand,270,10\n", 270) == "Strand"
+}
