@@ -17,7 +17,16 @@ pub data Beach {
 Beach is csv.Csv
 
 pub fn parse(text: Str) -> List<Beach> fails csv.ParseError | csv.RecordError {
-  csv.decode<Beach>(text, ',', csv.RecordOptions { allow_missing: ["window"], trim_cells: true })
+  options = csv.RecordOptions { allow_missing: ["window"], trim_cells: true }
+  csv.decode<Beach>(with_lower_case_headings(text), ',', options)
+}
+
+// A column that isn't recognized is skipped, so one headed "Window" would give way to the usual
+// one.
+fn with_lower_case_headings(text: Str) -> Text {
+  blank_size = text.size - text.trim_start().size
+  end = blank_size + text.trim_start().find_or_end('\n')
+  text[..end].lower_ascii() + text[end..]
 }
 
 // Returns the beaches that are open to a swell from this direction, the most direct first.

@@ -22,6 +22,6 @@ test "a beach with no name or a bad angle is refused" {
 }
 
 test "the headings may be in any case" {
-  heading = each("name,faces,Window", "Name, FACES, Window ")
+  heading = each("name,faces,Window", "Name, FACES, Window ", "\r\nname,faces,WINDOW\r")
   expect names_facing("{heading}\nCove,320,10\nStrand,270,10\n", 270) == "Strand"
 }
