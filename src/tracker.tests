@@ -219,13 +219,13 @@ test "a swell keeps its name when the one ahead of it goes and one behind it arr
 }
 
 // Follows a gale 4,000 km away, from when its period is 19.8 s. Each item is a table, three hours
-// after the last, with the range of periods that it has lost. Returns each distance that's given.
-fn distances_despite(losses: [(F64, F64)?]) -> List<Int> {
-  var tracker = Tracker.new(), distances = List<Int>()
+// after the last, with the range of periods that it has lost. Returns the tracker after each.
+fn follow_despite(losses: [(F64, F64)?], height: F64 = 1.5) -> List<Tracker> {
+  var tracker = Tracker.new(), states = List<Tracker>()
   for index, loss in losses {
     hours = 72 + 3 * index
     period = ocean.arriving_period(4000.0, F64(hours))
-    whole = ocean.table_text(hours, [Waves { period, direction: 290.0, height: 1.5 }])
+    whole = ocean.table_text(hours, [Waves { period, direction: 290.0, height }])
     table = spectrum.parse(
       if loss is some((shortest, longest)) {
         ocean.without_rows(whole, shortest, longest)
@@ -235,12 +235,16 @@ fn distances_despite(losses: [(F64, F64)?]) -> List<Int> {
     )
     survey = table.spectrum.map(measured => peaks.survey(measured))
     _ = tracker.observe(Reading { time: table.time, survey })
-    for swell in tracker.swells {
-      if storms.estimate(swell) is some(storm) { distances.push(storm.distance_km) }
-    }
+    states.push(tracker)
   }
 
-  distances
+  states
+}
+
+fn distances_despite(losses: [(F64, F64)?]) -> List<Int> {
+  follow_despite(losses).flat_map(state => {
+    state.swells.filter_map(swell => storms.estimate(swell)?.distance_km).map(km => Int(km))
+  })
 }
 
 test "a table that ends or has lost a row in the middle of a swell doesn't move its storm" {
@@ -267,4 +271,18 @@ test "no loss of rows moves a storm by more than a tenth" (losses: Losses) {
   for kilometers in distances_despite(tables.map(loss => loss.periods())) {
     expect 3600 <= kilometers <= 4400
   }
+}
+
+// The tables are whole for this many readings, then lose these rows for that many, and then
+// recover.
+fn expect_same_name_after(whole: Int, loss: Loss, damaged: Int) {
+  tables = List.filled(whole, Loss.nothing) + List.filled(damaged, loss) + [Loss.nothing]
+  last =
+    follow_despite(tables.map(table => table.periods()), 3.0).last() else panic("there are tables")
+  expect last.swells.filter(swell => swell.latest.time == last.read_at) is [seen]
+    and seen.number == 1
+}
+
+test "a swell keeps its name when rows come back that had left only its flank" {
+  expect_same_name_after(6, :below(15), 8)
 }
