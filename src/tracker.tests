@@ -286,3 +286,12 @@ fn expect_same_name_after(whole: Int, loss: Loss, damaged: Int) {
 test "a swell keeps its name when rows come back that had left only its flank" {
   expect_same_name_after(6, :below(15), 8)
 }
+
+type Readings = Int where 1 <= it <= 20
+
+test "a swell with a storm keeps its name through any loss of rows" (
+  loss: Loss,
+  damaged: Readings,
+) {
+  expect_same_name_after(6, loss, damaged)
+}
