@@ -46,7 +46,8 @@
   has to explain 70% of the variance, fit better than a single drop between two level periods, and
   give at most 20,000 km. So an estimate can be withdrawn.
 - A peak whose top is on a table's first or last row, or beside a gap or a step 1.8 times as wide
-  as those around it, is cut off. It continues its swell, but isn't evidence of its storm.
+  as those around it, is cut off. It continues its swell, but isn't evidence of its storm, and the
+  swell is also looked for where it would be by its last peak that wasn't cut off.
 - A fading time is given only with a storm. It's too late if the swell had peaked before it was
   first seen. The swell's highest is taken from the sightings within 15% of the storm's line.
 - Tables are taken in order of time. One that's no newer than the latest reading is skipped, with a

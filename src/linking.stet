@@ -2,8 +2,8 @@
 import graph
 import ./compass
 import ./peaks { Peak }
-import ./storms
-import ./swells { Swell }
+import ./storms { Storm }
+import ./swells { Sighting, Swell }
 
 // How far a peak may be from where its swell is expected.
 const direction_tolerance = 30.0  // degrees
@@ -16,7 +16,8 @@ const fastest_rise = 7.8e-7  // Hz per second
 const largest_rise = 1.0
 
 // Noise can split a peak for a reading or two, and the splinter shouldn't then inherit the swell.
-// So a link's misfit is this much more, divided by the number of its swell's sightings.
+// So a link's misfit is this much more, divided by the number of its swell's sightings. Those
+// that were cut off don't count, since a flank beside lost rows can be such a splinter too.
 const newcomer_doubt = 0.5
 
 // The solver takes whole numbers. Leaving a swell unlinked costs more than any one link does.
@@ -57,24 +58,40 @@ fn choose_owners(known: [Swell], time: Moment, found: [Peak]) -> List<Int?> {
 
 // Returns the shortest period that a swell may have fallen to by this time.
 pub fn fallen_period_ms(swell: Swell, time: Moment) -> Int {
-  frequency = swell.latest.peak.frequency() + rise_by(swell, time).most
-  period_ms = (1000.0 / frequency).to_int() else panic("a frequency only rises")
+  period_ms = (1000.0 / drift(swell, time).most).to_int() else panic("a frequency only rises")
   max(period_ms, peaks.shortest_period_ms)
 }
 
-// How far a swell's frequency has risen since it was seen, in Hz.
-type Rise { least: F64, likeliest: F64, most: F64 }
+// The frequencies that a swell may have risen to, in Hz.
+type Drift { least: F64, likeliest: F64, most: F64 }
 
-fn rise_by(swell: Swell, time: Moment) -> Rise {
-  seconds = (time - swell.latest.time).float_seconds()
-  if storms.estimate(swell) is some(storm) {
-    likeliest = storm.frequency_rise() * seconds
-    leeway = likeliest * rise_tolerance
-    Rise { least: likeliest - leeway, likeliest, most: likeliest + leeway }
-  } else {
-    most = min(fastest_rise * seconds, largest_rise * swell.latest.peak.frequency())
-    Rise { least: 0.0, likeliest: 0.0, most }
+// A peak that was cut off may be only the swell's flank, which stays at the edge of the rows while
+// the swell moves on. So this also allows for the drift since its period was last measured.
+fn drift(swell: Swell, time: Moment) -> Drift {
+  storm = storms.estimate(swell)
+  from_latest = drift_from(swell.latest, storm, time)
+  if not swell.latest.peak.is_cut_off { return from_latest }
+
+  measured = swell.earlier.last_where(past => not past.peak.is_cut_off) else return from_latest
+  from_measured = drift_from(measured, storm, time)
+  Drift {
+    least: min(from_latest.least, from_measured.least),
+    likeliest: from_measured.likeliest,
+    most: max(from_latest.most, from_measured.most),
   }
+}
+
+fn drift_from(sighting: Sighting, storm: Storm?, time: Moment) -> Drift {
+  seconds = (time - sighting.time).float_seconds()
+  frequency = sighting.peak.frequency()
+  (least, likeliest, most) = if storm is some(known) {
+    rise = known.frequency_rise() * seconds
+    (rise * (1.0 - rise_tolerance), rise, rise * (1.0 + rise_tolerance))
+  } else {
+    (0.0, 0.0, min(fastest_rise * seconds, largest_rise * frequency))
+  }
+
+  Drift { least: frequency + least, likeliest: frequency + likeliest, most: frequency + most }
 }
 
 // Where a swell should be by now. The frequencies are in Hz.
@@ -87,15 +104,15 @@ type Expectation {
 }
 
 fn expectation(swell: Swell, time: Moment) -> Expectation {
-  frequency = swell.latest.peak.frequency()
-  rise = rise_by(swell, time)
-  margin = frequency_tolerance * frequency
+  Drift { least, likeliest, most } = drift(swell, time)
+  margin = frequency_tolerance * swell.latest.peak.frequency()
+  measured_before = swell.earlier.count(past => not past.peak.is_cut_off)
   Expectation {
     direction: swell.latest.peak.direction,
-    lowest: frequency + rise.least - margin,
-    likeliest: frequency + rise.likeliest,
-    highest: frequency + rise.most + margin,
-    doubt: newcomer_doubt / F64(swell.earlier.size + 1),
+    lowest: least - margin,
+    likeliest,
+    highest: most + margin,
+    doubt: newcomer_doubt / F64(measured_before + 1),
   }
 }
 

@@ -1,5 +1,4 @@
 import ./ocean { hour }
-import ./swells { Sighting }
 
 fn peak(period_ms: Int, direction: Int) -> Peak { Peak { period_ms, direction, height_mm: 1000 } }
 
