@@ -9,6 +9,17 @@
   four show a shorter period than the one before.
 - **Is a table that has lost rows an outage?** Only for the swells that those rows would have shown.
   We can't tell a lost row from one that a buoy never had, so we go by the spacing, as below.
+  A swell that's partly in lost rows is reported as measured, so it can seem lower or fading, and its
+  flank can show as a new swell. The alternative is to remember the buoy's rows, and call any table
+  that lacks one an outage.
+- **Should a name survive an outage of weeks?** It does, as below, though the waves are then likely
+  to be another storm's. The alternative is a new name, which would let an outage end a swell.
+- **Can a number stand for a missing measurement?** We take none that way. One cell of 999 in a table
+  with 10° columns is reported as a swell of 28 m, which is within the limit of 30.
+- **Should a beach list refuse a column that it doesn't know?** It skips them, so that there can be
+  notes. Under a heading such as "windows", every beach gets the usual 60°.
+- **Should a lost or restored state file be noticed?** It isn't, so names that were given since are
+  given again. Noticing would take a second record of the names, kept somewhere else.
 - **Is every swell new, building or fading?** We say "steady" of one whose height isn't changing,
   and "missing" of one that a reading didn't show but that hasn't ended yet.
 
@@ -22,8 +33,9 @@
 
 ## Other rules
 - A peak is a swell only if its period is 6 to 30 s and it's at least 0.1 m high.
-- Two peaks count as one unless the energy between them dips below 65% of the lower one. So swells
-  that arrive with much the same period and direction are followed as one, with a blended storm.
+- Two peaks count as one unless the energy between them dips below 65% of the lower one. That's after
+  smoothing, so a dip of a single row has to be to about a third. Swells that arrive with much the
+  same period and direction are followed as one, with a blended storm.
 - A table has a gap where one row's period is over a quarter longer than the next, if that step is
   also over three times one beside it. No peak reaches across a gap, and no energy is counted in it.
   Any other step between rows counts as at most twice the wider of the two beside it.
@@ -41,7 +53,7 @@
   quarter, until it's seen.
 - A swell is "new" in its first reading only, and is reported as ended just once.
 - A swell is building or fading if its three-hour mean height differs by a tenth from one in the last
-  day. The most recent such difference decides.
+  day, or after an outage from its last one. The most recent such difference decides.
 - A storm's line is fitted to the last two weeks, starting afresh after a gap of over three days. It
   has to explain 70% of the variance, fit better than a single drop between two level periods, and
   give at most 20,000 km. So an estimate can be withdrawn.

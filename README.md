@@ -48,7 +48,8 @@ for each period in seconds:
 
 A cell is spectral density, in m²/Hz/degree. There have to be three or more periods, and four or
 more directions that are evenly spaced around the compass, each in any order. A table counts as an
-outage if it has no rows, only zeros, or any cell that's empty, `MM` or `NaN`.
+outage if it has no rows, only zeros, or any cell that's empty, `MM` or `NaN`. A swell tells of its
+storm only while the table has rows on both sides of its peak.
 
 ## Beaches
 These come from beaches.csv if there is one, or from the file that `--beaches` names:
@@ -58,7 +59,8 @@ These come from beaches.csv if there is one, or from the file that `--beaches` n
     Harbor Wall,190,
 
 `faces` is the direction out to sea, and `window` is how many degrees to either side a swell can
-come from, or 60 if it's left out. The beach that faces a swell most directly is listed first.
+come from, or 60 if it's left out. The beach that faces a swell most directly is listed first. The
+headings may be in any case, and other columns are ignored.
 
 ## What's proved
 These hold once a table has been separated into peaks and the periods of its rows:
@@ -70,12 +72,14 @@ These hold once a table has been separated into peaks and the periods of its row
 - A swell ends only after nine hours unseen. A reading counts for at most three of them, however
   long the gap before it, so it takes at least three readings from a working buoy.
 - A table that doesn't reach a swell's last period, or has no rows close around it (see NOTES.md),
-  leaves it no nearer its end. Any other that doesn't show it counts for the time since the reading
-  before, up to those three hours, and nine hours of that do end it.
+  leaves it no nearer its end. Nor does one that's found to have lost the rows that the swell may
+  have fallen to. Any other that doesn't show it counts for the time since the reading before, up to
+  those three hours, and nine hours of that do end it.
 - A storm is worked out only from the swell's latest run of readings, which goes back at most two
-  weeks and has no gap of over three days. That run has six or more readings over twelve hours or
-  more, in which the period fell at least four times, and by at least half a second in all. The
-  storm is dated no later than the first of them.
+  weeks and has no gap of over three days. Peaks that are marked as cut off are left out. The rest
+  are six or more readings over twelve hours or more, in which the period fell at least four times,
+  however slightly, and by at least half a second in all. The storm is dated no later than the first
+  of them.
 - The beaches found for a swell are exactly those whose window it's in.
 
 And of what's printed and saved:
@@ -99,9 +103,12 @@ another rank isn't noticed. Nor is an older state file that's put back.
 ## What's only tested
 - Reading a table, telling that it's an outage, separating its peaks, and choosing the right swell
   for each.
+- Finding the rows that a table has lost, the peaks that it has cut off, and how far a swell's
+  period may have fallen unseen.
 - The line that's fitted to a run, so the storm's distance and date, and whether a run with enough
-  readings gives a storm at all. In a simulated sea with noise and an outage, a swell past its peak
-  gives its storm to within 10% and 18 hours. Nothing has been compared with a real buoy's data.
+  readings gives a storm at all, which a single drop in the period mustn't. In a simulated sea with
+  noise and an outage, a swell past its peak gives its storm to within 10% and 18 hours. Swells that
+  overlap can be much further out. Nothing has been compared with a real buoy's data.
 - The trend, the time of fading, the line of beaches, and how numbers and times are rounded and
   written.
 - That `read` starts from the saved state, takes the tables in order, and saves the state that it

@@ -21,8 +21,7 @@ pub fn parse(text: Str) -> List<Beach> fails csv.ParseError | csv.RecordError {
   csv.decode<Beach>(with_lower_case_headings(text), ',', options)
 }
 
-// A column that isn't recognized is skipped, so one headed "Window" would give way to the usual
-// one.
+// Unknown columns are skipped, so windows that are headed "Window" would be ignored.
 fn with_lower_case_headings(text: Str) -> Text {
   blank_size = text.size - text.trim_start().size
   end = blank_size + text.trim_start().find_or_end('\n')
