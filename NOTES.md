@@ -1,41 +1,25 @@
 # Notes
 
 ## Open questions about the spec
-- **What does a buoy table look like?** The spec gives no format. We read a CSV grid of spectral
-  density, with the reading's time in its first line.
-- **When has a swell faded?** We take it to be when its period has fallen to two thirds of what it
-  was when the swell was highest. In a typical storm's spectrum, that's a third of the height.
-- **How many readings are enough for a storm distance?** We ask for six over twelve hours, of which
-  four show a shorter period than the one before.
-- **Is a table that has lost rows an outage?** Only for the swells that those rows would have shown.
-  We can't tell a lost row from one that a buoy never had, so we go by the spacing, as below.
-  A swell that's partly in lost rows is reported as measured, so it can seem lower or fading, and its
-  flank can show as a new swell. The alternative is to remember the buoy's rows, and call any table
-  that lacks one an outage.
-- **Should a name survive an outage of weeks?** It does, as below, though the waves are then likely
-  to be another storm's. The alternative is a new name, which would let an outage end a swell.
-- **Can a number stand for a missing measurement?** We take none that way. One cell of 999 in a table
-  with 10° columns is reported as a swell of 28 m, which is within the limit of 30.
-- **Should a beach list refuse a column that it doesn't know?** It skips them, so that there can be
-  notes. Under a heading such as "windows", every beach gets the usual 60°.
-- **Should a lost or restored state file be noticed?** It isn't, so names that were given since are
-  given again. Noticing would take a second record of the names, kept somewhere else.
-- **Is every swell new, building or fading?** We say "steady" of one whose height isn't changing,
-  and "missing" of one that a reading didn't show but that hasn't ended yet.
+None.
 
 ## Rules that must always hold
 1. No peak is counted in two swells, and none is left out.
 2. A swell keeps its name for as long as I follow it.
 3. A name that has been retired never comes back.
-4. A swell doesn't end just because the buoy was down.
+4. Lost rows or an outage alone never end a swell.
 5. I'm not given a storm distance until enough readings show the period falling.
 6. A bad table, a repeated table or a crash never spoils what's remembered.
+7. A table with a filler in it never changes what's remembered.
+8. A swell is never called building, steady or fading in a reading where its peak is cut off.
 
 ## Other rules
 - A peak is a swell only if its period is 6 to 30 s and it's at least 0.1 m high.
 - Two peaks count as one unless the energy between them dips below 65% of the lower one. That's after
   smoothing, so a dip of a single row has to be to about a third. Swells that arrive with much the
   same period and direction are followed as one, with a blended storm.
+- A lost row can't be told from one that a buoy never had, so lost rows are judged by the spacing.
+  A table that has lost some isn't an outage, and a swell's flank beside them can show as a new swell.
 - A table has a gap where one row's period is over a quarter longer than the next, if that step is
   also over three times one beside it. No peak reaches across a gap, and no energy is counted in it.
   Any other step between rows counts as at most twice the wider of the two beside it.
@@ -44,6 +28,7 @@
   chosen over two poor ones, even if that leaves a swell missing and makes another peak new.
 - No outage is too long for a name to survive. If a swell's storm wasn't yet known, a similar peak
   gets its name even weeks later.
+- A lost or restored state file isn't noticed, so names that were given since are given again.
 - A table counts toward a swell's end only if it has rows on both sides of the swell's last period,
   or one right on it. They can be at most a quarter of that period apart, or else as far apart as in
   the table that last showed it. The rows also have to go on without a gap to the shortest period
@@ -51,15 +36,21 @@
   such rows for good, the swell stays "missing".
 - A swell from a state file that doesn't record those rows needs just the two that are within a
   quarter, until it's seen.
-- A swell is "new" in its first reading only, and is reported as ended just once.
+- A swell is "new" in its first reading only, and is reported as ended just once. It's "missing" if
+  a reading didn't show it but it hasn't ended yet.
 - A swell is building or fading if its three-hour mean height differs by a tenth from one in the last
-  day, or after an outage from its last one. The most recent such difference decides.
+  day, or after an outage from its last one. The most recent such difference decides. If there's
+  none, it's "steady".
+- A storm distance takes six readings over twelve hours, of which four show a shorter period than the
+  one before.
 - A storm's line is fitted to the last two weeks, starting afresh after a gap of over three days. It
   has to explain 70% of the variance, fit better than a single drop between two level periods, and
   give at most 20,000 km. So an estimate can be withdrawn.
 - A peak whose top is on a table's first or last row, or beside a gap or a step 1.8 times as wide
   as those around it, is cut off. It continues its swell, but isn't evidence of its storm, and the
   swell is also looked for where it would be by its last peak that wasn't cut off.
+- A swell has faded when its period has fallen to two thirds of what it was when the swell was
+  highest. In a typical storm's spectrum, that's a third of the height.
 - A fading time is given only with a storm. It's too late if the swell had peaked before it was
   first seen. The swell's highest is taken from the sightings within 15% of the storm's line.
 - Tables are taken in order of time. One that's no newer than the latest reading is skipped, with a
