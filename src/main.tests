@@ -361,3 +361,45 @@ test "a swell's fading isn't timed from waves that came before its storm blew" w
     expect report.contains("not before 2024-01-12 23:00 UTC, when the period is down to 7.5 s")
   })
 }
+
+fn read_tables(tables: [Text]) -> CommandResult {
+  var command = "read"
+  for index, table in tables {
+    write_file("{index + 1}.csv", table)
+    command += " {index + 1}.csv"
+  }
+
+  run_command(command)
+}
+
+test "a table with a filler is an outage, and not a huge swell" with scenarios {
+  with_tool(() => {
+    expect read_tables([
+      ocean.sparse_table(0, 17, 13, [(15, 270, "1.4")], 10),
+      ocean.sparse_table(3, 17, 13, [(15, 270, "999.00")], 10),
+      ocean.sparse_table(6, 17, 13, [(15, 270, "1.6"), (16, 90, "99")], 10),
+      ocean.sparse_table(9, 17, 13, [(15, 270, "1.8"), (13, 0, "-9999")], 10),
+      ocean.sparse_table(12, 17, 13, [(15, 270, "2.0")], 10),
+    ])
+      == CommandResult {
+        stdout: """
+          Reading of 2024-01-01 00:00 UTC
+
+          Ada-1 is new: 1.0 m at 15.0 s from W (270°)
+            Storm:   unknown until enough readings show the period falling
+
+          The buoy was down at 2024-01-01 03:00 UTC, so nothing has changed.
+
+          The buoy was down at 2024-01-01 06:00 UTC, so nothing has changed.
+
+          The buoy was down at 2024-01-01 09:00 UTC, so nothing has changed.
+
+          Reading of 2024-01-01 12:00 UTC
+
+          Ada-1 is building: 1.2 m at 15.0 s from W (270°)
+            Storm:   unknown until enough readings show the period falling
+
+          """,
+      }
+  })
+}

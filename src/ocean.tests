@@ -52,6 +52,30 @@ pub fn table_text(hours: Int, sea: [Waves], noise: F64 = 0.0, seed: Int = 0) -> 
   text
 }
 
+// Returns a table that has a row for each second, and is all zeros apart from these cells. Each is
+// a period, a direction and what's written there.
+pub fn sparse_table(
+  hours: Int,
+  longest: Int,
+  shortest: Int,
+  cells: [(Int, Int, Str)],
+  column_degrees: Int = 30,
+) -> Text {
+  directions = List.filled_by(360 / column_degrees, index => index * column_degrees)
+  var text = "time,{time.format(hour(hours))}\n"
+  text += "period,{directions.map(degrees => "{degrees}").join(",")}\n"
+  for period in reverse shortest..=longest {
+    text += "{period}"
+    for direction in directions {
+      text += ",{cells.first_where(cell => cell.0 == period and cell.1 == direction)?.2 else "0"}"
+    }
+
+    text += "\n"
+  }
+
+  text
+}
+
 // Returns a table as it would be if it had lost its rows for these periods, in seconds.
 pub fn without_rows(text: Str, shortest: F64, longest: F64) -> Text {
   text.lines()
