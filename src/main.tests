@@ -403,3 +403,40 @@ test "a table with a filler is an outage, and not a huge swell" with scenarios {
       }
   })
 }
+
+table Filler  | spellings: [Str; 5] {
+  two_nines   | ["99", "99.00", "099.", "9.9e1", "990E-1"]
+  three_nines | ["999", "999.00", "0999.", "9.99e+2", ".999E3"]
+  four_nines  | ["9999", "9999.0", "09999.", "9.999e3", "99990E-1"]
+}
+
+table Sign | text: Str {
+  unsigned | ""
+  plus     | "+"
+  minus    | "-"
+}
+
+type Spelling = Int where 0 <= it < 5
+type Period = Int where 4 <= it <= 32
+type Column = Int where 0 <= it < 36
+
+test "a filler in any cell counts as MM does, and never changes what's remembered" (
+  filler: Filler,
+  spelling: Spelling,
+  sign: Sign,
+  period: Period,
+  column: Column,
+) with scenarios {
+  with_tool(() => {
+    _ = read_tables([ocean.sparse_table(0, 32, 4, [(15, 270, "1.4")], 10)])
+    before = read_file("swells.json")
+    for cell in ["MM", sign.text + filler.spellings[spelling]] {
+      table = ocean.sparse_table(3, 32, 4, [(period, 10 * column, cell), (15, 270, "1.6")], 10)
+      expect read_tables([table]) == CommandResult {
+        stdout: "The buoy was down at 2024-01-01 03:00 UTC, so nothing has changed.\n",
+      }
+
+      expect read_file("swells.json") == before
+    }
+  })
+}

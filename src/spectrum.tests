@@ -22,6 +22,18 @@ test "a table with a missing measurement, only zeros or no rows is an outage" {
   expect parse(heading).spectrum is none
 }
 
+test "no other number is taken for a filler" {
+  cell = each("9", "9.99", "98", "98.999", "99.001", "99.9", "100", "999.9", "9998", "99999")
+  text = heading + "1000,0,0,0,0\n999.99,0,0,0,{cell}\n999.98,0,0,0,0\n"
+  expect spectrum_of(text).bands[1].densities[3] == cell.to_float()
+  expect parse(text.replace(",{cell}\n", ",-{cell}\n")) fails BadTable { line: 4, .. }
+}
+
+test "a period or a direction may be 99" {
+  sea = spectrum_of(heading.replace("0,90,180,270", "9,99,189,279") + rows + "99,0,0,0,0\n")
+  expect sea.directions[1] == 99.0 and sea.bands.size == 4
+}
+
 test "a bad cell is refused with its line" {
   (good, bad, line) = each(
     ("06:00:00Z", "06:00:00", 1),
