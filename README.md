@@ -48,8 +48,12 @@ for each period in seconds:
 
 A cell is spectral density, in m²/Hz/degree. There have to be three or more periods, and four or
 more directions that are evenly spaced around the compass, each in any order. A table counts as an
-outage if it has no rows, only zeros, or any cell that's empty, `MM` or `NaN`. A swell tells of its
-storm only while the table has rows on both sides of its peak.
+outage if it has no rows, only zeros, or any cell that's empty, `MM`, `NaN` or a filler. A swell
+tells of its storm only while the table has rows on both sides of its peak.
+
+The fillers are 99, 999 and 9999, however they're written, and with or without a minus sign. Any
+other number is taken for a measurement, so a buoy that writes 99.9 or 999.9 for a missing one can
+still show a false swell.
 
 ## Beaches
 These come from beaches.csv if there is one, or from the file that `--beaches` names:

@@ -4,8 +4,11 @@ import time
 import ./gaps
 
 // No buoy has measured a sea of even 20 m. A table that adds up to more than this is in the wrong
-// units, or has a filler such as 999 in place of a measurement.
+// units, or has a filler that isn't one of those below.
 const max_height_m = 30.0
+
+// Buoys write these for a missing measurement, with or without a minus sign.
+const fillers = [99.0, 999.0, 9999.0]
 
 pub data Table {
   time: Moment,
@@ -157,8 +160,12 @@ fn parse_periods(rows: [Row], direction_count: Int) -> List<PeriodRow> fails Bad
 
 fn parse_density(row: Row, cell: Str) -> F64? fails BadTable {
   if cell.lower_ascii() is "" | "mm" | "nan" { return none }
-  number_between(cell, 0.0, F64.max_value())
-    else fail row.error("an energy has to be a number that isn't negative, or MM if it's missing")
+  if cell.to_float() is some(number) {
+    if fillers.has(number.abs()) { return none }
+    if number >= 0.0 { return number }
+  }
+
+  fail row.error("an energy has to be a number that isn't negative, or MM if it's missing")
 }
 
 fn number_between(cell: Str, low: F64, high: F64) -> F64? {

@@ -61,7 +61,7 @@ test "a bad cell is refused with its line" {
 test "a table that's empty, too short or impossibly rough is refused" {
   expect parse("") fails BadTable { line: none, .. }
   expect parse(heading + "10,0,0,0,1\n") fails BadTable { line: none, .. }
-  expect parse(heading + rows.replace("0.25", each("999", "1e308"))) fails BadTable {
+  expect parse(heading + rows.replace("0.25", each("998", "1e308"))) fails BadTable {
     line: none,
     ..,
   }
