@@ -440,3 +440,116 @@ test "a filler in any cell counts as MM does, and never changes what's remembere
     }
   })
 }
+
+// Returns a table whose rows run from 22 s down to `shortest`, with one swell from the west.
+fn west_swell(hours: Int, period: Int, density: Str, shortest: Int = 5) -> Text {
+  ocean.sparse_table(hours, 22, shortest, [(period, 270, density)])
+}
+
+test "a table that stops at a swell's period doesn't turn its trend around" with scenarios {
+  with_tool(() => {
+    expect read_tables([
+      west_swell(0, 15, "0.9"),
+      west_swell(3, 15, "0.7"),
+      west_swell(6, 15, "0.1", shortest: 15),
+      west_swell(9, 15, "0.5"),
+    ])
+      == CommandResult {
+        stdout: """
+          Reading of 2024-01-01 00:00 UTC
+
+          Ada-1 is new: 1.4 m at 15.0 s from W (270°)
+            Storm:   unknown until enough readings show the period falling
+
+          Reading of 2024-01-01 03:00 UTC
+
+          Ada-1 is fading: 1.2 m at 15.0 s from W (270°)
+            Storm:   unknown until enough readings show the period falling
+
+          Reading of 2024-01-01 06:00 UTC
+
+          Ada-1 is partly measured: at least 0.4 m at 15.0 s from W (270°)
+            Storm:   unknown until enough readings show the period falling
+
+          Reading of 2024-01-01 09:00 UTC
+
+          Ada-1 is fading: 1.0 m at 15.0 s from W (270°)
+            Storm:   unknown until enough readings show the period falling
+
+          """,
+      }
+  })
+}
+
+test "a swell that's cut off is at least so high, and fades no sooner than it would have"
+    with scenarios {
+  with_tool(() => {
+    expect read_tables([
+      ocean.sparse_table(0, 21, 5, [(21, 270, "0.2")]),
+      west_swell(6, 20, "0.6"),
+      west_swell(12, 19, "1.2"),
+      west_swell(18, 18, "1.6"),
+      west_swell(24, 17, "1.0"),
+      west_swell(30, 16, "0.6"),
+      west_swell(36, 15, "0.35"),
+      west_swell(42, 15, "0.1", shortest: 15),
+    ])
+      == CommandResult {
+        stdout: """
+          Reading of 2024-01-01 00:00 UTC
+
+          Ada-1 is new: at least 0.5 m at 21.0 s from W (270°)
+            Storm:   unknown until enough readings show the period falling
+
+          Reading of 2024-01-01 06:00 UTC
+
+          Ada-1 is building: 0.8 m at 20.0 s from W (270°)
+            Storm:   unknown until enough readings show the period falling
+
+          Reading of 2024-01-01 12:00 UTC
+
+          Ada-1 is building: 1.3 m at 19.0 s from W (270°)
+            Storm:   unknown until enough readings show the period falling
+
+          Reading of 2024-01-01 18:00 UTC
+
+          Ada-1 is building: 1.5 m at 18.0 s from W (270°)
+            Storm:   unknown until enough readings show the period falling
+
+          Reading of 2024-01-02 00:00 UTC
+
+          Ada-1 is fading: 1.3 m at 17.0 s from W (270°)
+            Storm:   unknown until enough readings show the period falling
+
+          Reading of 2024-01-02 06:00 UTC
+
+          Ada-1 is fading: 1.1 m at 16.0 s from W (270°)
+            Storm:   unknown until enough readings show the period falling
+
+          Reading of 2024-01-02 12:00 UTC
+
+          Ada-1 is fading: 0.9 m at 15.0 s from W (270°)
+            Storm:   about 5,100 km away, on 2023-12-28
+            Fades:   around 2024-01-03 20:00 UTC, when the period is down to 12.0 s
+
+          Reading of 2024-01-02 18:00 UTC
+
+          Ada-1 is partly measured: at least 0.4 m at 15.0 s from W (270°)
+            Storm:   about 5,100 km away, on 2023-12-28
+            Fades:   not before 2024-01-03 20:00 UTC, when the period is down to 12.0 s
+
+          """,
+      }
+  })
+}
+
+test "weeks of lost rows don't turn a swell's trend around" with scenarios {
+  with_tool(() => {
+    _ = read_tables([west_swell(0, 15, "0.9")])
+    for day in 1..=20 {
+      _ = read_tables([west_swell(24 * day, 15, "0.1", shortest: 15)])
+    }
+
+    expect read_tables([west_swell(24 * 21, 15, "0.5")]).stdout.contains("Ada-1 is fading: 1.0 m")
+  })
+}
