@@ -16,6 +16,10 @@ pub type Trend = new | building | steady | fading
 
 // Compares the swell's height with the most recent one that's notably different.
 pub fn trend(swell: Swell) -> Trend {
+  // Part of a swell can't show how the whole of it is changing.
+  claim (result is :building | :steady | :fading)
+    == (not swell.earlier.is_empty() and not swell.latest.peak.is_cut_off)
+
   if swell.is_new() { return :new }
 
   heights = block_heights(swell)

@@ -78,3 +78,50 @@ test "a sighting from before the storm's waves came has no say in the fading" (
   stray = Sighting { time: hour(-hours_before), rank: 0, peak }
   expect fade(Swell { ..own, earlier: [stray] + own.earlier }, storm) == fade(own, storm)
 }
+
+// The longest wait is more than a swell's history keeps.
+table Wait | hours: Int {
+  short    | 1
+  usual    | 3
+  day      | 24
+  weeks    | 400
+}
+
+type Height = Int where 500 <= it <= 2000
+data Look { wait: Wait, height_mm: Height, is_cut_off: Bool }
+
+// Returns the swell that has these sightings, or only those of them that aren't cut off.
+fn follow(looks: [Look], skips_cut_off: Bool = false) -> Swell {
+  var sightings = List<Sighting>(), hours = 0
+  for look in looks {
+    hours += look.wait.hours
+    if skips_cut_off and look.is_cut_off { continue }
+    peak = Peak {
+      period_ms: 15_000,
+      direction: 290,
+      height_mm: look.height_mm,
+      is_cut_off: look.is_cut_off,
+    }
+
+    sightings.push(Sighting { time: hour(hours), rank: 0, peak })
+  }
+
+  var swell = Swell { number: 1, latest: sightings[0] }
+  for sighting in sightings[1..] { swell.see(sighting) }
+  swell
+}
+
+test "sightings that were cut off have no say in a trend, unless there are no others" (
+  earlier: List<Look>,
+  wait: Wait,
+  height_mm: Height,
+) {
+  looks = earlier + [Look { wait, height_mm, is_cut_off: false }]
+  alike = if earlier.all(look => look.is_cut_off) {
+    follow(looks.map(look => Look { ..look, is_cut_off: false }))
+  } else {
+    follow(looks, skips_cut_off: true)
+  }
+
+  expect trend(follow(looks)) == trend(alike)
+}
