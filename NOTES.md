@@ -40,7 +40,8 @@ None.
   a reading didn't show it but it hasn't ended yet.
 - A swell is building or fading if its three-hour mean height differs by a tenth from one in the last
   day, or after an outage from its last one. The most recent such difference decides. If there's
-  none, it's "steady".
+  none, it's "steady". This is worked out as if the sightings that were cut off had never been made,
+  however long they went on, unless all the earlier ones were cut off.
 - A storm distance takes six readings over twelve hours, of which four show a shorter period than the
   one before.
 - A storm's line is fitted to the last two weeks, starting afresh after a gap of over three days. It

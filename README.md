@@ -30,6 +30,12 @@ The ones in examples/ are made up, and cover two days:
       Storm:   unknown until enough readings show the period falling
       Beaches: Long Strand
 
+If a table ends or has lost rows right beside a swell's peak, the buoy saw only part of that swell.
+Its height is then "at least" so much, even when it's new, it has no trend, and a fading time that's
+still to come says "not before":
+
+    Ada-1 is partly measured: at least 0.4 m at 15.0 s from W (270°)
+
 Swells are remembered in swells.json, or in the file that `--state` names. Keep one for each buoy.
 Without it, the names start again from Ada-1.
 

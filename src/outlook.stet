@@ -1,6 +1,6 @@
 // Says how a swell is changing, and when it will fade.
 import ./storms { Storm }
-import ./swells { Swell }
+import ./swells { Sighting, Swell }
 
 // One reading's height is noisy, so heights are averaged over blocks of time, and a small
 // difference doesn't count.
@@ -12,17 +12,26 @@ const notable_ratio = 1.1
 // third of its peak's height.
 const faded_frequency_ratio = 1.5
 
-pub type Trend = new | building | steady | fading
+pub table Trend   | words: Str {
+  new             | "new"
+  partly_measured | "partly measured"
+  building        | "building"
+  steady          | "steady"
+  fading          | "fading"
+}
 
 // Compares the swell's height with the most recent one that's notably different.
 pub fn trend(swell: Swell) -> Trend {
   // Part of a swell can't show how the whole of it is changing.
   claim (result is :building | :steady | :fading)
     == (not swell.earlier.is_empty() and not swell.latest.peak.is_cut_off)
+  claim (result is :new) == swell.earlier.is_empty()
 
   if swell.is_new() { return :new }
+  if swell.latest.peak.is_cut_off { return :partly_measured }
 
-  heights = block_heights(swell)
+  whole = swell.whole_sightings()
+  heights = block_heights(if whole.size >= 2 { whole } else { swell.sightings() })
   for before in heights[1..] {
     if heights[0] >= before * notable_ratio { return :building }
     if heights[0] * notable_ratio <= before { return :fading }
@@ -31,12 +40,12 @@ pub fn trend(swell: Swell) -> Trend {
   :steady
 }
 
-// Returns mean heights for the last day, newest first. There are at least two unless the swell is
-// new, even if it's less than a block old or has just come through an outage.
-fn block_heights(swell: Swell) -> List<F64> {
+// Returns mean heights for the last day, newest first. Two sightings give at least two, even if
+// they're less than a block apart or have an outage between them.
+fn block_heights(history: [Sighting]) -> List<F64> {
   var by_age = Map<Int, List<F64>>()
-  for sighting in reverse swell.sightings() {
-    age = (swell.latest.time - sighting.time) / block
+  for sighting in reverse history {
+    age = (history[history.size - 1].time - sighting.time) / block
     if age > blocks_compared and by_age.size >= 2 { break }
     by_age.get_or_insert(age, []).push(F64(sighting.peak.height_mm))
   }

@@ -1,6 +1,5 @@
 import ./ocean { hour }
 import ./peaks { Peak }
-import ./swells { Sighting }
 
 // Its period starts at 18 s, and falls by a second with each sighting, down to 10 s.
 fn swell_of(step_hours: Int, heights_mm: [Int]) -> Swell {

@@ -55,10 +55,16 @@ fn paragraph(swell: Swell, read_at: Moment, coast: [Beach]) -> Text {
   claim result.starts_with("{swells.name(swell.number)} has ended")
     == (swell.missed_seconds >= 9 * 3600)
 
+  // A swell whose peak is cut off is never called building, steady or fading.
+  claim if swell.latest.time == read_at and swell.latest.peak.is_cut_off {
+    result.starts_with("{swells.name(swell.number)} is new: at least ")
+      or result.starts_with("{swells.name(swell.number)} is partly measured: at least ")
+  }
+
   // Only storm_lines is given the swell's history, so no other part can tell of its storm.
   claim if swell.latest.time == read_at {
     result
-      == "{swells.name(swell.number)} is {outlook.trend(swell).name}: {measurements(swell.latest.peak)}\n"
+      == "{swells.name(swell.number)} is {outlook.trend(swell).words}: {measurements(swell.latest.peak)}\n"
         + storm_lines(swell, outlook.trend(swell))
         + beach_line(swell.latest.peak, coast)
   } else {
@@ -75,7 +81,7 @@ fn paragraph(swell: Swell, read_at: Moment, coast: [Beach]) -> Text {
   }
 
   trend = outlook.trend(swell)
-  "{name} is {trend.name}: {measurements(swell.latest.peak)}\n"
+  "{name} is {trend.words}: {measurements(swell.latest.peak)}\n"
     + storm_lines(swell, trend)
     + beach_line(swell.latest.peak, coast)
 }
@@ -109,19 +115,19 @@ fn forecast(fade: Fade, trend: Trend, now: Moment) -> Text {
 
   // The next whole hour is always still to come.
   when = wording.moment(fade.time.round_up(1h))
-  how_sure = if trend is :building { "not before" } else { "around" }
+  how_sure = if trend is :building | :partly_measured { "not before" } else { "around" }
   "{how_sure} {when}, when the period is down to {wording.seconds(fade.period_ms)}"
 }
 
 fn measurements(peak: Peak) -> Text {
-  height = wording.meters(peak.height_mm)
+  height = (if peak.is_cut_off { "at least " } else { "" }) + wording.meters(peak.height_mm)
   "{height} at {wording.seconds(peak.period_ms)} from {wording.direction(peak.direction)}"
 }
 
-test "a forecast is hedged while the swell builds, and is never in the past" {
+test "a forecast is hedged while the swell may be building, and is never in the past" {
   fade = Fade { time: Moment.epoch() + 90m, period_ms: 10_000 }
   rest = "1970-01-01 02:00 UTC, when the period is down to 10.0 s"
-  expect forecast(fade, :building, Moment.epoch()) == "not before {rest}"
-  expect forecast(fade, :fading, Moment.epoch()) == "around {rest}"
-  expect forecast(fade, :fading, fade.time) == "any time now"
+  expect forecast(fade, each(:building, :partly_measured), Moment.epoch()) == "not before {rest}"
+  expect forecast(fade, each(:steady, :fading), Moment.epoch()) == "around {rest}"
+  expect forecast(fade, each(Trend.all), fade.time) == "any time now"
 }

@@ -35,6 +35,10 @@ pub data Swell {
   missed_seconds: Int = 0,       // how long a working buoy has looked for it since it was last seen
   spacing_ms: Size = 0,          // how far apart the rows around it were, when it was last seen
   reach_ms: Size = 30_000,       // the furthest that the rows went below it, whenever it was seen
+
+  // The newest whole sighting that cut-off ones have pushed out of `earlier`. Weeks of lost rows
+  // would otherwise leave no whole height for the trend to start from.
+  displaced: Sighting? = none,
 }
 
 // The words come round again, but the number makes each name different.
@@ -51,6 +55,12 @@ pub fn Swell.sightings(self) -> List<Sighting> {
   claim result.last() == @latest
 
   @earlier + [@latest]
+}
+
+// Returns its sightings as if those that were cut off had never been made, oldest first.
+pub fn Swell.whole_sightings(self) -> List<Sighting> {
+  kept = @sightings().filter(sighting => not sighting.peak.is_cut_off)
+  if @displaced is some(oldest) { [oldest] + kept } else { kept }
 }
 
 // Each sighting is later than the one before, so no reading is counted twice.
@@ -138,7 +148,14 @@ pub fn Swell.see(edit self, sighting: Sighting) {
   claim if (old self).is_in_order() and old @latest.time < sighting.time { @is_in_order() }
 
   proof all_in_order(@earlier)
-  @earlier.retain(past => @latest.time - past.time <= history_kept)
+  kept_from = @latest.time - history_kept
+  @displaced = if @latest.peak.is_cut_off {
+    @earlier.last_where(past => past.time < kept_from and not past.peak.is_cut_off) else @displaced
+  } else {
+    none
+  }
+
+  @earlier.retain(past => past.time >= kept_from)
   @earlier.push(@latest)
   @latest = sighting
   @missed_seconds = 0
