@@ -553,3 +553,15 @@ test "weeks of lost rows don't turn a swell's trend around" with scenarios {
     expect read_tables([west_swell(24 * 21, 15, "0.5")]).stdout.contains("Ada-1 is fading: 1.0 m")
   })
 }
+
+test "a list of beaches with a misnamed window column is refused" with scenarios {
+  with_tool(() => {
+    write_file("beaches.csv", "name,faces,windows\nCove,325,10\n")
+    expect read_tables([ocean.sparse_table(0, 17, 13, [(15, 270, "0.5")])]) == CommandResult {
+      exit_code: 2,
+      stderr: "swells: beaches.csv: windows: the column of windows has to be headed \"window\", on line 1\n",
+    }
+
+    expect read_file("swells.json") is none
+  })
+}
