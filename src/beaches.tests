@@ -25,3 +25,53 @@ test "the headings may be in any case" {
   heading = each("name,faces,Window", "Name, FACES, Window ", "\r\nname,faces,WINDOW\r")
   expect names_facing("{heading}\nCove,320,10\nStrand,270,10\n", 270) == "Strand"
 }
+
+table Padding | text: Str {
+  nothing     | ""
+  space       | " "
+  tab         | "\t"
+  line_break  | "\n"
+  fixed_space | "\u{a0}"
+  letter      | "s"
+  word        | "Swell_"
+  unit        | " (°)"
+}
+
+table Opening     | text: Str {
+  plain           | ""
+  blank_line      | "\r\n"
+  mark            | "\u{feff}"
+  mark_blank_line | "\u{feff}\n"
+}
+
+table Neighbor | heading: Str {
+  wind         | "wind"
+  unnamed      | ""
+  two_lines    | "\"Local\nnotes\""
+}
+
+test "a heading that mentions a window is used or refused by name, and never ignored" (
+  opening: Opening,
+  neighbor: Neighbor,
+  before: Padding,
+  capitals: [Bool; 6],
+  after: Padding,
+) {
+  var heading = copy before.text
+  for index, is_capital in capitals {
+    heading += (if is_capital { "WINDOW" } else { "window" })[index..index + 1]
+  }
+
+  heading += after.text
+  text = "{opening.text}name,{neighbor.heading},\"{heading}\",faces\nCove,,10,325\n"
+  if heading.trim().size == "window".size {
+    expect parse(text) == [Beach { name: "Cove", faces: 325, window: 10 }]
+  } else {
+    expect parse(text) fails csv.RecordError { column, .. } and column == heading.trim()
+  }
+}
+
+test "other headings are skipped, even one that mentions a window if there's a window column" {
+  expect names_facing("name,faces,wind\nCove,325,10\n", 270) == "Cove"
+  expect names_facing("name,window notes,faces,Window\nCove,90,325,10\n", 270) == ""
+}
