@@ -70,7 +70,8 @@ These come from beaches.csv if there is one, or from the file that `--beaches` n
 
 `faces` is the direction out to sea, and `window` is how many degrees to either side a swell can
 come from, or 60 if it's left out. The beach that faces a swell most directly is listed first. The
-headings may be in any case, and other columns are ignored.
+headings may be in any case, and other columns are ignored. But a list that has no `window` column
+is refused if a heading contains that word, as `windows` does.
 
 ## What's proved
 These hold once a table has been separated into peaks and the periods of its rows:

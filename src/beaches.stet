@@ -4,6 +4,9 @@ import ./compass { Bearing }
 
 const usual_window = 60
 
+// What csv.decode trims from a heading. With a line break left on it, that's another column.
+const padding = ascii_set(" \t")
+
 type Name = Text where not it.is_empty(), "can't be blank"
 type Degrees = Int where 0 <= it <= 360
 type Window = Int where 0 <= it <= 180
@@ -17,15 +20,33 @@ pub data Beach {
 Beach is csv.Csv
 
 pub fn parse(text: Str) -> List<Beach> fails csv.ParseError | csv.RecordError {
+  var header = csv.reader(text, ',')
+  _ = header.next()
+  check_window_heading(header)
+
   options = csv.RecordOptions { allow_missing: ["window"], trim_cells: true }
-  csv.decode<Beach>(with_lower_case_headings(text), ',', options)
+  csv.decode<Beach>(with_lower_case_headings(text, header), ',', options)
 }
 
-// Unknown columns are skipped, so windows that are headed "Window" would be ignored.
-fn with_lower_case_headings(text: Str) -> Text {
-  blank_size = text.size - text.trim_start().size
-  end = blank_size + text.trim_start().find_or_end('\n')
-  text[..end].lower_ascii() + text[end..]
+// Unknown columns are skipped, so windows that are headed "windows" would be ignored.
+fn check_window_heading(header: csv.Reader) fails csv.RecordError {
+  similar = header.row
+    .map(cell => copy cell.trim_chars(padding))
+    .filter(name => name.lower_ascii().contains("window"))
+  if similar.is_empty() or similar.any(name => name.equals_no_case_ascii("window")) { return }
+
+  fail csv.RecordError {
+    column: similar.join(", "),
+    line: header.line,
+    message: "the column of windows has to be headed \"window\"",
+  }
+}
+
+// The headings may come after blank lines, and one that's in quotes may have line breaks.
+fn with_lower_case_headings(text: Str, header: csv.Reader) -> Text {
+  last_line = header.line + header.row.sum(cell => cell.count("\n"))
+  start = text.split('\n').list().first_items(last_line).join("\n")
+  start.lower_ascii() + text[start.size..]
 }
 
 // Returns the beaches that are open to a swell from this direction, the most direct first.

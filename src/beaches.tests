@@ -64,10 +64,11 @@ test "a heading that mentions a window is used or refused by name, and never ign
 
   heading += after.text
   text = "{opening.text}name,{neighbor.heading},\"{heading}\",faces\nCove,,10,325\n"
-  if heading.trim().size == "window".size {
+  name = heading.trim_chars(ascii_set(" \t"))
+  if name.size == "window".size {
     expect parse(text) == [Beach { name: "Cove", faces: 325, window: 10 }]
   } else {
-    expect parse(text) fails csv.RecordError { column, .. } and column == heading.trim()
+    expect parse(text) fails csv.RecordError { column, .. } and column == name
   }
 }
 
