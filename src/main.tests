@@ -565,3 +565,26 @@ test "a list of beaches with a misnamed window column is refused" with scenarios
     expect read_file("swells.json") is none
   })
 }
+
+test "a spreadsheet's blank rows and extra columns are skipped" with scenarios {
+  with_tool(() => {
+    write_file(
+      "beaches.csv",
+      "name,faces,window,window notes,wind\nCove,325,10,measured from the map,E\nStrand,270,,,NE\n",
+    )
+    blank = ",,,,,,,,,,,,\n"
+    table = ocean.sparse_table(0, 17, 13, [(15, 270, "0.5")])
+      .replace("period,", "{blank}period,")
+      .replace("15,0,", "{blank}15,0,")
+    expect read_tables([table + blank]) == CommandResult {
+      stdout: """
+        Reading of 2024-01-01 00:00 UTC
+
+        Ada-1 is new: 1.0 m at 15.0 s from W (270°)
+          Storm:   unknown until enough readings show the period falling
+          Beaches: Strand
+
+        """,
+    }
+  })
+}
