@@ -1,3 +1,5 @@
+import ./ocean { BlankRow }
+
 fn names_facing(text: Str, direction: Bearing) -> Text {
   facing(parse(text), direction).map(beach => beach.name).join(" ")
 }
@@ -75,4 +77,15 @@ test "a heading that mentions a window is used or refused by name, and never ign
 test "other headings are skipped, even one that mentions a window if there's a window column" {
   expect names_facing("name,faces,wind\nCove,325,10\n", 270) == "Cove"
   expect names_facing("name,window notes,faces,Window\nCove,90,325,10\n", 270) == ""
+}
+
+test "blank rows change nothing but the line numbers, wherever they are" (blanks: List<BlankRow>) {
+  coast = "name,faces,Window\nCove,325,10\nStrand,270,\n"
+  text = ocean.with_blank_rows(coast, blanks)
+  expect parse(text) == parse(coast)
+
+  for (good, bad) in [("Window", "Windows"), ("Cove", ""), ("270", "west")] {
+    expect parse(text.replace(good, bad)) fails csv.RecordError { line, .. }
+      and line == ocean.line_with(text, good)
+  }
 }

@@ -94,3 +94,28 @@ fn Waves.density(self, frequency: F64, direction: F64) -> F64 {
 fn bell(offset: F64, deviation: F64) -> F64 {
   (-0.5 * (offset / deviation).powi(2)).exp() / (deviation * 2.506_628)
 }
+
+pub table BlankCell | text: Str {
+  empty             | ""
+  spaces            | "  "
+  quotes            | "\"\""
+}
+
+type BlankCells = List<BlankCell> where 1 <= it.size <= 7
+pub data BlankRow { place: u8, cells: BlankCells }
+
+// Returns a CSV file with blank rows added, each at any place from the top to the bottom.
+pub fn with_blank_rows(text: Str, blanks: [BlankRow]) -> Text {
+  var lines = text.lines().map(line => "{line}\n")
+  for blank in blanks {
+    row = blank.cells.map(cell => cell.text).join(",")
+    lines.insert(Int(blank.place) % (lines.size + 1), "{row}\r\n")
+  }
+
+  lines.join("")
+}
+
+// Returns the number of the first line that contains this part.
+pub fn line_with(text: Str, part: Str) -> Int {
+  1 + (text.lines().find_where(line => line.contains(part)) else panic("a line has that part"))
+}

@@ -1,3 +1,5 @@
+import ./ocean { BlankRow }
+
 const heading = "time,2024-01-09T06:00:00Z\nperiod,0,90,180,270\n"
 const rows = "20,0,0,0,0\n10,0,0,0,0.25\n5,0,0,0,0\n"
 
@@ -98,4 +100,19 @@ test "periods that were rounded to whole seconds haven't lost rows" {
   periods = [29, 25, 22, 20, 18, 17, 15, 14, 13, 12, 11, 10, 9, 8, 7, 6]
   sea = spectrum_of(heading + periods.map(period => "{period},0,0,0,0.1\n").join(""))
   expect sea.bands.count(band => band.is_at_edge) == 2
+}
+
+test "blank rows change nothing but the line numbers, wherever they are" (blanks: List<BlankRow>) {
+  text = ocean.with_blank_rows(heading + rows, blanks)
+  expect parse(text) == parse(heading + rows)
+  expect parse(text.replace("0,0,0,0.25", ",,,")).spectrum is none
+
+  for part in ["time", "period", "10,", "0.25"] {
+    expect parse(text.replace(part, "x")) fails BadTable { line, .. }
+      and line == ocean.line_with(text, part)
+  }
+}
+
+test "a row that has energies but no period isn't blank" {
+  expect parse(heading + rows + each(",0,0,0,0", ",,,,MM")) fails BadTable { line: 6, .. }
 }
