@@ -55,6 +55,8 @@ None.
 - A fading time is given only with a storm. It's too late if the swell had peaked before it was
   first seen. The swell's highest is taken from the sightings within 15% of the storm's line.
 - Only an energy can be a filler. A period or a direction of 99 is read as it's written.
+- A row whose cells are all empty is skipped wherever it is, in a table or a list of beaches. Line
+  numbers in messages still count it. A period with empty cells is an outage.
 - Tables are taken in order of time. One that's no newer than the latest reading is skipped, with a
   line that says so. An outage isn't remembered, so a mended table for that time is still taken.
 - A table is refused if it's dated over a day ahead of the clock, lists a period outside 0.1 to

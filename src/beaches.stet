@@ -4,7 +4,7 @@ import ./compass { Bearing }
 
 const usual_window = 60
 
-// What csv.decode trims from a heading. With a line break left on it, that's another column.
+// What csv.decode trims from a cell. A heading with a line break left on it is another column's.
 const padding = ascii_set(" \t")
 
 type Name = Text where not it.is_empty(), "can't be blank"
@@ -19,13 +19,25 @@ pub data Beach {
 
 Beach is csv.Csv
 
-pub fn parse(text: Str) -> List<Beach> fails csv.ParseError | csv.RecordError {
+pub fn parse(file: Str) -> List<Beach> fails csv.ParseError | csv.RecordError {
+  text = without_blank_rows(file)
   var header = csv.reader(text, ',')
   _ = header.next()
   check_window_heading(header)
 
   options = csv.RecordOptions { allow_missing: ["window"], trim_cells: true }
   csv.decode<Beach>(with_lower_case_headings(text, header), ',', options)
+}
+
+// A spreadsheet saves a blank row as a line of commas. This leaves an empty line in its place,
+// which is skipped but still counted.
+fn without_blank_rows(text: Str) -> Text fails csv.ParseError {
+  var lines = text.split('\n').list(), reader = csv.reader(text, ',')
+  while reader.next() {
+    if reader.row.all(cell => cell.trim_chars(padding) == "") { lines[reader.line - 1] = "" }
+  }
+
+  lines.join("\n")
 }
 
 // Unknown columns are skipped, so windows that are headed "windows" would be ignored.

@@ -83,7 +83,10 @@ fn split_rows(text: Str) -> List<Row> fails BadTable {
   loop {
     has_row = reader.next() catch e { fail BadTable { line: e.line, problem: "this isn't CSV" } }
     if not has_row { return rows }
-    rows.push(Row { line: reader.line, cells: reader.row.map(cell => copy cell.trim()) })
+
+    // A spreadsheet saves a blank row as a line of commas.
+    cells = reader.row.map(cell => copy cell.trim())
+    if cells.any(cell => cell != "") { rows.push(Row { line: reader.line, cells }) }
   }
 }
 
