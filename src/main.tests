@@ -588,3 +588,37 @@ test "a spreadsheet's blank rows and extra columns are skipped" with scenarios {
     }
   })
 }
+
+test "short tables don't end a swell that was first seen in one, and then in a whole one"
+    with scenarios {
+  with_tool(() => {
+    calm = [51, 54, 57].map(hours => ocean.sparse_table(hours, 22, 14, [(20, 90, "0.0001")]))
+    expect read_tables([west_swell(0, 16, "0.5", shortest: 14), west_swell(3, 16, "0.5")] + calm)
+      == CommandResult {
+        stdout: """
+          Reading of 2024-01-01 00:00 UTC
+
+          Ada-1 is new: 1.0 m at 16.0 s from W (270°)
+            Storm:   unknown until enough readings show the period falling
+
+          Reading of 2024-01-01 03:00 UTC
+
+          Ada-1 is steady: 1.0 m at 16.0 s from W (270°)
+            Storm:   unknown until enough readings show the period falling
+
+          Reading of 2024-01-03 03:00 UTC
+
+          Ada-1 is missing: last seen 2024-01-01 03:00 UTC
+
+          Reading of 2024-01-03 06:00 UTC
+
+          Ada-1 is missing: last seen 2024-01-01 03:00 UTC
+
+          Reading of 2024-01-03 09:00 UTC
+
+          Ada-1 is missing: last seen 2024-01-01 03:00 UTC
+
+          """,
+      }
+  })
+}

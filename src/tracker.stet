@@ -129,6 +129,19 @@ pub fn Tracker.observe(edit self, reading: Reading) -> Outcome {
     }
   }
 
+  // A swell remembers the furthest that the rows went below it, in any table that showed it.
+  claim if result is :followed and reading.survey is some(survey) {
+    every after in @swells {
+      if after.number > old @names_given {
+        after.reach_ms == survey.reach_from(after.latest.peak)
+      } else {
+        after.latest.time != reading.time or any before in old @swells {
+          before.number == after.number and has_furthest_reach(before, after, survey)
+        }
+      }
+    }
+  }
+
   if @read_at is some(read_at) and reading.time <= read_at { return :too_old }
   survey = reading.survey else return :outage
   @advance(reading.time, survey)
@@ -162,6 +175,10 @@ spec fn is_out_of_reach(peak: Peak, survey: Survey) -> Bool {
 
 spec fn has_spacing_of(swell: Swell, survey: Survey) -> Bool {
   swell.spacing_ms == (survey.spacing_at(swell.latest.peak) else 0)
+}
+
+spec fn has_furthest_reach(before: Swell, after: Swell, survey: Survey) -> Bool {
+  after.reach_ms == min(before.reach_ms, survey.reach_from(after.latest.peak))
 }
 
 // Either the swell was seen again, or it's at most three hours closer to its end.
@@ -236,7 +253,7 @@ fn carry(take swell: Swell, link: Size?, time: Moment, gap: Duration, survey: Su
   claim if link is none {
     is_missed(old swell, result, time, gap, survey)
   } else {
-    has_spacing_of(result, survey)
+    has_spacing_of(result, survey) and has_furthest_reach(old swell, result, survey)
   }
 
   claim result.latest
@@ -267,6 +284,7 @@ fn newcomers(links: [Size?], time: Moment, survey: Survey, names_given: Int) -> 
       and swell.latest.time == time
       and is_one_of(swell.latest, survey.peaks)
       and has_spacing_of(swell, survey)
+      and swell.reach_ms == survey.reach_from(swell.latest.peak)
       and not links.has(swell.latest.rank)
   }
 

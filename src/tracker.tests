@@ -208,6 +208,35 @@ test "no loss of rows ends a swell that's still there" (
   }
 }
 
+// A table that has lost the rows below this many seconds, either all of them or down to 7 s.
+data ShortTable { last_row: LastRow, keeps_chop: Bool }
+type LastRow = Int where 11 <= it <= 16
+
+fn ShortTable.rows_ms(self) -> List<Size> {
+  all_rows.filter(row => row >= 1000 * @last_row or (@keeps_chop and row <= 6000))
+}
+
+// The swell is seen at 16 s, and falls to 9 s during an outage.
+test "short tables never end a swell that a whole table has shown, whichever came first" (
+  before: List<ShortTable>,
+  after: List<ShortTable>,
+  hiding: [ShortTable; 4],
+) {
+  var tracker = Tracker.new()
+  showing = before.map(table => table.rows_ms()) + [all_rows] + after.map(table => table.rows_ms())
+  for hours, rows_ms in showing {
+    _ = tracker.observe(reading(hours, [peak(16_000, 290)], rows_ms))
+  }
+
+  for index, table in hiding {
+    _ = tracker.observe(reading(showing.size + 48 + 3 * index, [], table.rows_ms()))
+    expect tracker.swells is [swell] and swell.missed_seconds == 0
+  }
+
+  tracker.feed(showing.size + 60, [peak(9_000, 290)])
+  expect tracker.periods() == [(1, 9_000)]
+}
+
 test "a swell keeps its name when the one ahead of it goes and one behind it arrives" {
   var tracker = Tracker.new()
   for index, period_ms in [16_810, 16_420, 16_050, 15_700, 15_360, 15_030] {
