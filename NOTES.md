@@ -23,9 +23,12 @@ None.
 - A table has a gap where one row's period is over a quarter longer than the next, if that step is
   also over three times one beside it. No peak reaches across a gap, and no energy is counted in it.
   Any other step between rows counts as at most twice the wider of the two beside it.
-- A peak can continue a swell if it's within 30° and 15% in frequency of where that's expected. The
-  allowance for a falling period grows with the time since the swell was seen. One close match is
-  chosen over two poor ones, even if that leaves a swell missing and makes another peak new.
+- A peak can continue a swell if it's within 30° and 15% in frequency of where that's expected. One
+  close match is chosen over two poor ones, even if that leaves a swell missing and makes another
+  peak new.
+- A swell keeps its name through an outage if its frequency has risen half to one and a half times as
+  fast as its storm predicts. The 15% is on top of that. Until its storm is known, it may stay level
+  or rise as fast as if that were 1,000 km away, up to double.
 - No outage is too long for a name to survive. If a swell's storm wasn't yet known, a similar peak
   gets its name even weeks later.
 - A lost or restored state file isn't noticed, so names that were given since are given again.

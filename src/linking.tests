@@ -48,6 +48,88 @@ test "a swell with a known storm is looked for along its line" {
   expect link([known], hour(87), [peak(15_750, 290)]) == [none]
 }
 
+type Kilometers = Int where 3000 <= it <= 15_000
+type Percent = Int where 10 <= it <= 90
+
+// Returns the frequency that's arriving from a storm at hour 0.
+fn arriving_frequency(kilometers: Int, hours: Int) -> F64 {
+  1.0 / ocean.arriving_period(F64(kilometers), F64(hours))
+}
+
+fn peak_at(frequency: F64) -> Peak {
+  peak((1000.0 / frequency).round().to_int() else panic("a period is finite"), 290)
+}
+
+// Returns that storm's swell, seen six times up to this hour.
+fn traced_swell(kilometers: Int, last_hour: Int) -> Swell {
+  sightings = List.filled_by(6, index => {
+    hours = last_hour - 15 + 3 * index
+    Sighting { time: hour(hours), rank: 0, peak: peak_at(arriving_frequency(kilometers, hours)) }
+  })
+
+  Swell { number: 1, latest: sightings[5], earlier: sightings[..5] }
+}
+
+// The swell is last seen at about 16 s. The outage is a share of the time since its storm.
+test "a swell is found after an outage if it rose 0.5 to 1.5 times as fast as its storm predicts" (
+  kilometers: Kilometers,
+  outage: Percent,
+) {
+  last_hour = kilometers / 45
+  back_hour = last_hour + last_hour * outage / 100
+  known = traced_swell(kilometers, last_hour)
+  before = arriving_frequency(kilometers, last_hour)
+  rise = arriving_frequency(kilometers, back_hour) - before
+  for tenths in 5..=15 {
+    found = peak_at(before + rise * F64(tenths) / 10.0)
+    expect link([known], hour(back_hour), [found]) == [0]
+    expect fallen_period_ms(known, hour(back_hour)) <= found.period_ms + 10
+  }
+
+  // Beyond that there's only the usual 15%.
+  for (margin, is_linked) in [(0.14, true), (0.16, false)] {
+    for frequency in [before * (1.0 - margin) + 0.5 * rise, before * (1.0 + margin) + 1.5 * rise] {
+      expect (link([known], hour(back_hour), [peak_at(frequency)]) == [0]) == is_linked
+    }
+  }
+}
+
+type Shift = Int where -10 <= it <= 10
+
+test "if its last peak was cut off, that allowance runs from both it and the last whole one" (
+  kilometers: Kilometers,
+  shift_percent: Shift,
+) {
+  last_hour = kilometers / 45
+  back_hour = last_hour + 48
+  var known = traced_swell(kilometers, last_hour)
+  whole = known.latest.peak.frequency()
+  flank = whole * (1.0 + F64(shift_percent) / 100.0)
+  known.see(Sighting {
+    time: hour(last_hour + 1),
+    rank: 0,
+    peak: Peak { ..peak_at(flank), is_cut_off: true },
+  })
+
+  for (before, hours) in [(whole, 48), (flank, 47)] {
+    rise = arriving_frequency(kilometers, hours)
+    for frequency in [before + 0.5 * rise - 0.14 * flank, before + 1.5 * rise + 0.14 * flank] {
+      expect link([known], hour(back_hour), [peak_at(frequency)]) == [0]
+    }
+  }
+}
+
+type Hours = Int where 1 <= it <= 100
+
+test "a swell with no storm may rise as fast as one from 1,000 km, until it has doubled" (
+  hours: Hours,
+) {
+  highest = 0.05 + min(arriving_frequency(1000, hours), 0.05)
+  known = [swell(20_000, 290)]
+  expect link(known, hour(hours), [peak_at(highest + 0.14 * 0.05)]) == [0]
+  expect link(known, hour(hours), [peak_at(highest + 0.16 * 0.05)]) == [none]
+}
+
 test "when a peak splits for one reading, the older swell gets it back" {
   var older = swell(15_000, 290)
   for hours in 1..=5 { older.see(Sighting { ..older.latest, time: hour(hours) }) }

@@ -622,3 +622,58 @@ test "short tables don't end a swell that was first seen in one, and then in a w
       }
   })
 }
+
+test "a swell keeps its name through an outage in which its period fell slowly" with scenarios {
+  with_tool(() => {
+    expect read_tables([
+      west_swell(0, 20, "0.3"),
+      west_swell(6, 19, "0.6"),
+      west_swell(12, 18, "1.0"),
+      west_swell(18, 17, "1.4"),
+      west_swell(24, 16, "1.0"),
+      west_swell(30, 15, "0.6"),
+      west_swell(96, 12, "0.1"),
+    ])
+      == CommandResult {
+        stdout: """
+          Reading of 2024-01-01 00:00 UTC
+
+          Ada-1 is new: 0.6 m at 20.0 s from W (270°)
+            Storm:   unknown until enough readings show the period falling
+
+          Reading of 2024-01-01 06:00 UTC
+
+          Ada-1 is building: 0.9 m at 19.0 s from W (270°)
+            Storm:   unknown until enough readings show the period falling
+
+          Reading of 2024-01-01 12:00 UTC
+
+          Ada-1 is building: 1.2 m at 18.0 s from W (270°)
+            Storm:   unknown until enough readings show the period falling
+
+          Reading of 2024-01-01 18:00 UTC
+
+          Ada-1 is building: 1.5 m at 17.0 s from W (270°)
+            Storm:   unknown until enough readings show the period falling
+
+          Reading of 2024-01-02 00:00 UTC
+
+          Ada-1 is fading: 1.4 m at 16.0 s from W (270°)
+            Storm:   unknown until enough readings show the period falling
+
+          Reading of 2024-01-02 06:00 UTC
+
+          Ada-1 is fading: 1.1 m at 15.0 s from W (270°)
+            Storm:   about 5,100 km away, on 2023-12-28
+            Fades:   around 2024-01-03 23:00 UTC, when the period is down to 11.3 s
+
+          Reading of 2024-01-05 00:00 UTC
+
+          Ada-1 is fading: 0.6 m at 12.0 s from W (270°)
+            Storm:   about 8,300 km away, on 2023-12-25
+            Fades:   around 2024-01-05 10:00 UTC, when the period is down to 11.3 s
+
+          """,
+      }
+  })
+}
