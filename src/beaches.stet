@@ -72,7 +72,7 @@ pub fn facing(coast: [Beach], direction: Bearing) -> List<Beach> {
 }
 
 // The swell is within the window, turning either way from where the beach faces.
-spec fn is_open_to(beach: Beach, direction: Int) -> Bool {
+pub spec fn is_open_to(beach: Beach, direction: Int) -> Bool {
   window = beach.window else 60
   (direction - beach.faces).floor_mod(360) <= window
     or (beach.faces - direction).floor_mod(360) <= window

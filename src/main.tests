@@ -677,3 +677,49 @@ test "a swell keeps its name through an outage in which its period fell slowly" 
       }
   })
 }
+
+test "a beach is listed if a swell is at the very edge of its window" with scenarios {
+  with_tool(() => {
+    write_file(
+      "beaches.csv",
+      "name,faces,window\nFar South,239,30\nSouth,240,30\nNorth,300,30\nFar North,301,30\nWest,271,1\n",
+    )
+    expect read_tables([ocean.sparse_table(0, 17, 13, [(15, 270, "0.5")])]) == CommandResult {
+      stdout: """
+        Reading of 2024-01-01 00:00 UTC
+
+        Ada-1 is new: 1.0 m at 15.0 s from W (270°)
+          Storm:   unknown until enough readings show the period falling
+          Beaches: West, South, North
+
+        """,
+    }
+  })
+}
+
+type Direction = Int where 0 <= it < 360
+type Window = Int where 0 <= it <= 180
+
+// There's a beach for each degree, named for it. The swell is new, then steady, then cut off.
+test "a report lists exactly the beaches whose window a swell is in, the most direct first" (
+  direction: Direction,
+  window: Window?,
+) with scenarios {
+  cell = if window is some(degrees) { "{degrees}" } else { "" }
+  rows = List.filled_by(360, faces => "{faces},{faces},{cell}\n")
+  var listed = List<Text>()
+  for turn in 0..=(window else 60) {
+    sides = [(direction - turn).floor_mod(360), (direction + turn) % 360]
+    for faces in sides.sorted() { listed.push_unique("{faces}") }
+  }
+
+  with_tool(() => {
+    write_file("beaches.csv", "name,faces,window\n" + rows.join(""))
+    for hours, shortest in [14, 14, 15] {
+      report = read_tables([ocean.sparse_table(hours, 17, shortest, [(15, direction, "5")], 1)])
+      expect report.stdout.contains("({direction}°)")
+      expect report.stdout.ends_with("\n  Beaches: {listed.join(", ")}\n")
+      expect run_command("show") == report
+    }
+  })
+}

@@ -87,11 +87,24 @@ fn paragraph(swell: Swell, read_at: Moment, coast: [Beach]) -> Text {
 }
 
 fn beach_line(peak: Peak, coast: [Beach]) -> Text {
+  // It lists the beaches whose window the peak's own direction is in, and no others.
+  claim result
+    == if coast.is_empty() {
+      ""
+    } else if any beach in coast { beaches.is_open_to(beach, peak.direction) } {
+      "  Beaches: {names_of(beaches.facing(coast, peak.direction))}\n"
+    } else {
+      "  Beaches: none face it\n"
+    }
+
   if coast.is_empty() { return "" }
 
-  names =
-    beaches.facing(coast, peak.direction).map(beach => printf.replace_control_chars(beach.name))
-  if names.is_empty() { "  Beaches: none face it\n" } else { "  Beaches: {names.join(", ")}\n" }
+  open = beaches.facing(coast, peak.direction)
+  if open.is_empty() { "  Beaches: none face it\n" } else { "  Beaches: {names_of(open)}\n" }
+}
+
+fn names_of(coast: [Beach]) -> Text {
+  coast.map(beach => printf.replace_control_chars(beach.name)).join(", ")
 }
 
 fn storm_lines(swell: Swell, trend: Trend) -> Text {
