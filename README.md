@@ -86,6 +86,8 @@ These hold once a table has been separated into peaks and the periods of its row
   leaves it no nearer its end. Nor does one that's found to have lost the rows that the swell may
   have fallen to. Any other that doesn't show it counts for the time since the reading before, up to
   those three hours, and nine hours of that do end it.
+- A swell remembers the furthest that the rows were found to go below it, in any table that showed
+  it, and later tables are judged by that.
 - A storm is worked out only from the swell's latest run of readings, which goes back at most two
   weeks and has no gap of over three days. Peaks that are marked as cut off are left out. The rest
   are six or more readings over twelve hours or more, in which the period fell at least four times,
@@ -97,6 +99,10 @@ And of what's printed and saved:
 - A report has one paragraph for each swell. It begins with the name and "has ended" exactly when
   the swell has ended by the rules above. For a swell in that reading, the storm's line gives a
   distance exactly when there's an estimate, and otherwise says that it's unknown.
+- A swell whose peak in that reading is marked as cut off is "new" or "partly measured", with a
+  height of "at least" so much. It's never called building, steady or fading.
+- A swell's line of beaches is made from exactly those whose window its direction is in, and says
+  that none face it if there are none.
 - Apart from help, nothing else goes to standard output but a line for each outage or skipped table.
 - Reports on new tables are printed only after the state file has been updated. It's never updated
   once a table or the beach list has been refused.
@@ -112,16 +118,18 @@ been unseen. A peak is known by its reading's time and its rank there, so an edi
 another rank isn't noticed. Nor is an older state file that's put back.
 
 ## What's only tested
-- Reading a table, telling that it's an outage, separating its peaks, and choosing the right swell
-  for each.
+- Reading a table or a list of beaches, with their blank rows and misnamed columns. Telling that a
+  table is an outage, which includes finding its fillers.
+- Separating the peaks, and choosing the right swell for each, so that it keeps its name through an
+  outage.
 - Finding the rows that a table has lost, the peaks that it has cut off, and how far a swell's
   period may have fallen unseen.
 - The line that's fitted to a run, so the storm's distance and date, and whether a run with enough
   readings gives a storm at all, which a single drop in the period mustn't. In a simulated sea with
   noise and an outage, a swell past its peak gives its storm to within 10% and 18 hours. Swells that
   overlap can be much further out. Nothing has been compared with a real buoy's data.
-- The trend, the time of fading, the line of beaches, and how numbers and times are rounded and
-  written.
+- Which way a trend goes, and that cut-off sightings have no say in it. The time of fading, the order
+  of the beaches, and how names, numbers and times are rounded and written.
 - That `read` starts from the saved state, takes the tables in order, and saves the state that it
-  last reported on.
+  last reported on, and that a report is given the whole list of beaches.
 - That a crash, a failing disk or two runs at once can't spoil the state file.
