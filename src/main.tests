@@ -289,6 +289,13 @@ test "a state file whose history runs backward or repeats itself is refused" wit
   expect_refused(state_with(second), `"swells"`)
 }
 
+test "a state file whose displaced sighting isn't before its latest is refused" with scenarios {
+  peak = `{"period_ms":14000,"direction":270,"height_mm":1000}`
+  displaced = "\"displaced\":\{\"time\":\"{ocean.hour(each(9, 12))}\",\"rank\":2,\"peak\":{peak}},"
+  second = saved_swell(2, [(9, 1)]).replace(`"earlier"`, displaced + `"earlier"`)
+  expect_refused(state_with(second), `"swells"`)
+}
+
 test "a state file with an impossible time is refused" with scenarios {
   (second, fields) = each(
     (saved_swell(2, [(6, 1)], -1), `"swells"`),

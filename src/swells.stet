@@ -66,7 +66,8 @@ pub fn Swell.whole_sightings(self) -> List<Sighting> {
 // Each sighting is later than the one before, so no reading is counted twice.
 pub spec fn Swell.is_in_order(self) -> Bool {
   (every past in @earlier { past.time < @latest.time })
-    and every i in 1..@earlier.size { @earlier[i - 1].time < @earlier[i].time }
+    and (every i in 1..@earlier.size { @earlier[i - 1].time < @earlier[i].time })
+    and if @displaced is some(oldest) { oldest.time < @latest.time }
 }
 
 // The proofs need the order of every two sightings, which would be slow to test as a file is read.
