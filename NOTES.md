@@ -18,17 +18,17 @@ None.
 - Two peaks count as one unless the energy between them dips below 65% of the lower one. That's after
   smoothing, so a dip of a single row has to be to about a third. Swells that arrive with much the
   same period and direction are followed as one, with a blended storm.
-- A lost row can't be told from one that a buoy never had, so lost rows are judged by the spacing.
-  A table that has lost some isn't an outage, and a swell's flank beside them can show as a new swell.
+- A lost row can't be told from one that a buoy never had, so lost rows are judged by the spacing. A
+  table that has lost some isn't an outage, and a swell's flank beside them can show as a new swell.
 - A table has a gap where one row's period is over a quarter longer than the next, if that step is
   also over three times one beside it. No peak reaches across a gap, and no energy is counted in it.
   Any other step between rows counts as at most twice the wider of the two beside it.
 - A peak can continue a swell if it's within 30° and 15% in frequency of where that's expected. One
   close match is chosen over two poor ones, even if that leaves a swell missing and makes another
   peak new.
-- A swell keeps its name through an outage if its frequency has risen half to one and a half times as
-  fast as its storm predicts. The 15% is on top of that. Until its storm is known, it may stay level
-  or rise as fast as if that were 1,000 km away, up to double.
+- A swell keeps its name through an outage if its frequency has risen half to one and a half times
+  as fast as its storm predicts. The 15% is on top of that. Until its storm is known, it may stay
+  level or rise as fast as if that were 1,000 km away, up to double.
 - No outage is too long for a name to survive. If a swell's storm wasn't yet known, a similar peak
   gets its name even weeks later.
 - A lost or restored state file isn't noticed, so names that were given since are given again.
@@ -41,12 +41,12 @@ None.
   quarter, until it's seen.
 - A swell is "new" in its first reading only, and is reported as ended just once. It's "missing" if
   a reading didn't show it but it hasn't ended yet.
-- A swell is building or fading if its three-hour mean height differs by a tenth from one in the last
-  day, or after an outage from its last one. The most recent such difference decides. If there's
-  none, it's "steady". This is worked out as if the sightings that were cut off had never been made,
-  however long they went on, unless all the earlier ones were cut off.
-- A storm distance takes six readings over twelve hours, of which four show a shorter period than the
-  one before.
+- A swell is building or fading if its three-hour mean height differs by a tenth from one in the
+  last day, or after an outage from its last one. The most recent such difference decides. If
+  there's none, it's "steady". This is worked out as if the sightings that were cut off had never
+  been made, however long they went on, unless all the earlier ones were cut off.
+- A storm distance takes six readings over twelve hours, of which four show a shorter period than
+  the one before.
 - A storm's line is fitted to the last two weeks, starting afresh after a gap of over three days. It
   has to explain 70% of the variance, fit better than a single drop between two level periods, and
   give at most 20,000 km. So an estimate can be withdrawn.

@@ -102,7 +102,7 @@ And of what's printed and saved:
 - A swell whose peak in that reading is marked as cut off is "new" or "partly measured", with a
   height of "at least" so much. It's never called building, steady or fading.
 - A swell's line of beaches is made from exactly those whose window its direction is in, and says
-  that none face it if there are none.
+  that none face it if there are none. Writing out their names is only tested.
 - Apart from help, nothing else goes to standard output but a line for each outage or skipped table.
 - Reports on new tables are printed only after the state file has been updated. It's never updated
   once a table or the beach list has been refused.
@@ -128,8 +128,8 @@ another rank isn't noticed. Nor is an older state file that's put back.
   readings gives a storm at all, which a single drop in the period mustn't. In a simulated sea with
   noise and an outage, a swell past its peak gives its storm to within 10% and 18 hours. Swells that
   overlap can be much further out. Nothing has been compared with a real buoy's data.
-- Which way a trend goes, and that cut-off sightings have no say in it. The time of fading, the order
-  of the beaches, and how names, numbers and times are rounded and written.
+- Which way a trend goes, and that cut-off sightings have no say in it. The time of fading, the
+  order of the beaches, and how names, numbers and times are rounded and written.
 - That `read` starts from the saved state, takes the tables in order, and saves the state that it
   last reported on, and that a report is given the whole list of beaches.
 - That a crash, a failing disk or two runs at once can't spoil the state file.
