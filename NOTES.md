@@ -12,6 +12,11 @@ None.
 6. A bad table, a repeated table or a crash never spoils what's remembered.
 7. A table with a filler in it never changes what's remembered.
 8. A swell is never called building, steady or fading in a reading where its peak is cut off.
+9. A forecast never changes what's remembered, and creates no file.
+10. No swell is forecast without a storm distance, after it has ended, at a beach that doesn't face
+    it, or twice on one line.
+11. A total is never lower than a swell on its line, and always says "at least" when a swell that
+    faces that beach is left out or may be higher.
 
 ## Other rules
 - A peak is a swell only if its period is 6 to 30 s and it's at least 0.1 m high.
@@ -64,3 +69,20 @@ None.
   line that says so. An outage isn't remembered, so a mended table for that time is still taken.
 - A table is refused if it's dated over a day ahead of the clock, lists a period outside 0.1 to
   1,000 s, or adds up to a sea of over 30 m. If one table is refused, none of that run's is taken.
+- A beach's forecast has the swells that haven't ended, missing ones included, whose last direction
+  is in its window, even if that sighting was cut off.
+- A forecast has a line for each 00:00, 06:00, 12:00 and 18:00 UTC after the latest reading, four
+  for each day. The clock plays no part. The first line with no swell says "nothing forecast from
+  here on", and ends its paragraph.
+- A swell with a storm is forecast from its last sighting that wasn't cut off. Each second, its
+  frequency rises by 9.81 / (4π × its storm's distance in meters), with the distance to the nearest
+  kilometer. Its height is that sighting's, times (period / that sighting's period) to the power 2.7.
+- A swell is on a line while it's at least 0.1 m and 6 s, even past its fading time. The highest is
+  first, and the older in a tie. The total is the square root of the sum of their squared heights.
+  All of that goes by the heights and periods before they're rounded to be printed.
+- A beach's notes come oldest swell first, whether or not the swell is on any line. One whose storm
+  is unknown or withdrawn is "left out". Any other "may be higher than shown" if it was building or
+  partly measured when it was last seen. The totals say "at least" exactly when there's a note.
+- A name on the command line chooses every beach that has it, ignoring the case of A to Z only. With
+  no list, any name is refused. Names are checked before the state file is read, so a wrong one is
+  refused even if there are no readings yet.
