@@ -2,14 +2,52 @@
 import ./storms { Storm }
 import ./swells { Sighting, Swell }
 
+const line_spacing = 6h
+const lines_per_day = 4
+
+// A swell is on a line while it's at least this high and this long.
+const lowest_height = 0.1    // meters
+const shortest_period = 6.0  // seconds
+
 // This leaves about a third of the height at two thirds of the period, as fading does.
 const height_exponent = 2.7
+
+pub type Days = Int where 1 <= it <= 10
 
 // What one swell brings at one time. Nothing is rounded until it's printed.
 pub data Waves {
   number: swells.Number,
   height: F64,  // meters
   period: F64,  // seconds
+}
+
+pub data Line {
+  time: Moment,
+  waves: List<Waves>,  // highest first
+}
+
+// Swells that cross add their energies, which go by the square of the height.
+pub fn Line.total(self) -> F64 { @waves.sum(waves => waves.height * waves.height).sqrt() }
+
+// Takes the swells oldest first. A line that has none of them is the last, since they only shrink.
+pub fn lines(due: [Swell], read_at: Moment, days: Days) -> List<Line> {
+  courses = due.filter_map(swell => course_of(swell))
+  var found = List<Line>()
+  for step in 1..=lines_per_day * days {
+    time = read_at.round_down(line_spacing) + line_spacing * step
+    waves = waves_on(courses, time)
+    found.push(Line { time, waves })
+    if waves.is_empty() { break }
+  }
+
+  found
+}
+
+fn waves_on(courses: [Course], time: Moment) -> List<Waves> {
+  courses
+    .map(course => course.waves_at(time))
+    .filter(waves => waves.height >= lowest_height and waves.period >= shortest_period)
+    .sorted_by(waves => -waves.height)
 }
 
 // What a swell's waves are worked out from.

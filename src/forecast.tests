@@ -50,3 +50,51 @@ test "a swell has no course until its storm is known, or once that's withdrawn" 
   expect course_of(swell_of(List.filled(5, 2000))) is none
   expect course_of(steady_swell(2000).cut_off_at(200)) is none
 }
+
+fn numbers_on(line: Line) -> List<Int> { line.waves.map(waves => waves.number) }
+
+test "there are four lines a day, from the first quarter of a day that's after the reading" {
+  (read_at, first_hour) = each((hour(120), 126), (hour(126) - 1us, 126), (hour(126) + 1us, 132))
+  days = each(1, 3, 10)
+  expect lines([steady_swell(9000)], read_at, days).map(line => line.time) == List.filled_by(
+    min(4 * days, (294 - first_hour) / 6 + 2),
+    step => hour(first_hour + 6 * step),
+  )
+}
+
+test "the times are the same before 1970" {
+  expect lines([], Moment.epoch() - 7h, 1) == [Line { time: Moment.epoch() - 6h, waves: [] }]
+}
+
+test "a swell is on a line while it's at least 0.1 m and 6 s, before any rounding" {
+  // The first is down to 0.103 m at hour 138, and the second to 6.05 s at hour 294.
+  (height_mm, last_hour) = each((150, 138), (9000, 294))
+  found = lines([steady_swell(height_mm)], hour(120), 10)
+  expect found[..found.size - 1].all(line => numbers_on(line) == [1])
+  expect found.last() == Line { time: hour(last_hour + 6), waves: [] }
+}
+
+test "a line lists the highest first, and the older in a tie" {
+  due = [steady_swell(1000, 1), steady_swell(1001, 2), steady_swell(1000, 3), steady_swell(2000, 4)]
+  expect lines(due, hour(120), 1).all(line => numbers_on(line) == [4, 2, 1, 3])
+}
+
+test "a swell that has no storm is on no line" {
+  due = [swell_of([3000], 1), steady_swell(1000, 2)]
+  expect lines(due, hour(120), 1).all(line => numbers_on(line) == [2])
+}
+
+fn line_of(heights: [F64]) -> Line {
+  Line { time: hour(0), waves: heights.map(height => Waves { number: 1, height, period: 10.0 }) }
+}
+
+expect line_of([4.0, 3.0]).total() == 5.0
+
+// From 0.1 m to 100 m, in steps so fine that nearly every square has to be rounded.
+type Picometers = Int where 100_000_000_000 <= it <= 100_000_000_000_000
+
+test "a total is never lower than a swell on its line" (first: Picometers, rest: List<Picometers>) {
+  heights = ([first] + rest).map(height => F64(height) / 1e12)
+  expect line_of(heights[..1]).total() == heights[0]
+  expect heights.all(height => line_of(heights).total() >= height)
+}
