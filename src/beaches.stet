@@ -66,9 +66,13 @@ pub fn facing(coast: [Beach], direction: Bearing) -> List<Beach> {
   claim every beach in result { coast.has(beach) }
   claim every beach in coast { result.has(beach) == is_open_to(beach, direction) }
 
-  coast
-    .filter(beach => beach.angle_to(direction) <= (beach.window else usual_window))
-    .sorted_by(beach => beach.angle_to(direction))
+  coast.filter(beach => beach.is_facing(direction)).sorted_by(beach => beach.angle_to(direction))
+}
+
+pub fn Beach.is_facing(self, direction: Bearing) -> Bool {
+  claim result == is_open_to(self, direction)
+
+  @angle_to(direction) <= (@window else usual_window)
 }
 
 // The swell is within the window, turning either way from where the beach faces.

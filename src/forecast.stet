@@ -1,6 +1,9 @@
 // Carries the remembered swells forward, to say what a beach gets in the next few days.
+import ./beaches { Beach }
+import ./outlook
 import ./storms { Storm }
 import ./swells { Sighting, Swell }
+import ./tracker { Tracker }
 
 const line_spacing = 6h
 const lines_per_day = 4
@@ -13,6 +16,21 @@ const shortest_period = 6.0  // seconds
 const height_exponent = 2.7
 
 pub type Days = Int where 1 <= it <= 10
+
+// Returns the swells that a beach gets, oldest first. With no beach, it's those at the buoy.
+pub fn swells_at(memory: Tracker, beach: Beach?) -> List<Swell> {
+  memory.swells.filter(swell => {
+    not swell.has_ended() and (beach?.is_facing(swell.latest.peak.direction) else true)
+  })
+}
+
+// Why a beach may get more of a swell than its lines show.
+pub type Note = left_out | may_be_higher
+
+pub fn note_on(swell: Swell) -> Note? {
+  if storms.estimate(swell) is none { return :left_out }
+  if outlook.trend(swell) is :building | :partly_measured { :may_be_higher } else { none }
+}
 
 // What one swell brings at one time. Nothing is rounded until it's printed.
 pub data Waves {

@@ -1,5 +1,6 @@
 import ./ocean { hour }
 import ./peaks { Peak }
+import ./states
 
 // A swell from the west, whose storm was 5,000 km away at hour 0. It's seen every three hours, and
 // last at hour 120, when its period is 14.8 s.
@@ -97,4 +98,29 @@ test "a total is never lower than a swell on its line" (first: Picometers, rest:
   heights = ([first] + rest).map(height => F64(height) / 1e12)
   expect line_of(heights[..1]).total() == heights[0]
   expect heights.all(height => line_of(heights).total() >= height)
+}
+
+test "a swell has a note if its storm isn't known, or it was building or partly measured" {
+  building = swell_of([1000, 1000, 1000, 1000, 1000, 1200])
+  expect note_on(swell_of(each([1000, 1000], [1000, 1200]))) == :left_out
+  expect note_on(steady_swell(1000).cut_off_at(200)) == :left_out
+  expect note_on(building) == :may_be_higher
+  expect note_on(Swell { ..building, missed_seconds: 3600 }) == :may_be_higher
+  expect note_on(steady_swell(1000).cut_off_at(123)) == :may_be_higher
+  expect note_on(steady_swell(1000)) is none
+  expect note_on(swell_of([1200, 1200, 1200, 1200, 1200, 1000])) is none
+}
+
+test "a beach gets the swells that haven't ended, by their last direction" {
+  memory = states.memory(hour(129), [
+    Swell { ..steady_swell(1000, 1), missed_seconds: 9 * 3600 },
+    Swell { ..steady_swell(1000, 2), missed_seconds: 9 * 3600 - 1 },
+    steady_swell(1000, 3).cut_off_at(129, direction: 280),
+  ])
+
+  expect swells_at(memory, none).map(swell => swell.number) == [2, 3]
+  for (faces, numbers) in [(260, "2"), (270, "23"), (290, "3"), (291, "")] {
+    due = swells_at(memory, Beach { name: "Cove", faces, window: 10 })
+    expect due.map(swell => "{swell.number}").join("") == numbers
+  }
 }
