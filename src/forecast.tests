@@ -5,15 +5,14 @@ import ./states
 // A swell from the west, whose storm was 5,000 km away at hour 0. It's seen every three hours, and
 // last at hour 120, when its period is 14.8 s.
 fn swell_of(heights_mm: [Int], number: Int = 1) -> Swell {
-  sightings = List.filled_by(heights_mm.size, index => {
+  history = List.filled_by(heights_mm.size, index => {
     hours = 120 - 3 * (heights_mm.size - 1 - index)
     period_ms = (1000.0 * ocean.arriving_period(5000.0, F64(hours))).round().to_int()
       else panic("a period is bounded")
-    peak = Peak { period_ms, direction: 270, height_mm: heights_mm[index] }
-    Sighting { time: hour(hours), rank: number, peak }
+    (hours, period_ms, heights_mm[index])
   })
 
-  Swell { number, latest: sightings[sightings.size - 1], earlier: sightings[..sightings.size - 1] }
+  states.swell(number, 270, history)
 }
 
 fn steady_swell(height_mm: Int, number: Int = 1) -> Swell {

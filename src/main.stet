@@ -4,6 +4,8 @@ import io
 import json
 import system
 import ./beaches { Beach }
+import ./bulletin
+import ./forecast { Days }
 import ./peaks
 import ./report
 import ./spectrum
@@ -13,10 +15,14 @@ import ./wording
 // One mistyped year would make every later table too old. This allows for a wrong time zone.
 const furthest_ahead = 24h
 
-// All that's printed is the report on the state file, or else on the readings that were just saved.
+// All that's printed is a report or a forecast from the state file, or else the reports on the
+// readings that were just saved.
 claim before io.write_stdout(bytes) {
   (last follow returned text and bytes == text.bytes)
     or (last report.latest_reading(memory, _) returned text
+      and bytes == text.bytes
+      and last load_state returned memory)
+    or (last bulletin.write(memory, _, _) returned text
       and bytes == text.bytes
       and last load_state returned memory)
 }
@@ -35,14 +41,21 @@ data Options {
 }
 
 type Command =
-  | read(tables: Tables)  // take in new buoy tables, and report on each
-  | show                  // report on the latest reading again
+  | read(tables: Tables)       // take in new buoy tables, and report on each
+  | show                       // report on the latest reading again
+  | forecast(ForecastOptions)  // forecast each beach for the next few days
 
 type Tables = List<cli.File> where it.size > 0
+
+data ForecastOptions {
+  days: Days = 3,  // how many days to forecast, from 1 to 10
+}
 
 Options is cli.Cli {
   state as "--state FILE", beaches as "--beaches FILE", command as "COMMAND"
 }
+
+ForecastOptions is cli.Cli { days as "--days N" }
 
 // The ways that a run can fail. Each one holds the message for the user.
 type Failure = bad_state(Text) | bad_input(Text) | output_lost(Text)
@@ -134,11 +147,15 @@ fn catch_up(edit memory: Tracker, readings: [Reading], coast: [Beach]) -> Text {
 }
 
 fn run(options: Options) {
+  // Only `read` can change a file or create one.
+  claim if options.command is not :read(_) { follow never called }
+
   state: Path = options.state?.path() else "swells.json"
   coast = load_beaches(options.beaches)
   output = match options.command {
     :read(tables) => follow(state, tables.map(file => load_reading(file)), coast)
     :show => report.latest_reading(load_state(state), coast)
+    :forecast(wanted) => bulletin.write(load_state(state), coast, wanted.days)
   }
 
   io.write_stdout(output) catch e {

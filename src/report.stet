@@ -133,8 +133,7 @@ fn forecast(fade: Fade, trend: Trend, now: Moment) -> Text {
 }
 
 fn measurements(peak: Peak) -> Text {
-  height = (if peak.is_cut_off { "at least " } else { "" }) + wording.meters(peak.height_mm)
-  "{height} at {wording.seconds(peak.period_ms)} from {wording.direction(peak.direction)}"
+  "{wording.height_and_period(peak)} from {wording.direction(peak.direction)}"
 }
 
 test "a forecast is hedged while the swell may be building, and is never in the past" {

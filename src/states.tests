@@ -1,6 +1,8 @@
 // Makes state files for the tests, with swells that no tables had to be read for.
 import json { Json }
-import ./swells { Swell }
+import ./ocean
+import ./peaks { Peak }
+import ./swells { Sighting, Swell }
 import ./tracker { Tracker }
 
 data State { read_at: Moment, names_given: Int, swells: List<Swell> }
@@ -13,4 +15,23 @@ pub fn text(read_at: Moment, known: [Swell]) -> Text {
 
 pub fn memory(read_at: Moment, known: [Swell]) -> Tracker {
   json.decode_saved<Tracker>(text(read_at, known))
+}
+
+// Takes each sighting as an hour, a period in ms and a height in mm, with the latest one last.
+pub fn swell(
+  number: Int,
+  direction: Int,
+  history: [(Int, Int, Int)],
+  missed_hours: Int = 0,
+  ends_cut_off: Bool = false,
+  past_the_hour: Duration = 0s,
+) -> Swell {
+  var earlier = history.map(((hours, period_ms, height_mm)) => {
+    peak = Peak { period_ms, direction, height_mm }
+    Sighting { time: ocean.hour(hours) + past_the_hour, rank: number, peak }
+  })
+
+  var latest = earlier.pop() else panic("a swell has a sighting")
+  latest.peak.is_cut_off = ends_cut_off
+  Swell { number, latest, earlier, missed_seconds: missed_hours * 3600 }
 }

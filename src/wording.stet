@@ -1,10 +1,18 @@
 // How measurements and times are written for the forecaster.
 import time
 import ./compass { Bearing }
+import ./peaks { Peak }
 
-pub fn meters(height_mm: Int) -> Text { "{(F64(height_mm) / 1000.0).to_fixed(1)} m" }
+pub fn tenths(amount: F64) -> Text { amount.to_fixed(1) }
 
-pub fn seconds(period_ms: Int) -> Text { "{(F64(period_ms) / 1000.0).to_fixed(1)} s" }
+pub fn meters(height_mm: Int) -> Text { "{tenths(F64(height_mm) / 1000.0)} m" }
+
+pub fn seconds(period_ms: Int) -> Text { "{tenths(F64(period_ms) / 1000.0)} s" }
+
+pub fn height_and_period(peak: Peak) -> Text {
+  height = (if peak.is_cut_off { "at least " } else { "" }) + meters(peak.height_mm)
+  "{height} at {seconds(peak.period_ms)}"
+}
 
 pub fn direction(bearing: Bearing) -> Text { "{compass.point(bearing)} ({bearing}°)" }
 
