@@ -61,6 +61,18 @@ fn with_lower_case_headings(text: Str, header: csv.Reader) -> Text {
   start.lower_ascii() + text[start.size..]
 }
 
+pub data NotListed { names: List<Text> }
+
+// Returns the beaches that have these names, in the list's order, or all of them if there are none.
+pub fn choose(coast: [Beach], names: [Text]) -> List<Beach> fails NotListed {
+  unknown = names.filter(name => not coast.any(beach => beach.is_called(name)))
+  if not unknown.is_empty() { fail NotListed { names: unknown } }
+
+  coast.filter(beach => names.is_empty() or names.any(name => beach.is_called(name)))
+}
+
+fn Beach.is_called(self, name: Str) -> Bool { @name.equals_no_case_ascii(name) }
+
 // Returns the beaches that are open to a swell from this direction, the most direct first.
 pub fn facing(coast: [Beach], direction: Bearing) -> List<Beach> {
   claim every beach in result { coast.has(beach) }

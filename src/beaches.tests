@@ -89,3 +89,11 @@ test "blank rows change nothing but the line numbers, wherever they are" (blanks
       and line == ocean.line_with(text, good)
   }
 }
+
+test "a name chooses every beach that has all of it, ignoring the case of A to Z only" {
+  coast = parse("name,faces\nCove,1\nÉtang,2\nCOVE,3\nCove End,4\n")
+  expect choose(coast, []) == coast
+  expect choose(coast, ["cove", "ÉTANG", "Cove"]).map(beach => beach.faces) == [1, 2, 3]
+  expect choose(coast, ["étang", "Cove", "End", ""]) fails NotListed { names }
+    and names == ["étang", "End", ""]
+}

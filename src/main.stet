@@ -48,14 +48,15 @@ type Command =
 type Tables = List<cli.File> where it.size > 0
 
 data ForecastOptions {
-  days: Days = 3,  // how many days to forecast, from 1 to 10
+  days: Days = 3,     // how many days to forecast
+  names: List<Text>,  // the beaches to forecast (default: all of them)
 }
 
 Options is cli.Cli {
   state as "--state FILE", beaches as "--beaches FILE", command as "COMMAND"
 }
 
-ForecastOptions is cli.Cli { days as "--days N" }
+ForecastOptions is cli.Cli { days as "--days N", names as "BEACH" }
 
 // The ways that a run can fail. Each one holds the message for the user.
 type Failure = bad_state(Text) | bad_input(Text) | output_lost(Text)
@@ -82,6 +83,13 @@ fn load_beaches(file: cli.File?) -> List<Beach> {
 
   beaches.parse(text) catch e {
     fail Failure.bad_input("{file?.text() else "beaches.csv"}: {e}")
+  }
+}
+
+fn choose_beaches(coast: [Beach], names: [Text]) -> List<Beach> {
+  beaches.choose(coast, names) catch e {
+    quoted = e.names.map(name => "\"{name}\"")
+    fail Failure.bad_input("not in the list of beaches: {quoted.join(", ")}")
   }
 }
 
@@ -155,7 +163,10 @@ fn run(options: Options) {
   output = match options.command {
     :read(tables) => follow(state, tables.map(file => load_reading(file)), coast)
     :show => report.latest_reading(load_state(state), coast)
-    :forecast(wanted) => bulletin.write(load_state(state), coast, wanted.days)
+    :forecast(wanted) => {
+      chosen = choose_beaches(coast, wanted.names)
+      bulletin.write(load_state(state), chosen, wanted.days)
+    }
   }
 
   io.write_stdout(output) catch e {

@@ -1,7 +1,7 @@
 // These tests run the real main on a simulated machine.
 import server/scenarios {
-  CommandResult, check_all_or_nothing, check_concurrent, read_file, run_command, start_command,
-  write_file,
+  CommandResult, check_all_or_nothing, check_concurrent, read_file, remove_file, run_command,
+  start_command, write_file,
 }
 import ./ocean
 import ./states
@@ -987,5 +987,52 @@ test "a forecast is for a whole number of days from 1 to 10" with scenarios {
     }
 
     expect run_command("forecast --days 10").stdout.contains("2024-01-20 18:00 UTC")
+  })
+}
+
+test "names choose beaches in any case, once each and in the list's order" with scenarios {
+  with_example_coast(() => {
+    expect run_command("forecast --days 2 'harbor wall' 'North Cove' 'NORTH COVE'")
+      == CommandResult {
+        stdout: """
+          Forecast from the reading of 2024-01-10 18:00 UTC
+
+          North Cove
+            2024-01-11 00:00 UTC  1.4 m: Bruno-2 1.4 m at 11.3 s
+            2024-01-11 06:00 UTC  1.3 m: Bruno-2 1.3 m at 10.8 s
+            2024-01-11 12:00 UTC  1.1 m: Bruno-2 1.1 m at 10.4 s
+            2024-01-11 18:00 UTC  1.0 m: Bruno-2 1.0 m at 9.9 s
+            2024-01-12 00:00 UTC  0.9 m: Bruno-2 0.9 m at 9.6 s
+            2024-01-12 06:00 UTC  0.8 m: Bruno-2 0.8 m at 9.2 s
+            2024-01-12 12:00 UTC  0.7 m: Bruno-2 0.7 m at 8.9 s
+            2024-01-12 18:00 UTC  0.7 m: Bruno-2 0.7 m at 8.6 s
+
+          Harbor Wall
+            Cleo-3 may be higher than shown
+            2024-01-11 00:00 UTC  at least 1.0 m: Cleo-3 1.0 m at 16.3 s
+            2024-01-11 06:00 UTC  at least 0.9 m: Cleo-3 0.9 m at 15.9 s
+            2024-01-11 12:00 UTC  at least 0.9 m: Cleo-3 0.9 m at 15.5 s
+            2024-01-11 18:00 UTC  at least 0.8 m: Cleo-3 0.8 m at 15.1 s
+            2024-01-12 00:00 UTC  at least 0.8 m: Cleo-3 0.8 m at 14.7 s
+            2024-01-12 06:00 UTC  at least 0.7 m: Cleo-3 0.7 m at 14.3 s
+            2024-01-12 12:00 UTC  at least 0.7 m: Cleo-3 0.7 m at 14.0 s
+            2024-01-12 18:00 UTC  at least 0.6 m: Cleo-3 0.6 m at 13.7 s
+
+          """,
+      }
+  })
+}
+
+test "a name that isn't in the list is refused, even with no list or no readings" with scenarios {
+  refusal = CommandResult {
+    exit_code: 2,
+    stderr: "swells: not in the list of beaches: \"South Cove\"\n",
+  }
+
+  with_example_coast(() => {
+    expect run_command("forecast 'North Cove' 'South Cove'") == refusal
+    expect run_command("forecast --state other.json 'South Cove'") == refusal
+    remove_file("beaches.csv")
+    expect run_command("forecast 'South Cove'") == refusal
   })
 }
