@@ -1,7 +1,7 @@
 // These tests run the real main on a simulated machine.
 import server/scenarios {
-  CommandResult, check_all_or_nothing, check_concurrent, read_file, remove_file, run_command,
-  start_command, write_file,
+  CommandResult, check_all_or_nothing, check_concurrent, move_clock, read_file, remove_file,
+  run_command, start_command, write_file,
 }
 import ./ocean
 import ./states
@@ -148,7 +148,7 @@ test "a state file or a list of beaches that can't be read isn't taken to be mis
   (name, exit_code) = each(("swells.json", 1), ("beaches.csv", 2))
   with_tool(() => {
     write_file("{name}/inside", "")
-    for command in ["read small.csv", "show"] {
+    for command in ["read small.csv", "show", "forecast"] {
       result = run_command(command)
       expect Int(result.exit_code) == exit_code and result.stdout == ""
       expect result.stderr.starts_with("swells: {name}: ")
@@ -168,7 +168,7 @@ test "a damaged state file is refused and kept" with scenarios {
   with_tool(() => {
     for damaged in ["", `{}`, `{"names_given":3,"swe`] {
       write_file("swells.json", damaged)
-      for command in ["read small.csv", "show"] {
+      for command in ["read small.csv", "show", "forecast"] {
         result = run_command(command)
         expect result.exit_code == 1 and result.stderr.contains("the state file is damaged")
       }
@@ -257,7 +257,7 @@ test "a state file is accepted if its swells only share readings" with scenarios
 fn expect_refused(state: Str, fields: Str) {
   with_tool(() => {
     write_file("swells.json", state)
-    for command in ["read small.csv", "show"] {
+    for command in ["read small.csv", "show", "forecast"] {
       expect run_command(command) == CommandResult {
         exit_code: 1,
         stderr: "swells: the state file is damaged: breaks a rule on {fields}\n",
@@ -310,6 +310,7 @@ table Concurrent | arguments: Str {
   first          | "read small.csv"
   second         | "read later.csv"
   show           | "show"
+  forecast       | "forecast"
 }
 
 test "two commands at once act as if one ran after the other" (
@@ -1034,5 +1035,24 @@ test "a name that isn't in the list is refused, even with no list or no readings
     expect run_command("forecast --state other.json 'South Cove'") == refusal
     remove_file("beaches.csv")
     expect run_command("forecast 'South Cove'") == refusal
+  })
+}
+
+test "a forecast leaves the state as it was, and is the same whatever the clock says"
+    with scenarios {
+  with_example_coast(() => {
+    before = read_file("swells.json")
+    first = run_command("forecast")
+    move_clock(1000h)
+    expect run_command("forecast") == first and first.exit_code == 0
+    expect read_file("swells.json") == before
+  })
+}
+
+test "a forecast that's lost exits as a report does" with scenarios {
+  with_example_coast(() => {
+    process = start_command("forecast")
+    process.close_output()
+    expect process.wait_for_exit(1m) == 3
   })
 }
