@@ -19,17 +19,42 @@ pub type Days = Int where 1 <= it <= 10
 
 // Returns the swells that a beach gets, oldest first. With no beach, it's those at the buoy.
 pub fn swells_at(memory: Tracker, beach: Beach?) -> List<Swell> {
+  claim every swell in result { memory.swells.has(swell) and is_due_at(swell, beach) }
+  claim every swell in memory.swells { result.has(swell) == is_due_at(swell, beach) }
+  claim is_oldest_first(result)
+
   memory.swells.filter(swell => {
     not swell.has_ended() and (beach?.is_facing(swell.latest.peak.direction) else true)
   })
+}
+
+// The rule as NOTES.md gives it, apart from the code and its constants.
+spec fn is_due_at(swell: Swell, beach: Beach?) -> Bool {
+  swell.missed_seconds < 9 * 3600
+    and if beach is some(shore) { beaches.is_open_to(shore, swell.latest.peak.direction) }
+}
+
+pub spec fn is_oldest_first(due: [Swell]) -> Bool {
+  every i in 0..due.size {
+    every j in 0..i { due[j].number < due[i].number }
+  }
 }
 
 // Why a beach may get more of a swell than its lines show.
 pub type Note = left_out | may_be_higher
 
 pub fn note_on(swell: Swell) -> Note? {
+  claim (result == :left_out) == (storms.estimate(swell) is none)
+  claim (result is not none) == is_in_doubt(swell)
+
   if storms.estimate(swell) is none { return :left_out }
   if outlook.trend(swell) is :building | :partly_measured { :may_be_higher } else { none }
+}
+
+pub spec fn is_in_doubt(swell: Swell) -> Bool {
+  storms.estimate(swell) is none
+    or swell.latest.peak.is_cut_off
+    or outlook.trend(swell) is :building
 }
 
 // What one swell brings at one time. Nothing is rounded until it's printed.
@@ -49,6 +74,24 @@ pub fn Line.total(self) -> F64 { @waves.sum(waves => waves.height * waves.height
 
 // Takes the swells oldest first. A line that has none of them is the last, since they only shrink.
 pub fn lines(due: [Swell], read_at: Moment, days: Days) -> List<Line> {
+  proved require is_oldest_first(due)
+
+  // Only these swells are forecast, and only if their storms are known.
+  claim every line in result {
+    every waves in line.waves {
+      any swell in due {
+        swell.number == waves.number and storms.estimate(swell) is not none
+      }
+    }
+  }
+
+  claim every line in result { has_no_repeats(line.waves) }
+
+  // The lines go on for all the days that were asked for, unless one has no swell.
+  claim 1 <= result.size <= 4 * days
+  claim result.size == 4 * days or result[result.size - 1].waves.is_empty()
+  claim every i in 0..result.size - 1 { not result[i].waves.is_empty() }
+
   courses = due.filter_map(swell => course_of(swell))
   var found = List<Line>()
   for step in 1..=lines_per_day * days {
@@ -61,7 +104,22 @@ pub fn lines(due: [Swell], read_at: Moment, days: Days) -> List<Line> {
   found
 }
 
+spec fn has_no_repeats(all: [Waves]) -> Bool {
+  every i in 0..all.size {
+    every j in 0..i { all[j].number != all[i].number }
+  }
+}
+
 fn waves_on(courses: [Course], time: Moment) -> List<Waves> {
+  proved require every i in 0..courses.size {
+    every j in 0..i { courses[j].number < courses[i].number }
+  }
+
+  claim has_no_repeats(result)
+  claim every waves in result {
+    any course in courses { course.number == waves.number }
+  }
+
   courses
     .map(course => course.waves_at(time))
     .filter(waves => waves.height >= lowest_height and waves.period >= shortest_period)
