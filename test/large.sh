@@ -21,6 +21,28 @@ test "$(grep -c '^Reading of' out)" = 4
 test -z "$(grep ' is new' out | cut -d ' ' -f 1 | sort | uniq -d)"
 "$PROGRAM" show --state noise.json > out
 
+# Ten days for a thousand beaches, with those swells and then with 200 that have two weeks of hourly
+# sightings and a storm.
+awk 'BEGIN { print "name,faces"; for (beach = 0; beach < 1000; beach++) print "Beach " beach "," beach % 360 }' > coast.csv
+"$PROGRAM" forecast --days 10 --state noise.json --beaches coast.csv > out
+test "$(grep -c 'nothing forecast from here on$' out)" = 1000
+
+awk 'BEGIN {
+  printf "{\"read_at\":\"2024-01-14T23:00:00Z\",\"names_given\":200,\"swells\":["
+  for (swell = 1; swell <= 200; swell++) {
+    printf "%s{\"number\":%d,\"earlier\":[", (swell > 1 ? "," : ""), swell
+    for (hour = 0; hour < 336; hour++) {
+      printf "%s", (hour == 335 ? "],\"latest\":" : hour > 0 ? "," : "")
+      printf "{\"time\":\"2024-01-%02dT%02d:00:00Z\",\"rank\":%d,", 1 + hour / 24, hour % 24, swell
+      printf "\"peak\":{\"period_ms\":%d,\"direction\":%d,\"height_mm\":2000}}", 7e6 / (250 + hour), swell * 7 % 360
+    }
+    printf "}"
+  }
+  print "]}"
+}' > storms.json
+"$PROGRAM" forecast --days 10 --state storms.json --beaches coast.csv > out
+test "$(grep -c '^  2024-01-.* m: ' out)" = 40000
+
 # Most of a year of hourly tables, with one swell that never changes.
 awk 'BEGIN {
   for (month = 1; month <= 12; month++) for (day = 1; day <= 28; day++) for (hour = 0; hour < 24; hour++) {
