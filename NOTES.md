@@ -76,7 +76,8 @@ None.
   here on", and ends its paragraph.
 - A swell with a storm is forecast from its last sighting that wasn't cut off. Each second, its
   frequency rises by 9.81 / (4π × its storm's distance in meters), with the distance to the nearest
-  kilometer. Its height is that sighting's, times (period / that sighting's period) to the power 2.7.
+  kilometer. Its height is that sighting's, times (period / that sighting's period) to the power
+  2.7.
 - A swell is on a line while it's at least 0.1 m and 6 s, even past its fading time. The highest is
   first, and the older in a tie. The total is the square root of the sum of their squared heights.
   All of that goes by the heights and periods before they're rounded to be printed.

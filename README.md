@@ -1,7 +1,8 @@
 # swells
 
 Recognizes the same ocean swells in successive buoy readings. Each swell keeps its name, and its
-falling period shows how far away its storm was, when it blew, and when the swell will fade.
+falling period shows how far away its storm was, when it blew, and when the swell will fade. From
+that, it forecasts each beach for the next few days.
 
 ## Running it
 Build it with `stet build -o tmp/swells`. Then run it on each new table, or on several to catch up.
@@ -40,7 +41,44 @@ Swells are remembered in swells.json, or in the file that `--state` names. Keep 
 Without it, the names start again from Ada-1.
 
 The exit code is 1 if the state file can't be read or saved, and 2 for a bad table, beach list or
-argument. It's 3 if the readings were saved but the report couldn't be written.
+argument. It's 3 if the report or the forecast couldn't be written, and any readings are still
+saved.
+
+A swell that has only been seen in short tables can be ended by equally short ones, since rows that
+were lost can't be told from rows that the buoy never had.
+
+## The forecast
+`swells forecast [--days N] [BEACH...]` carries the remembered swells forward from the latest
+reading, for 1 to 10 days, or 3 if that's left out. It takes `--state` and `--beaches` as `show`
+does, and changes nothing. Names choose beaches from the list, and without them it does every beach.
+If there's no list or an empty one, it does all the swells together, "At the buoy".
+
+    tmp/swells forecast --beaches examples/beaches.csv --days 1 "long strand" "north cove"
+
+Each line gives the total height, and then each swell that's still at least 0.1 m and 6 s:
+
+    Forecast from the reading of 2024-01-10 18:00 UTC
+
+    Long Strand
+      Cleo-3 may be higher than shown
+      Dario-4 is left out until its storm is known: last seen as 0.4 m at 20.2 s
+      2024-01-11 00:00 UTC  at least 1.7 m: Bruno-2 1.4 m at 11.3 s, Cleo-3 1.0 m at 16.3 s
+      2024-01-11 06:00 UTC  at least 1.6 m: Bruno-2 1.3 m at 10.8 s, Cleo-3 0.9 m at 15.9 s
+      2024-01-11 12:00 UTC  at least 1.4 m: Bruno-2 1.1 m at 10.4 s, Cleo-3 0.9 m at 15.5 s
+      2024-01-11 18:00 UTC  at least 1.3 m: Bruno-2 1.0 m at 9.9 s, Cleo-3 0.8 m at 15.1 s
+
+    North Cove
+      2024-01-11 00:00 UTC  1.4 m: Bruno-2 1.4 m at 11.3 s
+      2024-01-11 06:00 UTC  1.3 m: Bruno-2 1.3 m at 10.8 s
+      2024-01-11 12:00 UTC  1.1 m: Bruno-2 1.1 m at 10.4 s
+      2024-01-11 18:00 UTC  1.0 m: Bruno-2 1.0 m at 9.9 s
+
+It has these limits:
+- Heights are offshore, as the buoy would measure them, and not those of the surf on the beach.
+- Swells that haven't arrived at the buoy aren't in it, and nor are those whose storm isn't known.
+  So "nothing forecast from here on" doesn't mean a flat sea.
+- It doesn't say how high a building swell will get. Every swell is shown shrinking from its last
+  whole sighting, and one that was building or partly measured "may be higher than shown".
 
 ## A buoy table
 A table is a CSV file with the reading's time, the directions that waves come from, and then a row
@@ -103,10 +141,22 @@ And of what's printed and saved:
   height of "at least" so much. It's never called building, steady or fading.
 - A swell's line of beaches is made from exactly those whose window its direction is in, and says
   that none face it if there are none. Writing out their names is only tested.
-- Apart from help, nothing else goes to standard output but a line for each outage or skipped table.
+- Apart from help and forecasts, nothing else goes to standard output but a line for each outage or
+  skipped table.
 - Reports on new tables are printed only after the state file has been updated. It's never updated
   once a table or the beach list has been refused.
 - The text that's saved for a state passes the next run's checks, and is read back as that state.
+
+And of a forecast:
+- It changes no file and creates none, and it's made from the state that was read from the file.
+- It has one paragraph for each beach that it's given, or one for the buoy if there are none. That's
+  made from exactly the swells that haven't ended and whose last direction is in the beach's window.
+- A line has only those swells, none without a storm distance, and none twice. Which of them are
+  still high and long enough to be on it is only tested, as is writing them out.
+- There are four lines for each day, unless one has no swell, which is then the last.
+- Each of those swells has a note exactly when it has no storm, its last peak is marked as cut off
+  or its trend is building. It's "left out" exactly when it has no storm. The totals say "at least"
+  exactly when there's a note.
 
 The claims about results are for calls that return. It isn't proved that the program never panics.
 
@@ -132,4 +182,9 @@ another rank isn't noticed. Nor is an older state file that's put back.
   order of the beaches, and how names, numbers and times are rounded and written.
 - That `read` starts from the saved state, takes the tables in order, and saves the state that it
   last reported on, and that a report is given the whole list of beaches.
+- A forecast's times, heights and periods, the order of a line's swells, and that a total is never
+  lower than one of them. Drawn forecasts are compared with a plain working of the rules in
+  NOTES.md, but none has been compared with a real sea.
+- Choosing beaches by name, and that the forecast is given those beaches and the days that were
+  asked for.
 - That a crash, a failing disk or two runs at once can't spoil the state file.

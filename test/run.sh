@@ -27,6 +27,14 @@ expect_exit 0 "$PROGRAM" show
 sed -n '/^    Reading of/,/^      Beaches: Long Strand$/s/^ \{0,4\}//p' "$project/README.md" > expected
 diff expected out
 
+# So does its forecast, which leaves every file as it was and makes none.
+before=$(ls -AR; cksum swells.json)
+expect_exit 0 "$PROGRAM" forecast --days 1 'long strand' 'north cove'
+sed -n '/^    Forecast from/,/UTC  1.0 m: Bruno-2/s/^ \{0,4\}//p' "$project/README.md" > expected
+diff expected out
+expect_exit 0 "$PROGRAM" forecast --state none.json
+test "$(ls -AR; cksum swells.json)" = "$before"
+
 # One run for each table ends in the same state.
 for table in "$project"/examples/buoy/*.csv; do
   expect_exit 0 "$PROGRAM" read --state stepwise.json "$table"
