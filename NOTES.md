@@ -1,7 +1,10 @@
 # Notes
 
 ## Open questions about the spec
-None.
+- Should a table end a swell that may be in the very row that was set aside? The ticket says that
+  swells end "as in any other reading", but then a dead band alone could end one, against rule 4. So
+  for now that table doesn't count toward that swell's end. The cost is that a swell with no storm
+  that vanishes at or just above a dead band stays "missing" until the band works again.
 
 ## Rules that must always hold
 1. No peak is counted in two swells, and none is left out.
@@ -10,8 +13,9 @@ None.
 4. Lost rows or an outage alone never end a swell.
 5. I'm not given a storm distance until enough readings show the period falling.
 6. A bad table, a repeated table or a crash never spoils what's remembered.
-7. A table with a filler in it never changes what's remembered.
-8. A swell is never called building, steady or fading in a reading where its peak is cut off.
+7. No cell of a row that's set aside, filler or not, ever makes a swell or adds to one's height.
+8. A swell is never called building, steady or fading in a reading where its peak is cut off,
+   as it always is if its top is next to a row that's set aside.
 9. A forecast never changes what's remembered, and creates no file.
 10. No swell is forecast without a storm distance, after it has ended, at a beach that doesn't face
     it, or twice on one line.
@@ -25,6 +29,10 @@ None.
   same period and direction are followed as one, with a blended storm.
 - A lost row can't be told from one that a buoy never had, so lost rows are judged by the spacing. A
   table that has lost some isn't an outage, and a swell's flank beside them can show as a new swell.
+- If a table's missing cells are all in one row, that row is checked like any other and then set
+  aside. The rest is measured, and held to the 30 m limit, as if that row weren't in the file. It's
+  an outage if fewer than three rows remain or they're all zeros, or if two rows have missing cells.
+  A file with only one or two rows is refused, whether or not a cell is missing.
 - A table has a gap where one row's period is over a quarter longer than the next, if that step is
   also over three times one beside it. No peak reaches across a gap, and no energy is counted in it.
   Any other step between rows counts as at most twice the wider of the two beside it.
@@ -42,6 +50,10 @@ None.
   the table that last showed it. The rows also have to go on without a gap to the shortest period
   that the swell may have fallen to, or else as far as in any table that showed it. If a buoy loses
   such rows for good, the swell stays "missing".
+- A table doesn't count toward a swell's end if the swell may be in its row that's set aside, which
+  is anywhere between the rows on either side. That goes by all the periods, down to 6 s, that the
+  swell may have by then, without the 15%. Once a table has counted toward its end, it goes by just
+  the likeliest: the one that its storm predicts, or its last if it has no storm.
 - A swell from a state file that doesn't record those rows needs just the two that are within a
   quarter, until it's seen.
 - A swell is "new" in its first reading only, and is reported as ended just once. It's "missing" if
@@ -58,15 +70,18 @@ None.
 - A peak whose top is on a table's first or last row, or beside a gap or a step 1.8 times as wide
   as those around it, is cut off. It continues its swell, but isn't evidence of its storm, and the
   swell is also looked for where it would be by its last peak that wasn't cut off.
+- A peak is also cut off if its top is in the row next to one that's set aside, by period and on
+  either side, however close the rows are. If its top is flat, any part of that counts.
 - A swell has faded when its period has fallen to two thirds of what it was when the swell was
   highest. In a typical storm's spectrum, that's a third of the height.
 - A fading time is given only with a storm. It's too late if the swell had peaked before it was
   first seen. The swell's highest is taken from the sightings within 15% of the storm's line.
 - Only an energy can be a filler. A period or a direction of 99 is read as it's written.
 - A row whose cells are all empty is skipped wherever it is, in a table or a list of beaches. Line
-  numbers in messages still count it. A period with empty cells is an outage.
+  numbers in messages still count it. A period with empty cells is a row with missing cells.
 - Tables are taken in order of time. One that's no newer than the latest reading is skipped, with a
   line that says so. An outage isn't remembered, so a mended table for that time is still taken.
+  A table with a row set aside is remembered, so a mended copy of it is skipped.
 - A table is refused if it's dated over a day ahead of the clock, lists a period outside 0.1 to
   1,000 s, or adds up to a sea of over 30 m. If one table is refused, none of that run's is taken.
 - A beach's forecast has the swells that haven't ended, missing ones included, whose last direction
