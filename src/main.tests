@@ -381,12 +381,12 @@ fn read_tables(tables: [Text]) -> CommandResult {
   run_command(command)
 }
 
-test "a table with a filler is an outage, and not a huge swell" with scenarios {
+test "a filler never shows as a huge swell" with scenarios {
   with_tool(() => {
     expect read_tables([
       ocean.sparse_table(0, 17, 13, [(15, 270, "1.4")], 10),
       ocean.sparse_table(3, 17, 13, [(15, 270, "999.00")], 10),
-      ocean.sparse_table(6, 17, 13, [(15, 270, "1.6"), (16, 90, "99")], 10),
+      ocean.sparse_table(6, 17, 13, [(16, 90, "99"), (15, 270, "1.6")], 10),
       ocean.sparse_table(9, 17, 13, [(15, 270, "1.8"), (13, 0, "-9999")], 10),
       ocean.sparse_table(12, 17, 13, [(15, 270, "2.0")], 10),
     ])
@@ -399,9 +399,15 @@ test "a table with a filler is an outage, and not a huge swell" with scenarios {
 
           The buoy was down at 2024-01-01 03:00 UTC, so nothing has changed.
 
-          The buoy was down at 2024-01-01 06:00 UTC, so nothing has changed.
+          Reading of 2024-01-01 06:00 UTC
 
-          The buoy was down at 2024-01-01 09:00 UTC, so nothing has changed.
+          Ada-1 is partly measured: at least 1.3 m at 15.0 s from W (270°)
+            Storm:   unknown until enough readings show the period falling
+
+          Reading of 2024-01-01 09:00 UTC
+
+          Ada-1 is building: 1.1 m at 15.0 s from W (270°)
+            Storm:   unknown until enough readings show the period falling
 
           Reading of 2024-01-01 12:00 UTC
 
@@ -429,7 +435,7 @@ type Spelling = Int where 0 <= it < 5
 type Period = Int where 4 <= it <= 32
 type Column = Int where 0 <= it < 36
 
-test "a filler in any cell counts as MM does, and never changes what's remembered" (
+test "a filler in any cell counts as MM does, and in a second row makes an outage" (
   filler: Filler,
   spelling: Spelling,
   sign: Sign,
@@ -438,15 +444,26 @@ test "a filler in any cell counts as MM does, and never changes what's remembere
 ) with scenarios {
   with_tool(() => {
     _ = read_tables([ocean.sparse_table(0, 32, 4, [(15, 270, "1.4")], 10)])
-    before = read_file("swells.json")
+    before = read_file("swells.json") else panic("the reading was saved")
+    var outcomes = List<(CommandResult, Text?)>()
     for cell in ["MM", sign.text + filler.spellings[spelling]] {
+      write_file("swells.json", before)
       table = ocean.sparse_table(3, 32, 4, [(period, 10 * column, cell), (15, 270, "1.6")], 10)
-      expect read_tables([table]) == CommandResult {
+      expect read_tables([table + "3{",0".repeat(35)},{cell}\n"]) == CommandResult {
         stdout: "The buoy was down at 2024-01-01 03:00 UTC, so nothing has changed.\n",
       }
 
       expect read_file("swells.json") == before
+
+      // Without the swell's own row, only zeros remain.
+      result = read_tables([table])
+      expect result.stdout.starts_with(
+        if period == 15 { "The buoy was down" } else { "Reading of" }
+      )
+      outcomes.push((result, read_file("swells.json")))
     }
+
+    expect outcomes[0] == outcomes[1]
   })
 }
 
@@ -1054,5 +1071,205 @@ test "a forecast that's lost exits as a report does" with scenarios {
     process = start_command("forecast")
     process.close_output()
     expect process.wait_for_exit(1m) == 3
+  })
+}
+
+// Returns a table with four directions, whose rows run from 20 s down to 4 s.
+fn compass_table(hours: Int, cells: [(Int, Int, Str)]) -> Text {
+  ocean.sparse_table(hours, 20, 4, cells, 90)
+}
+
+test "a band that stays dead doesn't stop a swell being followed, and a mended table is skipped"
+    with scenarios {
+  with_tool(() => {
+    expect read_tables([
+      compass_table(0, [(18, 270, "0.3"), (5, 90, "MM")]),
+      compass_table(6, [(17, 270, "0.45"), (5, 90, "")]),
+      compass_table(12, [(16, 270, "0.5"), (5, 90, "NaN")]),
+      compass_table(18, [(15, 270, "0.4"), (5, 90, "999")]),
+      compass_table(24, [(14, 270, "0.25"), (5, 90, "MM")]),
+      compass_table(30, [(13, 270, "0.15"), (5, 90, "-99.0")]),
+    ])
+      == CommandResult {
+        stdout: """
+          Reading of 2024-01-01 00:00 UTC
+
+          Ada-1 is new: 1.2 m at 18.0 s from W (270°)
+            Storm:   unknown until enough readings show the period falling
+
+          Reading of 2024-01-01 06:00 UTC
+
+          Ada-1 is building: 1.5 m at 17.0 s from W (270°)
+            Storm:   unknown until enough readings show the period falling
+
+          Reading of 2024-01-01 12:00 UTC
+
+          Ada-1 is building: 1.7 m at 16.0 s from W (270°)
+            Storm:   unknown until enough readings show the period falling
+
+          Reading of 2024-01-01 18:00 UTC
+
+          Ada-1 is building: 1.6 m at 15.0 s from W (270°)
+            Storm:   unknown until enough readings show the period falling
+
+          Reading of 2024-01-02 00:00 UTC
+
+          Ada-1 is fading: 1.4 m at 14.0 s from W (270°)
+            Storm:   unknown until enough readings show the period falling
+
+          Reading of 2024-01-02 06:00 UTC
+
+          Ada-1 is fading: 1.1 m at 13.0 s from W (270°)
+            Storm:   about 4,000 km away, on 2023-12-28
+            Fades:   around 2024-01-03 08:00 UTC, when the period is down to 10.7 s
+
+          """,
+      }
+
+    before = read_file("swells.json")
+    expect read_tables([compass_table(30, [(13, 270, "0.15")])]) == CommandResult {
+      stdout: "Skipped the table of 2024-01-02 06:00 UTC, which is no newer than the latest reading.\n",
+    }
+
+    expect read_file("swells.json") == before
+  })
+}
+
+test "the other cells of a bad row make no swell, and don't get the table refused" with scenarios {
+  with_tool(() => {
+    expect read_tables([
+      compass_table(0, [(15, 270, "0.5"), (8, 0, "MM"), (8, 90, "5000"), (8, 180, "9999")]),
+      compass_table(3, [(15, 270, "0.7"), (8, 0, ""), (8, 90, ""), (8, 180, ""), (8, 270, "")]),
+    ])
+      == CommandResult {
+        stdout: """
+          Reading of 2024-01-01 00:00 UTC
+
+          Ada-1 is new: 1.8 m at 15.0 s from W (270°)
+            Storm:   unknown until enough readings show the period falling
+
+          Reading of 2024-01-01 03:00 UTC
+
+          Ada-1 is building: 2.1 m at 15.0 s from W (270°)
+            Storm:   unknown until enough readings show the period falling
+
+          """,
+      }
+  })
+}
+
+test "a table is an outage if it has two bad rows, or too little remains" with scenarios {
+  with_tool(() => {
+    expect read_tables([
+      compass_table(0, [(15, 270, "0.5")]),
+      compass_table(3, [(20, 0, "MM"), (15, 270, "0.5"), (4, 0, "999")]),
+      ocean.sparse_table(6, 16, 14, [(16, 0, "MM"), (15, 270, "0.5")], 90),
+      compass_table(9, [(5, 0, "0.01"), (5, 90, "MM")]),
+      ocean.sparse_table(12, 17, 14, [(17, 0, "MM"), (15, 270, "0.5")], 90),
+    ])
+      == CommandResult {
+        stdout: """
+          Reading of 2024-01-01 00:00 UTC
+
+          Ada-1 is new: 1.8 m at 15.0 s from W (270°)
+            Storm:   unknown until enough readings show the period falling
+
+          The buoy was down at 2024-01-01 03:00 UTC, so nothing has changed.
+
+          The buoy was down at 2024-01-01 06:00 UTC, so nothing has changed.
+
+          The buoy was down at 2024-01-01 09:00 UTC, so nothing has changed.
+
+          Reading of 2024-01-01 12:00 UTC
+
+          Ada-1 is steady: 1.8 m at 15.0 s from W (270°)
+            Storm:   unknown until enough readings show the period falling
+
+          """,
+      }
+  })
+}
+
+test "tables with a bad row far from a swell end it as any others do" with scenarios {
+  with_tool(() => {
+    expect read_tables([
+      compass_table(0, [(11, 270, "0.2")]),
+      compass_table(3, [(19, 90, "MM"), (5, 0, "0.001")]),
+      compass_table(6, [(5, 0, "0.001"), (4, 90, "MM")]),
+      compass_table(9, [(19, 90, "MM"), (5, 0, "0.001")]),
+    ])
+      == CommandResult {
+        stdout: """
+          Reading of 2024-01-01 00:00 UTC
+
+          Ada-1 is new: 1.5 m at 11.0 s from W (270°)
+            Storm:   unknown until enough readings show the period falling
+
+          Reading of 2024-01-01 03:00 UTC
+
+          Ada-1 is missing: last seen 2024-01-01 00:00 UTC
+
+          Reading of 2024-01-01 06:00 UTC
+
+          Ada-1 is missing: last seen 2024-01-01 00:00 UTC
+
+          Reading of 2024-01-01 09:00 UTC
+
+          Ada-1 has ended: last seen 2024-01-01 00:00 UTC
+
+          """,
+      }
+  })
+}
+
+test "a negative energy in a bad row is refused" with scenarios {
+  with_tool(() => {
+    expect read_tables([compass_table(0, [(15, 270, "0.5"), (8, 0, "MM"), (8, 90, "-0.5")])])
+      == CommandResult {
+        exit_code: 2,
+        stderr: "swells: 1.csv: line 15: an energy has to be a number that isn't negative, or MM if it's missing\n",
+      }
+  })
+}
+
+// Puts the rows of a `compass_table` out of order.
+fn shuffled(table: Str) -> Text {
+  lines = table.lines()
+  periods = [12, 20, 15, 4, 9, 17, 6, 14, 19, 10, 5, 16, 8, 13, 18, 7, 11]
+  "{lines[0]}\n{lines[1]}\n" + periods.map(period => "{lines[22 - period]}\n").join("")
+}
+
+test "a swell beside a bad row is partly measured, whatever order the rows are in" with scenarios {
+  with_tool(() => {
+    expect read_tables([
+      compass_table(0, [(15, 270, "0.5")]),
+      shuffled(compass_table(3, [(15, 270, "0.2"), (14, 90, "MM")])),
+      shuffled(compass_table(6, [(15, 270, "0.2"), (16, 0, "NaN")])),
+      compass_table(9, [(15, 270, "0.35"), (13, 0, "")]),
+    ])
+      == CommandResult {
+        stdout: """
+          Reading of 2024-01-01 00:00 UTC
+
+          Ada-1 is new: 1.8 m at 15.0 s from W (270°)
+            Storm:   unknown until enough readings show the period falling
+
+          Reading of 2024-01-01 03:00 UTC
+
+          Ada-1 is partly measured: at least 1.4 m at 15.0 s from W (270°)
+            Storm:   unknown until enough readings show the period falling
+
+          Reading of 2024-01-01 06:00 UTC
+
+          Ada-1 is partly measured: at least 1.3 m at 15.0 s from W (270°)
+            Storm:   unknown until enough readings show the period falling
+
+          Reading of 2024-01-01 09:00 UTC
+
+          Ada-1 is fading: 1.5 m at 15.0 s from W (270°)
+            Storm:   unknown until enough readings show the period falling
+
+          """,
+      }
   })
 }

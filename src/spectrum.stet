@@ -10,6 +10,8 @@ const max_height_m = 30.0
 // Buoys write these for a missing measurement, with or without a minus sign.
 const fillers = [99.0, 999.0, 9999.0]
 
+const fewest_rows = 3
+
 pub data Table {
   time: Moment,
   spectrum: Spectrum?,  // This is none if the buoy was down.
@@ -20,18 +22,19 @@ pub data Table {
 pub type Spectrum { pub readonly directions: List<F64>, pub readonly bands: List<Band> }
 
 pub data Band {
-  frequency: F64,        // Hz
-  width: F64,            // Hz
-  densities: List<F64>,  // m²/Hz/degree
-  is_at_edge: Bool,      // whether the table ends or has lost rows beside it
+  frequency: F64,           // Hz
+  width: F64,               // Hz
+  densities: List<F64>,     // m²/Hz/degree
+  is_at_edge: Bool,         // whether the table ends or has lost rows beside it
+  is_beside_bad_row: Bool,  // whether the row next to it was set aside
 }
 
 pub data BadTable { line: Int?, problem: Text }
 
 type Row { line: Int, cells: List<Text> }
 
-// A density is none where the buoy has no measurement.
-type PeriodRow { line: Int, frequency: F64, densities: List<F64?> }
+// A row with a missing cell is a bad row. It keeps none of its densities, so none can be measured.
+type PeriodRow { line: Int, frequency: F64, densities: List<F64>? }
 
 pub fn parse(text: Str) -> Table fails BadTable {
   rows = split_rows(text)
@@ -142,12 +145,11 @@ fn parse_periods(rows: [Row], direction_count: Int) -> List<PeriodRow> fails Bad
 
     seconds = number_between(row.cells[0], 0.1, 1000.0)
       else fail row.error("a period has to be from 0.1 to 1000 seconds")
-    var densities = List<F64?>()
-    for cell in row.cells[1..] { densities.push(parse_density(row, cell)) }
+    densities = parse_densities(row)
     periods.push(PeriodRow { line: row.line, frequency: 1.0 / seconds, densities })
   }
 
-  if 0 < periods.size < 3 {
+  if 0 < periods.size < fewest_rows {
     fail BadTable { line: none, problem: "expected three or more periods" }
   }
 
@@ -159,6 +161,13 @@ fn parse_periods(rows: [Row], direction_count: Int) -> List<PeriodRow> fails Bad
   }
 
   periods
+}
+
+// Returns none if a cell is missing, but checks all the others even then.
+fn parse_densities(row: Row) -> List<F64>? fails BadTable {
+  cells = row.cells[1..]
+  densities = cells.filter_map(cell => parse_density(row, cell))
+  if densities.size == cells.size { densities } else { none }
 }
 
 fn parse_density(row: Row, cell: Str) -> F64? fails BadTable {
@@ -176,19 +185,25 @@ fn number_between(cell: Str, low: F64, high: F64) -> F64? {
   if low <= number <= high { number } else { none }
 }
 
-// Returns none if any measurement is missing, since a swell could be hidden there.
+// Sets one bad row aside. Returns none if there are more, or if too few rows remain.
 fn assemble(directions: [F64], periods: [PeriodRow]) -> Spectrum? {
+  good_rows = periods.filter_map(period => period.densities.map(cells => (period.frequency, cells)))
+  if periods.size - good_rows.size > 1 or good_rows.size < fewest_rows { return none }
+
   columns =
     List.filled_by(directions.size, column => column).sorted_by(column => directions[column])
-  frequencies = periods.map(period => period.frequency)
+  frequencies = good_rows.map(row => row.0)
+  bad_row = periods.find_where(period => period.densities is none)
   var bands = List<Band>()
   for stretch in gaps.stretches(frequencies) {
     rows = frequencies[stretch.start..stretch.end]
     for index, frequency in rows {
-      var densities = List<F64>()
-      for column in columns {
-        densities.push(try periods[stretch.start + index].densities[column])
-      }
+      position = stretch.start + index
+      (_, cells) = good_rows[position]
+      densities = columns.map(column => cells[column])
+
+      // The row after the bad one has moved up into its place.
+      is_beside_bad_row = bad_row == position or bad_row == position + 1
 
       // A band that has no neighbor is as fine as the table's finest.
       width = if rows.size == 1 {
@@ -197,7 +212,13 @@ fn assemble(directions: [F64], periods: [PeriodRow]) -> Spectrum? {
         band_width(rows, index)
       }
 
-      bands.push(Band { frequency, width, densities, is_at_edge: is_at_edge(rows, index) })
+      bands.push(Band {
+        frequency,
+        width,
+        densities,
+        is_at_edge: is_at_edge(rows, index),
+        is_beside_bad_row,
+      })
     }
   }
 

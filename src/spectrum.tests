@@ -17,11 +17,45 @@ test "rows and columns may come in any order, as a spreadsheet saves them" {
   expect parse(shuffled) == parse(heading + rows)
 }
 
-test "a table with a missing measurement, only zeros or no rows is an outage" {
+test "a table with only two good rows, only zeros or no rows is an outage" {
   cell = each("", "MM", "NaN")
   expect parse(heading + rows.replace("20,0", "20,{cell}")).spectrum is none
   expect parse(heading + rows.replace("0.25", "0")).spectrum is none
   expect parse(heading).spectrum is none
+}
+
+test "one bad row is set aside, whatever else is in it" {
+  cells = each("MM,0,0,0", "0,0,0,nan", "0.5,,0.5,0", "MM,5000,9999,1e308", ",,,")
+  expect parse(heading + rows + "{each(4, 8, 15, 25)},{cells}\n").spectrum?.height()
+    == spectrum_of(heading + rows).height()
+}
+
+test "a table with two bad rows, or one and only zeros, is an outage" {
+  expect parse(heading + rows + "8,MM,0,0,0\n4,0,{each("", "MM", "NaN", "99")},0,0\n").spectrum
+    is none
+  expect parse(heading + rows.replace("0.25", "0") + "8,MM,0.25,0,0\n").spectrum is none
+}
+
+test "a bad row is still checked" {
+  row = each(
+    "8,MM,-0.5,0,0",
+    "8,-0.5,MM,0,0",
+    "8,MM,0,0,high",
+    "8,MM,0,0",
+    "8,MM,0,0,0,0",
+    "10,MM,0,0,0",
+    "0,MM,0,0,0",
+  )
+  expect parse(heading + rows + "{row}\n") fails BadTable { line: 6, .. }
+}
+
+test "the 30 m limit goes by the rows that remain" {
+  // As a neighbor, the 9 s row would make the 10 s band much narrower.
+  expect parse(heading + rows.replace("0.25", "8.3") + "9,MM,5000,0,0\n").spectrum is not none
+  expect parse(heading + rows.replace("0.25", "8.4") + "9,MM,0,0,0\n") fails BadTable {
+    line: none,
+    ..,
+  }
 }
 
 test "no other number is taken for a filler" {
@@ -63,6 +97,7 @@ test "a bad cell is refused with its line" {
 test "a table that's empty, too short or impossibly rough is refused" {
   expect parse("") fails BadTable { line: none, .. }
   expect parse(heading + "10,0,0,0,1\n") fails BadTable { line: none, .. }
+  expect parse(heading + "10,0,0,0,1\n8,MM,0,0,0\n") fails BadTable { line: none, .. }
   expect parse(heading + rows.replace("0.25", each("998", "1e308"))) fails BadTable {
     line: none,
     ..,
