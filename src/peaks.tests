@@ -108,13 +108,17 @@ test "a peak on a table's first or last row is within its reach, however that ro
 
 type Level = Int where 0 <= it <= 5
 
-test "every cell's energy is counted in exactly one peak" (levels: [[Level; 6]; 6]) {
+fn table_of(levels: [[Level; 6]]) -> Text {
   var text = "time,2024-01-09T06:00:00Z\nperiod,0,60,120,180,240,300\n"
   for index, row in levels {
     text += "{18 - 2 * index},{row.map(level => "{F64(level * level) / 100.0}").join(",")}\n"
   }
 
-  sea = spectrum.parse(text).spectrum else return
+  text
+}
+
+test "every cell's energy is counted in exactly one peak" (levels: [[Level; 6]; 6]) {
+  sea = spectrum.parse(table_of(levels)).spectrum else return
   var squares = 0.0
   for peak in separate(sea) { squares += (F64(peak.height_mm) / 1000.0).powi(2) }
   expect (squares.sqrt() - sea.height()).abs() < 0.002
@@ -159,4 +163,51 @@ test "a peak is cut off only if its top is at the end of the table or beside los
   )
   text = ocean.without_rows(ocean.table_text(0, [northwest]), shortest, longest)
   expect separate(sea_of(text)) is [peak] and peak.is_cut_off == is_cut_off
+}
+
+table MissingCell | text: Str {
+  empty           | ""
+  mm              | "MM"
+  nan             | "NaN"
+  filler          | "999"
+}
+
+// A row that goes before, between or after six others, which run from 18 s down to 8 s.
+data BadRow { place: Place, column: Column, missing: MissingCell, cells: [u16; 6] }
+type Place = Int where 0 <= it <= 6
+type Column = Int where 0 <= it < 6
+
+fn BadRow.line(self) -> Text {
+  var cells = @cells.map(density => "{density}")
+  cells[@column] = @missing.text
+  "{19 - 2 * @place},{cells.join(",")}\n"
+}
+
+fn measurements_in(text: Str) -> List<(Int, Int, Int)>? {
+  sea = try spectrum.parse(text).spectrum
+  separate(sea).map(peak => (Int(peak.period_ms), Int(peak.direction), Int(peak.height_mm)))
+}
+
+test "no cell of a bad row makes a peak or changes one" (levels: [[Level; 6]; 6], bad: BadRow) {
+  expect measurements_in(table_of(levels) + bad.line()) == measurements_in(table_of(levels))
+}
+
+// Without the bad row the others are evenly spaced, so their spacing can't be what cuts a peak off.
+test "a bad row cuts off exactly the peaks whose top is next to it, even in part" {
+  top = each(10..=18)
+  top_rows = each(1, 2, 3)
+  bad_period = F64(each(4..=22)) + 0.5
+  var cells: List<(Int, Int, Str)> = [(top + 1, 270, "0.3"), (top - top_rows, 270, "0.3")]
+  for row in 0..top_rows { cells.push((top - row, 270, "0.5")) }
+
+  text = ocean.sparse_table(0, 22, 5, cells, 90) + "{bad_period},0,MM,0,0.9\n"
+  is_next_to_top = F64(top - top_rows) < bad_period < F64(top + 1)
+  expect separate(sea_of(text)) is [peak] and peak.is_cut_off == is_next_to_top
+}
+
+test "in a table with a gap, a bad row cuts off only the peak that's next to it" {
+  rows = ocean.sparse_table(0, 22, 5, [(20, 270, "0.5"), (8, 90, "0.05")], 90)
+  (bad_period, cut_off) = each((20.5, [true, false]), (8.5, [false, true]), (7.5, [false, true]))
+  text = ocean.without_rows(rows, 11.0, 17.0) + "{bad_period},MM,0,0,0\n"
+  expect separate(sea_of(text)).map(peak => peak.is_cut_off) == cut_off
 }
