@@ -1,7 +1,7 @@
 // Decides which of a reading's peaks is which remembered swell.
 import graph
 import ./compass
-import ./peaks { Peak }
+import ./peaks { Peak, Survey }
 import ./storms { Storm }
 import ./swells { Sighting, Swell }
 
@@ -60,6 +60,24 @@ fn choose_owners(known: [Swell], time: Moment, found: [Peak]) -> List<Int?> {
 pub fn fallen_period_ms(swell: Swell, time: Moment) -> Int {
   period_ms = (1000.0 / drift(swell, time).most).to_int() else panic("a frequency only rises")
   max(period_ms, peaks.shortest_period_ms)
+}
+
+// Returns whether a table's bad row may be why it doesn't show this swell.
+pub fn may_be_hidden(swell: Swell, time: Moment, survey: Survey) -> Bool {
+  bad_ms = survey.bad_row_ms else return false
+
+  // Once a table has missed it, only the likeliest period counts. The others keep spreading, so a
+  // band that stays dead would soon keep any swell above it from ending.
+  Drift { least, likeliest, most } = drift(swell, time)
+  (lowest, highest) = if swell.missed_seconds == 0 { (least, most) } else { (likeliest, likeliest) }
+  longest_ms = period_ms_of(lowest)
+  shortest_ms = max(period_ms_of(highest), peaks.shortest_period_ms)
+  shortest_ms <= longest_ms
+    and not survey.rows_ms.any(row => bad_ms < row <= shortest_ms or longest_ms <= row < bad_ms)
+}
+
+fn period_ms_of(frequency: F64) -> Int {
+  (1000.0 / frequency).round().to_int() else panic("a frequency only rises")
 }
 
 // The frequencies that a swell may have risen to, in Hz.

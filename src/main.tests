@@ -1273,3 +1273,34 @@ test "a swell beside a bad row is partly measured, whatever order the rows are i
       }
   })
 }
+
+// There's some chop, so the rows that remain aren't all zeros.
+fn with_dead_band(hours: Int, dead_period: Int, cells: [(Int, Int, Str)] = []) -> Text {
+  compass_table(hours, [(dead_period, 0, "MM"), (5, 90, "0.001"), (4, 90, "0.001")] + cells)
+}
+
+test "a dead band doesn't end a swell that's in it, or that may have fallen into it"
+    with scenarios {
+  dead_period = each(15, 14)
+  with_tool(() => {
+    _ = read_tables([compass_table(0, [(15, 270, "0.5")])])
+    for hours in [3, 6, 9, 12] {
+      expect read_tables([with_dead_band(hours, dead_period, [(dead_period, 270, "0.5")])]).stdout
+        .ends_with("\n\nAda-1 is missing: last seen 2024-01-01 00:00 UTC\n")
+    }
+
+    expect read_tables([compass_table(15, [(14, 270, "0.5")])]).stdout.contains("Ada-1 is steady")
+  })
+}
+
+test "a swell that's gone is ended on time, unless it may be in the dead band" with scenarios {
+  dead_period = each(4..=20)
+  with_tool(() => {
+    _ = read_tables([compass_table(0, [(15, 270, "0.5")])])
+
+    // With no storm known, it may have fallen to 13.3 s by the first of these.
+    report = read_tables([3, 6, 9].map(hours => with_dead_band(hours, dead_period))).stdout
+    news = if 13 <= dead_period <= 15 { "is missing" } else { "has ended" }
+    expect report.ends_with("09:00 UTC\n\nAda-1 {news}: last seen 2024-01-01 00:00 UTC\n")
+  })
+}

@@ -25,15 +25,16 @@ pub data Peak {
   period_ms: PeriodMs,
   direction: Bearing,
   height_mm: HeightMm,
-  // Its top is at the end of the table or beside lost rows, so its true period may lie beyond.
+  // Its top is at the end of the table or beside lost or bad rows, so its true period may lie
+  // beyond.
   is_cut_off: Bool = false,
 }
 
 // Returns the frequency in Hz.
 pub fn Peak.frequency(self) -> F64 { 1000.0 / F64(@period_ms) }
 
-// What a working buoy found, and the periods of its table's rows.
-pub data Survey { peaks: List<Peak>, rows_ms: List<Size> }
+// What a working buoy found, and the periods of its table's rows. A bad row isn't among those.
+pub data Survey { peaks: List<Peak>, rows_ms: List<Size>, bad_row_ms: Int? = none }
 
 pub fn survey(sea: Spectrum) -> Survey {
   // The first and last rows are rounded outward, so that every peak lies between them.
@@ -44,7 +45,8 @@ pub fn survey(sea: Spectrum) -> Survey {
     )
   })
 
-  Survey { peaks: separate(sea), rows_ms }
+  bad_row_ms = sea.bad_row_frequency.map(frequency => nearest(1000.0 / frequency))
+  Survey { peaks: separate(sea), rows_ms, bad_row_ms }
 }
 
 // Returns how far apart the rows on either side of a peak's period are, or none if the table

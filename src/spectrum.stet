@@ -19,7 +19,11 @@ pub data Table {
 
 // The bands are in order of rising frequency, and each has a density for every direction. The
 // directions are in order too, and are evenly spaced around the compass.
-pub type Spectrum { pub readonly directions: List<F64>, pub readonly bands: List<Band> }
+pub type Spectrum {
+  pub readonly directions: List<F64>,
+  pub readonly bands: List<Band>,
+  pub readonly bad_row_frequency: F64? = none,  // that of the row that was set aside, in Hz
+}
 
 pub data Band {
   frequency: F64,           // Hz
@@ -222,7 +226,11 @@ fn assemble(directions: [F64], periods: [PeriodRow]) -> Spectrum? {
     }
   }
 
-  Spectrum { directions: columns.map(column => directions[column]), bands }
+  Spectrum {
+    directions: columns.map(column => directions[column]),
+    bands,
+    bad_row_frequency: bad_row.map(index => periods[index].frequency),
+  }
 }
 
 // A band reaches halfway to each neighbor. The first and the last reach as far out as they do in.

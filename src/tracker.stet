@@ -97,8 +97,8 @@ pub fn Tracker.observe(edit self, reading: Reading) -> Outcome {
   }
 
   // A swell that isn't seen comes nearer its end only if the table has rows around its last period,
-  // and on down to where that may have fallen. It then does so by the time since the reading
-  // before, or by three hours if that was longer.
+  // and on down to where that may have fallen, and no bad row may be hiding it. It then does so by
+  // the time since the reading before, or by three hours if that was longer.
   claim if result is :followed
       and reading.survey is some(survey)
       and old @read_at is some(read_at) {
@@ -160,7 +160,8 @@ spec fn is_missed(
   survey: Survey,
 ) -> Bool {
   if swells.has_rows_around(survey, before)
-      and swells.has_rows_below(survey, before, linking.fallen_period_ms(before, time)) {
+      and swells.has_rows_below(survey, before, linking.fallen_period_ms(before, time))
+      and (survey.bad_row_ms is none or not linking.may_be_hidden(before, time, survey)) {
     after.missed_seconds == before.missed_seconds + min(gap.seconds(), 3 * 3600)
       and after.spacing_ms == before.spacing_ms
       and after.reach_ms == before.reach_ms
@@ -267,7 +268,8 @@ fn carry(take swell: Swell, link: Size?, time: Moment, gap: Duration, survey: Su
     swell.see(Sighting { time, rank, peak: survey.peaks[rank] })
     swell.spacing_ms = survey.spacing_at(survey.peaks[rank]) else 0
     swell.reach_ms = min(swell.reach_ms, survey.reach_from(survey.peaks[rank]))
-  } else if swell.would_show_in(survey, linking.fallen_period_ms(swell, time)) {
+  } else if swell.would_show_in(survey, linking.fallen_period_ms(swell, time))
+      and not linking.may_be_hidden(swell, time, survey) {
     swell.miss(gap)
   }
 

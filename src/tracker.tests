@@ -324,3 +324,63 @@ test "a swell with a storm keeps its name through any loss of rows" (
 ) {
   expect_same_name_after(6, loss, damaged)
 }
+
+// Returns what a buoy finds if its row for this many seconds is dead, and all of a swell's energy
+// is in the row nearest its period.
+fn with_dead_row(hours: Int, dead_row: Int, period: F64?) -> Reading {
+  var cells: List<(Int, Int, Str)> = [(dead_row, 0, "MM"), (5, 90, "0.001"), (4, 90, "0.001")]
+  if period?.round().to_int() is some(row) { cells.push((row, 270, "0.5")) }
+  table = spectrum.parse(ocean.sparse_table(hours, 25, 4, cells, 90))
+  Reading { time: table.time, survey: table.spectrum.map(measured => peaks.survey(measured)) }
+}
+
+type DeadRow = Int where 4 <= it <= 25
+type Hours = Int where 1 <= it <= 6
+
+// The swell is there throughout, and its period falls from 20 to 10 s.
+test "no dead row ends a swell that's still there" (
+  kilometers: Kilometers,
+  dead_row: DeadRow,
+  step: Hours,
+) {
+  first = kilometers / 56
+  var tracker = Tracker.new()
+  for count in 0..first / step {
+    hours = first + count * step
+    period = ocean.arriving_period(F64(kilometers), F64(hours))
+    expect tracker.observe(with_dead_row(hours, dead_row, period)) == :followed
+    expect tracker.names_given <= 1 and not tracker.swells.any(swell => swell.has_ended())
+  }
+}
+
+// The swell is last seen at 14 s, at hour 102, and would be down to 10 s two days later.
+fn with_known_storm() -> Tracker {
+  var tracker = Tracker.new()
+  for hours in 72..=102 by 3 {
+    _ = tracker.observe(with_dead_row(hours, 4, ocean.arriving_period(4000.0, F64(hours))))
+  }
+
+  expect tracker.swells is [swell] and storms.estimate(swell) is not none
+  tracker
+}
+
+test "a swell with a storm ends though a row stays dead, wherever that is" {
+  dead_row = each(4..=25)
+  var tracker = with_known_storm()
+  for hours in 105..=150 by 3 { _ = tracker.observe(with_dead_row(hours, dead_row, none)) }
+  expect tracker.swells.all(swell => swell.has_ended())
+}
+
+test "a dead row of chop doesn't keep a swell from ending, however long the outage before it" {
+  outage = each(0, 100, 200, 300, 3000)
+  var tracker = with_known_storm()
+  for hours in [105, 108, 111] { _ = tracker.observe(with_dead_row(outage + hours, 4, none)) }
+  expect tracker.swells is [swell] and swell.has_ended()
+}
+
+test "a swell that was missed once isn't then ended by a dead row where it's likeliest to be" {
+  var tracker = with_one_swell()
+  tracker.feed(3, [])
+  for hours in 6..=30 by 3 { _ = tracker.observe(with_dead_row(hours, 15, 15.0)) }
+  expect tracker.swells is [swell] and swell.missed_seconds == 3 * 3600
+}
