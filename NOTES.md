@@ -54,6 +54,8 @@
   is anywhere between the rows on either side. That goes by all the periods, down to 6 s, that the
   swell may have by then, without the 15%. Once a table has counted toward its end, it goes by just
   the likeliest: the one that its storm predicts, or its last if it has no storm.
+- Setting a row aside can join the peaks on either side of it. So a table doesn't count either for a
+  swell that may be in the next row, if it has a peak within 30° of it on the bad row's side.
 - A swell from a state file that doesn't record those rows needs just the two that are within a
   quarter, until it's seen.
 - A swell is "new" in its first reading only, and is reported as ended just once. It's "missing" if

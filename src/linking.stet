@@ -72,8 +72,18 @@ pub fn may_be_hidden(swell: Swell, time: Moment, survey: Survey) -> Bool {
   (lowest, highest) = if swell.missed_seconds == 0 { (least, most) } else { (likeliest, likeliest) }
   longest_ms = period_ms_of(lowest)
   shortest_ms = max(period_ms_of(highest), peaks.shortest_period_ms)
-  shortest_ms <= longest_ms
-    and not survey.rows_ms.any(row => bad_ms < row <= shortest_ms or longest_ms <= row < bad_ms)
+  if longest_ms < shortest_ms { return false }
+
+  rows_between =
+    survey.rows_ms.filter(row => bad_ms < row <= shortest_ms or longest_ms <= row < bad_ms)
+  [beside_ms] = rows_between else return rows_between.is_empty()
+
+  // The bad row may have been the dip between this swell and a peak beyond it, which now has both.
+  survey.peaks.any(peak => {
+    (peak.period_ms - beside_ms).sign() == (bad_ms - beside_ms).sign()
+      and F64(compass.angle_between(swell.latest.peak.direction, peak.direction))
+        <= direction_tolerance
+  })
 }
 
 fn period_ms_of(frequency: F64) -> Int {

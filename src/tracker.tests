@@ -330,7 +330,11 @@ test "a swell with a storm keeps its name through any loss of rows" (
 fn with_dead_row(hours: Int, dead_row: Int, period: F64?) -> Reading {
   var cells: List<(Int, Int, Str)> = [(dead_row, 0, "MM"), (5, 90, "0.001"), (4, 90, "0.001")]
   if period?.round().to_int() is some(row) { cells.push((row, 270, "0.5")) }
-  table = spectrum.parse(ocean.sparse_table(hours, 25, 4, cells, 90))
+  reading_of(ocean.sparse_table(hours, 25, 4, cells, 90))
+}
+
+fn reading_of(text: Str) -> Reading {
+  table = spectrum.parse(text)
   Reading { time: table.time, survey: table.spectrum.map(measured => peaks.survey(measured)) }
 }
 
@@ -383,4 +387,35 @@ test "a swell that was missed once isn't then ended by a dead row where it's lik
   tracker.feed(3, [])
   for hours in 6..=30 by 3 { _ = tracker.observe(with_dead_row(hours, 15, 15.0)) }
   expect tracker.swells is [swell] and swell.missed_seconds == 3 * 3600
+}
+
+// With the row between them set aside, their two peaks are measured as one.
+test "a dead row doesn't end either of the swells that it joins" {
+  dead_row = each(8, 15)
+  (longer, shorter) = each(("0.5", "0.1"), ("0.1", "0.5"), ("0.5", "0.5"))
+  var tracker = Tracker.new()
+  for hours in 0..=15 by 3 {
+    is_dead = 0 < hours < 15
+    cells: List<(Int, Int, Str)> = [
+      (dead_row + 1, 270, longer),
+      (dead_row, 270, if is_dead { "MM" } else { "0" }),
+      (dead_row - 1, 270, shorter),
+    ]
+    _ = tracker.observe(reading_of(ocean.sparse_table(hours, 25, 4, cells, 90)))
+    expect tracker.swells.size >= 2 and not tracker.swells.any(swell => swell.has_ended())
+  }
+
+  expect tracker.swells.first_items(2).all(swell => swell.latest.time == hour(15))
+}
+
+test "a swell beside a dead row isn't kept by a peak that it couldn't have been joined to" {
+  (period, direction) = each((20, 90), (9, 270))
+  var tracker = Tracker.new()
+  tracker.feed(0, [peak(15_000, 270)])
+  for hours in [3, 6, 9] {
+    text = ocean.sparse_table(hours, 25, 4, [(16, 0, "MM"), (period, direction, "0.5")], 90)
+    _ = tracker.observe(reading_of(text))
+  }
+
+  expect tracker.swells is [gone, _] and gone.has_ended()
 }
