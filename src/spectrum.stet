@@ -191,6 +191,25 @@ fn number_between(cell: Str, low: F64, high: F64) -> F64? {
 
 // Sets one bad row aside. Returns none if there are more, or if too few rows remain.
 fn assemble(directions: [F64], periods: [PeriodRow]) -> Spectrum? {
+  spec bad_rows = periods.count(period => period.densities is none)
+  claim (result is none) == (bad_rows >= 2 or periods.size - bad_rows < 3)
+
+  // Each band is measured from the cells of one good row, so nothing comes from a bad one.
+  claim if result is some(sea) {
+    every band in sea.bands {
+      any period in periods {
+        period.densities is some(cells)
+          and identical(band.frequency, period.frequency)
+          and every density in band.densities {
+            any cell in cells { identical(density, cell) }
+          }
+      }
+    }
+  }
+
+  // A bad row's period is passed on whenever there is one.
+  claim if result is some(sea) { (sea.bad_row_frequency is none) == (bad_rows == 0) }
+
   good_rows = periods.filter_map(period => period.densities.map(cells => (period.frequency, cells)))
   if periods.size - good_rows.size > 1 or good_rows.size < fewest_rows { return none }
 
