@@ -4,7 +4,8 @@
 - Should a table end a swell that may be in the very row that was set aside? The ticket says that
   swells end "as in any other reading", but then a dead band alone could end one, against rule 4. So
   for now that table doesn't count toward that swell's end. The cost is that a swell with no storm
-  that vanishes at or just above a dead band stays "missing" until the band works again.
+  that vanishes at or just above a dead band stays "missing" until the band works again. After an
+  outage, so can one that was last seen further above it.
 
 ## Rules that must always hold
 1. No peak is counted in two swells, and none is left out.

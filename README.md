@@ -31,9 +31,9 @@ The ones in examples/ are made up, and cover two days:
       Storm:   unknown until enough readings show the period falling
       Beaches: Long Strand
 
-If a table ends or has lost rows right beside a swell's peak, the buoy saw only part of that swell.
-Its height is then "at least" so much, even when it's new, it has no trend, and a fading time that's
-still to come says "not before":
+If a table ends, has lost rows or has a bad row right beside a swell's peak, the buoy saw only part
+of that swell. Its height is then "at least" so much, even when it's new, it has no trend, and a
+fading time that's still to come says "not before":
 
     Ada-1 is partly measured: at least 0.4 m at 15.0 s from W (270°)
 
@@ -91,9 +91,22 @@ for each period in seconds:
     12,0,0,0,0
 
 A cell is spectral density, in m²/Hz/degree. There have to be three or more periods, and four or
-more directions that are evenly spaced around the compass, each in any order. A table counts as an
-outage if it has no rows, only zeros, or any cell that's empty, `MM`, `NaN` or a filler. A swell
-tells of its storm only while the table has rows on both sides of its peak.
+more directions that are evenly spaced around the compass, each in any order. A swell tells of its
+storm only while the table has rows on both sides of its peak.
+
+A cell is missing if it's empty, `MM`, `NaN` or a filler, and that makes its row a bad row. If a
+table has just one, that whole row is set aside and the rest is an ordinary reading:
+- Heights, periods and directions are measured as if the row weren't in the file, and the limit of
+  30 m goes by the rows that remain.
+- A peak whose top is in the next row, by period and on either side, is cut off.
+- Swells are new, missing and ended as usual, except that the table doesn't count toward the end of
+  one that the bad row may be hiding. While a band stays dead, such a swell can stay "missing".
+- The reading is remembered, so a mended copy of the table is skipped.
+- The row is still checked. A negative energy, a word, the wrong number of cells or a repeated
+  period gets the table refused.
+
+A table counts as an outage if it has no rows, only zeros, or two or more bad rows. It's also one if
+setting a row aside leaves fewer than three, or only zeros.
 
 The fillers are 99, 999 and 9999, however they're written, and with or without a minus sign. Any
 other number is taken for a measurement, so a buoy that writes 99.9 or 999.9 for a missing one can
@@ -112,6 +125,10 @@ headings may be in any case, and other columns are ignored. But a list that has 
 is refused if a heading contains that word, as `windows` does.
 
 ## What's proved
+Once a table's rows have been read, and the bad ones found:
+- Two bad rows, or fewer than three good ones, leave nothing to measure. Otherwise each row that's
+  measured has the period of a good row, and only that row's energies.
+
 These hold once a table has been separated into peaks and the periods of its rows:
 - Every peak goes to a swell, and every new sighting is one of that reading's peaks. No two swells
   have the same peak, now or earlier, and a swell has at most one sighting from each reading.
@@ -122,8 +139,9 @@ These hold once a table has been separated into peaks and the periods of its row
   long the gap before it, so it takes at least three readings from a working buoy.
 - A table that doesn't reach a swell's last period, or has no rows close around it (see NOTES.md),
   leaves it no nearer its end. Nor does one that's found to have lost the rows that the swell may
-  have fallen to. Any other that doesn't show it counts for the time since the reading before, up to
-  those three hours, and nine hours of that do end it.
+  have fallen to, or one whose bad row is found to be possibly hiding it. Any other that doesn't
+  show it counts for the time since the reading before, up to those three hours, and nine hours of
+  that do end it.
 - A swell remembers the furthest that the rows were found to go below it, in any table that showed
   it, and later tables are judged by that.
 - A storm is worked out only from the swell's latest run of readings, which goes back at most two
@@ -168,8 +186,10 @@ been unseen. A peak is known by its reading's time and its rank there, so an edi
 another rank isn't noticed. Nor is an older state file that's put back.
 
 ## What's only tested
-- Reading a table or a list of beaches, with their blank rows and misnamed columns. Telling that a
-  table is an outage, which includes finding its fillers.
+- Reading a table or a list of beaches, with their blank rows and misnamed columns. Finding a table's
+  missing cells and fillers, and telling that one with only zeros is an outage.
+- That a table with a bad row is measured as if that row weren't there, that the peaks next to it
+  are marked as cut off, and which swells it may be hiding.
 - Separating the peaks, and choosing the right swell for each, so that it keeps its name through an
   outage.
 - Finding the rows that a table has lost, the peaks that it has cut off, and how far a swell's
