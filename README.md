@@ -186,8 +186,8 @@ been unseen. A peak is known by its reading's time and its rank there, so an edi
 another rank isn't noticed. Nor is an older state file that's put back.
 
 ## What's only tested
-- Reading a table or a list of beaches, with their blank rows and misnamed columns. Finding a table's
-  missing cells and fillers, and telling that one with only zeros is an outage.
+- Reading a table or a list of beaches, with their blank rows and misnamed columns. Finding a
+  table's missing cells and fillers, and telling that one with only zeros is an outage.
 - That a table with a bad row is measured as if that row weren't there, that the peaks next to it
   are marked as cut off, and which swells it may be hiding.
 - Separating the peaks, and choosing the right swell for each, so that it keeps its name through an
