@@ -125,25 +125,29 @@ headings may be in any case, and other columns are ignored. But a list that has 
 is refused if a heading contains that word, as `windows` does.
 
 ## What's proved
-Once a table's rows have been read, and the bad ones found:
-- Two bad rows, or fewer than three good ones, leave nothing to measure. Otherwise each row that's
-  measured has the period of a good row, and only that row's energies.
+The proofs take four judgments as given, and those are only tested: what a table's peaks are, which
+of them are cut off, which swell each belongs to, and whether lost or bad rows may be hiding a
+swell. So it isn't proved that a name stays with the same waves, that lost or bad rows never end a
+swell, or that a swell next to a bad row gets no trend. REVIEWS.md has a case where each of those
+goes wrong.
 
-These hold once a table has been separated into peaks and the periods of its rows:
+Of a table, once its bad rows have been found:
+- Nothing is measured if two or more rows are bad, or fewer than three are good. Otherwise each row
+  that's measured is a good row, with only its own energies.
+
+Of following the swells:
 - Every peak goes to a swell, and every new sighting is one of that reading's peaks. No two swells
   have the same peak, now or earlier, and a swell has at most one sighting from each reading.
 - A swell stays in the list, under the same name, until it has ended.
 - A new swell gets a name that was never given before, and an ended one never comes back.
 - An outage changes nothing, and nor does a table that's no newer than the latest reading.
-- A swell ends only after nine hours unseen. A reading counts for at most three of them, however
-  long the gap before it, so it takes at least three readings from a working buoy.
-- A table that doesn't reach a swell's last period, or has no rows close around it (see NOTES.md),
-  leaves it no nearer its end. Nor does one that's found to have lost the rows that the swell may
-  have fallen to, or one whose bad row is found to be possibly hiding it. Any other that doesn't
-  show it counts for the time since the reading before, up to those three hours, and nine hours of
-  that do end it.
-- A swell remembers the furthest that the rows were found to go below it, in any table that showed
-  it, and later tables are judged by that.
+- A swell ends exactly when it has been missed for nine hours. A table that gives it no peak counts
+  for the time since the reading before, up to three hours, so that takes at least three readings.
+- A table doesn't count toward a swell's end if it has no rows close around the swell's last period
+  (see NOTES.md), or if it's judged that lost rows or a bad row may be hiding the swell. Every other
+  table that misses it does count.
+- Lost rows are judged against the table that went furthest toward short periods, of all those that
+  showed the swell.
 - A storm is worked out only from the swell's latest run of readings, which goes back at most two
   weeks and has no gap of over three days. Peaks that are marked as cut off are left out. The rest
   are six or more readings over twelve hours or more, in which the period fell at least four times,
@@ -151,7 +155,7 @@ These hold once a table has been separated into peaks and the periods of its row
   of them.
 - The beaches found for a swell are exactly those whose window it's in.
 
-And of what's printed and saved:
+Of what's printed and saved:
 - A report has one paragraph for each swell. It begins with the name and "has ended" exactly when
   the swell has ended by the rules above. For a swell in that reading, the storm's line gives a
   distance exactly when there's an estimate, and otherwise says that it's unknown.
@@ -165,8 +169,8 @@ And of what's printed and saved:
   once a table or the beach list has been refused.
 - The text that's saved for a state passes the next run's checks, and is read back as that state.
 
-And of a forecast:
-- It changes no file and creates none, and it's made from the state that was read from the file.
+Of a forecast:
+- It changes no file and creates none.
 - It has one paragraph for each beach that it's given, or one for the buoy if there are none. That's
   made from exactly the swells that haven't ended and whose last direction is in the beach's window.
 - A line has only those swells, none without a storm distance, and none twice. Which of them are
@@ -200,8 +204,8 @@ another rank isn't noticed. Nor is an older state file that's put back.
   overlap can be much further out. Nothing has been compared with a real buoy's data.
 - Which way a trend goes, and that cut-off sightings have no say in it. The time of fading, the
   order of the beaches, and how names, numbers and times are rounded and written.
-- That `read` starts from the saved state, takes the tables in order, and saves the state that it
-  last reported on, and that a report is given the whole list of beaches.
+- That every command starts from the saved state. That `read` takes the tables in order and saves
+  the state that it last reported on, and that a report is given the whole list of beaches.
 - A forecast's times, heights and periods, the order of a line's swells, and that a total is never
   lower than one of them. Drawn forecasts are compared with a plain working of the rules in
   NOTES.md, but none has been compared with a real sea.
