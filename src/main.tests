@@ -1304,3 +1304,31 @@ test "a swell that's gone is ended on time, unless it may be in the dead band" w
     expect report.ends_with("09:00 UTC\n\nAda-1 {news}: last seen 2024-01-01 00:00 UTC\n")
   })
 }
+
+// Compares the whole report, apart from its blank lines and those that say a storm is unknown.
+fn expect_news(tables: [Text], expected: Str) {
+  result = read_tables(tables)
+  expect result.exit_code == 0 and result.stderr == ""
+  news = result.stdout.lines().filter(line => line != "" and not line.contains("Storm:   unknown"))
+  expect news.join("\n") == expected
+}
+
+test "a table that stops on a swell's flat top doesn't give it a trend" with scenarios {
+  with_tool(() => {
+    expect_news(
+      [
+        ocean.west_table(0, [(15, "0.1"), (14, "0.3"), (13, "0.3"), (12, "0.25"), (11, "0.1")]),
+        ocean.without_rows(ocean.west_table(3, [(15, "0.1"), (14, "0.3"), (13, "0.3")]), 0.0, 12.0),
+        ocean.west_table(6, [(15, "0.1"), (14, "0.3"), (13, "0.3"), (12, "0.25"), (11, "0.1")]),
+      ],
+      """
+        Reading of 2024-01-01 00:00 UTC
+        Ada-1 is new: 3.0 m at 12.9 s from W (270°)
+        Reading of 2024-01-01 03:00 UTC
+        Ada-1 is partly measured: at least 2.3 m at 13.5 s from W (270°)
+        Reading of 2024-01-01 06:00 UTC
+        Ada-1 is steady: 3.0 m at 12.9 s from W (270°)
+        """,
+    )
+  })
+}

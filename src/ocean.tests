@@ -76,6 +76,14 @@ pub fn sparse_table(
   text
 }
 
+// Returns a table with rows of 22 to 4 s, whose energy is all from the west. Each cell is a period
+// and its density. A dead row has a missing cell in another column.
+pub fn west_table(hours: Int, cells: [(Int, Str)], dead_row: Int? = none) -> Text {
+  var placed: List<(Int, Int, Str)> = cells.map(((period, density)) => (period, 270, density))
+  if dead_row is some(period) { placed.push((period, 90, "MM")) }
+  sparse_table(hours, 22, 4, placed, 90)
+}
+
 // Returns a table as it would be if it had lost its rows for these periods, in seconds.
 pub fn without_rows(text: Str, shortest: F64, longest: F64) -> Text {
   text.lines()
