@@ -165,6 +165,38 @@ test "a peak is cut off only if its top is at the end of the table or beside los
   expect separate(sea_of(text)) is [peak] and peak.is_cut_off == is_cut_off
 }
 
+// What a table has lost on one side of a hill. One row of whole seconds is too little to tell.
+table Beyond | lost_rows: Int {
+  nothing    | 0
+  two_rows   | 2
+  gap        | 5
+  the_rest   | 20
+}
+
+type Tier = Int where 0 <= it <= 2
+
+// The hill fills two columns from 17 to 13 s. It has no dips, and its cells often tie for the top.
+test "a peak is cut off exactly if any part of its top is at a table's end or beside lost rows" (
+  tiers: [[Tier; 2]; 5],
+  longer: Beyond,
+  shorter: Beyond,
+) {
+  var cells = List<(Int, Int, Str)>()
+  for index, row in tiers {
+    for column, tier in row {
+      cells.push((17 - index, 240 + 30 * column, ["0.48", "0.49", "0.5"][tier]))
+    }
+  }
+
+  var text = ocean.sparse_table(0, 28, 4, cells)
+  text = ocean.without_rows(text, 18.0, F64(17 + longer.lost_rows))
+  text = ocean.without_rows(text, F64(13 - shorter.lost_rows), 12.0)
+  top = tiers.flat_map(row => [row[0], row[1]]).max() else panic("the hill has cells")
+  is_cut_off = (longer is not :nothing and tiers[0].has(top))
+    or (shorter is not :nothing and tiers[4].has(top))
+  expect separate(sea_of(text)) is [peak] and peak.is_cut_off == is_cut_off
+}
+
 table MissingCell | text: Str {
   empty           | ""
   mm              | "MM"
