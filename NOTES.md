@@ -22,6 +22,7 @@
     it, or twice on one line.
 11. A total is never lower than a swell on its line, and always says "at least" when a swell that
     faces that beach is left out or may be higher.
+12. A peak is cut off if any part of its top is on a table's first or last row.
 
 ## Other rules
 - A peak is a swell only if its period is 6 to 30 s and it's at least 0.1 m high.
@@ -74,7 +75,8 @@
   as those around it, is cut off. It continues its swell, but isn't evidence of its storm, and the
   swell is also looked for where it would be by its last peak that wasn't cut off.
 - A peak is also cut off if its top is in the row next to one that's set aside, by period and on
-  either side, however close the rows are. If its top is flat, any part of that counts.
+  either side, however close the rows are. Wherever a peak can be cut off, any part of a flat top
+  counts.
 - A swell has faded when its period has fallen to two thirds of what it was when the swell was
   highest. In a typical storm's spectrum, that's a third of the height.
 - A fading time is given only with a storm. It's too late if the swell had peaked before it was

@@ -183,11 +183,11 @@ fn HillSums.add(edit self, sea: Spectrum, band: Int, direction: Int) {
   @north += weight * angle.cos()
   if density > @top_density {
     @top_density = density
-    @is_cut_off = sea.bands[band].is_at_edge
+    @is_cut_off = false
   }
 
-  // A top may be flat, and it's cut off if any part of it is beside a bad row.
-  if density == @top_density and sea.bands[band].is_beside_bad_row { @is_cut_off = true }
+  // A top may be flat, and it's cut off if any part of it is at an edge.
+  if density == @top_density and sea.bands[band].is_at_edge { @is_cut_off = true }
 }
 
 // Returns none if the hill is too low to be a swell, or its period isn't a swell's.

@@ -26,11 +26,10 @@ pub type Spectrum {
 }
 
 pub data Band {
-  frequency: F64,           // Hz
-  width: F64,               // Hz
-  densities: List<F64>,     // m²/Hz/degree
-  is_at_edge: Bool,         // whether the table ends or has lost rows beside it
-  is_beside_bad_row: Bool,  // whether the row next to it was set aside
+  frequency: F64,        // Hz
+  width: F64,            // Hz
+  densities: List<F64>,  // m²/Hz/degree
+  is_at_edge: Bool,      // whether the table ends beside it, or has a lost or bad row there
 }
 
 pub data BadTable { line: Int?, problem: Text }
@@ -239,8 +238,7 @@ fn assemble(directions: [F64], periods: [PeriodRow]) -> Spectrum? {
         frequency,
         width,
         densities,
-        is_at_edge: is_at_edge(rows, index),
-        is_beside_bad_row,
+        is_at_edge: is_at_edge(rows, index) or is_beside_bad_row,
       })
     }
   }
