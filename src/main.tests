@@ -1332,3 +1332,44 @@ test "a table that stops on a swell's flat top doesn't give it a trend" with sce
     )
   })
 }
+
+test "a bad row doesn't make a swell higher, or move its fading time" with scenarios {
+  with_tool(() => {
+    expect_news(
+      [
+        ocean.west_table(0, [(20, "0.1")]),
+        ocean.west_table(6, [(19, "0.2")]),
+        ocean.west_table(12, [(18, "0.3")]),
+        ocean.west_table(18, [(17, "0.4")]),
+        ocean.west_table(24, [(16, "0.5")]),
+        ocean.west_table(30, [(15, "0.38")]),
+        ocean.west_table(36, [(14, "0.3")], dead_row: 13),
+        ocean.west_table(42, [(13, "0.2")]),
+      ],
+      """
+        Reading of 2024-01-01 00:00 UTC
+        Ada-1 is new: 0.6 m at 20.0 s from W (270°)
+        Reading of 2024-01-01 06:00 UTC
+        Ada-1 is building: 0.9 m at 19.0 s from W (270°)
+        Reading of 2024-01-01 12:00 UTC
+        Ada-1 is building: 1.2 m at 18.0 s from W (270°)
+        Reading of 2024-01-01 18:00 UTC
+        Ada-1 is building: 1.4 m at 17.0 s from W (270°)
+        Reading of 2024-01-02 00:00 UTC
+        Ada-1 is building: 1.7 m at 16.0 s from W (270°)
+        Reading of 2024-01-02 06:00 UTC
+        Ada-1 is building: 1.6 m at 15.0 s from W (270°)
+          Storm:   about 5,100 km away, on 2023-12-28
+          Fades:   not before 2024-01-04 09:00 UTC, when the period is down to 10.7 s
+        Reading of 2024-01-02 12:00 UTC
+        Ada-1 is partly measured: at least 1.5 m at 14.0 s from W (270°)
+          Storm:   about 5,100 km away, on 2023-12-28
+          Fades:   not before 2024-01-04 09:00 UTC, when the period is down to 10.7 s
+        Reading of 2024-01-02 18:00 UTC
+        Ada-1 is fading: 1.3 m at 13.0 s from W (270°)
+          Storm:   about 4,400 km away, on 2023-12-28
+          Fades:   around 2024-01-04 00:00 UTC, when the period is down to 10.7 s
+        """,
+    )
+  })
+}
