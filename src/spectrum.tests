@@ -30,6 +30,43 @@ test "one bad row is set aside, whatever else is in it" {
     == spectrum_of(heading + rows).height()
 }
 
+// A row is this many quarters of a second longer than the one before, so some tables have gaps.
+data DrawnRow { step: Step, hundredths: [Hundredths; 4] }
+type Step = Int where 1 <= it <= 24
+type Hundredths = Int where 1 <= it <= 20  // This keeps the sea under 30 m.
+type DrawnRows = List<DrawnRow> where 4 <= it.size <= 12
+
+fn table_of(drawn: [DrawnRow], bad_row: Int? = none) -> Text {
+  var text = copy heading, period = 4.0
+  for index, row in drawn {
+    period += F64(row.step) / 4.0
+    var cells = row.hundredths.map(hundredths => "{F64(hundredths) / 100.0}")
+    if bad_row == index { cells[0] = "MM" }
+    text += "{period},{cells.join(",")}\n"
+  }
+
+  text
+}
+
+test "a bad row takes its own energy from the whole table, and changes no other row's" (
+  drawn: DrawnRows,
+) {
+  whole = spectrum_of(table_of(drawn))
+  for bad_row in 0..drawn.size {
+    sea = spectrum_of(table_of(drawn, bad_row))
+    expect sea.height() < whole.height()
+
+    // The bands run the other way, from the longest period.
+    kept = List.filled_by(drawn.size, band => band).filter(band => band != drawn.size - 1 - bad_row)
+    expect sea.bands.size == kept.size
+    for band, same in kept {
+      for direction in 0..4 {
+        expect sea.energy(band, direction) == whole.energy(same, direction)
+      }
+    }
+  }
+}
+
 test "a table with two bad rows, or one and only zeros, is an outage" {
   expect parse(heading + rows + "8,MM,0,0,0\n4,0,{each("", "MM", "NaN", "99")},0,0\n").spectrum
     is none
