@@ -22,7 +22,8 @@
     it, or twice on one line.
 11. A total is never lower than a swell on its line, and always says "at least" when a swell that
     faces that beach is left out or may be higher.
-12. A peak is cut off if any part of its top is on a table's first or last row.
+12. A bad row never makes the sea higher than the whole table would.
+13. A peak is cut off if any part of its top is on a table's first or last row.
 
 ## Other rules
 - A peak is a swell only if its period is 6 to 30 s and it's at least 0.1 m high.
@@ -32,9 +33,8 @@
 - A lost row can't be told from one that a buoy never had, so lost rows are judged by the spacing. A
   table that has lost some isn't an outage, and a swell's flank beside them can show as a new swell.
 - If a table's missing cells are all in one row, that row is checked like any other and then set
-  aside. The rest is measured, and held to the 30 m limit, as if that row weren't in the file. It's
-  an outage if fewer than three rows remain or they're all zeros, or if two rows have missing cells.
-  A file with only one or two rows is refused, whether or not a cell is missing.
+  aside. It's an outage if fewer than three rows remain or they're all zeros, or if two rows have
+  missing cells. A file with only one or two rows is refused, whether or not a cell is missing.
 - A table has a gap where one row's period is over a quarter longer than the next, if that step is
   also over three times one beside it. No peak reaches across a gap, and no energy is counted in it.
   Any other step between rows counts as at most twice the wider of the two beside it.

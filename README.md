@@ -96,8 +96,8 @@ storm only while the table has rows on both sides of its peak.
 
 A cell is missing if it's empty, `MM`, `NaN` or a filler, and that makes its row a bad row. If a
 table has just one, that whole row is set aside and the rest is an ordinary reading:
-- Heights, periods and directions are measured as if the row weren't in the file, and the limit of
-  30 m goes by the rows that remain.
+- Each remaining row counts for the width that it has in the whole table, and the bad row for
+  nothing. That goes for every height, period and direction, and for the limit of 30 m.
 - A peak whose top is in the next row, by period and on either side, is cut off.
 - Swells are new, missing and ended as usual, except that the table doesn't count toward the end of
   one that the bad row may be hiding. While a band stays dead, such a swell can stay "missing".
@@ -192,8 +192,8 @@ another rank isn't noticed. Nor is an older state file that's put back.
 ## What's only tested
 - Reading a table or a list of beaches, with their blank rows and misnamed columns. Finding a
   table's missing cells and fillers, and telling that one with only zeros is an outage.
-- That a table with a bad row is measured as if that row weren't there, that the peaks next to it
-  are marked as cut off, and which swells it may be hiding.
+- That a bad row leaves the other rows' widths alone, and so never makes the sea higher. That the
+  peaks next to it are marked as cut off, and which swells it may be hiding.
 - Separating the peaks, and choosing the right swell for each, so that it keeps its name through an
   outage.
 - Finding the rows that a table has lost, the peaks that it has cut off, and how far a swell's

@@ -401,7 +401,7 @@ test "a filler never shows as a huge swell" with scenarios {
 
           Reading of 2024-01-01 06:00 UTC
 
-          Ada-1 is partly measured: at least 1.3 m at 15.0 s from W (270°)
+          Ada-1 is partly measured: at least 1.1 m at 15.0 s from W (270°)
             Storm:   unknown until enough readings show the period falling
 
           Reading of 2024-01-01 09:00 UTC
@@ -1256,12 +1256,12 @@ test "a swell beside a bad row is partly measured, whatever order the rows are i
 
           Reading of 2024-01-01 03:00 UTC
 
-          Ada-1 is partly measured: at least 1.4 m at 15.0 s from W (270°)
+          Ada-1 is partly measured: at least 1.1 m at 15.0 s from W (270°)
             Storm:   unknown until enough readings show the period falling
 
           Reading of 2024-01-01 06:00 UTC
 
-          Ada-1 is partly measured: at least 1.3 m at 15.0 s from W (270°)
+          Ada-1 is partly measured: at least 1.1 m at 15.0 s from W (270°)
             Storm:   unknown until enough readings show the period falling
 
           Reading of 2024-01-01 09:00 UTC

@@ -221,7 +221,15 @@ fn measurements_in(text: Str) -> List<(Int, Int, Int)>? {
 }
 
 test "no cell of a bad row makes a peak or changes one" (levels: [[Level; 6]; 6], bad: BadRow) {
-  expect measurements_in(table_of(levels) + bad.line()) == measurements_in(table_of(levels))
+  calm_row = BadRow { ..bad, cells: [0; 6] }.line()
+  found = measurements_in(table_of(levels) + bad.line())
+  expect found == measurements_in(table_of(levels) + calm_row)
+
+  // Together they're as high as the whole table's sea, if that row had no energy.
+  whole = spectrum.parse(table_of(levels) + "{19 - 2 * bad.place},0,0,0,0,0,0\n").spectrum
+  height = found.map(peaks => peaks.sum(peak => (F64(peak.2) / 1000.0).powi(2)).sqrt())
+  expect (height is none) == (whole is none)
+  if whole is some(sea) and height is some(meters) { expect (meters - sea.height()).abs() < 0.002 }
 }
 
 // Without the bad row the others are evenly spaced, so their spacing can't be what cuts a peak off.

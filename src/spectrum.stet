@@ -209,23 +209,23 @@ fn assemble(directions: [F64], periods: [PeriodRow]) -> Spectrum? {
   // A bad row's period is passed on whenever there is one.
   claim if result is some(sea) { (sea.bad_row_frequency is none) == (bad_rows == 0) }
 
-  good_rows = periods.filter_map(period => period.densities.map(cells => (period.frequency, cells)))
-  if periods.size - good_rows.size > 1 or good_rows.size < fewest_rows { return none }
+  bad_count = periods.count(period => period.densities is none)
+  if bad_count > 1 or periods.size - bad_count < fewest_rows { return none }
 
   columns =
     List.filled_by(directions.size, column => column).sorted_by(column => directions[column])
-  frequencies = good_rows.map(row => row.0)
   bad_row = periods.find_where(period => period.densities is none)
+
+  // The bad row is among these, so its neighbors are as wide as in the whole table.
+  frequencies = periods.map(period => period.frequency)
   var bands = List<Band>()
   for stretch in gaps.stretches(frequencies) {
     rows = frequencies[stretch.start..stretch.end]
     for index, frequency in rows {
       position = stretch.start + index
-      (_, cells) = good_rows[position]
+      cells = periods[position].densities else continue
       densities = columns.map(column => cells[column])
-
-      // The row after the bad one has moved up into its place.
-      is_beside_bad_row = bad_row == position or bad_row == position + 1
+      is_beside_bad_row = bad_row == position - 1 or bad_row == position + 1
 
       // A band that has no neighbor is as fine as the table's finest.
       width = if rows.size == 1 {

@@ -26,8 +26,9 @@ test "a table with only two good rows, only zeros or no rows is an outage" {
 
 test "one bad row is set aside, whatever else is in it" {
   cells = each("MM,0,0,0", "0,0,0,nan", "0.5,,0.5,0", "MM,5000,9999,1e308", ",,,")
-  expect parse(heading + rows + "{each(4, 8, 15, 25)},{cells}\n").spectrum?.height()
-    == spectrum_of(heading + rows).height()
+  period = each(4, 8, 15, 25)
+  expect parse(heading + rows + "{period},{cells}\n").spectrum?.height()
+    == spectrum_of(heading + rows + "{period},0,0,0,0\n").height()
 }
 
 // A row is this many quarters of a second longer than the one before, so some tables have gaps.
@@ -86,10 +87,10 @@ test "a bad row is still checked" {
   expect parse(heading + rows + "{row}\n") fails BadTable { line: 6, .. }
 }
 
-test "the 30 m limit goes by the rows that remain" {
-  // As a neighbor, the 9 s row would make the 10 s band much narrower.
-  expect parse(heading + rows.replace("0.25", "8.3") + "9,MM,5000,0,0\n").spectrum is not none
-  expect parse(heading + rows.replace("0.25", "8.4") + "9,MM,0,0,0\n") fails BadTable {
+test "the 30 m limit goes by the rows that remain, at their widths in the whole table" {
+  // The 10 s band reaches halfway to 7.5 s, so these densities make seas of 29.9 and 30.1 m.
+  expect parse(heading + rows.replace("0.25", "14.9") + "7.5,MM,5000,0,0\n").spectrum is not none
+  expect parse(heading + rows.replace("0.25", "15.1") + "7.5,MM,0,0,0\n") fails BadTable {
     line: none,
     ..,
   }

@@ -21,16 +21,15 @@ test "$(grep -c '^Reading of' out)" = 4
 test -z "$(grep ' is new' out | cut -d ' ' -f 1 | sort | uniq -d)"
 "$PROGRAM" show --state noise.json > out
 
-# With a dead band, they have the same swells as if that row weren't there.
+# With a dead band, they have the same swells whatever else is in that row.
 for table in noise-*.csv; do
   sed '250s/,[^,]*$/,MM/' "$table" > "dead-$table"
-  sed 250d "$table" > "without-$table"
+  sed '250s/,[^,]*/,MM/g' "$table" > "blank-$table"
 done
 "$PROGRAM" read --state dead.json dead-*.csv > dead
-"$PROGRAM" read --state without.json without-*.csv > without
+"$PROGRAM" read --state blank.json blank-*.csv > blank
 test "$(grep -c '^Reading of' dead)" = 4
-for report in dead without; do grep -o '[0-9.]* m at .*' "$report" | sort > "$report-peaks"; done
-cmp dead-peaks without-peaks
+cmp dead blank
 
 # Ten days for a thousand beaches, with those swells and then with 200 that have two weeks of hourly
 # sightings and a storm.
