@@ -1373,3 +1373,198 @@ test "a bad row doesn't make a swell higher, or move its fading time" with scena
     )
   })
 }
+
+test "a falling swell keeps its name as it passes one that has gone missing" with scenarios {
+  with_tool(() => {
+    expect_news(
+      [
+        ocean.west_table(0, [(14, "0.1")]),
+        ocean.west_table(6, [(14, "0.1")]),
+        ocean.west_table(12, [(14, "0.1")]),
+        ocean.west_table(18, [(14, "0.1")]),
+        ocean.west_table(24, [(14, "0.1")]),
+        ocean.west_table(30, [(14, "0.1")]),
+        ocean.west_table(36, [(20, "0.2"), (14, "0.1")]),
+        ocean.west_table(42, [(18, "0.5")]),
+        ocean.west_table(48, [(16, "1")]),
+        ocean.west_table(54, [(14, "1")]),
+        ocean.west_table(60, [(13, "0.8")]),
+        ocean.west_table(66, [(12, "0.5")]),
+      ],
+      """
+        Reading of 2024-01-01 00:00 UTC
+        Ada-1 is new: 0.9 m at 14.0 s from W (270°)
+        Reading of 2024-01-01 06:00 UTC
+        Ada-1 is steady: 0.9 m at 14.0 s from W (270°)
+        Reading of 2024-01-01 12:00 UTC
+        Ada-1 is steady: 0.9 m at 14.0 s from W (270°)
+        Reading of 2024-01-01 18:00 UTC
+        Ada-1 is steady: 0.9 m at 14.0 s from W (270°)
+        Reading of 2024-01-02 00:00 UTC
+        Ada-1 is steady: 0.9 m at 14.0 s from W (270°)
+        Reading of 2024-01-02 06:00 UTC
+        Ada-1 is steady: 0.9 m at 14.0 s from W (270°)
+        Reading of 2024-01-02 12:00 UTC
+        Ada-1 is steady: 0.9 m at 14.0 s from W (270°)
+        Bruno-2 is new: 0.8 m at 20.0 s from W (270°)
+        Reading of 2024-01-02 18:00 UTC
+        Ada-1 is missing: last seen 2024-01-02 12:00 UTC
+        Bruno-2 is building: 1.5 m at 18.0 s from W (270°)
+        Reading of 2024-01-03 00:00 UTC
+        Ada-1 is missing: last seen 2024-01-02 12:00 UTC
+        Bruno-2 is building: 2.4 m at 16.0 s from W (270°)
+        Reading of 2024-01-03 06:00 UTC
+        Ada-1 has ended: last seen 2024-01-02 12:00 UTC
+        Bruno-2 is building: 2.7 m at 14.0 s from W (270°)
+        Reading of 2024-01-03 12:00 UTC
+        Bruno-2 is building: 2.6 m at 13.0 s from W (270°)
+        Reading of 2024-01-03 18:00 UTC
+        Bruno-2 is fading: 2.2 m at 12.0 s from W (270°)
+          Storm:   about 2,500 km away, on 2023-12-31
+          Fades:   around 2024-01-04 15:00 UTC, when the period is down to 9.3 s
+        """,
+    )
+  })
+}
+
+test "after an outage, a missing swell doesn't take the name of one that was followed"
+    with scenarios {
+  with_tool(() => {
+    expect_news(
+      [
+        ocean.west_table(0, [(12, "0.05")]),
+        ocean.west_table(3, [(12, "0.05")]),
+        ocean.west_table(6, [(12, "0.05")]),
+        ocean.west_table(9, [(12, "0.05")]),
+        ocean.west_table(12, [(12, "0.05")]),
+        ocean.west_table(15, [(12, "0.05")]),
+        ocean.west_table(18, [(20, "0.2"), (12, "0.05")]),
+        ocean.west_table(21, [(19, "0.3"), (12, "0.05")]),
+        ocean.west_table(24, [(18, "0.4"), (12, "0.05")]),
+        ocean.west_table(27, [(17, "0.5"), (12, "0.05")]),
+        ocean.west_table(30, [(16, "0.6")]),
+        ocean.west_table(33, [(15, "0.7")]),
+        ocean.west_table(54, [(11, "0.3")]),
+        ocean.west_table(57, [(11, "0.2")]),
+        ocean.west_table(60, [(10, "0.1")]),
+      ],
+      """
+        Reading of 2024-01-01 00:00 UTC
+        Ada-1 is new: 0.7 m at 12.0 s from W (270°)
+        Reading of 2024-01-01 03:00 UTC
+        Ada-1 is steady: 0.7 m at 12.0 s from W (270°)
+        Reading of 2024-01-01 06:00 UTC
+        Ada-1 is steady: 0.7 m at 12.0 s from W (270°)
+        Reading of 2024-01-01 09:00 UTC
+        Ada-1 is steady: 0.7 m at 12.0 s from W (270°)
+        Reading of 2024-01-01 12:00 UTC
+        Ada-1 is steady: 0.7 m at 12.0 s from W (270°)
+        Reading of 2024-01-01 15:00 UTC
+        Ada-1 is steady: 0.7 m at 12.0 s from W (270°)
+        Reading of 2024-01-01 18:00 UTC
+        Ada-1 is steady: 0.7 m at 12.0 s from W (270°)
+        Bruno-2 is new: 0.8 m at 20.0 s from W (270°)
+        Reading of 2024-01-01 21:00 UTC
+        Ada-1 is steady: 0.7 m at 12.0 s from W (270°)
+        Bruno-2 is building: 1.1 m at 19.0 s from W (270°)
+        Reading of 2024-01-02 00:00 UTC
+        Ada-1 is steady: 0.7 m at 12.0 s from W (270°)
+        Bruno-2 is building: 1.3 m at 18.0 s from W (270°)
+        Reading of 2024-01-02 03:00 UTC
+        Ada-1 is steady: 0.7 m at 12.0 s from W (270°)
+        Bruno-2 is building: 1.6 m at 17.0 s from W (270°)
+        Reading of 2024-01-02 06:00 UTC
+        Ada-1 is missing: last seen 2024-01-02 03:00 UTC
+        Bruno-2 is building: 1.8 m at 16.0 s from W (270°)
+        Reading of 2024-01-02 09:00 UTC
+        Ada-1 is missing: last seen 2024-01-02 03:00 UTC
+        Bruno-2 is building: 2.1 m at 15.0 s from W (270°)
+          Storm:   about 2,500 km away, on 2023-12-30
+          Fades:   not before 2024-01-03 16:00 UTC, when the period is down to 10.0 s
+        Reading of 2024-01-03 06:00 UTC
+        Ada-1 has ended: last seen 2024-01-02 03:00 UTC
+        Bruno-2 is fading: 1.9 m at 11.0 s from W (270°)
+          Storm:   about 2,400 km away, on 2023-12-30
+          Fades:   around 2024-01-03 15:00 UTC, when the period is down to 10.0 s
+        Reading of 2024-01-03 09:00 UTC
+        Bruno-2 is fading: 1.5 m at 11.0 s from W (270°)
+          Storm:   about 2,500 km away, on 2023-12-30
+          Fades:   around 2024-01-03 16:00 UTC, when the period is down to 10.0 s
+        Reading of 2024-01-03 12:00 UTC
+        Bruno-2 is fading: 1.2 m at 10.0 s from W (270°)
+          Storm:   about 2,400 km away, on 2023-12-30
+          Fades:   around 2024-01-03 15:00 UTC, when the period is down to 10.0 s
+        """,
+    )
+  })
+}
+
+test "a swell that a dead band has kept missing doesn't take a later one's peak" with scenarios {
+  with_tool(() => {
+    expect_news(
+      [
+        ocean.west_table(0, [(14, "0.25")]),
+        ocean.west_table(6, [(14, "0.25")]),
+        ocean.west_table(12, [(4, "0.01")], dead_row: 14),
+        ocean.west_table(18, [(4, "0.01")], dead_row: 14),
+        ocean.west_table(24, [(4, "0.01")], dead_row: 14),
+        ocean.west_table(96, [(21, "0.25")], dead_row: 14),
+        ocean.west_table(102, [(20, "0.25")], dead_row: 14),
+        ocean.west_table(108, [(19, "0.25")], dead_row: 14),
+        ocean.west_table(114, [(18, "0.25")], dead_row: 14),
+        ocean.west_table(120, [(17, "0.25")], dead_row: 14),
+        ocean.west_table(126, [(16, "0.25")], dead_row: 14),
+        ocean.west_table(132, [(15, "0.25")], dead_row: 14),
+        ocean.west_table(138, [(13, "0.25")], dead_row: 14),
+        ocean.west_table(144, [(12, "0.25")], dead_row: 14),
+      ],
+      """
+        Reading of 2024-01-01 00:00 UTC
+        Ada-1 is new: 1.4 m at 14.0 s from W (270°)
+        Reading of 2024-01-01 06:00 UTC
+        Ada-1 is steady: 1.4 m at 14.0 s from W (270°)
+        Reading of 2024-01-01 12:00 UTC
+        Ada-1 is missing: last seen 2024-01-01 06:00 UTC
+        Reading of 2024-01-01 18:00 UTC
+        Ada-1 is missing: last seen 2024-01-01 06:00 UTC
+        Reading of 2024-01-02 00:00 UTC
+        Ada-1 is missing: last seen 2024-01-01 06:00 UTC
+        Reading of 2024-01-05 00:00 UTC
+        Ada-1 is missing: last seen 2024-01-01 06:00 UTC
+        Bruno-2 is new: 0.9 m at 21.0 s from W (270°)
+        Reading of 2024-01-05 06:00 UTC
+        Ada-1 is missing: last seen 2024-01-01 06:00 UTC
+        Bruno-2 is steady: 0.9 m at 20.0 s from W (270°)
+        Reading of 2024-01-05 12:00 UTC
+        Ada-1 is missing: last seen 2024-01-01 06:00 UTC
+        Bruno-2 is building: 1.0 m at 19.0 s from W (270°)
+        Reading of 2024-01-05 18:00 UTC
+        Ada-1 is missing: last seen 2024-01-01 06:00 UTC
+        Bruno-2 is building: 1.1 m at 18.0 s from W (270°)
+        Reading of 2024-01-06 00:00 UTC
+        Ada-1 is missing: last seen 2024-01-01 06:00 UTC
+        Bruno-2 is building: 1.1 m at 17.0 s from W (270°)
+        Reading of 2024-01-06 06:00 UTC
+        Ada-1 is missing: last seen 2024-01-01 06:00 UTC
+        Bruno-2 is building: 1.2 m at 16.0 s from W (270°)
+          Storm:   about 5,700 km away, on 2024-01-01
+          Fades:   not before 2024-01-08 23:00 UTC, when the period is down to 10.7 s
+        Reading of 2024-01-06 12:00 UTC
+        Ada-1 is missing: last seen 2024-01-01 06:00 UTC
+        Bruno-2 is partly measured: at least 1.3 m at 15.0 s from W (270°)
+          Storm:   about 5,700 km away, on 2024-01-01
+          Fades:   not before 2024-01-09 12:00 UTC, when the period is down to 10.0 s
+        Reading of 2024-01-06 18:00 UTC
+        Ada-1 is missing: last seen 2024-01-01 06:00 UTC
+        Bruno-2 is partly measured: at least 1.5 m at 13.0 s from W (270°)
+          Storm:   about 5,700 km away, on 2024-01-01
+          Fades:   not before 2024-01-10 19:00 UTC, when the period is down to 8.7 s
+        Reading of 2024-01-07 00:00 UTC
+        Ada-1 is missing: last seen 2024-01-01 06:00 UTC
+        Bruno-2 is building: 1.6 m at 12.0 s from W (270°)
+          Storm:   about 3,900 km away, on 2024-01-02
+          Fades:   not before 2024-01-09 16:00 UTC, when the period is down to 8.0 s
+        """,
+    )
+  })
+}
