@@ -34,8 +34,26 @@ pub fn link(known: [Swell], time: Moment, found: [Peak]) -> List<Size?> {
     every j in 0..i { result[i] is none or result[i] != result[j] }
   }
 
+  // A swell is never left without a peak that could continue it, by one that was missing in the
+  // last two readings that showed it.
+  claim every taker, link in result {
+    every loser, swell in known {
+      if link is some(rank) and result[loser] is none and could_continue(swell, time, found[rank]) {
+        not is_seen_twice_after(swell, known[taker].latest.time)
+      }
+    }
+  }
+
   owners = choose_owners(known, time, found)
   List.filled_by(known.size, index => owners.find(index))
+}
+
+spec fn could_continue(swell: Swell, time: Moment, peak: Peak) -> Bool {
+  expectation(swell, time).cost(peak) is not none
+}
+
+spec fn is_seen_twice_after(swell: Swell, time: Moment) -> Bool {
+  swell.latest.time > time and swell.earlier.last() is some(before) and before.time > time
 }
 
 // Returns the position of each peak's swell. It finds the best pairing overall, since taking the

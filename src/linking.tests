@@ -183,3 +183,43 @@ test "a swell that's just where it's expected keeps its peak, whatever comes and
     [followed_for_six_hours(own)] + other_swells.map(place => followed_for_six_hours(place.peak()))
   expect link(known, hour(7), [own] + other_peaks.map(place => place.peak()))[0] == 0
 }
+
+// These are all close enough together to compete for a peak.
+data Spot { row: Row, turn: Turn }
+type Row = Int where 11 <= it <= 17
+type Turn = Int where -2 <= it <= 2
+
+fn Spot.peak(self) -> Peak { peak(1000 * @row, 290 + 10 * @turn) }
+
+// A swell that was first seen at hour 0, and then in some of the next four readings.
+data Rival { spot: Spot, is_seen: [Bool; 4] }
+
+fn Rival.swell(self) -> Swell {
+  var rival = swell(@spot.peak().period_ms, @spot.peak().direction)
+  for index, is_seen in @is_seen {
+    if is_seen {
+      rival.see(Sighting { ..rival.latest, time: hour(3 * (index + 1)) })
+    }
+  }
+
+  rival
+}
+
+test "a swell loses no peak to one that it has been seen twice without, nor to a new name" (
+  rivals: List<Rival>,
+  spots: List<Spot>,
+  wait: Hours,
+) {
+  known = rivals.map(rival => rival.swell())
+  found = spots.map(spot => spot.peak())
+  time = hour(12 + wait)
+  links = link(known, time, found)
+  for index, loser in known {
+    if links[index] is not none { continue }
+    for rank, wanted in found {
+      if link([loser], time, [wanted]) == [none] { continue }
+      taker = links.find(rank) else panic("a peak that could continue a swell is new")
+      expect loser.sightings().count(seen => seen.time > known[taker].latest.time) < 2
+    }
+  }
+}
