@@ -24,6 +24,7 @@
     faces that beach is left out or may be higher.
 12. A bad row never makes the sea higher than the whole table would.
 13. A peak is cut off if any part of its top is on a table's first or last row.
+14. A swell never goes missing by losing its peak to one that was missing in its last two readings.
 
 ## Other rules
 - A peak is a swell only if its period is 6 to 30 s and it's at least 0.1 m high.
@@ -41,6 +42,9 @@
 - A peak can continue a swell if it's within 30° and 15% in frequency of where that's expected. One
   close match is chosen over two poor ones, even if that leaves a swell missing and makes another
   peak new.
+- A missing swell never takes a peak that could continue a swell that's been seen in two or more
+  readings since, unless that one gets another peak. Sightings that were cut off count. The missing
+  one may still get some other peak, and otherwise ends or stays missing as usual.
 - A swell keeps its name through an outage if its frequency has risen half to one and a half times
   as fast as its storm predicts. The 15% is on top of that. Until its storm is known, it may stay
   level or rise as fast as if that were 1,000 km away, up to double.

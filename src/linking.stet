@@ -36,30 +36,10 @@ pub fn link(known: [Swell], time: Moment, found: [Peak]) -> List<Size?> {
 
   // A swell is never left without a peak that could continue it, by one that was missing in the
   // last two readings that showed it.
-  claim every taker, link in result {
-    every loser, swell in known {
-      if link is some(rank) and result[loser] is none and could_continue(swell, time, found[rank]) {
-        not is_seen_twice_after(swell, known[taker].latest.time)
-      }
-    }
+  claim every index, swell in known {
+    result[index] is not none
+      or not has_lost_peak(swell, expectation(swell, time), known, found, result)
   }
-
-  owners = choose_owners(known, time, found)
-  List.filled_by(known.size, index => owners.find(index))
-}
-
-spec fn could_continue(swell: Swell, time: Moment, peak: Peak) -> Bool {
-  expectation(swell, time).cost(peak) is not none
-}
-
-spec fn is_seen_twice_after(swell: Swell, time: Moment) -> Bool {
-  swell.latest.time > time and swell.earlier.last() is some(before) and before.time > time
-}
-
-// Returns the position of each peak's swell. It finds the best pairing overall, since taking the
-// nearest pair first would swap two swells that have both moved on during an outage.
-fn choose_owners(known: [Swell], time: Moment, found: [Peak]) -> List<Int?> {
-  claim result.size == found.size
 
   expectations = known.map(swell => expectation(swell, time))
   var costs = List<u32>()
@@ -67,12 +47,82 @@ fn choose_owners(known: [Swell], time: Moment, found: [Peak]) -> List<Int?> {
     for expected in expectations { costs.push(expected.cost(peak) else unlinked_cost) }
   }
 
-  columns = graph.min_cost_assignment(found.size, known.size, costs)
-  List.filled_by(found.size, rank => {
+  loop {
+    owners = choose_owners(found.size, known.size, costs)
+    links = List<Size?>.filled_by(known.size, index => owners.find(index))
+    var is_settled = true
+    for loser, swell in known {
+      if links[loser] is not none { continue }
+      taken = lost_peak(swell, expectations[loser], known, found, links) else continue
+
+      // The taker now fits that peak worse than the loser does, so it can have it only if the loser
+      // gets another. Doing this for every pair at the start would upset pairings that are right.
+      row = taken.rank * known.size
+      costs[row + taken.index] = max(costs[row + taken.index], costs[row + loser] + 1)
+      is_settled = false
+    }
+
+    if is_settled { return links }
+  }
+}
+
+spec fn has_lost_peak(
+  swell: Swell,
+  expected: Expectation,
+  known: [Swell],
+  found: [Peak],
+  links: [Size?],
+) -> Bool {
+  any taker, link in links {
+    link is some(rank)
+      and expected.cost(found[rank]) is not none
+      and swell.earlier.last() is some(before)
+      and known[taker].latest.time < min(before.time, swell.latest.time)
+  }
+}
+
+// Returns the position of each peak's swell. It finds the best pairing overall, since taking the
+// nearest pair first would swap two swells that have both moved on during an outage.
+fn choose_owners(peak_count: Size, swell_count: Size, costs: [u32]) -> List<Int?> {
+  claim result.size == peak_count
+
+  columns = graph.min_cost_assignment(peak_count, swell_count, costs)
+  List.filled_by(peak_count, rank => {
     index = Int(try columns[rank])
-    if costs[rank * known.size + index] < unlinked_cost { index } else { none }
+    if costs[rank * swell_count + index] < unlinked_cost { index } else { none }
   })
 }
+
+// Returns the best fit for a swell that has no peak, among those that went to swells which were
+// missing in the last two readings that showed it.
+fn lost_peak(
+  swell: Swell,
+  expected: Expectation,
+  known: [Swell],
+  found: [Peak],
+  links: [Size?],
+) -> Link? {
+  proved require links.size == known.size
+  proved require every link in links {
+    if link is some(rank) { rank < found.size }
+  }
+
+  claim if result is none { not has_lost_peak(swell, expected, known, found, links) }
+
+  second_last = try swell.earlier.last()
+  var lost = List<(u32, Link)>()
+  for index, link in links {
+    if link is some(rank)
+        and known[index].latest.time < second_last.time
+        and expected.cost(found[rank]) is some(cost) {
+      lost.push((cost, Link { index, rank }))
+    }
+  }
+
+  lost.min_by(choice => choice.0)?.1
+}
+
+data Link { index: Size, rank: Size }
 
 // Returns the shortest period that a swell may have fallen to by this time.
 pub fn fallen_period_ms(swell: Swell, time: Moment) -> Int {

@@ -223,3 +223,27 @@ test "a swell loses no peak to one that it has been seen twice without, nor to a
     }
   }
 }
+
+fn seen_at(hours: [Int], period_ms: Int) -> Swell {
+  var seen = swell(period_ms, 290)
+  for later in hours { seen.see(Sighting { ..seen.latest, time: hour(later) }) }
+  seen
+}
+
+test "a missing swell gives way only to one that's been seen twice since, and has no other peak" {
+  missing = seen_at([3], 14_000)
+  own = peak(14_000, 290)
+  expect link([missing, seen_at([6, 9], 15_500)], hour(12), [own]) == [none, 0]
+  expect link([missing, seen_at([3, 9], 15_500)], hour(12), [own]) == [0, none]
+  expect link([missing, seen_at([6, 9], 15_500)], hour(12), [own, peak(15_500, 290)]) == [0, 1]
+}
+
+test "of two missing swells, only one has to give way" {
+  known = [seen_at([3], 14_000), seen_at([3], 18_000), seen_at([6, 9], 15_800)]
+  expect link(known, hour(12), [peak(14_000, 290), peak(18_000, 290)]) == [none, 1, 0]
+}
+
+test "a missing swell doesn't make two others swap their names after an outage" {
+  known = [seen_at([], 11_500), seen_at([3, 6], 14_000), seen_at([3, 6], 18_000)]
+  expect link(known, hour(30), [peak(14_100, 290), peak(11_500, 290)]) == [none, 1, 0]
+}
