@@ -1568,3 +1568,29 @@ test "a swell that a dead band has kept missing doesn't take a later one's peak"
     )
   })
 }
+
+test "a dead band doesn't end a swell that has moved up into it" with scenarios {
+  with_tool(() => {
+    expect_news(
+      [
+        ocean.west_table(0, [(15, "0.2")]),
+        ocean.west_table(3, [(16, "0.2"), (5, "0.001")], dead_row: 16),
+        ocean.west_table(6, [(16, "0.2"), (5, "0.001")], dead_row: 16),
+        ocean.west_table(9, [(16, "0.2"), (5, "0.001")], dead_row: 16),
+        ocean.west_table(12, [(16, "0.25")]),
+      ],
+      """
+        Reading of 2024-01-01 00:00 UTC
+        Ada-1 is new: 1.1 m at 15.0 s from W (270°)
+        Reading of 2024-01-01 03:00 UTC
+        Ada-1 is missing: last seen 2024-01-01 00:00 UTC
+        Reading of 2024-01-01 06:00 UTC
+        Ada-1 is missing: last seen 2024-01-01 00:00 UTC
+        Reading of 2024-01-01 09:00 UTC
+        Ada-1 is missing: last seen 2024-01-01 00:00 UTC
+        Reading of 2024-01-01 12:00 UTC
+        Ada-1 is steady: 1.2 m at 16.0 s from W (270°)
+        """,
+    )
+  })
+}
