@@ -419,3 +419,33 @@ test "a swell beside a dead row isn't kept by a peak that it couldn't have been 
 
   expect tracker.swells is [gone, _] and gone.has_ended()
 }
+
+type SwellRow = Int where 7 <= it <= 24
+type Misses = Int where 0 <= it <= 2
+
+// A tenth of the swell may be in another row, so that its period isn't a row's own.
+test "a swell with no storm isn't ended by moving into a dead row next to its own" (
+  row: SwellRow,
+  is_upward: Bool,
+  has_flank_above: Bool?,
+  misses: Misses,
+  step: Hours,
+) {
+  var cells: List<(Int, Int, Str)> = [(row, 270, "0.5")]
+  if has_flank_above is some(is_above) {
+    cells.push((row + if is_above { 1 } else { -1 }, 270, "0.05"))
+  }
+
+  var tracker = Tracker.new()
+  _ = tracker.observe(reading_of(ocean.sparse_table(0, 25, 4, cells, 90)))
+  for count in 1..=misses { tracker.feed(step * count, []) }
+
+  dead_row = row + if is_upward { 1 } else { -1 }
+  for count in misses + 1..=12 {
+    _ = tracker.observe(with_dead_row(step * count, dead_row, F64(dead_row)))
+    expect tracker.swells is [swell] and not swell.has_ended()
+  }
+
+  tracker.feed(step * 13, [peak(1000 * dead_row, 270)])
+  expect tracker.periods() == [(1, 1000 * dead_row)]
+}
