@@ -1,11 +1,7 @@
 # Notes
 
 ## Open questions about the spec
-- Should a table end a swell that may be in the very row that was set aside? The ticket says that
-  swells end "as in any other reading", but then a dead band alone could end one, against rule 4. So
-  for now that table doesn't count toward that swell's end. The cost is that a swell with no storm
-  that vanishes at or just above a dead band stays "missing" until the band works again. After an
-  outage, so can one that was last seen further above it.
+None.
 
 ## Rules that must always hold
 1. No peak is counted in two swells, and none is left out.
@@ -60,6 +56,8 @@
   is anywhere between the rows on either side. That goes by all the periods, down to 6 s, that the
   swell may have by then, without the 15%. Once a table has counted toward its end, it goes by just
   the likeliest: the one that its storm predicts, or its last if it has no storm.
+- Nor does it count for a swell with no storm that was last seen in the row next to that one, on
+  either side. A swell's row is the one nearest its period, or in a tie the one nearer the bad row.
 - Setting a row aside can join the peaks on either side of it. So a table doesn't count either for a
   swell that may be in the next row, if it has a peak within 30° of it on the bad row's side.
 - A swell from a state file that doesn't record those rows needs just the two that are within a

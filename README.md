@@ -100,7 +100,10 @@ table has just one, that whole row is set aside and the rest is an ordinary read
   nothing. That goes for every height, period and direction, and for the limit of 30 m.
 - A peak whose top is in the next row, by period and on either side, is cut off.
 - Swells are new, missing and ended as usual, except that the table doesn't count toward the end of
-  one that the bad row may be hiding. While a band stays dead, such a swell can stay "missing".
+  one that the bad row may be hiding. That includes one with no storm that was last seen in the next
+  row, on either side. While a band stays dead, such a swell can stay "missing". When tables are
+  many hours apart, a dead band several rows away can keep one missing, since its period may have
+  fallen that far.
 - The reading is remembered, so a mended copy of the table is skipped.
 - The row is still checked. A negative energy, a word, the wrong number of cells or a repeated
   period gets the table refused.

@@ -134,6 +134,12 @@ pub fn fallen_period_ms(swell: Swell, time: Moment) -> Int {
 pub fn may_be_hidden(swell: Swell, time: Moment, survey: Survey) -> Bool {
   bad_ms = survey.bad_row_ms else return false
 
+  // With no storm to say which way it's going, it may have moved there from either side.
+  if storms.estimate(swell) is none {
+    own_ms = survey.row_nearest(swell.latest.peak.period_ms)
+    if not survey.rows_ms.any(row => own_ms < row < bad_ms or bad_ms < row < own_ms) { return true }
+  }
+
   // Once a table has missed it, only the likeliest period counts. The others keep spreading, so a
   // band that stays dead would soon keep any swell above it from ending.
   Drift { least, likeliest, most } = drift(swell, time)

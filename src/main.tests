@@ -1298,9 +1298,9 @@ test "a swell that's gone is ended on time, unless it may be in the dead band" w
   with_tool(() => {
     _ = read_tables([compass_table(0, [(15, 270, "0.5")])])
 
-    // With no storm known, it may have fallen to 13.3 s by the first of these.
+    // With no storm known, it may have risen a row, or fallen to 13.3 s by the first of these.
     report = read_tables([3, 6, 9].map(hours => with_dead_band(hours, dead_period))).stdout
-    news = if 13 <= dead_period <= 15 { "is missing" } else { "has ended" }
+    news = if 13 <= dead_period <= 16 { "is missing" } else { "has ended" }
     expect report.ends_with("09:00 UTC\n\nAda-1 {news}: last seen 2024-01-01 00:00 UTC\n")
   })
 }

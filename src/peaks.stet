@@ -84,6 +84,12 @@ pub fn Survey.reach_from(self, peak: Peak) -> Size {
   reach
 }
 
+// Returns the good row that's nearest a period. In a tie, it's the one nearer the bad row.
+pub fn Survey.row_nearest(self, period_ms: Int) -> Size {
+  @rows_ms.min_by(row => ((row - period_ms).abs(), (row - (@bad_row_ms else 0)).abs()))
+    else panic("a table has rows")
+}
+
 // Returns the peaks that could be swells, highest first. No hill reaches across a gap.
 fn separate(sea: Spectrum) -> List<Peak> {
   sea.stretches().flat_map(stretch => peaks_in(stretch)).sorted_by(peak => -peak.height_mm)

@@ -411,7 +411,7 @@ test "a dead row doesn't end either of the swells that it joins" {
 test "a swell beside a dead row isn't kept by a peak that it couldn't have been joined to" {
   (period, direction) = each((20, 90), (9, 270))
   var tracker = Tracker.new()
-  tracker.feed(0, [peak(15_000, 270)])
+  tracker.feed(0, [peak(14_400, 270)])
   for hours in [3, 6, 9] {
     text = ocean.sparse_table(hours, 25, 4, [(16, 0, "MM"), (period, direction, "0.5")], 90)
     _ = tracker.observe(reading_of(text))
@@ -448,4 +448,12 @@ test "a swell with no storm isn't ended by moving into a dead row next to its ow
 
   tracker.feed(step * 13, [peak(1000 * dead_row, 270)])
   expect tracker.periods() == [(1, 1000 * dead_row)]
+}
+
+test "a swell was last seen in the row nearest its period, and is kept in a tie" {
+  (period_ms, is_kept) = each((14_499, false), (14_500, true))
+  var tracker = Tracker.new()
+  tracker.feed(0, [peak(period_ms, 270)])
+  for hours in [3, 6, 9] { _ = tracker.observe(with_dead_row(hours, 16, none)) }
+  expect tracker.swells is [swell] and swell.has_ended() != is_kept
 }
