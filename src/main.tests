@@ -1594,3 +1594,131 @@ test "a dead band doesn't end a swell that has moved up into it" with scenarios 
     )
   })
 }
+
+test "a dead band joins two swells until one's rows go quiet, and then that one ends"
+    with scenarios {
+  with_tool(() => {
+    expect_news(
+      [
+        ocean.west_table(0, [
+          (17, "0.5"),
+          (16, "0.4"),
+          (15, "0.2"),
+          (13, "0.2"),
+          (12, "0.22"),
+          (11, "0.25"),
+        ]),
+        ocean.west_table(3, [
+          (17, "0.5"),
+          (16, "0.4"),
+          (15, "0.2"),
+          (13, "0.2"),
+          (12, "0.22"),
+          (11, "0.25"),
+        ]),
+        ocean.west_table(
+          6,
+          [(17, "0.5"), (16, "0.4"), (15, "0.2"), (13, "0.2"), (12, "0.22"), (11, "0.25")],
+          dead_row: 14,
+        ),
+        ocean.west_table(
+          9,
+          [(17, "0.5"), (16, "0.4"), (15, "0.2"), (13, "0.2"), (12, "0.22"), (11, "0.25")],
+          dead_row: 14,
+        ),
+        ocean.west_table(
+          12,
+          [(17, "0.5"), (16, "0.4"), (15, "0.2"), (13, "0.2"), (12, "0.22"), (11, "0.25")],
+          dead_row: 14,
+        ),
+        ocean.west_table(15, [
+          (17, "0.5"),
+          (16, "0.4"),
+          (15, "0.2"),
+          (13, "0.2"),
+          (12, "0.22"),
+          (11, "0.25"),
+        ]),
+        ocean.west_table(18, [(17, "0.5"), (16, "0.4"), (15, "0.2")], dead_row: 14),
+        ocean.west_table(21, [(17, "0.5"), (16, "0.4"), (15, "0.2")], dead_row: 14),
+        ocean.west_table(24, [(17, "0.5"), (16, "0.4"), (15, "0.2")], dead_row: 14),
+      ],
+      """
+        Reading of 2024-01-01 00:00 UTC
+        Ada-1 is new: 2.6 m at 11.7 s from W (270°)
+        Bruno-2 is new: 2.5 m at 16.4 s from W (270°)
+        Reading of 2024-01-01 03:00 UTC
+        Ada-1 is steady: 2.6 m at 11.7 s from W (270°)
+        Bruno-2 is steady: 2.5 m at 16.4 s from W (270°)
+        Reading of 2024-01-01 06:00 UTC
+        Ada-1 is missing: last seen 2024-01-01 03:00 UTC
+        Bruno-2 is partly measured: at least 3.6 m at 14.1 s from W (270°)
+        Reading of 2024-01-01 09:00 UTC
+        Ada-1 is missing: last seen 2024-01-01 03:00 UTC
+        Bruno-2 is partly measured: at least 3.6 m at 14.1 s from W (270°)
+        Reading of 2024-01-01 12:00 UTC
+        Ada-1 is missing: last seen 2024-01-01 03:00 UTC
+        Bruno-2 is partly measured: at least 3.6 m at 14.1 s from W (270°)
+        Reading of 2024-01-01 15:00 UTC
+        Ada-1 is steady: 2.6 m at 11.7 s from W (270°)
+        Bruno-2 is steady: 2.5 m at 16.4 s from W (270°)
+        Reading of 2024-01-01 18:00 UTC
+        Ada-1 is missing: last seen 2024-01-01 15:00 UTC
+        Bruno-2 is steady: 2.5 m at 16.4 s from W (270°)
+        Reading of 2024-01-01 21:00 UTC
+        Ada-1 is missing: last seen 2024-01-01 15:00 UTC
+        Bruno-2 is steady: 2.5 m at 16.4 s from W (270°)
+        Reading of 2024-01-02 00:00 UTC
+        Ada-1 has ended: last seen 2024-01-01 15:00 UTC
+        Bruno-2 is steady: 2.5 m at 16.4 s from W (270°)
+        """,
+    )
+  })
+}
+
+test "a swell that's joined to a smaller one by a dead band is partly measured" with scenarios {
+  with_tool(() => {
+    expect_news(
+      [
+        ocean.west_table(0, [(16, "0.3"), (15, "0.35"), (13, "0.35"), (12, "0.45"), (11, "0.33")]),
+        ocean.west_table(3, [(16, "0.3"), (15, "0.35"), (13, "0.35"), (12, "0.45"), (11, "0.33")]),
+        ocean.west_table(
+          6,
+          [(16, "0.3"), (15, "0.35"), (13, "0.35"), (12, "0.45"), (11, "0.33")],
+          dead_row: 14,
+        ),
+        ocean.west_table(
+          9,
+          [(16, "0.3"), (15, "0.35"), (13, "0.35"), (12, "0.45"), (11, "0.33")],
+          dead_row: 14,
+        ),
+        ocean.west_table(
+          12,
+          [(16, "0.3"), (15, "0.35"), (13, "0.35"), (12, "0.45"), (11, "0.33")],
+          dead_row: 14,
+        ),
+        ocean.west_table(15, [(16, "0.3"), (15, "0.35"), (13, "0.35"), (12, "0.45"), (11, "0.33")]),
+      ],
+      """
+        Reading of 2024-01-01 00:00 UTC
+        Ada-1 is new: 3.4 m at 11.9 s from W (270°)
+        Bruno-2 is new: 2.0 m at 15.4 s from W (270°)
+        Reading of 2024-01-01 03:00 UTC
+        Ada-1 is steady: 3.4 m at 11.9 s from W (270°)
+        Bruno-2 is steady: 2.0 m at 15.4 s from W (270°)
+        Reading of 2024-01-01 06:00 UTC
+        Ada-1 is partly measured: at least 3.9 m at 12.5 s from W (270°)
+        Bruno-2 is missing: last seen 2024-01-01 03:00 UTC
+        Reading of 2024-01-01 09:00 UTC
+        Ada-1 is partly measured: at least 3.9 m at 12.5 s from W (270°)
+        Bruno-2 is missing: last seen 2024-01-01 03:00 UTC
+        Reading of 2024-01-01 12:00 UTC
+        Ada-1 is partly measured: at least 3.9 m at 12.5 s from W (270°)
+        Bruno-2 is missing: last seen 2024-01-01 03:00 UTC
+        Reading of 2024-01-01 15:00 UTC
+        Ada-1 is steady: 3.4 m at 11.9 s from W (270°)
+        Bruno-2 is steady: 2.0 m at 15.4 s from W (270°)
+        """,
+    )
+  })
+}
