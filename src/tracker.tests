@@ -1,4 +1,5 @@
 import ./ocean { Gale, Waves, hour }
+import ./outlook
 import ./peaks { Peak }
 import ./spectrum
 import ./storms
@@ -456,4 +457,60 @@ test "a swell was last seen in the row nearest its period, and is kept in a tie"
   tracker.feed(0, [peak(period_ms, 270)])
   for hours in [3, 6, 9] { _ = tracker.observe(with_dead_row(hours, 16, none)) }
   expect tracker.swells is [swell] and swell.has_ended() != is_kept
+}
+
+// A swell with no dips, whose rows begin next to the dead one. It's highest in its `top` row.
+data Heap { rows: HeapRows, top: HeapRows, hundredths: Hundredths, is_steep: Bool }
+type HeapRows = Int where 1 <= it <= 4
+type Hundredths = Int where 2 <= it <= 60
+
+// `away` is 1 for a swell that's longer than the dead row, and -1 for one that's shorter.
+fn Heap.cells(self, dead_row: Int, away: Int, share: F64 = 1.0) -> List<(Int, Text)> {
+  List.filled_by(@rows, index => {
+    slope = if @is_steep { 0.6 } else { 0.9 }
+    density = F64(@hundredths) / 100.0 * slope.powi((index + 1 - min(@top, @rows)).abs())
+    (dead_row + away * (index + 1), "{share * density}")
+  })
+}
+
+fn Tracker.feed_west(edit self, hours: Int, cells: [(Int, Text)], dead_row: Int? = none) {
+  text = ocean.west_table(hours, cells.map(cell => (cell.0, cell.1[..])), dead_row)
+  expect @observe(reading_of(text)) == :followed
+}
+
+type MiddleRow = Int where 10 <= it <= 17
+
+// Twenty tables a day apart are more than a swell's history keeps.
+table Spell | step_hours: Int | tables: Int {
+  hourly    | 1               | 12
+  usual     | 3               | 4
+  daily     | 24              | 20
+}
+
+test "a dead row between two unchanging swells ends neither, and changes no name or trend" (
+  dead_row: MiddleRow,
+  longer: Heap,
+  shorter: Heap,
+  spell: Spell,
+) {
+  sea = longer.cells(dead_row, 1) + shorter.cells(dead_row, -1)
+  var tracker = Tracker.new()
+  tracker.feed_west(0, sea)
+  before = tracker.periods()
+  expect before.size == 2
+
+  for count in 1..=spell.tables + 1 {
+    tracker.feed_west(
+      count * spell.step_hours,
+      sea,
+      if count <= spell.tables { dead_row } else { none },
+    )
+    expect tracker.names_given == 2
+    for swell in tracker.swells {
+      expect swell.missed_seconds == 0 and outlook.trend(swell) is not :building | :fading
+    }
+  }
+
+  expect tracker.periods() == before
+  expect tracker.swells.all(swell => swell.latest.time == tracker.read_at)
 }
