@@ -58,8 +58,11 @@ None.
   the likeliest: the one that its storm predicts, or its last if it has no storm.
 - Nor does it count for a swell with no storm that was last seen in the row next to that one, on
   either side. A swell's row is the one nearest its period, or in a tie the one nearer the bad row.
-- Setting a row aside can join the peaks on either side of it. So a table doesn't count either for a
-  swell that may be in the next row, if it has a peak within 30° of it on the bad row's side.
+- README.md has the rule for when a bad row has joined two swells. A swell's own row there goes by
+  its last sighting that wasn't cut off, moved along its storm's line if it has one. If that's the
+  bad row, either row next to it will do. Any part under 0.1 m counts as quiet.
+- If two swells on opposite sides of a bad row are both in a peak, it can continue either of them
+  whatever its period. A joined peak counts as cut off in every way.
 - A swell from a state file that doesn't record those rows needs just the two that are within a
   quarter, until it's seen.
 - A swell is "new" in its first reading only, and is reported as ended just once. It's "missing" if

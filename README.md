@@ -104,12 +104,28 @@ table has just one, that whole row is set aside and the rest is an ordinary read
   row, on either side. While a band stays dead, such a swell can stay "missing". When tables are
   many hours apart, a dead band several rows away can keep one missing, since its period may have
   fallen that far.
+- A peak that reaches across the bad row may be two swells. One of them gets it and is partly
+  measured. The other is missing, and the table doesn't count toward its end. The rule is below.
 - The reading is remembered, so a mended copy of the table is skipped.
 - The row is still checked. A negative energy, a word, the wrong number of cells or a repeated
   period gets the table refused.
 
 A table counts as an outage if it has no rows, only zeros, or two or more bad rows. It's also one if
 setting a row aside leaves fewer than three, or only zeros.
+
+A swell with no peak is taken to be joined to one that reaches across the bad row, if that peak has
+at least a third of its last whole height from its own row outward, from within 30° of its
+direction. Outward is away from the bad row. It isn't joined to a swell on its own side, or to one
+that has been measured whole twice since it was last seen.
+
+A table can't always settle this, so the rule can be wrong both ways:
+- A swell that has gone stays missing, and its neighbor partly measured, while that neighbor's flank
+  is high enough to pass for it.
+- One that fades to under a third while it's joined is taken to have gone. So is one that's almost
+  all in the bad row, or was never seen apart from its neighbor. The neighbor may then be "building".
+- A joined peak's "at least" is the height of both swells, and can move a fading time.
+- Two swells that aren't joined can still pass a row from one to the other, and that can change
+  their trends.
 
 The fillers are 99, 999 and 9999, however they're written, and with or without a minus sign. Any
 other number is taken for a measurement, so a buoy that writes 99.9 or 999.9 for a missing one can

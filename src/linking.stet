@@ -3,12 +3,12 @@ import graph
 import ./compass
 import ./peaks { Peak, Survey }
 import ./storms { Storm }
-import ./swells { Sighting, Swell }
+import ./swells { Number, Sighting, Swell }
 
 // How far a peak may be from where its swell is expected.
-const direction_tolerance = 30.0  // degrees
-const frequency_tolerance = 0.15  // as a share of the frequency
-const rise_tolerance = 0.5        // as a share of the rise in frequency that its storm predicts
+pub const direction_tolerance = 30.0  // degrees
+const frequency_tolerance = 0.15      // as a share of the frequency
+const rise_tolerance = 0.5            // as a share of the rise in frequency that its storm predicts
 
 // Until its storm is known, a swell's frequency may rise as fast as if that were 1,000 km away.
 // However long an outage is, it doesn't more than double before the swell is gone.
@@ -23,8 +23,14 @@ const newcomer_doubt = 0.5
 // The solver takes whole numbers. Leaving a swell unlinked costs more than any one link does.
 const unlinked_cost: u32 = 1_000_000
 
-// Returns the rank of each swell's peak, or none if it has no peak in this reading.
-pub fn link(known: [Swell], time: Moment, found: [Peak]) -> List<Size?> {
+// Returns the rank of each swell's peak, or none if it has no peak in this reading. `shared` has
+// the peak of each swell that a bad row may have joined to another.
+pub fn link(
+  known: [Swell],
+  time: Moment,
+  found: [Peak],
+  shared: Map<Number, Peak> = Map(),
+) -> List<Size?> {
   claim result.size == known.size
   claim every link in result {
     if link is some(rank) { rank < found.size }
@@ -38,10 +44,10 @@ pub fn link(known: [Swell], time: Moment, found: [Peak]) -> List<Size?> {
   // last two readings that showed it.
   claim every index, swell in known {
     result[index] is not none
-      or not has_lost_peak(swell, expectation(swell, time), known, found, result)
+      or not has_lost_peak(swell, expectation(swell, time, shared), known, found, result)
   }
 
-  expectations = known.map(swell => expectation(swell, time))
+  expectations = known.map(swell => expectation(swell, time, shared))
   var costs = List<u32>()
   for peak in found {
     for expected in expectations { costs.push(expected.cost(peak) else unlinked_cost) }
@@ -135,10 +141,8 @@ pub fn may_be_hidden(swell: Swell, time: Moment, survey: Survey) -> Bool {
   bad_ms = survey.bad_row_ms else return false
 
   // With no storm to say which way it's going, it may have moved there from either side.
-  if storms.estimate(swell) is none {
-    own_ms = survey.row_nearest(swell.latest.peak.period_ms)
-    if not survey.rows_ms.any(row => own_ms < row < bad_ms or bad_ms < row < own_ms) { return true }
-  }
+  last_row_ms = survey.row_nearest(swell.latest.peak.period_ms, bad_ms)
+  if survey.are_neighbors(last_row_ms, bad_ms) and storms.estimate(swell) is none { return true }
 
   // Once a table has missed it, only the likeliest period counts. The others keep spreading, so a
   // band that stays dead would soon keep any swell above it from ending.
@@ -148,16 +152,11 @@ pub fn may_be_hidden(swell: Swell, time: Moment, survey: Survey) -> Bool {
   shortest_ms = max(period_ms_of(highest), peaks.shortest_period_ms)
   if longest_ms < shortest_ms { return false }
 
-  rows_between =
-    survey.rows_ms.filter(row => bad_ms < row <= shortest_ms or longest_ms <= row < bad_ms)
-  [beside_ms] = rows_between else return rows_between.is_empty()
+  not survey.rows_ms.any(row => bad_ms < row <= shortest_ms or longest_ms <= row < bad_ms)
+}
 
-  // The bad row may have been the dip between this swell and a peak beyond it, which now has both.
-  survey.peaks.any(peak => {
-    (peak.period_ms - beside_ms).sign() == (bad_ms - beside_ms).sign()
-      and F64(compass.angle_between(swell.latest.peak.direction, peak.direction))
-        <= direction_tolerance
-  })
+pub fn likeliest_period_ms(swell: Swell, time: Moment) -> Int {
+  period_ms_of(drift(swell, time).likeliest)
 }
 
 fn period_ms_of(frequency: F64) -> Int {
@@ -174,7 +173,7 @@ fn drift(swell: Swell, time: Moment) -> Drift {
   from_latest = drift_from(swell.latest, storm, time)
   if not swell.latest.peak.is_cut_off { return from_latest }
 
-  measured = swell.earlier.last_where(past => not past.peak.is_cut_off) else return from_latest
+  measured = swell.last_whole_sighting() else return from_latest
   from_measured = drift_from(measured, storm, time)
   Drift {
     least: min(from_latest.least, from_measured.least),
@@ -205,15 +204,18 @@ type Expectation {
   doubt: F64,
 }
 
-fn expectation(swell: Swell, time: Moment) -> Expectation {
+fn expectation(swell: Swell, time: Moment, shared: Map<Number, Peak>) -> Expectation {
   Drift { least, likeliest, most } = drift(swell, time)
   margin = frequency_tolerance * swell.latest.peak.frequency()
   measured_before = swell.earlier.count(past => not past.peak.is_cut_off)
+
+  // Two swells' joined peak may be far from both, and would otherwise get a name of its own.
+  joined = shared.get(swell.number)?.frequency() else likeliest
   Expectation {
     direction: swell.latest.peak.direction,
-    lowest: least - margin,
+    lowest: min(least - margin, joined),
     likeliest,
-    highest: most + margin,
+    highest: max(most + margin, joined),
     doubt: newcomer_doubt / F64(measured_before + 1),
   }
 }

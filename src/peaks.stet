@@ -26,7 +26,7 @@ pub data Peak {
   direction: Bearing,
   height_mm: HeightMm,
   // Its top is at the end of the table or beside lost or bad rows, so its true period may lie
-  // beyond.
+  // beyond. The tracker also sets this if a bad row may have joined two swells in it.
   is_cut_off: Bool = false,
 }
 
@@ -34,7 +34,18 @@ pub data Peak {
 pub fn Peak.frequency(self) -> F64 { 1000.0 / F64(@period_ms) }
 
 // What a working buoy found, and the periods of its table's rows. A bad row isn't among those.
-pub data Survey { peaks: List<Peak>, rows_ms: List<Size>, bad_row_ms: Int? = none }
+pub data Survey {
+  peaks: List<Peak>,
+  rows_ms: List<Size>,
+  bad_row_ms: Int? = none,
+  straddles: List<Straddle> = [],
+}
+
+// A peak that's high enough to be a swell on each side of the bad row.
+pub data Straddle { rank: Size, flanks: List<Flank> }
+
+// The part of a peak that's in one row and those beyond it, going away from the bad row.
+pub data Flank { row_ms: Size, direction: Bearing, height_mm: HeightMm }
 
 pub fn survey(sea: Spectrum) -> Survey {
   // The first and last rows are rounded outward, so that every peak lies between them.
@@ -46,7 +57,13 @@ pub fn survey(sea: Spectrum) -> Survey {
   })
 
   bad_row_ms = sea.bad_row_frequency.map(frequency => nearest(1000.0 / frequency))
-  Survey { peaks: separate(sea), rows_ms, bad_row_ms }
+  hills = separate(sea)
+  var straddles = List<Straddle>()
+  for rank, hill in hills {
+    if hill.flanks(sea, rows_ms) is some(flanks) { straddles.push(Straddle { rank, flanks }) }
+  }
+
+  Survey { peaks: hills.map(hill => hill.peak), rows_ms, bad_row_ms, straddles }
 }
 
 // Returns how far apart the rows on either side of a peak's period are, or none if the table
@@ -84,25 +101,62 @@ pub fn Survey.reach_from(self, peak: Peak) -> Size {
   reach
 }
 
-// Returns the good row that's nearest a period. In a tie, it's the one nearer the bad row.
-pub fn Survey.row_nearest(self, period_ms: Int) -> Size {
-  @rows_ms.min_by(row => ((row - period_ms).abs(), (row - (@bad_row_ms else 0)).abs()))
-    else panic("a table has rows")
+// Returns the row that's nearest a period, which may be the bad one. A tie goes toward that.
+pub fn Survey.row_nearest(self, period_ms: Int, bad_ms: Int) -> Int {
+  rows = @rows_ms.map(row => Int(row)) + [bad_ms]
+  rows.min_by(row => ((row - period_ms).abs(), (row - bad_ms).abs())) else panic("there's a row")
 }
 
-// Returns the peaks that could be swells, highest first. No hill reaches across a gap.
-fn separate(sea: Spectrum) -> List<Peak> {
-  sea.stretches().flat_map(stretch => peaks_in(stretch)).sorted_by(peak => -peak.height_mm)
+// Returns whether no good row lies between these two.
+pub fn Survey.are_neighbors(self, a_ms: Int, b_ms: Int) -> Bool {
+  not @rows_ms.any(row => min(a_ms, b_ms) < row < max(a_ms, b_ms))
 }
 
-fn peaks_in(sea: Spectrum) -> List<Peak> {
-  grid = Grid { bands: sea.bands.size, directions: sea.directions.size }
-  var sums_by_hill = Map<Size, HillSums>()
-  for cell, hill in label_hills(grid, smoothed_levels(grid, sea)) {
-    sums_by_hill.get_or_insert(hill, HillSums {}).add(sea, grid.band(cell), grid.direction(cell))
+// A peak, with the band and the direction of each of its cells, from the longest period down.
+type Hill { peak: Peak, cells: List<(Int, Int)> }
+
+// Returns the hills that could be swells, highest first. None reaches across a gap.
+fn separate(sea: Spectrum) -> List<Hill> {
+  var hills = List<Hill>(), first_band = 0
+  for stretch in sea.stretches() {
+    grid = Grid { bands: stretch.bands.size, directions: stretch.directions.size }
+    var cells_by_label = Map<Size, List<(Int, Int)>>()
+    for cell, label in label_hills(grid, smoothed_levels(grid, stretch)) {
+      cells_by_label.get_or_insert(label, [])
+        .push((first_band + grid.band(cell), grid.direction(cell)))
+    }
+
+    for _, cells in cells_by_label {
+      var sums = HillSums {}
+      for (band, direction) in cells { sums.add(sea, band, direction) }
+      if sums.peak() is some(peak) { hills.push(Hill { peak, cells }) }
+    }
+
+    first_band += grid.bands
   }
 
-  sums_by_hill.values().filter_map(sums => sums.peak())
+  hills.sorted_by(hill => -hill.peak.height_mm)
+}
+
+// Returns none unless the hill has a flank on each side of a bad row.
+fn Hill.flanks(self, sea: Spectrum, rows_ms: [Size]) -> List<Flank>? {
+  bad_frequency = try sea.bad_row_frequency
+  split = @cells.partition_point(cell => sea.bands[cell.0].frequency < bad_frequency)
+  longer = flanks_of(@cells[..split], sea, rows_ms)
+  shorter = flanks_of(@cells[split..].reversed(), sea, rows_ms)
+  if longer.is_empty() or shorter.is_empty() { none } else { longer + shorter }
+}
+
+// Takes the cells on one side of a bad row, the furthest first. Leaves out flanks that are too low.
+fn flanks_of(cells: [(Int, Int)], sea: Spectrum, rows_ms: [Size]) -> List<Flank> {
+  var sums = HillSums {}, flanks = List<Flank>()
+  for row in cells.chunks_by(cell => cell.0) {
+    for (band, direction) in row { sums.add(sea, band, direction) }
+    height_mm = sums.height_mm() else continue
+    flanks.push(Flank { row_ms: rows_ms[row[0].0], direction: sums.direction(), height_mm })
+  }
+
+  flanks
 }
 
 // Numbers a spectrum's cells, one band after another.
@@ -198,10 +252,15 @@ fn HillSums.add(edit self, sea: Spectrum, band: Int, direction: Int) {
 
 // Returns none if the hill is too low to be a swell, or its period isn't a swell's.
 fn HillSums.peak(self) -> Peak? {
-  height_mm = try HeightMm.of(nearest(1000.0 * spectrum.height_of(@energy)))
+  height_mm = try @height_mm()
   period_ms = try PeriodMs.of(nearest(1000.0 * @weight / @frequency))
-  direction = nearest(@east.atan2(@north).to_degrees()).floor_mod(360)
-  Peak { period_ms, direction, height_mm, is_cut_off: @is_cut_off }
+  Peak { period_ms, direction: @direction(), height_mm, is_cut_off: @is_cut_off }
 }
+
+fn HillSums.height_mm(self) -> HeightMm? {
+  HeightMm.of(nearest(1000.0 * spectrum.height_of(@energy)))
+}
+
+fn HillSums.direction(self) -> Bearing { nearest(@east.atan2(@north).to_degrees()).floor_mod(360) }
 
 fn nearest(x: F64) -> Int { x.round().to_int() else panic("a table's energy is bounded") }

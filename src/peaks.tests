@@ -4,8 +4,10 @@ fn sea_of(text: Str) -> Spectrum {
   spectrum.parse(text).spectrum else panic("the buoy was working")
 }
 
+fn peaks_in(sea: Spectrum) -> List<Peak> { survey(sea).peaks }
+
 fn peaks_of(sea: [Waves], noise: F64 = 0.0, seed: Int = 0) -> List<Peak> {
-  separate(sea_of(ocean.table_text(0, sea, noise, seed)))
+  peaks_in(sea_of(ocean.table_text(0, sea, noise, seed)))
 }
 
 fn Peak.matches(self, waves: Waves) -> Bool {
@@ -44,7 +46,7 @@ test "local chop, ripples and very long waves aren't swells" {
   expect peaks_of([waves]).is_empty()
 
   surge = "time,2024-01-09T06:00:00Z\nperiod,0,90,180,270\n50,0,0,0,0\n40,1,0,0,0\n30,0,0,0,0\n"
-  expect separate(sea_of(surge)).is_empty()
+  expect peaks_in(sea_of(surge)).is_empty()
 }
 
 test "a buoy's noise neither splits nor hides a swell" {
@@ -55,8 +57,8 @@ test "a buoy's noise neither splits nor hides a swell" {
 test "one empty row separates two peaks, and a flat top is one peak" {
   text = "time,2024-01-09T06:00:00Z\nperiod,0,90,180,270\n"
     + "20,0,0,0,0\n18,0,0,0,0.1\n16,0,0,0,0\n14,0,0,0,0.1\n12,0,0,0,0\n"
-  expect separate(sea_of(text)).map(peak => peak.period_ms) == [14_000, 18_000]
-  expect separate(sea_of(text.replace("16,0,0,0,0", "16,0,0,0,0.1"))).size == 1
+  expect peaks_in(sea_of(text)).map(peak => peak.period_ms) == [14_000, 18_000]
+  expect peaks_in(sea_of(text.replace("16,0,0,0,0", "16,0,0,0,0.1"))).size == 1
 }
 
 test "two hills are one unless the dip between them is below 65% of the lower" {
@@ -70,7 +72,7 @@ test "smoothing doesn't bury a small peak that a deep dip sets apart from a larg
     "18,0,0,0,0.01\n16,0,0,0,0.001\n14,0,0,0,0.5\n",
     "18,0,0,0,0\n16,0.001,0.01,0.001,0.5\n14,0,0,0,0\n",
   )
-  expect separate(sea_of(text)).size == 2
+  expect peaks_in(sea_of(text)).size == 2
 }
 
 test "a forerunner stands out from a larger swell two columns away, in a table of 30° columns" {
@@ -84,7 +86,7 @@ test "a forerunner stands out from a larger swell two columns away, in a table o
   ]
   text = "time,2024-01-09T06:00:00Z\nperiod,210,240,270,300,330,0,30,60,90,120,150,180\n"
     + rows.map(row => "{row}{",0".repeat(8)}\n").join("")
-  expect separate(sea_of(text)).size == 2
+  expect peaks_in(sea_of(text)).size == 2
 }
 
 test "a survey reaches the periods that its table lists, and no others" {
@@ -120,7 +122,7 @@ fn table_of(levels: [[Level; 6]]) -> Text {
 test "every cell's energy is counted in exactly one peak" (levels: [[Level; 6]; 6]) {
   sea = spectrum.parse(table_of(levels)).spectrum else return
   var squares = 0.0
-  for peak in separate(sea) { squares += (F64(peak.height_mm) / 1000.0).powi(2) }
+  for peak in peaks_in(sea) { squares += (F64(peak.height_mm) / 1000.0).powi(2) }
   expect (squares.sqrt() - sea.height()).abs() < 0.002
 }
 
@@ -128,7 +130,7 @@ test "lost rows don't make the swell beside them higher, or join it to the one b
   long = Waves { period: 20.0, direction: 290.0, height: 1.0, width: 0.002 }
   short = Waves { period: 7.7, direction: 290.0, height: 0.8, width: 0.006 }
   sea: List<Waves> = each([long], [long, short])
-  found = separate(sea_of(ocean.without_rows(ocean.table_text(0, sea), 9.0, 18.0)))
+  found = peaks_in(sea_of(ocean.without_rows(ocean.table_text(0, sea), 9.0, 18.0)))
   expect found.size == sea.size
   for index, waves in sea { expect found[index].matches(waves) }
 }
@@ -141,12 +143,12 @@ test "losing rows never makes a sea much higher" (period: Tenths, one_end: Tenth
   shortest = F64(min(one_end, other)) / 10.0
   longest = F64(max(one_end, other)) / 10.0
   damaged = sea_of(ocean.without_rows(whole, shortest, longest))
-  for peak in separate(damaged) { expect F64(peak.height_mm) < 1300.0 * northwest.height }
+  for peak in peaks_in(damaged) { expect F64(peak.height_mm) < 1300.0 * northwest.height }
 }
 
 test "two lost rows, which are too few to make a gap, don't make a swell much higher" {
   whole = ocean.table_text(0, [Waves { ..northwest, period: 7.6 }])
-  expect separate(sea_of(ocean.without_rows(whole, 6.3, 7.2))) is [peak] and peak.height_mm < 2600
+  expect peaks_in(sea_of(ocean.without_rows(whole, 6.3, 7.2))) is [peak] and peak.height_mm < 2600
 }
 
 test "a peak is cut off only if its top is at the end of the table or beside lost rows" {
@@ -162,7 +164,7 @@ test "a peak is cut off only if its top is at the end of the table or beside los
     (16.0, 23.0, true),
   )
   text = ocean.without_rows(ocean.table_text(0, [northwest]), shortest, longest)
-  expect separate(sea_of(text)) is [peak] and peak.is_cut_off == is_cut_off
+  expect peaks_in(sea_of(text)) is [peak] and peak.is_cut_off == is_cut_off
 }
 
 // What a table has lost on one side of a hill. One row of whole seconds is too little to tell.
@@ -194,7 +196,7 @@ test "a peak is cut off exactly if any part of its top is at a table's end or be
   top = tiers.flat_map(row => [row[0], row[1]]).max() else panic("the hill has cells")
   is_cut_off = (longer is not :nothing and tiers[0].has(top))
     or (shorter is not :nothing and tiers[4].has(top))
-  expect separate(sea_of(text)) is [peak] and peak.is_cut_off == is_cut_off
+  expect peaks_in(sea_of(text)) is [peak] and peak.is_cut_off == is_cut_off
 }
 
 table MissingCell | text: Str {
@@ -217,7 +219,7 @@ fn BadRow.line(self) -> Text {
 
 fn measurements_in(text: Str) -> List<(Int, Int, Int)>? {
   sea = try spectrum.parse(text).spectrum
-  separate(sea).map(peak => (Int(peak.period_ms), Int(peak.direction), Int(peak.height_mm)))
+  peaks_in(sea).map(peak => (Int(peak.period_ms), Int(peak.direction), Int(peak.height_mm)))
 }
 
 test "no cell of a bad row makes a peak or changes one" (levels: [[Level; 6]; 6], bad: BadRow) {
@@ -242,12 +244,12 @@ test "a bad row cuts off exactly the peaks whose top is next to it, even in part
 
   text = ocean.sparse_table(0, 22, 5, cells, 90) + "{bad_period},0,MM,0,0.9\n"
   is_next_to_top = F64(top - top_rows) < bad_period < F64(top + 1)
-  expect separate(sea_of(text)) is [peak] and peak.is_cut_off == is_next_to_top
+  expect peaks_in(sea_of(text)) is [peak] and peak.is_cut_off == is_next_to_top
 }
 
 test "in a table with a gap, a bad row cuts off only the peak that's next to it" {
   rows = ocean.sparse_table(0, 22, 5, [(20, 270, "0.5"), (8, 90, "0.05")], 90)
   (bad_period, cut_off) = each((20.5, [true, false]), (8.5, [false, true]), (7.5, [false, true]))
   text = ocean.without_rows(rows, 11.0, 17.0) + "{bad_period},MM,0,0,0\n"
-  expect separate(sea_of(text)).map(peak => peak.is_cut_off) == cut_off
+  expect peaks_in(sea_of(text)).map(peak => peak.is_cut_off) == cut_off
 }

@@ -63,6 +63,11 @@ pub fn Swell.whole_sightings(self) -> List<Sighting> {
   if @displaced is some(oldest) { [oldest] + kept } else { kept }
 }
 
+pub fn Swell.last_whole_sighting(self) -> Sighting? {
+  if not @latest.peak.is_cut_off { return @latest }
+  @earlier.last_where(past => not past.peak.is_cut_off) else @displaced
+}
+
 // Each sighting is later than the one before, so no reading is counted twice.
 pub spec fn Swell.is_in_order(self) -> Bool {
   (every past in @earlier { past.time < @latest.time })

@@ -1,5 +1,6 @@
 // Follows swells from one reading to the next. This is everything that's remembered.
 import json { Json }
+import ./joins { Pairing }
 import ./linking
 import ./peaks { Peak, Survey }
 import ./swells { Sighting, Swell }
@@ -64,16 +65,21 @@ pub fn Tracker.observe(edit self, reading: Reading) -> Outcome {
 
   // Every peak is given to a swell.
   claim if result is :followed and reading.survey is some(survey) {
-    every rank, peak in survey.peaks {
-      any swell in @swells { swell.latest == Sighting { time: reading.time, rank, peak } }
+    every rank in 0..survey.peaks.size {
+      any swell in @swells {
+        swell.latest.time == reading.time and swell.latest.rank == rank
+      }
     }
   }
 
   // Whatever a swell is said to have shown in this reading is one of its peaks, under that peak's
-  // own rank. So no second swell can hold a copy of a peak.
+  // own rank. So no second swell can hold a copy of a peak. It's marked as cut off exactly if it
+  // was found so, or a bad row may have joined another swell to it.
   claim if result is :followed and reading.survey is some(survey) {
     @read_at == reading.time and every swell in @swells {
-      if swell.latest.time == reading.time { is_one_of(swell.latest, survey.peaks) }
+      if swell.latest.time == reading.time {
+        is_one_of(swell.latest, survey, pairing_of(old @swells, reading.time, survey))
+      }
     }
   }
 
@@ -97,15 +103,23 @@ pub fn Tracker.observe(edit self, reading: Reading) -> Outcome {
   }
 
   // A swell that isn't seen comes nearer its end only if the table has rows around its last period,
-  // and on down to where that may have fallen, and no bad row may be hiding it. It then does so by
-  // the time since the reading before, or by three hours if that was longer.
+  // and on down to where that may have fallen, and no bad row may be hiding it or have joined it
+  // to another. It then does so by the time since the reading before, or by three hours if that was
+  // longer.
   claim if result is :followed
       and reading.survey is some(survey)
       and old @read_at is some(read_at) {
     every before in old @swells {
       every after in @swells {
         if after.number == before.number and after.latest.time != reading.time {
-          is_missed(before, after, reading.time, reading.time - read_at, survey)
+          is_missed(
+            before,
+            after,
+            reading.time,
+            reading.time - read_at,
+            survey,
+            pairing_of(old @swells, reading.time, survey),
+          )
         }
       }
     }
@@ -148,8 +162,18 @@ pub fn Tracker.observe(edit self, reading: Reading) -> Outcome {
   :followed
 }
 
-spec fn is_one_of(sighting: Sighting, found: [Peak]) -> Bool {
-  sighting.rank < found.size and found[sighting.rank] == sighting.peak
+fn pairing_of(all: [Swell], time: Moment, survey: Survey) -> Pairing {
+  joins.pair(all.filter(swell => not swell.has_ended()), time, survey)
+}
+
+spec fn is_one_of(sighting: Sighting, survey: Survey, pairing: Pairing) -> Bool {
+  sighting.rank < survey.peaks.size
+    and sighting.peak
+      == if any join in pairing.joins { join.rank == sighting.rank } {
+        Peak { ..survey.peaks[sighting.rank], is_cut_off: true }
+      } else {
+        survey.peaks[sighting.rank]
+      }
 }
 
 spec fn is_missed(
@@ -158,10 +182,12 @@ spec fn is_missed(
   time: Moment,
   gap: Duration,
   survey: Survey,
+  pairing: Pairing,
 ) -> Bool {
   if swells.has_rows_around(survey, before)
       and swells.has_rows_below(survey, before, linking.fallen_period_ms(before, time))
-      and (survey.bad_row_ms is none or not linking.may_be_hidden(before, time, survey)) {
+      and (survey.bad_row_ms is none or not linking.may_be_hidden(before, time, survey))
+      and (every join in pairing.joins { join.number != before.number }) {
     after.missed_seconds == before.missed_seconds + min(gap.seconds(), 3 * 3600)
       and after.spacing_ms == before.spacing_ms
       and after.reach_ms == before.reach_ms
@@ -202,9 +228,10 @@ fn Tracker.advance(edit self, time: Moment, survey: Survey) {
 
   gap = time - (@read_at else time)
   known = @swells.filter(swell => not swell.has_ended())
-  links = linking.link(known, time, survey.peaks)
-  carried = List.filled_by(known.size, i => carry(known[i], links[i], time, gap, survey))
-  fresh = newcomers(links, time, survey, @names_given)
+  pairing = joins.pair(known, time, survey)
+  carried =
+    List.filled_by(known.size, i => carry(known[i], pairing.links[i], time, gap, survey, pairing))
+  fresh = newcomers(pairing, time, survey, @names_given)
 
   // No two share a peak, whether both were carried over, one is new or both are.
   prove every i in 0..known.size {
@@ -244,7 +271,14 @@ proof fn stay_apart(a: Swell, b: Swell, next_a: Swell, next_b: Swell, time: Mome
 }
 
 // Returns a swell as it is after a reading, in which it has the peak of this rank or none.
-fn carry(take swell: Swell, link: Size?, time: Moment, gap: Duration, survey: Survey) -> Swell {
+fn carry(
+  take swell: Swell,
+  link: Size?,
+  time: Moment,
+  gap: Duration,
+  survey: Survey,
+  pairing: Pairing,
+) -> Swell {
   require swell.latest.time < time
   require gap >= 0s
   claim continues(old swell, result, time)
@@ -252,24 +286,25 @@ fn carry(take swell: Swell, link: Size?, time: Moment, gap: Duration, survey: Su
   claim result.missed_seconds
     <= if link is none { old swell.missed_seconds + gap.seconds() } else { 0 }
   claim if link is none {
-    is_missed(old swell, result, time, gap, survey)
+    is_missed(old swell, result, time, gap, survey, pairing)
   } else {
     has_spacing_of(result, survey) and has_furthest_reach(old swell, result, survey)
   }
 
   claim result.latest
     == if link is some(rank) {
-      Sighting { time, rank, peak: survey.peaks[rank] }
+      Sighting { time, rank, peak: pairing.peak(survey, rank) }
     } else {
       old swell.latest
     }
 
   if link is some(rank) {
-    swell.see(Sighting { time, rank, peak: survey.peaks[rank] })
-    swell.spacing_ms = survey.spacing_at(survey.peaks[rank]) else 0
-    swell.reach_ms = min(swell.reach_ms, survey.reach_from(survey.peaks[rank]))
+    swell.see(Sighting { time, rank, peak: pairing.peak(survey, rank) })
+    swell.spacing_ms = survey.spacing_at(swell.latest.peak) else 0
+    swell.reach_ms = min(swell.reach_ms, survey.reach_from(swell.latest.peak))
   } else if swell.would_show_in(survey, linking.fallen_period_ms(swell, time))
-      and not linking.may_be_hidden(swell, time, survey) {
+      and not linking.may_be_hidden(swell, time, survey)
+      and not pairing.has_joined(swell) {
     swell.miss(gap)
   }
 
@@ -277,30 +312,31 @@ fn carry(take swell: Swell, link: Size?, time: Moment, gap: Duration, survey: Su
 }
 
 // Makes a swell of each peak that isn't linked to one.
-fn newcomers(links: [Size?], time: Moment, survey: Survey, names_given: Int) -> List<Swell> {
+fn newcomers(pairing: Pairing, time: Moment, survey: Survey, names_given: Int) -> List<Swell> {
   require names_given >= 0
   claim every i, swell in result {
     swell.number == names_given + i + 1
       and swell.is_new()
       and swell.missed_seconds == 0
       and swell.latest.time == time
-      and is_one_of(swell.latest, survey.peaks)
+      and is_one_of(swell.latest, survey, pairing)
       and has_spacing_of(swell, survey)
       and swell.reach_ms == survey.reach_from(swell.latest.peak)
-      and not links.has(swell.latest.rank)
+      and not pairing.links.has(swell.latest.rank)
   }
 
   claim every i in 0..result.size {
     every j in 0..i { result[j].latest.rank < result[i].latest.rank }
   }
 
-  claim every rank, peak in survey.peaks {
-    links.has(rank) or any swell in result { swell.latest == Sighting { time, rank, peak } }
+  claim every rank in 0..survey.peaks.size {
+    pairing.links.has(rank) or any swell in result { swell.latest.rank == rank }
   }
 
   var fresh = List<Swell>()
-  for rank, peak in survey.peaks {
-    if links.has(rank) { continue }
+  for rank in 0..survey.peaks.size {
+    if pairing.links.has(rank) { continue }
+    peak = pairing.peak(survey, rank)
     fresh.push(Swell {
       number: names_given + fresh.size + 1,
       latest: Sighting { time, rank, peak },

@@ -473,9 +473,12 @@ fn Heap.cells(self, dead_row: Int, away: Int, share: F64 = 1.0) -> List<(Int, Te
   })
 }
 
+fn west_reading(hours: Int, cells: [(Int, Text)], dead_row: Int?) -> Reading {
+  reading_of(ocean.west_table(hours, cells.map(cell => (cell.0, cell.1[..])), dead_row))
+}
+
 fn Tracker.feed_west(edit self, hours: Int, cells: [(Int, Text)], dead_row: Int? = none) {
-  text = ocean.west_table(hours, cells.map(cell => (cell.0, cell.1[..])), dead_row)
-  expect @observe(reading_of(text)) == :followed
+  expect @observe(west_reading(hours, cells, dead_row)) == :followed
 }
 
 type MiddleRow = Int where 10 <= it <= 17
@@ -499,6 +502,11 @@ test "a dead row between two unchanging swells ends neither, and changes no name
   before = tracker.periods()
   expect before.size == 2
 
+  // They may be left as two peaks, one of which has taken the row across the dead one. A table
+  // can't tell whose that row is, and it can move their trends.
+  damaged = west_reading(0, sea, dead_row).survey else panic("the buoy was working")
+  has_row_moved = damaged.peaks.size == 2 and not damaged.straddles.is_empty()
+
   for count in 1..=spell.tables + 1 {
     tracker.feed_west(
       count * spell.step_hours,
@@ -507,10 +515,107 @@ test "a dead row between two unchanging swells ends neither, and changes no name
     )
     expect tracker.names_given == 2
     for swell in tracker.swells {
-      expect swell.missed_seconds == 0 and outlook.trend(swell) is not :building | :fading
+      expect swell.missed_seconds == 0
+      expect has_row_moved or outlook.trend(swell) is not :building | :fading
     }
   }
 
   expect tracker.periods() == before
   expect tracker.swells.all(swell => swell.latest.time == tracker.read_at)
+}
+
+// Its own row is 11 s. Its neighbor's is 17 s, with a flank that goes on across the dead 14 s row.
+test "a joined swell ends once its own rows have under a third of its height" {
+  (density, is_kept) = each(("0.024", true), ("0.021", false), ("0", false))
+  neighbor: List<(Int, Text)> = [(17, "0.5"), (16, "0.4"), (15, "0.2"), (13, "0.1"), (12, "0.03")]
+  var tracker = Tracker.new()
+  tracker.feed_west(0, neighbor[..4] + [(14, "0.15"), (11, "0.2")])
+  for hours in [3, 6, 9] {
+    tracker.feed_west(hours, neighbor + [(11, copy density)], 14)
+    expect tracker.swells is [longer, shorter]
+      and shorter.latest.time == hour(0)
+      and longer.latest.peak.is_cut_off == is_kept
+  }
+
+  expect tracker.swells[1].has_ended() != is_kept
+}
+
+const long_heap = Heap { rows: 3, top: 3, hundredths: 50, is_steep: false }
+
+test "a swell that a dead row joins to a newcomer is kept, and the newcomer is partly measured" {
+  small = Heap { ..long_heap, hundredths: 5 }.cells(14, -1)
+  var tracker = Tracker.new()
+  tracker.feed_west(0, small)
+  for hours in 3..=12 by 3 {
+    tracker.feed_west(hours, small + long_heap.cells(14, 1), 14)
+    expect tracker.swells is [kept, newcomer]
+      and kept.missed_seconds == 0
+      and newcomer.latest.peak.is_cut_off
+  }
+
+  tracker.feed_west(15, small + long_heap.cells(14, 1))
+  expect tracker.periods().map(swell => (swell.0, swell.1 > 14_000)) == [(1, false), (2, true)]
+}
+
+test "swells from different directions can be joined too" {
+  var tracker = Tracker.new()
+  for hours in 0..=15 by 3 {
+    cells: List<(Int, Int, Str)> = [
+      (16, 270, "0.5"),
+      (15, 270, "0.45"),
+      (14, 0, if 0 < hours < 15 { "MM" } else { "0" }),
+      (13, 180, "0.1"),
+      (12, 180, "0.11"),
+    ]
+    _ = tracker.observe(reading_of(ocean.sparse_table(hours, 22, 4, cells, 90)))
+    expect tracker.swells is [west, south]
+      and south.missed_seconds == 0
+      and west.latest.peak.is_cut_off == (south.latest.time < hour(hours))
+  }
+}
+
+test "a swell isn't kept by a peak across the dead row whose waves come from elsewhere" {
+  var tracker = Tracker.new()
+  tracker.feed(0, [peak(11_000, 180)])
+  for hours in [3, 6, 9] {
+    tracker.feed_west(hours, long_heap.cells(14, 1) + long_heap.cells(14, -1, 0.2), 14)
+  }
+
+  expect tracker.swells is [south, west] and south.has_ended() and not west.latest.peak.is_cut_off
+}
+
+test "a swell that merges with one on its own side of a dead row ends as usual" {
+  var tracker = Tracker.new()
+  tracker.feed(0, [peak(12_000, 270), peak(10_000, 270)])
+  for hours in [3, 6, 9] {
+    tracker.feed_west(hours, [(15, "0.05"), (13, "0.1"), (12, "0.5"), (11, "0.3"), (10, "0.1")], 14)
+  }
+
+  expect tracker.swells is [main, merged] and merged.has_ended() and not main.latest.peak.is_cut_off
+}
+
+test "a swell whose top is in the dead row can be joined to its neighbor, on either side" {
+  away = each(1, -1)
+  var sea = List<(Int, Text)>()
+  for (row, density) in [(3, "0.5"), (2, "0.3"), (1, "0.02"), (0, "0.2"), (-1, "0.03")] {
+    sea.push((14 + away * row, density))
+  }
+
+  var tracker = Tracker.new()
+  tracker.feed_west(0, sea)
+  tracker.feed_west(3, sea, 14)
+  expect tracker.swells is [neighbor, hidden]
+    and hidden.latest.time == hour(0)
+    and neighbor.latest.peak.is_cut_off
+}
+
+test "a swell that a dead row keeps missing isn't found in the flank of a later one" {
+  var tracker = Tracker.new()
+  tracker.feed_west(0, [(each(13, 14), "0.05")])
+  sea = Heap { ..long_heap, rows: 4, top: 4, is_steep: true }.cells(14, 1)
+  for hours in [3, 6] { tracker.feed_west(hours, sea, 14) }
+  tracker.feed_west(9, sea + [(13, "0.05"), (12, "0.02")], 14)
+  expect tracker.swells is [_, later]
+    and later.latest.time == hour(9)
+    and not later.latest.peak.is_cut_off
 }

@@ -1,0 +1,94 @@
+// A bad row may have been the dip between two swells, which are then measured as one peak.
+import ./compass
+import ./linking
+import ./peaks { Flank, Peak, Survey }
+import ./swells { Number, Swell }
+
+// A swell's own rows have gone quiet once they have less than this share of its height.
+const quiet_share = 1.0 / 3.0
+
+pub data Pairing {
+  links: List<Size?>,  // the rank of each swell's peak, as `linking.link` gives them
+  joins: List<Join>,
+}
+
+// This swell has no peak of its own, and its waves may be in the one of this rank.
+pub data Join { number: Number, rank: Size }
+
+pub fn pair(known: [Swell], time: Moment, survey: Survey) -> Pairing {
+  claim if survey.bad_row_ms is none { result.joins.is_empty() }
+
+  bad_ms = survey.bad_row_ms
+    else return Pairing { links: linking.link(known, time, survey.peaks), joins: [] }
+  parts = find_parts(known, time, survey, bad_ms)
+  var shared = Map<Number, Peak>()
+  for part in parts {
+    if parts.any(other => part.is_across_from(other)) {
+      shared[known[part.index].number] = survey.peaks[part.rank]
+    }
+  }
+
+  links = linking.link(known, time, survey.peaks, shared)
+  var joins = List<Join>()
+  for part in parts {
+    swell = known[part.index]
+    if links[part.index] is not none { continue }
+    if links.find(part.rank) is some(owner) {
+      // A bad row can only join swells that are on opposite sides of it.
+      is_owner_longer = linking.likeliest_period_ms(known[owner], time) > bad_ms
+      if is_owner_longer == part.is_longer and not shared.has(swell.number) { continue }
+
+      // Otherwise a swell that's long gone would be found in the flank of each one that passes.
+      if known[owner].whole_sightings().count(seen => seen.time > swell.latest.time) >= 2 {
+        continue
+      }
+    }
+
+    joins.push_unique(Join { number: swell.number, rank: part.rank })
+  }
+
+  Pairing { links, joins }
+}
+
+// Returns the peak of this rank, which is only partly its swell's if another may be in it.
+pub fn Pairing.peak(self, survey: Survey, rank: Int) -> Peak {
+  peak = survey.peaks[rank]
+  Peak { ..peak, is_cut_off: peak.is_cut_off or @joins.any(join => join.rank == rank) }
+}
+
+pub fn Pairing.has_joined(self, swell: Swell) -> Bool {
+  @joins.any(join => join.number == swell.number)
+}
+
+// The swell at this position may be the longer or the shorter side of the peak of this rank.
+type Part { index: Size, rank: Size, is_longer: Bool }
+
+fn Part.is_across_from(self, other: Part) -> Bool {
+  @rank == other.rank and @index != other.index and @is_longer != other.is_longer
+}
+
+fn find_parts(known: [Swell], time: Moment, survey: Survey, bad_ms: Int) -> List<Part> {
+  var parts = List<Part>()
+  for index, swell in known {
+    // A joined peak has neither swell's period or height.
+    last = (swell.last_whole_sighting() else swell.latest).peak
+    own_ms = survey.row_nearest(linking.likeliest_period_ms(swell, time), bad_ms)
+    for straddle in survey.straddles {
+      for flank in straddle.flanks {
+        // The rows nearer the bad one are left out, since they have the other swell's flank.
+        is_own = flank.row_ms == own_ms
+          or (own_ms == bad_ms and survey.are_neighbors(flank.row_ms, bad_ms))
+        if is_own and may_be_waves_of(flank, last) {
+          parts.push(Part { index, rank: straddle.rank, is_longer: flank.row_ms > bad_ms })
+        }
+      }
+    }
+  }
+
+  parts
+}
+
+fn may_be_waves_of(flank: Flank, peak: Peak) -> Bool {
+  F64(flank.height_mm) >= quiet_share * F64(peak.height_mm)
+    and F64(compass.angle_between(flank.direction, peak.direction)) <= linking.direction_tolerance
+}
