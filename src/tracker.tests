@@ -317,6 +317,10 @@ test "a swell keeps its name when rows come back that had left only its flank" {
   expect_same_name_after(6, :below(15), 8)
 }
 
+test "a swell keeps its name when rows come back that had left its flank to be named" {
+  expect_same_name_after(6, :above(13), 4)
+}
+
 type Readings = Int where 1 <= it <= 20
 
 test "a swell with a storm keeps its name through any loss of rows" (
@@ -522,6 +526,28 @@ test "a dead row between two unchanging swells ends neither, and changes no name
 
   expect tracker.periods() == before
   expect tracker.swells.all(swell => swell.latest.time == tracker.read_at)
+}
+
+test "when either of two joined swells goes, the other goes on under its own name" (
+  dead_row: MiddleRow,
+  longer: Heap,
+  shorter: Heap,
+  spell: Spell,
+  is_longer_left: Bool,
+  is_mended: Bool,
+) {
+  sea = longer.cells(dead_row, 1) + shorter.cells(dead_row, -1)
+  var tracker = Tracker.new()
+  tracker.feed_west(0, sea)
+  left = tracker.periods().filter(swell => (swell.1 > 1000 * dead_row) == is_longer_left)
+  for count in 1..=spell.tables { tracker.feed_west(count * spell.step_hours, sea, dead_row) }
+
+  rest = sea.filter(cell => (cell.0 > dead_row) == is_longer_left)
+  for count in spell.tables + 1..=spell.tables + 3 {
+    tracker.feed_west(count * spell.step_hours, rest, if is_mended { none } else { dead_row })
+    seen = tracker.swells.filter(swell => swell.latest.time == tracker.read_at)
+    expect seen.map(swell => (Int(swell.number), Int(swell.latest.peak.period_ms))) == left
+  }
 }
 
 // Its own row is 11 s. Its neighbor's is 17 s, with a flank that goes on across the dead 14 s row.
