@@ -1,7 +1,11 @@
 # Notes
 
 ## Open questions about the spec
-None.
+- Should a missing swell give way to one that may have been its own waves? Rule 14 would then have
+  lost rows alone end it, against rule 4, so for now it doesn't have to.
+  That's in two cases. In one, the other swell has never been seen whole, so it may be a flank, and
+  no table has counted toward the missing one's end. In the other, a bad row had joined the two, and
+  no longer does.
 
 ## Rules that must always hold
 1. No peak is counted in two swells, and none is left out.
@@ -20,7 +24,8 @@ None.
     faces that beach is left out or may be higher.
 12. A bad row never makes the sea higher than the whole table would.
 13. A peak is cut off if any part of its top is on a table's first or last row.
-14. A swell never goes missing by losing its peak to one that was missing in its last two readings.
+14. A swell never goes missing by losing its peak to one that was missing in its last two readings,
+    except where that would break rule 4 (see the question above).
 
 ## Other rules
 - A peak is a swell only if its period is 6 to 30 s and it's at least 0.1 m high.
@@ -62,7 +67,8 @@ None.
   its last sighting that wasn't cut off, moved along its storm's line if it has one. If that's the
   bad row, either row next to it will do. Any part under 0.1 m counts as quiet.
 - If two swells on opposite sides of a bad row are both in a peak, it can continue either of them
-  whatever its period. A joined peak counts as cut off in every way.
+  whatever its period. A joined peak counts as cut off in every way. Once they part, a peak that
+  could continue either goes to the one that's expected nearer its period.
 - A swell from a state file that doesn't record those rows needs just the two that are within a
   quarter, until it's seen.
 - A swell is "new" in its first reading only, and is reported as ended just once. It's "missing" if

@@ -56,6 +56,10 @@ pub fn Pairing.peak(self, survey: Survey, rank: Int) -> Peak {
   Peak { ..peak, is_cut_off: peak.is_cut_off or @joins.any(join => join.rank == rank) }
 }
 
+pub fn Pairing.joined_to(self, rank: Int) -> List<Number> {
+  @joins.filter(join => join.rank == rank).map(join => join.number)
+}
+
 pub fn Pairing.has_joined(self, swell: Swell) -> Bool {
   @joins.any(join => join.number == swell.number)
 }

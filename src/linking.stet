@@ -41,30 +41,24 @@ pub fn link(
   }
 
   // A swell is never left without a peak that could continue it, by one that was missing in the
-  // last two readings that showed it.
+  // last two readings that showed it, unless those may have shown that one's own waves.
   claim every index, swell in known {
     result[index] is not none
-      or not has_lost_peak(swell, expectation(swell, time, shared), known, found, result)
+      or not has_lost_peak(swell, expectation(swell, time, shared), known, found, shared, result)
   }
 
   expectations = known.map(swell => expectation(swell, time, shared))
-  var costs = List<u32>()
-  for peak in found {
-    for expected in expectations { costs.push(expected.cost(peak) else unlinked_cost) }
-  }
-
+  var costs = costs_of(known, expectations, found, shared)
   loop {
     owners = choose_owners(found.size, known.size, costs)
     links = List<Size?>.filled_by(known.size, index => owners.find(index))
     var is_settled = true
     for loser, swell in known {
       if links[loser] is not none { continue }
-      taken = lost_peak(swell, expectations[loser], known, found, links) else continue
+      taken = lost_peak(swell, expectations[loser], known, found, shared, links) else continue
 
-      // The taker now fits that peak worse than the loser does, so it can have it only if the loser
-      // gets another. Doing this for every pair at the start would upset pairings that are right.
-      row = taken.rank * known.size
-      costs[row + taken.index] = max(costs[row + taken.index], costs[row + loser] + 1)
+      // Doing this for every pair at the start would upset pairings that are right.
+      give_way(edit costs, taken.rank * known.size, taken.index, loser)
       is_settled = false
     }
 
@@ -72,11 +66,51 @@ pub fn link(
   }
 }
 
+// Returns a row for each peak, with its cost for each swell.
+fn costs_of(
+  known: [Swell],
+  expectations: [Expectation],
+  found: [Peak],
+  shared: Map<Number, Peak>,
+) -> List<u32> {
+  var costs = List<u32>()
+  for peak in found {
+    for expected in expectations { costs.push(expected.cost(peak) else unlinked_cost) }
+  }
+
+  // By the time two joined swells part, the longer one may be expected almost anywhere. So a peak
+  // that could continue either is for the nearer.
+  for holder, swell in known {
+    for number in swell.joined {
+      other = known.find_where(candidate => candidate.number == number) else continue
+      if shared.has(number) { continue }
+      for rank, peak in found {
+        row = rank * known.size
+        if max(costs[row + holder], costs[row + other]) >= unlinked_cost { continue }
+        if expectations[holder].offset(peak).abs() <= expectations[other].offset(peak).abs() {
+          give_way(edit costs, row, other, holder)
+        } else {
+          give_way(edit costs, row, holder, other)
+        }
+      }
+    }
+  }
+
+  costs
+}
+
+// Makes one swell fit a peak worse than another does, so that it can have that peak only if the
+// other gets a different one. `row` is where the peak's costs begin.
+fn give_way(edit costs: List<u32>, row: Int, second: Int, first: Int) {
+  costs[row + second] = max(costs[row + second], costs[row + first] + 1)
+}
+
 spec fn has_lost_peak(
   swell: Swell,
   expected: Expectation,
   known: [Swell],
   found: [Peak],
+  shared: Map<Number, Peak>,
   links: [Size?],
 ) -> Bool {
   any taker, link in links {
@@ -84,7 +118,15 @@ spec fn has_lost_peak(
       and expected.cost(found[rank]) is not none
       and swell.earlier.last() is some(before)
       and known[taker].latest.time < min(before.time, swell.latest.time)
+      and not may_have_stood_in(swell, known[taker], shared)
   }
+}
+
+// Returns whether lost or bad rows may have let a swell be followed in a missing one's waves. If
+// the missing one then had to give way, those rows alone would end it.
+fn may_have_stood_in(swell: Swell, missing: Swell, shared: Map<Number, Peak>) -> Bool {
+  is_flank = missing.missed_seconds == 0 and swell.last_whole_sighting() is none
+  (is_flank or swell.joined.has(missing.number)) and not shared.has(missing.number)
 }
 
 // Returns the position of each peak's swell. It finds the best pairing overall, since taking the
@@ -106,6 +148,7 @@ fn lost_peak(
   expected: Expectation,
   known: [Swell],
   found: [Peak],
+  shared: Map<Number, Peak>,
   links: [Size?],
 ) -> Link? {
   proved require links.size == known.size
@@ -113,14 +156,17 @@ fn lost_peak(
     if link is some(rank) { rank < found.size }
   }
 
-  claim if result is none { not has_lost_peak(swell, expected, known, found, links) }
+  claim if result is none {
+    not has_lost_peak(swell, expected, known, found, shared, links)
+  }
 
   second_last = try swell.earlier.last()
   var lost = List<(u32, Link)>()
   for index, link in links {
     if link is some(rank)
         and known[index].latest.time < second_last.time
-        and expected.cost(found[rank]) is some(cost) {
+        and expected.cost(found[rank]) is some(cost)
+        and not may_have_stood_in(swell, known[index], shared) {
       lost.push((cost, Link { index, rank }))
     }
   }
@@ -220,12 +266,14 @@ fn expectation(swell: Swell, time: Moment, shared: Map<Number, Peak>) -> Expecta
   }
 }
 
+fn Expectation.offset(self, peak: Peak) -> F64 { peak.frequency() - @likeliest }
+
 // Returns how badly a peak fits, or none if it can't be this swell's.
 fn Expectation.cost(self, peak: Peak) -> u32? {
   turn = F64(compass.angle_between(@direction, peak.direction)) / direction_tolerance
   if turn > 1.0 or not @lowest <= peak.frequency() <= @highest { return none }
 
-  offset = peak.frequency() - @likeliest
+  offset = @offset(peak)
   shift = offset / if offset < 0.0 { @likeliest - @lowest } else { @highest - @likeliest }
   misfit = turn * turn + shift * shift + @doubt
 

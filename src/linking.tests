@@ -247,3 +247,14 @@ test "a missing swell doesn't make two others swap their names after an outage" 
   known = [seen_at([], 11_500), seen_at([3, 6], 14_000), seen_at([3, 6], 18_000)]
   expect link(known, hour(30), [peak(14_100, 290), peak(11_500, 290)]) == [none, 1, 0]
 }
+
+test "a swell that was never seen whole has no say over one that only lost rows have hidden" {
+  (is_ever_whole, missed_seconds, keeps_peak) =
+    each((false, 0, false), (true, 0, true), (false, 3600, true))
+  var followed = seen_at([6, 9], 15_500)
+  followed.latest.peak.is_cut_off = true
+  for index, edit past in followed.earlier { past.peak.is_cut_off = index > 0 or not is_ever_whole }
+
+  missing = Swell { ..seen_at([3], 14_000), missed_seconds }
+  expect (link([missing, followed], hour(12), [peak(14_000, 290)])[1] == 0) == keeps_peak
+}

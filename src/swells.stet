@@ -39,6 +39,9 @@ pub data Swell {
   // The newest whole sighting that cut-off ones have pushed out of `earlier`. Weeks of lost rows
   // would otherwise leave no whole height for the trend to start from.
   displaced: Sighting? = none,
+
+  // The swells that a bad row may have joined to its latest peak.
+  joined: List<Number> = [],
 }
 
 // The words come round again, but the number makes each name different.

@@ -300,6 +300,7 @@ fn carry(
 
   if link is some(rank) {
     swell.see(Sighting { time, rank, peak: pairing.peak(survey, rank) })
+    swell.joined = pairing.joined_to(rank)
     swell.spacing_ms = survey.spacing_at(swell.latest.peak) else 0
     swell.reach_ms = min(swell.reach_ms, survey.reach_from(swell.latest.peak))
   } else if swell.would_show_in(survey, linking.fallen_period_ms(swell, time))
@@ -342,6 +343,7 @@ fn newcomers(pairing: Pairing, time: Moment, survey: Survey, names_given: Int) -
       latest: Sighting { time, rank, peak },
       spacing_ms: survey.spacing_at(peak) else 0,
       reach_ms: survey.reach_from(peak),
+      joined: pairing.joined_to(rank),
     })
   }
 

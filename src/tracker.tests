@@ -535,9 +535,14 @@ test "when either of two joined swells goes, the other goes on under its own nam
   spell: Spell,
   is_longer_left: Bool,
   is_mended: Bool,
+  is_longer_older: Bool,
 ) {
   sea = longer.cells(dead_row, 1) + shorter.cells(dead_row, -1)
   var tracker = Tracker.new()
+  for hours in -3..0 {
+    tracker.feed_west(hours, sea.filter(cell => (cell.0 > dead_row) == is_longer_older))
+  }
+
   tracker.feed_west(0, sea)
   left = tracker.periods().filter(swell => (swell.1 > 1000 * dead_row) == is_longer_left)
   for count in 1..=spell.tables { tracker.feed_west(count * spell.step_hours, sea, dead_row) }
