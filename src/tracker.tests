@@ -650,3 +650,14 @@ test "a swell that a dead row keeps missing isn't found in the flank of a later 
     and later.latest.time == hour(9)
     and not later.latest.peak.is_cut_off
 }
+
+test "a swell that's been cut off for weeks keeps its peak when its neighbor goes" {
+  neighbor: List<(Int, Text)> = [(14, "0.012"), (13, "0.02"), (12, "0.012")]
+  var tracker = Tracker.new()
+  tracker.feed_west(0, neighbor + [(9, "0.03")])
+  for day in 1..=20 { tracker.feed_west(24 * day, neighbor + [(9, "0.03")], 10) }
+  tracker.feed_west(24 * 21, [(9, "0.03")], 10)
+  expect tracker.swells is [beside_dead_row, gone]
+    and beside_dead_row.latest.time == hour(24 * 21)
+    and gone.latest.peak.period_ms > 12_000
+}
