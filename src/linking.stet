@@ -16,8 +16,8 @@ const fastest_rise = 7.8e-7  // Hz per second
 const largest_rise = 1.0
 
 // Noise can split a peak for a reading or two, and the splinter shouldn't then inherit the swell.
-// So a link's misfit is this much more, divided by the number of its swell's sightings. Those
-// that were cut off don't count, since a flank beside lost rows can be such a splinter too.
+// So a link's misfit is this much more, divided by the number of its swell's sightings. It stays
+// a newcomer until it's seen whole, since a flank beside lost rows can be such a splinter too.
 const newcomer_doubt = 0.5
 
 // The solver takes whole numbers. Leaving a swell unlinked costs more than any one link does.
@@ -253,7 +253,7 @@ type Expectation {
 fn expectation(swell: Swell, time: Moment, shared: Map<Number, Peak>) -> Expectation {
   Drift { least, likeliest, most } = drift(swell, time)
   margin = frequency_tolerance * swell.latest.peak.frequency()
-  measured_before = swell.earlier.count(past => not past.peak.is_cut_off)
+  seen_before = if swell.last_whole_sighting() is none { 0 } else { swell.earlier.size }
 
   // Two swells' joined peak may be far from both, and would otherwise get a name of its own.
   joined = shared.get(swell.number)?.frequency() else likeliest
@@ -262,7 +262,7 @@ fn expectation(swell: Swell, time: Moment, shared: Map<Number, Peak>) -> Expecta
     lowest: min(least - margin, joined),
     likeliest,
     highest: max(most + margin, joined),
-    doubt: newcomer_doubt / F64(measured_before + 1),
+    doubt: newcomer_doubt / F64(seen_before + 1),
   }
 }
 
