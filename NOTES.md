@@ -1,11 +1,13 @@
 # Notes
 
 ## Open questions about the spec
-- Should a missing swell give way to one that may have been its own waves? Rule 14 would then have
-  lost rows alone end it, against rule 4, so for now it doesn't have to.
-  That's in two cases. In one, the other swell has never been seen whole, so it may be a flank, and
-  no table has counted toward the missing one's end. In the other, a bad row had joined the two, and
-  no longer does.
+- Should a missing swell give way to one that may have been following its own waves? By rule 14 it
+  should, but lost rows alone would then end it, against rule 4. So for now it doesn't have to, in
+  two cases. In one, the other swell has never been seen whole, so it may be a flank, and no table
+  has counted toward the missing one's end. In the other, a bad row had joined the two, and no
+  longer does.
+- Should a joined peak have a say in a fading time? For now it does, as any peak that's cut off
+  does. But its height is that of two swells, so it can pass for the swell's highest.
 
 ## Rules that must always hold
 1. No peak is counted in two swells, and none is left out.
@@ -67,8 +69,9 @@
   its last sighting that wasn't cut off, moved along its storm's line if it has one. If that's the
   bad row, either row next to it will do. Any part under 0.1 m counts as quiet.
 - If two swells on opposite sides of a bad row are both in a peak, it can continue either of them
-  whatever its period. A joined peak counts as cut off in every way. Once they part, a peak that
-  could continue either goes to the one that's expected nearer its period.
+  whatever its period, and if a third swell gets it, that one's side doesn't matter. A joined peak
+  counts as cut off in every way. Once they part, a peak that could continue either goes to the one
+  that's expected nearer its period.
 - A swell from a state file that doesn't record those rows needs just the two that are within a
   quarter, until it's seen.
 - A swell is "new" in its first reading only, and is reported as ended just once. It's "missing" if

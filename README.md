@@ -44,8 +44,15 @@ The exit code is 1 if the state file can't be read or saved, and 2 for a bad tab
 argument. It's 3 if the report or the forecast couldn't be written, and any readings are still
 saved.
 
-A swell that has only been seen in short tables can be ended by equally short ones, since rows that
-were lost can't be told from rows that the buoy never had.
+A missing swell doesn't take a peak that could continue one that's been seen twice since, unless
+that one gets another peak. NOTES.md has two exceptions, which keep lost rows from ending a swell.
+
+Following swells has these limits:
+- A swell that has only been seen in short tables can be ended by equally short ones, since rows
+  that were lost can't be told from rows that the buoy never had.
+- Rows that are lost next to a table's first or last row may go unnoticed.
+- Two swells 50° apart can be joined as their periods cross.
+- Rows 2 s apart can give a storm far too near after a long outage.
 
 ## The forecast
 `swells forecast [--days N] [BEACH...]` carries the remembered swells forward from the latest
@@ -122,7 +129,8 @@ A table can't always settle this, so the rule can be wrong both ways:
 - A swell that has gone stays missing, and its neighbor partly measured, while that neighbor's flank
   is high enough to pass for it.
 - One that fades to under a third while it's joined is taken to have gone. So is one that's almost
-  all in the bad row, or was never seen apart from its neighbor. The neighbor may then be "building".
+  all in the bad row. Its neighbor may then be "building", as it may if the two were never seen
+  apart.
 - A joined peak's "at least" is the height of both swells, and can move a fading time.
 - Two swells that aren't joined can still pass a row from one to the other, and that can change
   their trends.
@@ -144,11 +152,10 @@ headings may be in any case, and other columns are ignored. But a list that has 
 is refused if a heading contains that word, as `windows` does.
 
 ## What's proved
-The proofs take four judgments as given, and those are only tested: what a table's peaks are, which
-of them are cut off, which swell each belongs to, and whether lost or bad rows may be hiding a
-swell. So it isn't proved that a name stays with the same waves, that lost or bad rows never end a
-swell, or that a swell next to a bad row gets no trend. REVIEWS.md has a case where each of those
-goes wrong.
+The proofs take five judgments as given, and those are only tested: what a table's peaks are, which
+of them are cut off, which swells each could continue, whether lost or bad rows may be hiding a
+swell, and whether a bad row has joined two. So it isn't proved that a name stays with the same
+waves, that lost or bad rows never end a swell, or that a swell next to a bad row gets no trend.
 
 Of a table, once its bad rows have been found:
 - Nothing is measured if two or more rows are bad, or fewer than three are good. Otherwise each row
@@ -157,14 +164,18 @@ Of a table, once its bad rows have been found:
 Of following the swells:
 - Every peak goes to a swell, and every new sighting is one of that reading's peaks. No two swells
   have the same peak, now or earlier, and a swell has at most one sighting from each reading.
+- When peaks are paired with swells, none is left without a peak while one that could continue it
+  goes to a swell last seen before its own last two sightings. That leaves out the two exceptions in
+  NOTES.md, and telling when they apply is only tested. The pairing is done again until this holds.
+- A sighting is marked as cut off exactly if its peak was found so, or is judged to be joined.
 - A swell stays in the list, under the same name, until it has ended.
 - A new swell gets a name that was never given before, and an ended one never comes back.
 - An outage changes nothing, and nor does a table that's no newer than the latest reading.
 - A swell ends exactly when it has been missed for nine hours. A table that gives it no peak counts
   for the time since the reading before, up to three hours, so that takes at least three readings.
 - A table doesn't count toward a swell's end if it has no rows close around the swell's last period
-  (see NOTES.md), or if it's judged that lost rows or a bad row may be hiding the swell. Every other
-  table that misses it does count.
+  (see NOTES.md), or if it's judged that lost rows or a bad row may be hiding the swell, or that a
+  bad row has joined it to another. Every other table that misses it does count.
 - Lost rows are judged against the table that went furthest toward short periods, of all those that
   showed the swell.
 - A storm is worked out only from the swell's latest run of readings, which goes back at most two
@@ -199,7 +210,8 @@ Of a forecast:
   or its trend is building. It's "left out" exactly when it has no storm. The totals say "at least"
   exactly when there's a note.
 
-The claims about results are for calls that return. It isn't proved that the program never panics.
+The claims about results are for calls that return. It isn't proved that the program never panics,
+or that the pairing always settles.
 
 ## What's checked on each run
 The state file is refused if it has a repeated name, a name that it doesn't count as given, a peak
@@ -212,11 +224,11 @@ another rank isn't noticed. Nor is an older state file that's put back.
 - Reading a table or a list of beaches, with their blank rows and misnamed columns. Finding a
   table's missing cells and fillers, and telling that one with only zeros is an outage.
 - That a bad row leaves the other rows' widths alone, and so never makes the sea higher. That the
-  peaks next to it are marked as cut off, and which swells it may be hiding.
+  peaks next to it are marked as cut off, and which swells it may be hiding or have joined.
 - Separating the peaks, and choosing the right swell for each, so that it keeps its name through an
   outage.
-- Finding the rows that a table has lost, the peaks that it has cut off, and how far a swell's
-  period may have fallen unseen.
+- Finding the rows that a table has lost, the peaks that it has cut off, flat tops included, and how
+  far a swell's period may have fallen unseen.
 - The line that's fitted to a run, so the storm's distance and date, and whether a run with enough
   readings gives a storm at all, which a single drop in the period mustn't. In a simulated sea with
   noise and an outage, a swell past its peak gives its storm to within 10% and 18 hours. Swells that

@@ -1,5 +1,7 @@
 # Reviews
 
+Bugs 1 to 5 below have since been mended. Bug 6 stays, as a limit that README.md gives.
+
 ## 2027-01-09, of commit 7dc123f
 
 There are three bugs, and each needs a dead band. This shell function writes the tables for them,

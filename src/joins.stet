@@ -15,6 +15,7 @@ pub data Pairing {
 // This swell has no peak of its own, and its waves may be in the one of this rank.
 pub data Join { number: Number, rank: Size }
 
+// Gives each swell its peak, and finds those that have none because they're joined to another.
 pub fn pair(known: [Swell], time: Moment, survey: Survey) -> Pairing {
   claim if survey.bad_row_ms is none { result.joins.is_empty() }
 

@@ -57,7 +57,7 @@ pub fn link(
       if links[loser] is not none { continue }
       taken = lost_peak(swell, expectations[loser], known, found, shared, links) else continue
 
-      // Doing this for every pair at the start would upset pairings that are right.
+      // Making every missing swell give way from the start would upset pairings that are right.
       give_way(edit costs, taken.rank * known.size, taken.index, loser)
       is_settled = false
     }
