@@ -1,14 +1,5 @@
 # Notes
 
-## Open questions about the spec
-- Should a missing swell give way to one that may have been following its own waves? By rule 14 it
-  should, but lost rows alone would then end it, against rule 4. So for now it doesn't have to, in
-  two cases. In one, the other swell has never been seen whole, so it may be a flank, and no table
-  has counted toward the missing one's end. In the other, a bad row had joined the two, and no
-  longer does.
-- Should a joined peak have a say in a fading time? For now it does, as any peak that's cut off
-  does. But its height is that of two swells, so it can pass for the swell's highest.
-
 ## Rules that must always hold
 1. No peak is counted in two swells, and none is left out.
 2. A swell keeps its name for as long as I follow it.
@@ -27,7 +18,10 @@
 12. A bad row never makes the sea higher than the whole table would.
 13. A peak is cut off if any part of its top is on a table's first or last row.
 14. A swell never goes missing by losing its peak to one that was missing in its last two readings,
-    except where that would break rule 4 (see the question above).
+    except where lost rows alone would then end that one, since rule 4 comes first. There are two
+    such cases. In one, the followed swell has never been seen whole, so it may be the missing one's
+    flank, and no table has counted toward the missing one's end. In the other, a bad row had joined
+    the two, and no longer does.
 
 ## Other rules
 - A peak is a swell only if its period is 6 to 30 s and it's at least 0.1 m high.
