@@ -1722,3 +1722,173 @@ test "a swell that's joined to a smaller one by a dead band is partly measured" 
     )
   })
 }
+
+test "a missing swell can be joined to one that's been measured whole once since" with scenarios {
+  later: List<(Int, Str)> = [(18, "0.5"), (17, "0.3"), (16, "0.18"), (15, "0.11")]
+  with_tool(() => {
+    expect_news(
+      [
+        ocean.west_table(0, [(13, "0.05")]),
+        ocean.west_table(3, later, dead_row: 14),
+        ocean.west_table(6, later + [(13, "0.05"), (12, "0.01")], dead_row: 14),
+      ],
+      """
+        Reading of 2024-01-01 00:00 UTC
+        Ada-1 is new: 0.7 m at 13.0 s from W (270°)
+        Reading of 2024-01-01 03:00 UTC
+        Ada-1 is missing: last seen 2024-01-01 00:00 UTC
+        Bruno-2 is new: 2.3 m at 17.4 s from W (270°)
+        Reading of 2024-01-01 06:00 UTC
+        Ada-1 is missing: last seen 2024-01-01 00:00 UTC
+        Bruno-2 is partly measured: at least 2.4 m at 17.3 s from W (270°)
+        """,
+    )
+  })
+}
+
+test "a missing swell isn't joined to one that's been measured whole twice since" with scenarios {
+  later: List<(Int, Str)> = [(18, "0.5"), (17, "0.3"), (16, "0.18"), (15, "0.11")]
+  with_tool(() => {
+    expect_news(
+      [
+        ocean.west_table(0, [(13, "0.05")]),
+        ocean.west_table(3, later, dead_row: 14),
+        ocean.west_table(6, later, dead_row: 14),
+        ocean.west_table(9, later + [(13, "0.05"), (12, "0.01")], dead_row: 14),
+      ],
+      """
+        Reading of 2024-01-01 00:00 UTC
+        Ada-1 is new: 0.7 m at 13.0 s from W (270°)
+        Reading of 2024-01-01 03:00 UTC
+        Ada-1 is missing: last seen 2024-01-01 00:00 UTC
+        Bruno-2 is new: 2.3 m at 17.4 s from W (270°)
+        Reading of 2024-01-01 06:00 UTC
+        Ada-1 is missing: last seen 2024-01-01 00:00 UTC
+        Bruno-2 is steady: 2.3 m at 17.4 s from W (270°)
+        Reading of 2024-01-01 09:00 UTC
+        Ada-1 is missing: last seen 2024-01-01 00:00 UTC
+        Bruno-2 is steady: 2.4 m at 17.3 s from W (270°)
+        """,
+    )
+  })
+}
+
+test "a swell that was joined to a newcomer gets its own waves back once they've parted"
+    with scenarios {
+  first: List<(Int, Str)> = [(13, "0.04"), (12, "0.045"), (11, "0.05")]
+  with_tool(() => {
+    expect_news(
+      [
+        ocean.west_table(0, first),
+        ocean.west_table(3, [(17, "0.5"), (16, "0.45"), (15, "0.4")] + first, dead_row: 14),
+        ocean.west_table(27, [(13, "0.08"), (12, "0.05")]),
+      ],
+      """
+        Reading of 2024-01-01 00:00 UTC
+        Ada-1 is new: 1.2 m at 11.7 s from W (270°)
+        Reading of 2024-01-01 03:00 UTC
+        Ada-1 is missing: last seen 2024-01-01 00:00 UTC
+        Bruno-2 is new: at least 3.0 m at 15.9 s from W (270°)
+        Reading of 2024-01-02 03:00 UTC
+        Ada-1 is steady: 1.1 m at 12.7 s from W (270°)
+        Bruno-2 is missing: last seen 2024-01-01 03:00 UTC
+        """,
+    )
+  })
+}
+
+test "a missing swell gets its peak back from one that may have been only its flank"
+    with scenarios {
+  with_tool(() => {
+    expect_news(
+      [
+        ocean.west_table(0, [(16, "0.3"), (15, "0.2"), (14, "0.1"), (13, "0.05"), (12, "0.02")]),
+        ocean.sparse_table(1, 12, 4, [(12, 270, "0.02")], 90),
+        ocean.sparse_table(2, 12, 4, [(12, 270, "0.02")], 90),
+        ocean.west_table(12, [(14, "0.3"), (13, "0.25"), (12, "0.05")]),
+      ],
+      """
+        Reading of 2024-01-01 00:00 UTC
+        Ada-1 is new: 2.1 m at 15.4 s from W (270°)
+        Reading of 2024-01-01 01:00 UTC
+        Ada-1 is missing: last seen 2024-01-01 00:00 UTC
+        Bruno-2 is new: at least 0.5 m at 12.0 s from W (270°)
+        Reading of 2024-01-01 02:00 UTC
+        Ada-1 is missing: last seen 2024-01-01 00:00 UTC
+        Bruno-2 is partly measured: at least 0.5 m at 12.0 s from W (270°)
+        Reading of 2024-01-01 12:00 UTC
+        Ada-1 is steady: 2.2 m at 13.5 s from W (270°)
+        Bruno-2 is missing: last seen 2024-01-01 02:00 UTC
+        """,
+    )
+  })
+}
+
+// The whole table has no gap, but the step from 14 to 10 s is one.
+test "no peak reaches across a bad row that leaves a gap" with scenarios {
+  table = "time,2024-01-01T00:00:00Z\nperiod,0,90,180,270\n"
+    + "17,0,0,0,0\n16,0,0,0,0\n15,0,0,0,0.2\n14,0,0,0,0.3\n12,0,MM,0,0\n"
+    + "10,0,0,0,0.1\n9.5,0,0,0,0.05\n9,0,0,0,0\n8.5,0,0,0,0\n"
+  with_tool(() => {
+    expect_news([table], """
+      Reading of 2024-01-01 00:00 UTC
+      Ada-1 is new: at least 2.2 m at 14.2 s from W (270°)
+      Bruno-2 is new: at least 1.4 m at 9.9 s from W (270°)
+      """)
+  })
+}
+
+test "a swell's last whole height outlasts the two weeks of its history" with scenarios {
+  cut_off =
+    [5, 10, 15, 20].map(day => ocean.sparse_table(24 * day, 22, 15, [(15, 270, "0.03")], 90))
+  with_tool(() => {
+    expect_news(
+      [ocean.west_table(0, [(15, "0.3")])] + cut_off + [ocean.west_table(24 * 21, [(15, "0.15")])],
+      """
+        Reading of 2024-01-01 00:00 UTC
+        Ada-1 is new: 1.4 m at 15.0 s from W (270°)
+        Reading of 2024-01-06 00:00 UTC
+        Ada-1 is partly measured: at least 0.4 m at 15.0 s from W (270°)
+        Reading of 2024-01-11 00:00 UTC
+        Ada-1 is partly measured: at least 0.4 m at 15.0 s from W (270°)
+        Reading of 2024-01-16 00:00 UTC
+        Ada-1 is partly measured: at least 0.4 m at 15.0 s from W (270°)
+        Reading of 2024-01-21 00:00 UTC
+        Ada-1 is partly measured: at least 0.4 m at 15.0 s from W (270°)
+        Reading of 2024-01-22 00:00 UTC
+        Ada-1 is fading: 1.0 m at 15.0 s from W (270°)
+        """,
+    )
+  })
+}
+
+test "a swell from a state file that doesn't record its rows needs only those around it"
+    with scenarios {
+  with_tool(() => {
+    write_file(
+      "swells.json",
+      `{"read_at":"2024-01-01T00:00:00Z","names_given":1,"swells":[{"number":1,"earlier":[],`
+        + `"missed_seconds":0,"latest":{"time":"2024-01-01T00:00:00Z","rank":0,`
+        + `"peak":{"period_ms":15000,"direction":270,"height_mm":1000}}}]}`,
+    )
+    expect_news(
+      [48, 51, 54].map(hours => ocean.sparse_table(hours, 22, 14, [(20, 270, "0.0001")], 90)),
+      """
+        Reading of 2024-01-03 00:00 UTC
+        Ada-1 is missing: last seen 2024-01-01 00:00 UTC
+        Reading of 2024-01-03 03:00 UTC
+        Ada-1 is missing: last seen 2024-01-01 00:00 UTC
+        Reading of 2024-01-03 06:00 UTC
+        Ada-1 has ended: last seen 2024-01-01 00:00 UTC
+        """,
+    )
+  })
+}
+
+test "a list of beaches needs its headings, even if it has no beaches" with scenarios {
+  with_tool(() => {
+    write_file("beaches.csv", "")
+    result = run_command("forecast")
+    expect result.exit_code == 2 and result.stdout == "" and result.stderr.contains("beaches.csv")
+  })
+}
