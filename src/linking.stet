@@ -2,6 +2,7 @@
 import graph
 import ./compass
 import ./peaks { Peak, Survey }
+import ./periods
 import ./storms { Storm }
 import ./swells { Number, Sighting, Swell }
 
@@ -176,10 +177,10 @@ fn lost_peak(
 
 data Link { index: Size, rank: Size }
 
-// Returns the shortest period that a swell may have fallen to by this time.
+// Returns the shortest period that a swell may have fallen to by this time. It rounds down, so that
+// rows which stop even just short of that period aren't taken to reach it.
 pub fn fallen_period_ms(swell: Swell, time: Moment) -> Int {
-  period_ms = (1000.0 / drift(swell, time).most).to_int() else panic("a frequency only rises")
-  max(period_ms, peaks.shortest_period_ms)
+  max(periods.ms_of(drift(swell, time).most, :down), peaks.shortest_period_ms)
 }
 
 // Returns whether a table's bad row may be why it doesn't show this swell.
@@ -194,19 +195,15 @@ pub fn may_be_hidden(swell: Swell, time: Moment, survey: Survey) -> Bool {
   // band that stays dead would soon keep any swell above it from ending.
   Drift { least, likeliest, most } = drift(swell, time)
   (lowest, highest) = if swell.missed_seconds == 0 { (least, most) } else { (likeliest, likeliest) }
-  longest_ms = period_ms_of(lowest)
-  shortest_ms = max(period_ms_of(highest), peaks.shortest_period_ms)
+  longest_ms = periods.ms_of(lowest)
+  shortest_ms = max(periods.ms_of(highest), peaks.shortest_period_ms)
   if longest_ms < shortest_ms { return false }
 
   not survey.rows_ms.any(row => bad_ms < row <= shortest_ms or longest_ms <= row < bad_ms)
 }
 
 pub fn likeliest_period_ms(swell: Swell, time: Moment) -> Int {
-  period_ms_of(drift(swell, time).likeliest)
-}
-
-fn period_ms_of(frequency: F64) -> Int {
-  (1000.0 / frequency).round().to_int() else panic("a frequency only rises")
+  periods.ms_of(drift(swell, time).likeliest)
 }
 
 // The frequencies that a swell may have risen to, in Hz.

@@ -1,4 +1,5 @@
 // Says how a swell is changing, and when it will fade.
+import ./periods
 import ./storms { Storm }
 import ./swells { Sighting, Swell }
 
@@ -65,6 +66,5 @@ pub fn fade(swell: Swell, storm: Storm) -> Fade {
   highest = newest_first.max_by(seen => (storm.could_have_raised(seen), seen.peak.height_mm))
     else panic("a swell has a sighting")
   frequency = faded_frequency_ratio * highest.peak.frequency()
-  period_ms = (1000.0 / frequency).round().to_int() else panic("a period is bounded")
-  Fade { time: storm.arrival(frequency), period_ms }
+  Fade { time: storm.arrival(frequency), period_ms: periods.ms_of(frequency) }
 }

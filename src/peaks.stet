@@ -2,6 +2,7 @@
 import graph { UnionFind }
 import ./compass { Bearing }
 import ./gaps
+import ./periods
 import ./spectrum { Spectrum }
 
 // Shorter waves are local chop, and longer ones aren't raised by wind.
@@ -50,13 +51,13 @@ pub data Flank { row_ms: Size, direction: Bearing, height_mm: HeightMm }
 pub fn survey(sea: Spectrum) -> Survey {
   // The first and last rows are rounded outward, so that every peak lies between them.
   rows_ms = List<Size>.filled_by(sea.bands.size, band => {
-    ms = 1000.0 / sea.bands[band].frequency
-    nearest(
-      if band == 0 { ms.ceil() } else if band == sea.bands.size - 1 { ms.floor() } else { ms }
+    periods.ms_of(
+      sea.bands[band].frequency,
+      if band == 0 { :up } else if band == sea.bands.size - 1 { :down } else { :nearest },
     )
   })
 
-  bad_row_ms = sea.bad_row_frequency.map(frequency => nearest(1000.0 / frequency))
+  bad_row_ms = sea.bad_row_frequency.map(frequency => periods.ms_of(frequency))
   hills = separate(sea)
   var straddles = List<Straddle>()
   for rank, hill in hills {
