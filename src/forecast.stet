@@ -137,7 +137,7 @@ fn course_of(swell: Swell) -> Course? {
   }
 
   storm = try storms.estimate(swell)
-  start = swell.sightings().last_where(sighting => not sighting.peak.is_cut_off)
+  start = swell.last_whole_sighting()
     else panic("a storm is worked out from sightings that weren't cut off")
   Course { number: swell.number, start, storm }
 }
