@@ -112,7 +112,7 @@ fn storm_lines(swell: Swell, trend: Trend) -> Text {
   claim if storms.estimate(swell) is some(storm) {
     result
       == "  Storm:   about {wording.distance(storm.distance_km)} away, on {time.date(storm.time)}\n"
-        + "  Fades:   {forecast(outlook.fade(swell, storm), trend, swell.latest.time)}\n"
+        + "  Fades:   {fading_time(outlook.fade(swell, storm), trend, swell.latest.time)}\n"
   } else {
     result == "  Storm:   unknown until enough readings show the period falling\n"
   }
@@ -120,10 +120,10 @@ fn storm_lines(swell: Swell, trend: Trend) -> Text {
   storm = storms.estimate(swell)
     else return "  Storm:   unknown until enough readings show the period falling\n"
   "  Storm:   about {wording.distance(storm.distance_km)} away, on {time.date(storm.time)}\n"
-    + "  Fades:   {forecast(outlook.fade(swell, storm), trend, swell.latest.time)}\n"
+    + "  Fades:   {fading_time(outlook.fade(swell, storm), trend, swell.latest.time)}\n"
 }
 
-fn forecast(fade: Fade, trend: Trend, now: Moment) -> Text {
+fn fading_time(fade: Fade, trend: Trend, now: Moment) -> Text {
   if fade.time <= now { return "any time now" }
 
   // The next whole hour is always still to come.
@@ -136,10 +136,10 @@ fn measurements(peak: Peak) -> Text {
   "{wording.height_and_period(peak)} from {wording.direction(peak.direction)}"
 }
 
-test "a forecast is hedged while the swell may be building, and is never in the past" {
+test "a fading time is hedged while the swell may be building, and is never in the past" {
   fade = Fade { time: Moment.epoch() + 90m, period_ms: 10_000 }
   rest = "1970-01-01 02:00 UTC, when the period is down to 10.0 s"
-  expect forecast(fade, each(:building, :partly_measured), Moment.epoch()) == "not before {rest}"
-  expect forecast(fade, each(:steady, :fading), Moment.epoch()) == "around {rest}"
-  expect forecast(fade, each(Trend.all), fade.time) == "any time now"
+  expect fading_time(fade, each(:building, :partly_measured), Moment.epoch()) == "not before {rest}"
+  expect fading_time(fade, each(:steady, :fading), Moment.epoch()) == "around {rest}"
+  expect fading_time(fade, each(Trend.all), fade.time) == "any time now"
 }
