@@ -1,5 +1,6 @@
 // A bad row may have been the dip between two swells, which are then measured as one peak.
 import ./compass
+import ./drifts
 import ./linking
 import ./peaks { Flank, Peak, Survey }
 import ./swells { Number, Swell }
@@ -36,7 +37,7 @@ pub fn pair(known: [Swell], time: Moment, survey: Survey) -> Pairing {
     if links[part.index] is not none { continue }
     if links.find(part.rank) is some(owner) {
       // A bad row can only join swells that are on opposite sides of it.
-      is_owner_longer = linking.likeliest_period_ms(known[owner], time) > bad_ms
+      is_owner_longer = drifts.likeliest_period_ms(known[owner], time) > bad_ms
       if is_owner_longer == part.is_longer and not shared.has(swell.number) { continue }
 
       // Otherwise a swell that's long gone would be found in the flank of each one that passes.
@@ -77,7 +78,7 @@ fn find_parts(known: [Swell], time: Moment, survey: Survey, bad_ms: Int) -> List
   for index, swell in known {
     // A joined peak has neither swell's period or height.
     last = (swell.last_whole_sighting() else swell.latest).peak
-    own_ms = survey.row_nearest(linking.likeliest_period_ms(swell, time), bad_ms)
+    own_ms = survey.row_nearest(drifts.likeliest_period_ms(swell, time), bad_ms)
     for straddle in survey.straddles {
       for flank in straddle.flanks {
         // The rows nearer the bad one are left out, since they have the other swell's flank.

@@ -1,20 +1,15 @@
 // Decides which of a reading's peaks is which remembered swell.
 import graph
 import ./compass
+import ./drifts { Drift }
 import ./peaks { Peak, Survey }
 import ./periods
-import ./storms { Storm }
-import ./swells { Number, Sighting, Swell }
+import ./storms
+import ./swells { Number, Swell }
 
 // How far a peak may be from where its swell is expected.
 pub const direction_tolerance = 30.0  // degrees
 const frequency_tolerance = 0.15      // as a share of the frequency
-const rise_tolerance = 0.5            // as a share of the rise in frequency that its storm predicts
-
-// Until its storm is known, a swell's frequency may rise as fast as if that were 1,000 km away.
-// However long an outage is, it doesn't more than double before the swell is gone.
-const fastest_rise = 7.8e-7  // Hz per second
-const largest_rise = 1.0
 
 // Noise can split a peak for a reading or two, and the splinter shouldn't then inherit the swell.
 // So a link's misfit is this much more, divided by the number of its swell's sightings. It stays
@@ -177,12 +172,6 @@ fn lost_peak(
 
 data Link { index: Size, rank: Size }
 
-// Returns the shortest period that a swell may have fallen to by this time. It rounds down, so that
-// rows which stop even just short of that period aren't taken to reach it.
-pub fn fallen_period_ms(swell: Swell, time: Moment) -> Int {
-  max(periods.ms_of(drift(swell, time).most, :down), peaks.shortest_period_ms)
-}
-
 // Returns whether a table's bad row may be why it doesn't show this swell.
 pub fn may_be_hidden(swell: Swell, time: Moment, survey: Survey) -> Bool {
   bad_ms = survey.bad_row_ms else return false
@@ -193,49 +182,13 @@ pub fn may_be_hidden(swell: Swell, time: Moment, survey: Survey) -> Bool {
 
   // Once a table has missed it, only the likeliest period counts. The others keep spreading, so a
   // band that stays dead would soon keep any swell above it from ending.
-  Drift { least, likeliest, most } = drift(swell, time)
+  Drift { least, likeliest, most } = drifts.of(swell, time)
   (lowest, highest) = if swell.missed_seconds == 0 { (least, most) } else { (likeliest, likeliest) }
   longest_ms = periods.ms_of(lowest)
   shortest_ms = max(periods.ms_of(highest), peaks.shortest_period_ms)
   if longest_ms < shortest_ms { return false }
 
   not survey.rows_ms.any(row => bad_ms < row <= shortest_ms or longest_ms <= row < bad_ms)
-}
-
-pub fn likeliest_period_ms(swell: Swell, time: Moment) -> Int {
-  periods.ms_of(drift(swell, time).likeliest)
-}
-
-// The frequencies that a swell may have risen to, in Hz.
-type Drift { least: F64, likeliest: F64, most: F64 }
-
-// A peak that was cut off may be only the swell's flank, which stays at the edge of the rows while
-// the swell moves on. So this also allows for the drift since its period was last measured.
-fn drift(swell: Swell, time: Moment) -> Drift {
-  storm = storms.estimate(swell)
-  from_latest = drift_from(swell.latest, storm, time)
-  if not swell.latest.peak.is_cut_off { return from_latest }
-
-  measured = swell.last_whole_sighting() else return from_latest
-  from_measured = drift_from(measured, storm, time)
-  Drift {
-    least: min(from_latest.least, from_measured.least),
-    likeliest: from_measured.likeliest,
-    most: max(from_latest.most, from_measured.most),
-  }
-}
-
-fn drift_from(sighting: Sighting, storm: Storm?, time: Moment) -> Drift {
-  seconds = (time - sighting.time).float_seconds()
-  frequency = sighting.peak.frequency()
-  (least, likeliest, most) = if storm is some(known) {
-    rise = known.frequency_rise() * seconds
-    (rise * (1.0 - rise_tolerance), rise, rise * (1.0 + rise_tolerance))
-  } else {
-    (0.0, 0.0, min(fastest_rise * seconds, largest_rise * frequency))
-  }
-
-  Drift { least: frequency + least, likeliest: frequency + likeliest, most: frequency + most }
 }
 
 // Where a swell should be by now. The frequencies are in Hz.
@@ -248,7 +201,7 @@ type Expectation {
 }
 
 fn expectation(swell: Swell, time: Moment, shared: Map<Number, Peak>) -> Expectation {
-  Drift { least, likeliest, most } = drift(swell, time)
+  Drift { least, likeliest, most } = drifts.of(swell, time)
   margin = frequency_tolerance * swell.latest.peak.frequency()
   seen_before = if swell.last_whole_sighting() is none { 0 } else { swell.earlier.size }
 

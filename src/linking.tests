@@ -1,4 +1,5 @@
 import ./ocean { hour }
+import ./swells { Sighting }
 
 fn peak(period_ms: Int, direction: Int) -> Peak { Peak { period_ms, direction, height_mm: 1000 } }
 
@@ -83,7 +84,7 @@ test "a swell is found after an outage if it rose 0.5 to 1.5 times as fast as it
   for tenths in 5..=15 {
     found = peak_at(before + rise * F64(tenths) / 10.0)
     expect link([known], hour(back_hour), [found]) == [0]
-    expect fallen_period_ms(known, hour(back_hour)) <= found.period_ms + 10
+    expect drifts.fallen_period_ms(known, hour(back_hour)) <= found.period_ms + 10
   }
 
   // Beyond that there's only the usual 15%.

@@ -1,5 +1,6 @@
 // Follows swells from one reading to the next. This is everything that's remembered.
 import json { Json }
+import ./drifts
 import ./joins { Pairing }
 import ./linking
 import ./peaks { Peak, Survey }
@@ -185,7 +186,7 @@ spec fn is_missed(
   pairing: Pairing,
 ) -> Bool {
   if swells.has_rows_around(survey, before)
-      and swells.has_rows_below(survey, before, linking.fallen_period_ms(before, time))
+      and swells.has_rows_below(survey, before, drifts.fallen_period_ms(before, time))
       and (survey.bad_row_ms is none or not linking.may_be_hidden(before, time, survey))
       and (every join in pairing.joins { join.number != before.number }) {
     after.missed_seconds == before.missed_seconds + min(gap.seconds(), 3 * 3600)
@@ -303,7 +304,7 @@ fn carry(
     swell.joined = pairing.joined_to(rank)
     swell.spacing_ms = survey.spacing_at(swell.latest.peak) else 0
     swell.reach_ms = min(swell.reach_ms, survey.reach_from(swell.latest.peak))
-  } else if swell.would_show_in(survey, linking.fallen_period_ms(swell, time))
+  } else if swell.would_show_in(survey, drifts.fallen_period_ms(swell, time))
       and not linking.may_be_hidden(swell, time, survey)
       and not pairing.has_joined(swell) {
     swell.miss(gap)
