@@ -1,8 +1,10 @@
 // A bad row may have been the dip between two swells, which are then measured as one peak.
 import ./compass
 import ./drifts
+import ./flanks { Flank }
 import ./linking
-import ./peaks { Flank, Peak, Survey }
+import ./peaks { Peak }
+import ./surveys { Survey }
 import ./swells { Number, Swell }
 
 // A swell's own rows have gone quiet once they have less than this share of its height.

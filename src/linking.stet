@@ -2,9 +2,10 @@
 import graph
 import ./compass
 import ./drifts { Drift }
-import ./peaks { Peak, Survey }
+import ./peaks { Peak }
 import ./periods
 import ./storms
+import ./surveys { Survey }
 import ./swells { Number, Swell }
 
 // How far a peak may be from where its swell is expected.

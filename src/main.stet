@@ -6,9 +6,9 @@ import system
 import ./beaches { Beach }
 import ./bulletin
 import ./forecast { Days }
-import ./peaks
 import ./report
 import ./spectrum
+import ./surveys
 import ./tracker { Reading, Tracker }
 import ./wording
 
@@ -72,7 +72,7 @@ fn load_reading(file: cli.File) -> Reading {
     fail Failure.bad_input("{file.text()}: {wording.moment(table.time)} is in the future")
   }
 
-  Reading { time: table.time, survey: table.spectrum.map(sea => peaks.survey(sea)) }
+  Reading { time: table.time, survey: table.spectrum.map(sea => surveys.of(sea)) }
 }
 
 fn load_beaches(file: cli.File?) -> List<Beach> {

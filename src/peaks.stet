@@ -1,8 +1,6 @@
 // Separates a spectrum into its peaks, as a map is divided into hills.
 import graph { UnionFind }
 import ./compass { Bearing }
-import ./gaps
-import ./periods
 import ./spectrum { Spectrum }
 
 // Shorter waves are local chop, and longer ones aren't raised by wind.
@@ -34,90 +32,11 @@ pub data Peak {
 // Returns the frequency in Hz.
 pub fn Peak.frequency(self) -> F64 { 1000.0 / F64(@period_ms) }
 
-// What a working buoy found, and the periods of its table's rows. A bad row isn't among those.
-pub data Survey {
-  peaks: List<Peak>,
-  rows_ms: List<Size>,
-  bad_row_ms: Int? = none,
-  straddles: List<Straddle> = [],
-}
-
-// A peak that's high enough to be a swell on each side of the bad row.
-pub data Straddle { rank: Size, flanks: List<Flank> }
-
-// The part of a peak that's in one row and those beyond it, going away from the bad row.
-pub data Flank { row_ms: Size, direction: Bearing, height_mm: HeightMm }
-
-pub fn survey(sea: Spectrum) -> Survey {
-  // The first and last rows are rounded outward, so that every peak lies between them.
-  rows_ms = List<Size>.filled_by(sea.bands.size, band => {
-    periods.ms_of(
-      sea.bands[band].frequency,
-      if band == 0 { :up } else if band == sea.bands.size - 1 { :down } else { :nearest },
-    )
-  })
-
-  bad_row_ms = sea.bad_row_frequency.map(frequency => periods.ms_of(frequency))
-  hills = separate(sea)
-  var straddles = List<Straddle>()
-  for rank, hill in hills {
-    if hill.flanks(sea, rows_ms) is some(flanks) { straddles.push(Straddle { rank, flanks }) }
-  }
-
-  Survey { peaks: hills.map(hill => hill.peak), rows_ms, bad_row_ms, straddles }
-}
-
-// Returns how far apart the rows on either side of a peak's period are, or none if the table
-// doesn't reach that period.
-pub fn Survey.spacing_at(self, peak: Peak) -> Size? {
-  claim result is none or any shorter in @rows_ms {
-    any longer in @rows_ms {
-      shorter <= peak.period_ms <= longer and result == longer - shorter
-    }
-  }
-
-  claim every shorter in @rows_ms {
-    every longer in @rows_ms {
-      if shorter <= peak.period_ms <= longer { result is some(ms) and ms <= longer - shorter }
-    }
-  }
-
-  below = try @rows_ms.filter(row => row <= peak.period_ms).max()
-  above = try @rows_ms.filter(row => row >= peak.period_ms).min()
-  above - below
-}
-
-// Returns the shortest period that the rows go down to from a peak's, before they end or have a
-// gap.
-pub fn Survey.reach_from(self, peak: Peak) -> Size {
-  claim result <= peak.period_ms
-  claim result == peak.period_ms or @rows_ms.has(result)
-
-  rows = @rows_ms.sorted()
-  var reach: Size = peak.period_ms
-  for stretch in gaps.stretches(rows.map(row => F64(row))) {
-    if rows[stretch.start] <= peak.period_ms { reach = rows[stretch.start] }
-  }
-
-  reach
-}
-
-// Returns the row that's nearest a period, which may be the bad one. A tie goes toward that.
-pub fn Survey.row_nearest(self, period_ms: Int, bad_ms: Int) -> Int {
-  rows = @rows_ms.map(row => Int(row)) + [bad_ms]
-  rows.min_by(row => ((row - period_ms).abs(), (row - bad_ms).abs())) else panic("there's a row")
-}
-
-// Returns whether no good row lies between these two.
-pub fn Survey.are_neighbors(self, a_ms: Int, b_ms: Int) -> Bool {
-  not @rows_ms.any(row => min(a_ms, b_ms) < row < max(a_ms, b_ms))
-}
-
 // A peak, with the band and the direction of each of its cells, from the longest period down.
-type Hill { peak: Peak, cells: List<(Int, Int)> }
+pub data Hill { peak: Peak, cells: List<(Int, Int)> }
 
 // Returns the hills that could be swells, highest first. None reaches across a gap.
-fn separate(sea: Spectrum) -> List<Hill> {
+pub fn separate(sea: Spectrum) -> List<Hill> {
   var hills = List<Hill>(), first_band = 0
   for stretch in sea.stretches() {
     grid = Grid { bands: stretch.bands.size, directions: stretch.directions.size }
@@ -128,7 +47,7 @@ fn separate(sea: Spectrum) -> List<Hill> {
     }
 
     for _, cells in cells_by_label {
-      var sums = HillSums {}
+      var sums = HillSums.new()
       for (band, direction) in cells { sums.add(sea, band, direction) }
       if sums.peak() is some(peak) { hills.push(Hill { peak, cells }) }
     }
@@ -137,27 +56,6 @@ fn separate(sea: Spectrum) -> List<Hill> {
   }
 
   hills.sorted_by(hill => -hill.peak.height_mm)
-}
-
-// Returns none unless the hill has a flank on each side of a bad row.
-fn Hill.flanks(self, sea: Spectrum, rows_ms: [Size]) -> List<Flank>? {
-  bad_frequency = try sea.bad_row_frequency
-  split = @cells.partition_point(cell => sea.bands[cell.0].frequency < bad_frequency)
-  longer = flanks_of(@cells[..split], sea, rows_ms)
-  shorter = flanks_of(@cells[split..].reversed(), sea, rows_ms)
-  if longer.is_empty() or shorter.is_empty() { none } else { longer + shorter }
-}
-
-// Takes the cells on one side of a bad row, the furthest first. Leaves out flanks that are too low.
-fn flanks_of(cells: [(Int, Int)], sea: Spectrum, rows_ms: [Size]) -> List<Flank> {
-  var sums = HillSums {}, flanks = List<Flank>()
-  for row in cells.chunks_by(cell => cell.0) {
-    for (band, direction) in row { sums.add(sea, band, direction) }
-    height_mm = sums.height_mm() else continue
-    flanks.push(Flank { row_ms: rows_ms[row[0].0], direction: sums.direction(), height_mm })
-  }
-
-  flanks
 }
 
 // Numbers a spectrum's cells, one band after another.
@@ -222,7 +120,7 @@ fn label_hills(grid: Grid, levels: [F64]) -> List<Size> {
 
 // A peak's period and direction are averages over its hill, so they move smoothly between a table's
 // rows and columns. A cell's weight grows with the square of its density, to favor the top.
-type HillSums {
+pub type HillSums {
   energy: F64 = 0.0,
   weight: F64 = 0.0,
   frequency: F64 = 0.0,
@@ -232,7 +130,9 @@ type HillSums {
   is_cut_off: Bool = false,
 }
 
-fn HillSums.add(edit self, sea: Spectrum, band: Int, direction: Int) {
+pub fn HillSums.new() -> HillSums { HillSums {} }
+
+pub fn HillSums.add(edit self, sea: Spectrum, band: Int, direction: Int) {
   energy = sea.energy(band, direction)
   density = sea.bands[band].densities[direction]
   weight = energy * density
@@ -258,10 +158,12 @@ fn HillSums.peak(self) -> Peak? {
   Peak { period_ms, direction: @direction(), height_mm, is_cut_off: @is_cut_off }
 }
 
-fn HillSums.height_mm(self) -> HeightMm? {
+pub fn HillSums.height_mm(self) -> HeightMm? {
   HeightMm.of(nearest(1000.0 * spectrum.height_of(@energy)))
 }
 
-fn HillSums.direction(self) -> Bearing { nearest(@east.atan2(@north).to_degrees()).floor_mod(360) }
+pub fn HillSums.direction(self) -> Bearing {
+  nearest(@east.atan2(@north).to_degrees()).floor_mod(360)
+}
 
 fn nearest(x: F64) -> Int { x.round().to_int() else panic("a table's energy is bounded") }

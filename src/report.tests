@@ -1,7 +1,7 @@
 // These tests judge the rules from the printed words alone, as a forecaster would.
 import json
 import ./ocean { hour }
-import ./peaks { Survey }
+import ./surveys { Survey }
 import ./tracker { Reading }
 
 // Two swells lie in one direction, and their periods fall steadily. The third's stays level.

@@ -1,5 +1,6 @@
 // One swell, and what the buoy has seen of it.
-import ./peaks { Peak, Survey }
+import ./peaks { Peak }
+import ./surveys { Survey }
 
 // A swell crosses the widest ocean in less, and a trade wind's would otherwise pile up for months.
 const history_kept = 336h

@@ -3,7 +3,8 @@ import json { Json }
 import ./drifts
 import ./joins { Pairing }
 import ./linking
-import ./peaks { Peak, Survey }
+import ./peaks { Peak }
+import ./surveys { Survey }
 import ./swells { Sighting, Swell }
 
 pub data Reading {

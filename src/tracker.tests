@@ -157,7 +157,7 @@ test "three gales keep a name each through noise and an outage, and are traced b
     var sea = gales.filter_map(gale => gale.waves(hours))
     sea.push(Waves { period: 4.5, direction: 320.0, height: 0.8, width: 0.03 })
     table = spectrum.parse(ocean.table_text(hours, sea, 0.25, seed))
-    survey = table.spectrum.map(measured => peaks.survey(measured))
+    survey = table.spectrum.map(measured => surveys.of(measured))
     expect tracker.observe(Reading { time: table.time, survey }) == :followed
 
     for index, gale in gales {
@@ -263,7 +263,7 @@ fn follow_despite(losses: [(F64, F64)?], height: F64 = 1.5) -> List<Tracker> {
         whole
       }
     )
-    survey = table.spectrum.map(measured => peaks.survey(measured))
+    survey = table.spectrum.map(measured => surveys.of(measured))
     _ = tracker.observe(Reading { time: table.time, survey })
     states.push(tracker)
   }
@@ -340,7 +340,7 @@ fn with_dead_row(hours: Int, dead_row: Int, period: F64?) -> Reading {
 
 fn reading_of(text: Str) -> Reading {
   table = spectrum.parse(text)
-  Reading { time: table.time, survey: table.spectrum.map(measured => peaks.survey(measured)) }
+  Reading { time: table.time, survey: table.spectrum.map(measured => surveys.of(measured)) }
 }
 
 type DeadRow = Int where 4 <= it <= 25

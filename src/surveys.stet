@@ -1,0 +1,77 @@
+// What a working buoy found in one reading, and what its rows could have shown.
+import ./flanks { Straddle }
+import ./gaps
+import ./peaks { Peak }
+import ./periods
+import ./spectrum { Spectrum }
+
+pub data Survey {
+  peaks: List<Peak>,               // highest first, and a peak's position here is its rank
+  rows_ms: List<Size>,             // the periods of the good rows
+  bad_row_ms: Int? = none,         // the period of the row that was set aside
+  straddles: List<Straddle> = [],  // the peaks that reach across that row
+}
+
+pub fn of(sea: Spectrum) -> Survey {
+  // The first and last rows are rounded outward, so that every peak lies between them.
+  rows_ms = List<Size>.filled_by(sea.bands.size, band => {
+    periods.ms_of(
+      sea.bands[band].frequency,
+      if band == 0 { :up } else if band == sea.bands.size - 1 { :down } else { :nearest },
+    )
+  })
+
+  hills = peaks.separate(sea)
+  Survey {
+    peaks: hills.map(hill => hill.peak),
+    rows_ms,
+    bad_row_ms: sea.bad_row_frequency.map(frequency => periods.ms_of(frequency)),
+    straddles: flanks.find_straddles(sea, hills, rows_ms),
+  }
+}
+
+// Returns how far apart the rows on either side of a peak's period are, or none if the table
+// doesn't reach that period.
+pub fn Survey.spacing_at(self, peak: Peak) -> Size? {
+  claim result is none or any shorter in @rows_ms {
+    any longer in @rows_ms {
+      shorter <= peak.period_ms <= longer and result == longer - shorter
+    }
+  }
+
+  claim every shorter in @rows_ms {
+    every longer in @rows_ms {
+      if shorter <= peak.period_ms <= longer { result is some(ms) and ms <= longer - shorter }
+    }
+  }
+
+  below = try @rows_ms.filter(row => row <= peak.period_ms).max()
+  above = try @rows_ms.filter(row => row >= peak.period_ms).min()
+  above - below
+}
+
+// Returns the shortest period that the rows go down to from a peak's, before they end or have a
+// gap.
+pub fn Survey.reach_from(self, peak: Peak) -> Size {
+  claim result <= peak.period_ms
+  claim result == peak.period_ms or @rows_ms.has(result)
+
+  rows = @rows_ms.sorted()
+  var reach: Size = peak.period_ms
+  for stretch in gaps.stretches(rows.map(row => F64(row))) {
+    if rows[stretch.start] <= peak.period_ms { reach = rows[stretch.start] }
+  }
+
+  reach
+}
+
+// Returns the row that's nearest a period, which may be the bad one. A tie goes toward that.
+pub fn Survey.row_nearest(self, period_ms: Int, bad_ms: Int) -> Int {
+  rows = @rows_ms.map(row => Int(row)) + [bad_ms]
+  rows.min_by(row => ((row - period_ms).abs(), (row - bad_ms).abs())) else panic("there's a row")
+}
+
+// Returns whether no good row lies between these two.
+pub fn Survey.are_neighbors(self, a_ms: Int, b_ms: Int) -> Bool {
+  not @rows_ms.any(row => min(a_ms, b_ms) < row < max(a_ms, b_ms))
+}
