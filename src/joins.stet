@@ -4,7 +4,7 @@ import ./drifts
 import ./flanks { Flank }
 import ./linking
 import ./peaks { Peak }
-import ./surveys { Survey }
+import ./surveys { BadRow, Survey }
 import ./swells { Number, Swell }
 
 // A swell's own rows have gone quiet once they have less than this share of its height.
@@ -22,9 +22,9 @@ pub data Join { number: Number, rank: Size }
 pub fn pair(known: [Swell], time: Moment, survey: Survey) -> Pairing {
   claim if survey.bad_row_ms is none { result.joins.is_empty() }
 
-  bad_ms = survey.bad_row_ms
+  bad_row = survey.bad_row()
     else return Pairing { links: linking.link(known, time, survey.peaks), joins: [] }
-  parts = find_parts(known, time, survey, bad_ms)
+  parts = find_parts(known, time, survey, bad_row)
   var shared = Map<Number, Peak>()
   for part in parts {
     if parts.any(other => part.is_across_from(other)) {
@@ -39,7 +39,7 @@ pub fn pair(known: [Swell], time: Moment, survey: Survey) -> Pairing {
     if links[part.index] is not none { continue }
     if links.find(part.rank) is some(owner) {
       // A bad row can only join swells that are on opposite sides of it.
-      is_owner_longer = drifts.likeliest_period_ms(known[owner], time) > bad_ms
+      is_owner_longer = drifts.likeliest_period_ms(known[owner], time) > bad_row.period_ms
       if is_owner_longer == part.is_longer and not shared.has(swell.number) { continue }
 
       // Otherwise a swell that's long gone would be found in the flank of each one that passes.
@@ -75,19 +75,23 @@ fn Part.is_across_from(self, other: Part) -> Bool {
   @rank == other.rank and @index != other.index and @is_longer != other.is_longer
 }
 
-fn find_parts(known: [Swell], time: Moment, survey: Survey, bad_ms: Int) -> List<Part> {
+fn find_parts(known: [Swell], time: Moment, survey: Survey, bad_row: BadRow) -> List<Part> {
   var parts = List<Part>()
   for index, swell in known {
     // A joined peak has neither swell's period or height.
     last = (swell.last_whole_sighting() else swell.latest).peak
-    own_ms = survey.row_nearest(drifts.likeliest_period_ms(swell, time), bad_ms)
+    own_ms = bad_row.row_nearest(drifts.likeliest_period_ms(swell, time))
     for straddle in survey.straddles {
       for flank in straddle.flanks {
         // The rows nearer the bad one are left out, since they have the other swell's flank.
-        is_own = flank.row_ms == own_ms
-          or (own_ms == bad_ms and survey.are_neighbors(flank.row_ms, bad_ms))
+        is_own =
+          flank.row_ms == own_ms or (own_ms == bad_row.period_ms and bad_row.touches(flank.row_ms))
         if is_own and may_be_waves_of(flank, last) {
-          parts.push(Part { index, rank: straddle.rank, is_longer: flank.row_ms > bad_ms })
+          parts.push(Part {
+            index,
+            rank: straddle.rank,
+            is_longer: flank.row_ms > bad_row.period_ms,
+          })
         }
       }
     }

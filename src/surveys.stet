@@ -65,13 +65,29 @@ pub fn Survey.reach_from(self, peak: Peak) -> Size {
   reach
 }
 
-// Returns the row that's nearest a period, which may be the bad one. A tie goes toward that.
-pub fn Survey.row_nearest(self, period_ms: Int, bad_ms: Int) -> Int {
-  rows = @rows_ms.map(row => Int(row)) + [bad_ms]
-  rows.min_by(row => ((row - period_ms).abs(), (row - bad_ms).abs())) else panic("there's a row")
+// A row that was set aside, among its table's good rows.
+pub type BadRow { pub readonly period_ms: Int, good_rows_ms: [Size] }
+
+pub fn Survey.bad_row(self) -> BadRow? {
+  BadRow { period_ms: try @bad_row_ms, good_rows_ms: @rows_ms }
 }
 
-// Returns whether no good row lies between these two.
-pub fn Survey.are_neighbors(self, a_ms: Int, b_ms: Int) -> Bool {
-  not @rows_ms.any(row => min(a_ms, b_ms) < row < max(a_ms, b_ms))
+// Returns the row that's nearest a period, which may be this one. A tie goes toward this one.
+pub fn BadRow.row_nearest(self, period_ms: Int) -> Int {
+  rows = @good_rows_ms.map(row => Int(row)) + [@period_ms]
+  rows.min_by(row => ((row - period_ms).abs(), (row - @period_ms).abs()))
+    else panic("there's a row")
+}
+
+// Returns whether a row is this one or the next on either side.
+pub fn BadRow.touches(self, row_ms: Int) -> Bool {
+  not @good_rows_ms.any(row => min(row_ms, @period_ms) < row < max(row_ms, @period_ms))
+}
+
+// Returns whether some period in this range lies between the good rows on either side.
+pub fn BadRow.may_hold(self, shortest_ms: Int, longest_ms: Int) -> Bool {
+  shortest_ms <= longest_ms
+    and not @good_rows_ms.any(
+      row => @period_ms < row <= shortest_ms or longest_ms <= row < @period_ms
+    )
 }
