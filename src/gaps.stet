@@ -22,19 +22,19 @@ pub fn stretches(rows: [F64]) -> List<Stretch> {
 }
 
 // Returns the smallest step between two rows, as a share of their frequency.
-pub fn finest_step(rows: [F64]) -> F64 {
+pub fn finest_log_step(rows: [F64]) -> F64 {
   require rows.size >= 2
 
-  var finest = step_to(rows, 1)
-  for index in 2..rows.size { finest = min(finest, step_to(rows, index)) }
+  var finest = log_step_to(rows, 1)
+  for index in 2..rows.size { finest = min(finest, log_step_to(rows, index)) }
   finest
 }
 
 fn has_gap_before(rows: [F64], index: Int) -> Bool {
   nearby = rows[max(index - 2, 0)..min(index + 2, rows.size)]
   rows[index] > widest_ratio * rows[index - 1]
-    and step_to(rows, index) > most_widening * finest_step(nearby)
+    and log_step_to(rows, index) > most_widening * finest_log_step(nearby)
 }
 
 // Steps are logarithmic, so they're the same in period as in frequency.
-fn step_to(rows: [F64], index: Int) -> F64 { (rows[index] / rows[index - 1]).ln() }
+fn log_step_to(rows: [F64], index: Int) -> F64 { (rows[index] / rows[index - 1]).ln() }

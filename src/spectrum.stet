@@ -2,6 +2,7 @@
 import csv
 import time
 import ./gaps
+import ./widths
 
 // No buoy has measured a sea of even 20 m. A table that adds up to more than this is in the wrong
 // units, or has a filler that isn't one of those below.
@@ -75,7 +76,8 @@ pub fn Spectrum.height(self) -> F64 {
   height_of(energy)
 }
 
-// Returns the parts of the table that lie between its gaps.
+// Returns the parts of the table that lie between its gaps. Unlike the widths, these go by the good
+// rows alone. Nothing was measured in a bad row, so if it leaves a gap, no peak reaches across it.
 pub fn Spectrum.stretches(self) -> List<Spectrum> {
   gaps.stretches(@bands.map(band => band.frequency)).map(stretch => {
     Spectrum { directions: @directions, bands: @bands[stretch.start..stretch.end] }
@@ -212,62 +214,36 @@ fn assemble(directions: [F64], periods: [PeriodRow]) -> Spectrum? {
   bad_count = periods.count(period => period.densities is none)
   if bad_count > 1 or periods.size - bad_count < fewest_rows { return none }
 
-  columns =
-    List.filled_by(directions.size, column => column).sorted_by(column => directions[column])
-  bad_row = periods.find_where(period => period.densities is none)
-
-  // The bad row is among these, so its neighbors are as wide as in the whole table.
-  frequencies = periods.map(period => period.frequency)
-  var bands = List<Band>()
-  for stretch in gaps.stretches(frequencies) {
-    rows = frequencies[stretch.start..stretch.end]
-    for index, frequency in rows {
-      position = stretch.start + index
-      cells = periods[position].densities else continue
-      densities = columns.map(column => cells[column])
-      is_beside_bad_row = bad_row == position - 1 or bad_row == position + 1
-
-      // A band that has no neighbor is as fine as the table's finest.
-      width = if rows.size == 1 {
-        frequency * gaps.finest_step(frequencies)
-      } else {
-        band_width(rows, index)
-      }
-
-      bands.push(Band {
-        frequency,
-        width,
-        densities,
-        is_at_edge: is_at_edge(rows, index) or is_beside_bad_row,
-      })
-    }
-  }
-
+  columns = compass_order(directions)
   Spectrum {
     directions: columns.map(column => directions[column]),
-    bands,
-    bad_row_frequency: bad_row.map(index => periods[index].frequency),
+    bands: good_bands(periods, columns),
+    bad_row_frequency: periods.first_where(period => period.densities is none)?.frequency,
   }
 }
 
-// A band reaches halfway to each neighbor. The first and the last reach as far out as they do in.
-fn band_width(rows: [F64], index: Int) -> F64 {
-  sides = [max(index, 1), min(index + 1, rows.size - 1)]
-  sides.sum(side => min(step_to(rows, side), 2.0 * usual_step_to(rows, side))) / 2.0
+// Returns the positions of the table's columns, clockwise from north.
+fn compass_order(directions: [F64]) -> List<Int> {
+  List.filled_by(directions.size, column => column).sorted_by(column => directions[column])
 }
 
-// One lost row makes a step twice as wide as usual. Rounding to whole seconds makes it up to 1.7.
-fn is_at_edge(rows: [F64], index: Int) -> Bool {
-  index == 0
-    or index == rows.size - 1
-    or [index, index + 1].any(side => step_to(rows, side) > 1.8 * usual_step_to(rows, side))
-}
+// Returns a band for each good row, with its densities in the order of `columns`.
+fn good_bands(periods: [PeriodRow], columns: [Int]) -> List<Band> {
+  // A bad row is among these, so each good row is as wide as in the whole table. Without it, its
+  // neighbors would spread over its place, and could make the sea higher than it was.
+  extents = widths.extents(periods.map(period => period.frequency))
+  bad_row = periods.find_where(period => period.densities is none)
+  var bands = List<Band>()
+  for index, period in periods {
+    cells = period.densities else continue
+    is_beside_bad_row = bad_row == index - 1 or bad_row == index + 1
+    bands.push(Band {
+      frequency: period.frequency,
+      width: extents[index].width,
+      densities: columns.map(column => cells[column]),
+      is_at_edge: extents[index].is_at_edge or is_beside_bad_row,
+    })
+  }
 
-fn step_to(rows: [F64], index: Int) -> F64 { rows[index] - rows[index - 1] }
-
-// Returns the wider of the steps on either side of this one. A step that's much wider than both has
-// lost rows, even if they're too few to make a gap.
-fn usual_step_to(rows: [F64], index: Int) -> F64 {
-  if index == 1 or index == rows.size - 1 { return step_to(rows, index) }
-  max(step_to(rows, index - 1), step_to(rows, index + 1))
+  bands
 }

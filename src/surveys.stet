@@ -51,7 +51,7 @@ pub fn Survey.spacing_at(self, peak: Peak) -> Size? {
 }
 
 // Returns the shortest period that the rows go down to from a peak's, before they end or have a
-// gap.
+// gap. A bad row could show no swell, so it may leave a gap, as it does in `Spectrum.stretches`.
 pub fn Survey.reach_from(self, peak: Peak) -> Size {
   claim result <= peak.period_ms
   claim result == peak.period_ms or @rows_ms.has(result)
