@@ -3,9 +3,6 @@ import graph
 import ./compass
 import ./drifts { Drift }
 import ./peaks { Peak }
-import ./periods
-import ./storms
-import ./surveys { Survey }
 import ./swells { Number, Swell }
 
 // How far a peak may be from where its swell is expected.
@@ -172,22 +169,6 @@ fn lost_peak(
 }
 
 data Link { index: Size, rank: Size }
-
-// Returns whether a table's bad row may be why it doesn't show this swell.
-pub fn may_be_hidden(swell: Swell, time: Moment, survey: Survey) -> Bool {
-  bad_row = survey.bad_row() else return false
-
-  // With no storm to say which way it's going, it may have moved there from either side.
-  last_row_ms = bad_row.row_nearest(swell.latest.peak.period_ms)
-  if bad_row.touches(last_row_ms) and storms.estimate(swell) is none { return true }
-
-  // Once a table has missed it, only the likeliest period counts. The others keep spreading, so a
-  // band that stays dead would soon keep any swell above it from ending.
-  Drift { least, likeliest, most } = drifts.of(swell, time)
-  (lowest, highest) = if swell.missed_seconds == 0 { (least, most) } else { (likeliest, likeliest) }
-  shortest_ms = max(periods.ms_of(highest), peaks.shortest_period_ms)
-  bad_row.may_hold(shortest_ms, longest_ms: periods.ms_of(lowest))
-}
 
 // Where a swell should be by now. The frequencies are in Hz.
 type Expectation {

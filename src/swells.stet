@@ -1,6 +1,5 @@
 // One swell, and what the buoy has seen of it.
 import ./peaks { Peak }
-import ./surveys { Survey }
 
 // A swell crosses the widest ocean in less, and a trade wind's would otherwise pile up for months.
 const history_kept = 336h
@@ -10,9 +9,6 @@ const history_kept = 336h
 // one.
 const seconds_to_end = 9 * 3600
 const most_seconds_per_miss = 3 * 3600
-
-// A swell can hide between two rows that are further apart than this share of its period.
-const widest_spacing_percent = 25
 
 const words: [Str; 26] = [
   "Ada", "Bruno", "Cleo", "Dario", "Edie", "Finn", "Greta", "Hugo", "Ines", "Jonas", "Kaia", "Leo",
@@ -121,35 +117,8 @@ pub fn Swell.has_ended(self) -> Bool {
   @missed_seconds >= seconds_to_end
 }
 
-// The rule as NOTES.md gives it, apart from the code and its constants.
-pub spec fn has_rows_around(survey: Survey, swell: Swell) -> Bool {
-  period_ms = swell.latest.peak.period_ms
-  any shorter in survey.rows_ms {
-    any longer in survey.rows_ms {
-      shorter <= period_ms <= longer
-        and (4 * (longer - shorter) <= period_ms or longer - shorter <= swell.spacing_ms)
-    }
-  }
-}
-
-// The rows go on down to `fallen_ms`, or as far as they ever did when the swell was seen.
-pub spec fn has_rows_below(survey: Survey, swell: Swell, fallen_ms: Int) -> Bool {
-  reach_ms = survey.reach_from(swell.latest.peak)
-  reach_ms <= fallen_ms or reach_ms <= swell.reach_ms
-}
-
-// Returns false if the table has lost the rows that would show this swell, whose period may by now
-// be as short as `fallen_ms`. A buoy's rows may always be far apart or stop early, so a table also
-// counts if it's as good as those that showed the swell.
-pub fn Swell.would_show_in(self, survey: Survey, fallen_ms: Int) -> Bool {
-  claim result == (has_rows_around(survey, self) and has_rows_below(survey, self, fallen_ms))
-
-  spacing_ms = survey.spacing_at(@latest.peak) else return false
-  spacing_ms <= max(@latest.peak.period_ms * widest_spacing_percent / 100, @spacing_ms)
-    and survey.reach_from(@latest.peak) <= max(fallen_ms, @reach_ms)
-}
-
-// Notes that a reading didn't show this swell. `gap` is the time since the reading before.
+// Notes that a table counts toward this swell's end, as endings.stet decides. `gap` is the time
+// since the reading before.
 pub fn Swell.miss(edit self, gap: Duration) {
   @missed_seconds += min(gap.seconds(), most_seconds_per_miss)
 }

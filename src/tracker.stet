@@ -1,8 +1,8 @@
 // Follows swells from one reading to the next. This is everything that's remembered.
 import json { Json }
 import ./drifts
+import ./endings
 import ./joins { Pairing }
-import ./linking
 import ./peaks { Peak }
 import ./surveys { Survey }
 import ./swells { Sighting, Swell }
@@ -186,9 +186,9 @@ spec fn is_missed(
   survey: Survey,
   pairing: Pairing,
 ) -> Bool {
-  if swells.has_rows_around(survey, before)
-      and swells.has_rows_below(survey, before, drifts.fallen_period_ms(before, time))
-      and (survey.bad_row_ms is none or not linking.may_be_hidden(before, time, survey))
+  if endings.has_rows_around(survey, before)
+      and endings.has_rows_below(survey, before, drifts.fallen_period_ms(before, time))
+      and (survey.bad_row_ms is none or not endings.may_be_hidden(before, time, survey))
       and (every join in pairing.joins { join.number != before.number }) {
     after.missed_seconds == before.missed_seconds + min(gap.seconds(), 3 * 3600)
       and after.spacing_ms == before.spacing_ms
@@ -305,9 +305,7 @@ fn carry(
     swell.joined = pairing.joined_to(rank)
     swell.spacing_ms = survey.spacing_at(swell.latest.peak) else 0
     swell.reach_ms = min(swell.reach_ms, survey.reach_from(swell.latest.peak))
-  } else if swell.would_show_in(survey, drifts.fallen_period_ms(swell, time))
-      and not linking.may_be_hidden(swell, time, survey)
-      and not pairing.has_joined(swell) {
+  } else if endings.table_counts(swell, time, survey, is_joined: pairing.has_joined(swell)) {
     swell.miss(gap)
   }
 
