@@ -127,17 +127,6 @@ pub fn Tracker.observe(edit self, reading: Reading) -> Outcome {
     }
   }
 
-  // A table whose periods don't reach a swell's, and which doesn't show it, leaves it as it was.
-  claim if reading.survey is some(survey) {
-    every before in old @swells {
-      if not before.has_ended() and is_out_of_reach(before.latest.peak, survey) {
-        any after in @swells {
-          after == before or (after.number == before.number and after.latest.time == reading.time)
-        }
-      }
-    }
-  }
-
   // The spacing that a swell remembers is the one that it was seen with.
   claim if result is :followed and reading.survey is some(survey) {
     every swell in @swells {
@@ -196,10 +185,6 @@ spec fn is_missed(
   } else {
     after == before
   }
-}
-
-spec fn is_out_of_reach(peak: Peak, survey: Survey) -> Bool {
-  survey.rows_ms.all(row => row < peak.period_ms) or survey.rows_ms.all(row => row > peak.period_ms)
 }
 
 spec fn has_spacing_of(swell: Swell, survey: Survey) -> Bool {
