@@ -21,7 +21,7 @@ fn steady_swell(height_mm: Int, number: Int = 1) -> Swell {
 
 fn Swell.cut_off_at(take self, hours: Int, direction: Int = 270) -> Swell {
   peak = Peak { period_ms: 16_000, direction, height_mm: 300, is_cut_off: true }
-  @see(Sighting { time: hour(hours), rank: @number, peak })
+  states.see(edit self, hours, peak)
   self
 }
 

@@ -5,7 +5,7 @@ import ./flanks { Flank }
 import ./linking
 import ./peaks { Peak }
 import ./surveys { BadRow, Survey }
-import ./swells { Number, Swell }
+import ./swells { Appearance, Number, Sighting, Swell }
 
 // A swell's own rows have gone quiet once they have less than this share of its height.
 const quiet_share = 1.0 / 3.0
@@ -54,14 +54,19 @@ pub fn pair(known: [Swell], time: Moment, survey: Survey) -> Pairing {
   Pairing { links, joins }
 }
 
-// Returns the peak of this rank, which is only partly its swell's if another may be in it.
-pub fn Pairing.peak(self, survey: Survey, rank: Int) -> Peak {
-  peak = survey.peaks[rank]
-  Peak { ..peak, is_cut_off: peak.is_cut_off or @joins.any(join => join.rank == rank) }
-}
+// Returns what the peak of this rank shows of whichever swell gets it.
+pub fn Pairing.appearance(self, rank: Size, time: Moment, survey: Survey) -> Appearance {
+  joined = @joins.filter(join => join.rank == rank).map(join => join.number)
+  found = survey.peaks[rank]
 
-pub fn Pairing.joined_to(self, rank: Int) -> List<Number> {
-  @joins.filter(join => join.rank == rank).map(join => join.number)
+  // It's only partly that swell's if another may be in it.
+  peak = Peak { ..found, is_cut_off: found.is_cut_off or not joined.is_empty() }
+  Appearance {
+    sighting: Sighting { time, rank, peak },
+    spacing_ms: survey.spacing_at(peak) else 0,
+    reach_ms: survey.reach_from(peak),
+    joined,
+  }
 }
 
 pub fn Pairing.has_joined(self, swell: Swell) -> Bool {

@@ -1,4 +1,5 @@
 import ./ocean { hour }
+import ./states
 import ./swells { Sighting }
 
 fn peak(period_ms: Int, direction: Int) -> Peak { Peak { period_ms, direction, height_mm: 1000 } }
@@ -41,7 +42,7 @@ test "a swell isn't handed the peak of the one behind it" {
 test "a swell with a known storm is looked for along its line" {
   var known = swell(18_000, 290)
   for index, period_ms in [17_500, 17_030, 16_580, 16_150, 15_750] {
-    known.see(Sighting { time: hour(3 * (index + 1)), rank: 0, peak: peak(period_ms, 290) })
+    states.see(edit known, 3 * (index + 1), peak(period_ms, 290))
   }
 
   // After three days it's down to 9.8 s, so a peak where it used to be is from a later storm.
@@ -106,11 +107,7 @@ test "if its last peak was cut off, that allowance runs from both it and the las
   var known = traced_swell(kilometers, last_hour)
   whole = known.latest.peak.frequency()
   flank = whole * (1.0 + F64(shift_percent) / 100.0)
-  known.see(Sighting {
-    time: hour(last_hour + 1),
-    rank: 0,
-    peak: Peak { ..peak_at(flank), is_cut_off: true },
-  })
+  states.see(edit known, last_hour + 1, Peak { ..peak_at(flank), is_cut_off: true })
 
   for (before, hours) in [(whole, 48), (flank, 47)] {
     rise = arriving_frequency(kilometers, hours)
@@ -133,7 +130,7 @@ test "a swell with no storm may rise as fast as one from 1,000 km, until it has 
 
 test "when a peak splits for one reading, the older swell gets it back" {
   var older = swell(15_000, 290)
-  for hours in 1..=5 { older.see(Sighting { ..older.latest, time: hour(hours) }) }
+  for hours in 1..=5 { states.see(edit older, hours, older.latest.peak) }
   splinter = Swell {
     number: 2,
     latest: Sighting { time: hour(5), rank: 1, peak: peak(14_000, 300) },
@@ -168,9 +165,7 @@ fn Beside.peak(self) -> Peak {
 
 fn followed_for_six_hours(found: Peak) -> Swell {
   var followed = swell(found.period_ms, found.direction)
-  for hours in 1..=6 {
-    followed.see(Sighting { ..followed.latest, time: hour(hours) })
-  }
+  for hours in 1..=6 { states.see(edit followed, hours, followed.latest.peak) }
 
   followed
 }
@@ -198,9 +193,7 @@ data Rival { spot: Spot, is_seen: [Bool; 4] }
 fn Rival.swell(self) -> Swell {
   var rival = swell(@spot.peak().period_ms, @spot.peak().direction)
   for index, is_seen in @is_seen {
-    if is_seen {
-      rival.see(Sighting { ..rival.latest, time: hour(3 * (index + 1)) })
-    }
+    if is_seen { states.see(edit rival, 3 * (index + 1), rival.latest.peak) }
   }
 
   rival
@@ -227,7 +220,7 @@ test "a swell loses no peak to one that it has been seen twice without, nor to a
 
 fn seen_at(hours: [Int], period_ms: Int) -> Swell {
   var seen = swell(period_ms, 290)
-  for later in hours { seen.see(Sighting { ..seen.latest, time: hour(later) }) }
+  for later in hours { states.see(edit seen, later, seen.latest.peak) }
   seen
 }
 

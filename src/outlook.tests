@@ -1,5 +1,6 @@
 import ./ocean { hour }
 import ./peaks { Peak }
+import ./states
 
 // Its period starts at 18 s, and falls by a second with each sighting, down to 10 s.
 fn swell_of(step_hours: Int, heights_mm: [Int]) -> Swell {
@@ -91,22 +92,20 @@ data Look { wait: Wait, height_mm: Height, is_cut_off: Bool }
 
 // Returns the swell that has these sightings, or only those of them that aren't cut off.
 fn follow(looks: [Look], skips_cut_off: Bool = false) -> Swell {
-  var sightings = List<Sighting>(), hours = 0
+  var kept = List<(Int, Look)>(), hours = 0
   for look in looks {
     hours += look.wait.hours
-    if skips_cut_off and look.is_cut_off { continue }
-    peak = Peak {
-      period_ms: 15_000,
-      direction: 290,
-      height_mm: look.height_mm,
-      is_cut_off: look.is_cut_off,
-    }
-
-    sightings.push(Sighting { time: hour(hours), rank: 0, peak })
+    if not (skips_cut_off and look.is_cut_off) { kept.push((hours, look)) }
   }
 
-  var swell = Swell { number: 1, latest: sightings[0] }
-  for sighting in sightings[1..] { swell.see(sighting) }
+  (first_hour, first) = kept[0]
+  var swell =
+    states.swell(1, 290, [(first_hour, 15_000, first.height_mm)], ends_cut_off: first.is_cut_off)
+  for (later_hour, look) in kept[1..] {
+    peak = Peak { ..swell.latest.peak, height_mm: look.height_mm, is_cut_off: look.is_cut_off }
+    states.see(edit swell, later_hour, peak)
+  }
+
   swell
 }
 

@@ -2,7 +2,7 @@
 import json { Json }
 import ./ocean
 import ./peaks { Peak }
-import ./swells { Sighting, Swell }
+import ./swells { Appearance, Sighting, Swell }
 import ./tracker { Tracker }
 
 data State { read_at: Moment, names_given: Int, swells: List<Swell> }
@@ -34,4 +34,10 @@ pub fn swell(
   var latest = earlier.pop() else panic("a swell has a sighting")
   latest.peak.is_cut_off = ends_cut_off
   Swell { number, latest, earlier, missed_seconds: missed_hours * 3600 }
+}
+
+// Adds a sighting, from a table whose rows don't matter to the test.
+pub fn see(edit known: Swell, hours: Int, peak: Peak) {
+  sighting = Sighting { time: ocean.hour(hours), rank: known.number, peak }
+  known.see(Appearance { sighting, spacing_ms: 0, reach_ms: 30_000, joined: [] })
 }

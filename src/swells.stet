@@ -25,6 +25,14 @@ pub fn Sighting.is_same_peak(self, other: Sighting) -> Bool {
   @time == other.time and @rank == other.rank
 }
 
+// A sighting, with all that its swell remembers of that reading's table.
+pub data Appearance {
+  sighting: Sighting,
+  spacing_ms: Size,      // how far apart the rows around the peak are, or 0 if there are none
+  reach_ms: Size,        // the shortest period that the rows go down to from the peak
+  joined: List<Number>,  // the swells that a bad row may have joined to the peak
+}
+
 pub data Swell {
   number: Number,
   latest: Sighting,
@@ -39,6 +47,11 @@ pub data Swell {
 
   // The swells that a bad row may have joined to its latest peak.
   joined: List<Number> = [],
+}
+
+pub fn Swell.new(number: Number, take first: Appearance) -> Swell {
+  Appearance { sighting, spacing_ms, reach_ms, joined } = take first
+  Swell { number, latest: sighting, spacing_ms, reach_ms, joined }
 }
 
 // The words come round again, but the number makes each name different.
@@ -123,8 +136,10 @@ pub fn Swell.miss(edit self, gap: Duration) {
   @missed_seconds += min(gap.seconds(), most_seconds_per_miss)
 }
 
-pub fn Swell.see(edit self, sighting: Sighting) {
-  claim if (old self).is_in_order() and old @latest.time < sighting.time { @is_in_order() }
+pub fn Swell.see(edit self, take appearance: Appearance) {
+  claim if (old self).is_in_order() and old @latest.time < old appearance.sighting.time {
+    @is_in_order()
+  }
 
   proof all_in_order(@earlier)
   kept_from = @latest.time - history_kept
@@ -136,8 +151,11 @@ pub fn Swell.see(edit self, sighting: Sighting) {
 
   @earlier.retain(past => past.time >= kept_from)
   @earlier.push(@latest)
-  @latest = sighting
+  @latest = appearance.sighting
   @missed_seconds = 0
+  @spacing_ms = appearance.spacing_ms
+  @reach_ms = min(@reach_ms, appearance.reach_ms)
+  @joined = take appearance.joined
 }
 
 expect name(1) == "Ada-1" and name(26) == "Zoe-26" and name(27) == "Ada-27"

@@ -280,16 +280,13 @@ fn carry(
 
   claim result.latest
     == if link is some(rank) {
-      Sighting { time, rank, peak: pairing.peak(survey, rank) }
+      pairing.appearance(rank, time, survey).sighting
     } else {
       old swell.latest
     }
 
   if link is some(rank) {
-    swell.see(Sighting { time, rank, peak: pairing.peak(survey, rank) })
-    swell.joined = pairing.joined_to(rank)
-    swell.spacing_ms = survey.spacing_at(swell.latest.peak) else 0
-    swell.reach_ms = min(swell.reach_ms, survey.reach_from(swell.latest.peak))
+    swell.see(pairing.appearance(rank, time, survey))
   } else if endings.table_counts(swell, time, survey, is_joined: pairing.has_joined(swell)) {
     swell.miss(gap)
   }
@@ -322,14 +319,7 @@ fn newcomers(pairing: Pairing, time: Moment, survey: Survey, names_given: Int) -
   var fresh = List<Swell>()
   for rank in 0..survey.peaks.size {
     if pairing.links.has(rank) { continue }
-    peak = pairing.peak(survey, rank)
-    fresh.push(Swell {
-      number: names_given + fresh.size + 1,
-      latest: Sighting { time, rank, peak },
-      spacing_ms: survey.spacing_at(peak) else 0,
-      reach_ms: survey.reach_from(peak),
-      joined: pairing.joined_to(rank),
-    })
+    fresh.push(Swell(names_given + fresh.size + 1, pairing.appearance(rank, time, survey)))
   }
 
   fresh
