@@ -2,9 +2,9 @@
 import ./compass
 import ./drifts
 import ./flanks { Flank }
-import ./linking
+import ./linking { Candidate }
 import ./peaks { Peak }
-import ./surveys { BadRow, Survey }
+import ./surveys { Survey }
 import ./swells { Appearance, Number, Sighting, Swell }
 
 // A swell's own rows have gone quiet once they have less than this share of its height.
@@ -22,17 +22,13 @@ pub data Join { number: Number, rank: Size }
 pub fn pair(known: [Swell], time: Moment, survey: Survey) -> Pairing {
   claim if survey.bad_row_ms is none { result.joins.is_empty() }
 
-  bad_row = survey.bad_row()
-    else return Pairing { links: linking.link(known, time, survey.peaks), joins: [] }
-  parts = find_parts(known, time, survey, bad_row)
-  var shared = Map<Number, Peak>()
-  for part in parts {
-    if parts.any(other => part.is_across_from(other)) {
-      shared[known[part.index].number] = survey.peaks[part.rank]
-    }
-  }
+  parts = find_parts(known, time, survey)
+  candidates = List.filled_by(known.size, index => {
+    Candidate(known[index], time, common_rank(parts, index).map(rank => survey.peaks[rank]))
+  })
 
-  links = linking.link(known, time, survey.peaks, shared)
+  links = linking.link(candidates, survey.peaks)
+  bad_row = survey.bad_row() else return Pairing { links, joins: [] }
   var joins = List<Join>()
   for part in parts {
     swell = known[part.index]
@@ -40,7 +36,7 @@ pub fn pair(known: [Swell], time: Moment, survey: Survey) -> Pairing {
     if links.find(part.rank) is some(owner) {
       // A bad row can only join swells that are on opposite sides of it.
       is_owner_longer = drifts.likeliest_period_ms(known[owner], time) > bad_row.period_ms
-      if is_owner_longer == part.is_longer and not shared.has(swell.number) { continue }
+      if is_owner_longer == part.is_longer and common_rank(parts, part.index) is none { continue }
 
       // Otherwise a swell that's long gone would be found in the flank of each one that passes.
       if known[owner].whole_sightings().count(seen => seen.time > swell.latest.time) >= 2 {
@@ -80,7 +76,15 @@ fn Part.is_across_from(self, other: Part) -> Bool {
   @rank == other.rank and @index != other.index and @is_longer != other.is_longer
 }
 
-fn find_parts(known: [Swell], time: Moment, survey: Survey, bad_row: BadRow) -> List<Part> {
+// Returns the rank of the peak that this swell may have in common with one across the bad row.
+fn common_rank(parts: [Part], index: Int) -> Size? {
+  parts.last_where(
+    part => part.index == index and parts.any(other => part.is_across_from(other))
+  )?.rank
+}
+
+fn find_parts(known: [Swell], time: Moment, survey: Survey) -> List<Part> {
+  bad_row = survey.bad_row() else return []
   var parts = List<Part>()
   for index, swell in known {
     // A joined peak has neither swell's period or height.

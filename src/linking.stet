@@ -3,7 +3,7 @@ import graph
 import ./compass
 import ./drifts { Drift }
 import ./peaks { Peak }
-import ./swells { Number, Swell }
+import ./swells { Swell }
 
 // How far a peak may be from where its swell is expected.
 pub const direction_tolerance = 30.0  // degrees
@@ -17,15 +17,26 @@ const newcomer_doubt = 0.5
 // The solver takes whole numbers. Leaving a swell unlinked costs more than any one link does.
 const unlinked_cost: u32 = 1_000_000
 
-// Returns the rank of each swell's peak, or none if it has no peak in this reading. `shared` has
-// the peak of each swell that a bad row may have joined to another.
-pub fn link(
-  known: [Swell],
-  time: Moment,
-  found: [Peak],
-  shared: Map<Number, Peak> = Map(),
-) -> List<Size?> {
-  claim result.size == known.size
+// A swell that's looking for its peak in a reading.
+pub type Candidate { swell: read Swell, expected: Expectation, has_common_peak: Bool }
+
+// `common_peak` is the one that it may have in common with a swell across a bad row (joins.stet).
+pub fn Candidate.new(swell: Swell, time: Moment, common_peak: Peak? = none) -> Candidate {
+  Candidate {
+    swell,
+    expected: expectation(swell, time, common_peak),
+    has_common_peak: common_peak is not none,
+  }
+}
+
+// Returns whether a bad row had joined the other swell to this one's last peak, and no longer does.
+fn Candidate.has_parted_from(self, other: Candidate) -> Bool {
+  @swell.joined.has(other.swell.number) and not other.has_common_peak
+}
+
+// Returns the rank of each swell's peak, or none if it has no peak in this reading.
+pub fn link(candidates: [Candidate], found: [Peak]) -> List<Size?> {
+  claim result.size == candidates.size
   claim every link in result {
     if link is some(rank) { rank < found.size }
   }
@@ -36,23 +47,21 @@ pub fn link(
 
   // A swell is never left without a peak that could continue it, by one that was missing in the
   // last two readings that showed it, unless those may have shown that one's own waves.
-  claim every index, swell in known {
-    result[index] is not none
-      or not has_lost_peak(swell, expectation(swell, time, shared), known, found, shared, result)
+  claim every index, candidate in candidates {
+    result[index] is not none or not has_lost_peak(candidate, candidates, found, result)
   }
 
-  expectations = known.map(swell => expectation(swell, time, shared))
-  var costs = costs_of(known, expectations, found, shared)
+  var costs = costs_of(candidates, found)
   loop {
-    owners = choose_owners(found.size, known.size, costs)
-    links = List<Size?>.filled_by(known.size, index => owners.find(index))
+    owners = choose_owners(found.size, candidates.size, costs)
+    links = List<Size?>.filled_by(candidates.size, index => owners.find(index))
     var is_settled = true
-    for loser, swell in known {
+    for loser, candidate in candidates {
       if links[loser] is not none { continue }
-      taken = lost_peak(swell, expectations[loser], known, found, shared, links) else continue
+      taken = lost_peak(candidate, candidates, found, links) else continue
 
       // Making every missing swell give way from the start would upset pairings that are right.
-      give_way(edit costs, taken.rank * known.size, taken.index, loser)
+      give_way(edit costs, taken.rank * candidates.size, taken.index, loser)
       is_settled = false
     }
 
@@ -61,27 +70,22 @@ pub fn link(
 }
 
 // Returns a row for each peak, with its cost for each swell.
-fn costs_of(
-  known: [Swell],
-  expectations: [Expectation],
-  found: [Peak],
-  shared: Map<Number, Peak>,
-) -> List<u32> {
+fn costs_of(candidates: [Candidate], found: [Peak]) -> List<u32> {
   var costs = List<u32>()
   for peak in found {
-    for expected in expectations { costs.push(expected.cost(peak) else unlinked_cost) }
+    for candidate in candidates { costs.push(candidate.expected.cost(peak) else unlinked_cost) }
   }
 
   // By the time two joined swells part, the longer one may be expected almost anywhere. So a peak
   // that could continue either is for the nearer.
-  for holder, swell in known {
-    for number in swell.joined {
-      other = known.find_where(candidate => candidate.number == number) else continue
-      if shared.has(number) { continue }
+  for holder, candidate in candidates {
+    for number in candidate.swell.joined {
+      other = candidates.find_where(rival => rival.swell.number == number) else continue
+      if not candidate.has_parted_from(candidates[other]) { continue }
       for rank, peak in found {
-        row = rank * known.size
+        row = rank * candidates.size
         if max(costs[row + holder], costs[row + other]) >= unlinked_cost { continue }
-        if expectations[holder].offset(peak).abs() <= expectations[other].offset(peak).abs() {
+        if candidate.expected.offset(peak).abs() <= candidates[other].expected.offset(peak).abs() {
           give_way(edit costs, row, other, holder)
         } else {
           give_way(edit costs, row, holder, other)
@@ -100,27 +104,25 @@ fn give_way(edit costs: List<u32>, row: Int, second: Int, first: Int) {
 }
 
 spec fn has_lost_peak(
-  swell: Swell,
-  expected: Expectation,
-  known: [Swell],
+  loser: Candidate,
+  candidates: [Candidate],
   found: [Peak],
-  shared: Map<Number, Peak>,
   links: [Size?],
 ) -> Bool {
   any taker, link in links {
     link is some(rank)
-      and expected.cost(found[rank]) is not none
-      and swell.earlier.last() is some(before)
-      and known[taker].latest.time < min(before.time, swell.latest.time)
-      and not may_have_stood_in(swell, known[taker], shared)
+      and loser.expected.cost(found[rank]) is not none
+      and loser.swell.earlier.last() is some(before)
+      and candidates[taker].swell.latest.time < min(before.time, loser.swell.latest.time)
+      and not loser.may_have_stood_in_for(candidates[taker])
   }
 }
 
-// Returns whether lost or bad rows may have let a swell be followed in a missing one's waves. If
+// Returns whether lost or bad rows may have let this swell be followed in a missing one's waves. If
 // the missing one then had to give way, those rows alone would end it.
-fn may_have_stood_in(swell: Swell, missing: Swell, shared: Map<Number, Peak>) -> Bool {
-  is_flank = missing.missed_seconds == 0 and swell.last_whole_sighting() is none
-  (is_flank or swell.joined.has(missing.number)) and not shared.has(missing.number)
+fn Candidate.may_have_stood_in_for(self, missing: Candidate) -> Bool {
+  may_be_flank = missing.swell.missed_seconds == 0 and @swell.last_whole_sighting() is none
+  (may_be_flank and not missing.has_common_peak) or @has_parted_from(missing)
 }
 
 // Returns the position of each peak's swell. It finds the best pairing overall, since taking the
@@ -137,30 +139,21 @@ fn choose_owners(peak_count: Size, swell_count: Size, costs: [u32]) -> List<Int?
 
 // Returns the best fit for a swell that has no peak, among those that went to swells which were
 // missing in the last two readings that showed it.
-fn lost_peak(
-  swell: Swell,
-  expected: Expectation,
-  known: [Swell],
-  found: [Peak],
-  shared: Map<Number, Peak>,
-  links: [Size?],
-) -> Link? {
-  proved require links.size == known.size
+fn lost_peak(loser: Candidate, candidates: [Candidate], found: [Peak], links: [Size?]) -> Link? {
+  proved require links.size == candidates.size
   proved require every link in links {
     if link is some(rank) { rank < found.size }
   }
 
-  claim if result is none {
-    not has_lost_peak(swell, expected, known, found, shared, links)
-  }
+  claim if result is none { not has_lost_peak(loser, candidates, found, links) }
 
-  second_last = try swell.earlier.last()
+  second_last = try loser.swell.earlier.last()
   var lost = List<(u32, Link)>()
   for index, link in links {
     if link is some(rank)
-        and known[index].latest.time < second_last.time
-        and expected.cost(found[rank]) is some(cost)
-        and not may_have_stood_in(swell, known[index], shared) {
+        and candidates[index].swell.latest.time < second_last.time
+        and loser.expected.cost(found[rank]) is some(cost)
+        and not loser.may_have_stood_in_for(candidates[index]) {
       lost.push((cost, Link { index, rank }))
     }
   }
@@ -179,13 +172,13 @@ type Expectation {
   doubt: F64,
 }
 
-fn expectation(swell: Swell, time: Moment, shared: Map<Number, Peak>) -> Expectation {
+fn expectation(swell: Swell, time: Moment, common_peak: Peak?) -> Expectation {
   Drift { least, likeliest, most } = drifts.of(swell, time)
   margin = frequency_tolerance * swell.latest.peak.frequency()
   seen_before = if swell.last_whole_sighting() is none { 0 } else { swell.earlier.size }
 
   // Two swells' joined peak may be far from both, and would otherwise get a name of its own.
-  joined = shared.get(swell.number)?.frequency() else likeliest
+  joined = common_peak?.frequency() else likeliest
   Expectation {
     direction: swell.latest.peak.direction,
     lowest: min(least - margin, joined),

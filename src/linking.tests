@@ -8,35 +8,39 @@ fn swell(period_ms: Int, direction: Int) -> Swell {
   Swell { number: 1, latest: Sighting { time: hour(0), rank: 0, peak: peak(period_ms, direction) } }
 }
 
+fn link_at(known: [Swell], time: Moment, found: [Peak]) -> List<Size?> {
+  link(known.map(swell => Candidate(swell, time)), found)
+}
+
 test "a peak is linked if it's close in both direction and period" {
   known = [swell(15_000, 350)]
-  expect link(known, hour(1), [each(peak(14_000, 20), peak(17_000, 320))]) == [0]
-  expect link(known, hour(1), [each(peak(15_000, 21), peak(18_000, 350), peak(12_000, 350))])
+  expect link_at(known, hour(1), [each(peak(14_000, 20), peak(17_000, 320))]) == [0]
+  expect link_at(known, hour(1), [each(peak(15_000, 21), peak(18_000, 350), peak(12_000, 350))])
     == [none]
 }
 
 test "a peak's frequency may be 15% below its swell's" {
-  expect link([swell(17_000, 290)], hour(1), [peak(19_990, 290)]) == [0]
-  expect link([swell(17_000, 290)], hour(1), [peak(20_010, 290)]) == [none]
+  expect link_at([swell(17_000, 290)], hour(1), [peak(19_990, 290)]) == [0]
+  expect link_at([swell(17_000, 290)], hour(1), [peak(20_010, 290)]) == [none]
 }
 
 test "after an outage, the period may have fallen further, but not risen" {
   known = [swell(15_000, 290)]
   hours = each(48, 24 * 365)
-  expect link(known, hour(hours), [each(peak(15_000, 290), peak(10_000, 290))]) == [0]
-  expect link(known, hour(hours), [each(peak(18_000, 290), peak(6_500, 290))]) == [none]
+  expect link_at(known, hour(hours), [each(peak(15_000, 290), peak(10_000, 290))]) == [0]
+  expect link_at(known, hour(hours), [each(peak(18_000, 290), peak(6_500, 290))]) == [none]
 }
 
 test "when two swells fit one peak, the closer gets it, and a tie still has one winner" {
   found = [peak(15_000, 290)]
-  expect link([swell(15_000, 275), swell(15_000, 295)], hour(1), found) == [none, 0]
-  expect link([swell(15_000, 280), swell(15_000, 300)], hour(1), found).count(rank => rank == 0)
+  expect link_at([swell(15_000, 275), swell(15_000, 295)], hour(1), found) == [none, 0]
+  expect link_at([swell(15_000, 280), swell(15_000, 300)], hour(1), found).count(rank => rank == 0)
     == 1
 }
 
 test "a swell isn't handed the peak of the one behind it" {
   known = [swell(14_000, 290), swell(18_000, 290)]
-  expect link(known, hour(24), [peak(14_100, 290), peak(11_500, 290)]) == [1, 0]
+  expect link_at(known, hour(24), [peak(14_100, 290), peak(11_500, 290)]) == [1, 0]
 }
 
 test "a swell with a known storm is looked for along its line" {
@@ -46,8 +50,8 @@ test "a swell with a known storm is looked for along its line" {
   }
 
   // After three days it's down to 9.8 s, so a peak where it used to be is from a later storm.
-  expect link([known], hour(87), [peak(15_750, 290), peak(9_800, 290)]) == [1]
-  expect link([known], hour(87), [peak(15_750, 290)]) == [none]
+  expect link_at([known], hour(87), [peak(15_750, 290), peak(9_800, 290)]) == [1]
+  expect link_at([known], hour(87), [peak(15_750, 290)]) == [none]
 }
 
 type Kilometers = Int where 3000 <= it <= 15_000
@@ -84,14 +88,14 @@ test "a swell is found after an outage if it rose 0.5 to 1.5 times as fast as it
   rise = arriving_frequency(kilometers, back_hour) - before
   for tenths in 5..=15 {
     found = peak_at(before + rise * F64(tenths) / 10.0)
-    expect link([known], hour(back_hour), [found]) == [0]
+    expect link_at([known], hour(back_hour), [found]) == [0]
     expect drifts.fallen_period_ms(known, hour(back_hour)) <= found.period_ms + 10
   }
 
   // Beyond that there's only the usual 15%.
   for (margin, is_linked) in [(0.14, true), (0.16, false)] {
     for frequency in [before * (1.0 - margin) + 0.5 * rise, before * (1.0 + margin) + 1.5 * rise] {
-      expect (link([known], hour(back_hour), [peak_at(frequency)]) == [0]) == is_linked
+      expect (link_at([known], hour(back_hour), [peak_at(frequency)]) == [0]) == is_linked
     }
   }
 }
@@ -112,7 +116,7 @@ test "if its last peak was cut off, that allowance runs from both it and the las
   for (before, hours) in [(whole, 48), (flank, 47)] {
     rise = arriving_frequency(kilometers, hours)
     for frequency in [before + 0.5 * rise - 0.14 * flank, before + 1.5 * rise + 0.14 * flank] {
-      expect link([known], hour(back_hour), [peak_at(frequency)]) == [0]
+      expect link_at([known], hour(back_hour), [peak_at(frequency)]) == [0]
     }
   }
 }
@@ -124,8 +128,8 @@ test "a swell with no storm may rise as fast as one from 1,000 km, until it has 
 ) {
   highest = 0.05 + min(arriving_frequency(1000, hours), 0.05)
   known = [swell(20_000, 290)]
-  expect link(known, hour(hours), [peak_at(highest + 0.14 * 0.05)]) == [0]
-  expect link(known, hour(hours), [peak_at(highest + 0.16 * 0.05)]) == [none]
+  expect link_at(known, hour(hours), [peak_at(highest + 0.14 * 0.05)]) == [0]
+  expect link_at(known, hour(hours), [peak_at(highest + 0.16 * 0.05)]) == [none]
 }
 
 test "when a peak splits for one reading, the older swell gets it back" {
@@ -136,17 +140,17 @@ test "when a peak splits for one reading, the older swell gets it back" {
     latest: Sighting { time: hour(5), rank: 1, peak: peak(14_000, 300) },
   }
 
-  expect link([older, splinter], hour(6), [peak(14_300, 297)]) == [0, none]
-  expect link([older, splinter], hour(6), [peak(13_500, 315)]) == [none, 0]
+  expect link_at([older, splinter], hour(6), [peak(14_300, 297)]) == [0, none]
+  expect link_at([older, splinter], hour(6), [peak(13_500, 315)]) == [none, 0]
 }
 
 test "a forerunner that was seen just before an outage may come back at half its period" {
-  expect link([swell(20_000, 290)], hour(72), [peak(10_000, 290)]) == [0]
+  expect link_at([swell(20_000, 290)], hour(72), [peak(10_000, 290)]) == [0]
 }
 
 test "there may be no swells, or no peaks" {
-  expect link([], hour(1), [peak(15_000, 290)]).is_empty()
-  expect link([swell(15_000, 290)], hour(1), []) == [none]
+  expect link_at([], hour(1), [peak(15_000, 290)]).is_empty()
+  expect link_at([swell(15_000, 290)], hour(1), []) == [none]
 }
 
 // A place that's plainly apart from a swell of 15 s from 290°, though it may be near enough to
@@ -177,7 +181,7 @@ test "a swell that's just where it's expected keeps its peak, whatever comes and
   own = peak(15_000, 290)
   known =
     [followed_for_six_hours(own)] + other_swells.map(place => followed_for_six_hours(place.peak()))
-  expect link(known, hour(7), [own] + other_peaks.map(place => place.peak()))[0] == 0
+  expect link_at(known, hour(7), [own] + other_peaks.map(place => place.peak()))[0] == 0
 }
 
 // These are all close enough together to compete for a peak.
@@ -207,11 +211,11 @@ test "a swell loses no peak to one that it has been seen twice without, nor to a
   known = rivals.map(rival => rival.swell())
   found = spots.map(spot => spot.peak())
   time = hour(12 + wait)
-  links = link(known, time, found)
+  links = link_at(known, time, found)
   for index, loser in known {
     if links[index] is not none { continue }
     for rank, wanted in found {
-      if link([loser], time, [wanted]) == [none] { continue }
+      if link_at([loser], time, [wanted]) == [none] { continue }
       taker = links.find(rank) else panic("a peak that could continue a swell is new")
       expect loser.sightings().count(seen => seen.time > known[taker].latest.time) < 2
     }
@@ -227,19 +231,19 @@ fn seen_at(hours: [Int], period_ms: Int) -> Swell {
 test "a missing swell gives way only to one that's been seen twice since, and has no other peak" {
   missing = seen_at([3], 14_000)
   own = peak(14_000, 290)
-  expect link([missing, seen_at([6, 9], 15_500)], hour(12), [own]) == [none, 0]
-  expect link([missing, seen_at([3, 9], 15_500)], hour(12), [own]) == [0, none]
-  expect link([missing, seen_at([6, 9], 15_500)], hour(12), [own, peak(15_500, 290)]) == [0, 1]
+  expect link_at([missing, seen_at([6, 9], 15_500)], hour(12), [own]) == [none, 0]
+  expect link_at([missing, seen_at([3, 9], 15_500)], hour(12), [own]) == [0, none]
+  expect link_at([missing, seen_at([6, 9], 15_500)], hour(12), [own, peak(15_500, 290)]) == [0, 1]
 }
 
 test "of two missing swells, only one has to give way" {
   known = [seen_at([3], 14_000), seen_at([3], 18_000), seen_at([6, 9], 15_800)]
-  expect link(known, hour(12), [peak(14_000, 290), peak(18_000, 290)]) == [none, 1, 0]
+  expect link_at(known, hour(12), [peak(14_000, 290), peak(18_000, 290)]) == [none, 1, 0]
 }
 
 test "a missing swell doesn't make two others swap their names after an outage" {
   known = [seen_at([], 11_500), seen_at([3, 6], 14_000), seen_at([3, 6], 18_000)]
-  expect link(known, hour(30), [peak(14_100, 290), peak(11_500, 290)]) == [none, 1, 0]
+  expect link_at(known, hour(30), [peak(14_100, 290), peak(11_500, 290)]) == [none, 1, 0]
 }
 
 test "a swell that was never seen whole has no say over one that only lost rows have hidden" {
@@ -250,5 +254,5 @@ test "a swell that was never seen whole has no say over one that only lost rows 
   for index, edit past in followed.earlier { past.peak.is_cut_off = index > 0 or not is_ever_whole }
 
   missing = Swell { ..seen_at([3], 14_000), missed_seconds }
-  expect (link([missing, followed], hour(12), [peak(14_000, 290)])[1] == 0) == keeps_peak
+  expect (link_at([missing, followed], hour(12), [peak(14_000, 290)])[1] == 0) == keeps_peak
 }
