@@ -51,9 +51,10 @@ pub fn link(candidates: [Candidate], found: [Peak]) -> List<Size?> {
     result[index] is not none or not has_lost_peak(candidate, candidates, found, result)
   }
 
-  var costs = costs_of(candidates, found)
+  var costs = Costs(candidates, found)
+  favor_nearer_of_parted(edit costs, candidates, found)
   loop {
-    owners = choose_owners(found.size, candidates.size, costs)
+    owners = costs.choose_owners()
     links = List<Size?>.filled_by(candidates.size, index => owners.find(index))
     var is_settled = true
     for loser, candidate in candidates {
@@ -61,7 +62,7 @@ pub fn link(candidates: [Candidate], found: [Peak]) -> List<Size?> {
       taken = lost_peak(candidate, candidates, found, links) else continue
 
       // Making every missing swell give way from the start would upset pairings that are right.
-      give_way(edit costs, taken.rank * candidates.size, taken.index, loser)
+      costs.give_way(taken.rank, second: taken.index, first: loser)
       is_settled = false
     }
 
@@ -69,38 +70,23 @@ pub fn link(candidates: [Candidate], found: [Peak]) -> List<Size?> {
   }
 }
 
-// Returns a row for each peak, with its cost for each swell.
-fn costs_of(candidates: [Candidate], found: [Peak]) -> List<u32> {
-  var costs = List<u32>()
-  for peak in found {
-    for candidate in candidates { costs.push(candidate.expected.cost(peak) else unlinked_cost) }
-  }
-
-  // By the time two joined swells part, the longer one may be expected almost anywhere. So a peak
-  // that could continue either is for the nearer.
+// By the time two joined swells part, the longer one may be expected almost anywhere. So a peak
+// that could continue either is for the nearer.
+fn favor_nearer_of_parted(edit costs: Costs, candidates: [Candidate], found: [Peak]) {
   for holder, candidate in candidates {
     for number in candidate.swell.joined {
       other = candidates.find_where(rival => rival.swell.number == number) else continue
       if not candidate.has_parted_from(candidates[other]) { continue }
       for rank, peak in found {
-        row = rank * candidates.size
-        if max(costs[row + holder], costs[row + other]) >= unlinked_cost { continue }
+        if not (costs.can_link(rank, holder) and costs.can_link(rank, other)) { continue }
         if candidate.expected.offset(peak).abs() <= candidates[other].expected.offset(peak).abs() {
-          give_way(edit costs, row, other, holder)
+          costs.give_way(rank, second: other, first: holder)
         } else {
-          give_way(edit costs, row, holder, other)
+          costs.give_way(rank, second: holder, first: other)
         }
       }
     }
   }
-
-  costs
-}
-
-// Makes one swell fit a peak worse than another does, so that it can have that peak only if the
-// other gets a different one. `row` is where the peak's costs begin.
-fn give_way(edit costs: List<u32>, row: Int, second: Int, first: Int) {
-  costs[row + second] = max(costs[row + second], costs[row + first] + 1)
 }
 
 spec fn has_lost_peak(
@@ -123,18 +109,6 @@ spec fn has_lost_peak(
 fn Candidate.may_have_stood_in_for(self, missing: Candidate) -> Bool {
   may_be_flank = missing.swell.missed_seconds == 0 and @swell.last_whole_sighting() is none
   (may_be_flank and not missing.has_common_peak) or @has_parted_from(missing)
-}
-
-// Returns the position of each peak's swell. It finds the best pairing overall, since taking the
-// nearest pair first would swap two swells that have both moved on during an outage.
-fn choose_owners(peak_count: Size, swell_count: Size, costs: [u32]) -> List<Int?> {
-  claim result.size == peak_count
-
-  columns = graph.min_cost_assignment(peak_count, swell_count, costs)
-  List.filled_by(peak_count, rank => {
-    index = Int(try columns[rank])
-    if costs[rank * swell_count + index] < unlinked_cost { index } else { none }
-  })
 }
 
 // Returns the best fit for a swell that has no peak, among those that went to swells which were
@@ -162,6 +136,44 @@ fn lost_peak(loser: Candidate, candidates: [Candidate], found: [Peak], links: [S
 }
 
 data Link { index: Size, rank: Size }
+
+// How badly each peak fits each swell. A peak goes by its rank, and a swell by its position. The
+// solver takes them as one list, with a peak's costs together.
+type Costs { peak_count: Size, swell_count: Size, cells: List<u32> }
+
+fn Costs.new(candidates: [Candidate], found: [Peak]) -> Costs {
+  var cells = List<u32>()
+  for peak in found {
+    for candidate in candidates { cells.push(candidate.expected.cost(peak) else unlinked_cost) }
+  }
+
+  Costs { peak_count: found.size, swell_count: candidates.size, cells }
+}
+
+fn Costs.cell(self, rank: Int, index: Int) -> Int { rank * @swell_count + index }
+
+fn Costs.can_link(self, rank: Int, index: Int) -> Bool {
+  @cells[@cell(rank, index)] < unlinked_cost
+}
+
+// Makes one swell fit a peak worse than another does, so that the second can have that peak only if
+// the first gets a different one.
+fn Costs.give_way(edit self, rank: Int, second: Int, first: Int) {
+  cell = @cell(rank, second)
+  @cells[cell] = max(@cells[cell], @cells[@cell(rank, first)] + 1)
+}
+
+// Returns the position of each peak's swell. It finds the best pairing overall, since taking the
+// nearest pair first would swap two swells that have both moved on during an outage.
+fn Costs.choose_owners(self) -> List<Int?> {
+  claim result.size == @peak_count
+
+  columns = graph.min_cost_assignment(@peak_count, @swell_count, @cells)
+  List.filled_by(@peak_count, rank => {
+    index = Int(try columns[rank])
+    if @can_link(rank, index) { index } else { none }
+  })
+}
 
 // Where a swell should be by now. The frequencies are in Hz.
 type Expectation {
