@@ -45,7 +45,7 @@ pub data Swell {
   // would otherwise leave no whole height for the trend to start from.
   displaced: Sighting? = none,
 
-  // The swells that a bad row may have joined to its latest peak.
+  // The swells that a bad row may have joined to its latest peak (joins.stet).
   joined: List<Number> = [],
 }
 

@@ -2,7 +2,7 @@
 import json { Json }
 import ./drifts
 import ./endings
-import ./joins { Pairing }
+import ./pairings { Pairing }
 import ./peaks { Peak }
 import ./surveys { Survey }
 import ./swells { Sighting, Swell }
@@ -154,7 +154,7 @@ pub fn Tracker.observe(edit self, reading: Reading) -> Outcome {
 }
 
 fn pairing_of(all: [Swell], time: Moment, survey: Survey) -> Pairing {
-  joins.pair(all.filter(swell => not swell.has_ended()), time, survey)
+  pairings.pair(all.filter(swell => not swell.has_ended()), time, survey)
 }
 
 spec fn is_one_of(sighting: Sighting, survey: Survey, pairing: Pairing) -> Bool {
@@ -215,7 +215,7 @@ fn Tracker.advance(edit self, time: Moment, survey: Survey) {
 
   gap = time - (@read_at else time)
   known = @swells.filter(swell => not swell.has_ended())
-  pairing = joins.pair(known, time, survey)
+  pairing = pairings.pair(known, time, survey)
   carried =
     List.filled_by(known.size, i => carry(known[i], pairing.links[i], time, gap, survey, pairing))
   fresh = newcomers(pairing, time, survey, @names_given)
