@@ -23,6 +23,17 @@ pub fn pair(known: [Swell], time: Moment, survey: Survey) -> Pairing {
   Pairing { links, joins: joins.find_joins(parts, links, known, time, survey) }
 }
 
+// What a reading holds for one remembered swell.
+pub type Fate = seen(Appearance) | unseen(is_joined: Bool)
+
+// Takes the swells that were paired, and returns the fate of each.
+pub fn Pairing.fates(self, known: [Swell], time: Moment, survey: Survey) -> List<Fate> {
+  List<Fate>.filled_by(known.size, index => match @links[index] {
+    some(rank) => :seen(@appearance(rank, time, survey))
+    none => :unseen(@joins.any(join => join.number == known[index].number))
+  })
+}
+
 // Returns what the peak of this rank shows of whichever swell gets it.
 pub fn Pairing.appearance(self, rank: Size, time: Moment, survey: Survey) -> Appearance {
   joined = @joins.filter(join => join.rank == rank).map(join => join.number)
@@ -36,8 +47,4 @@ pub fn Pairing.appearance(self, rank: Size, time: Moment, survey: Survey) -> App
     reach_ms: survey.reach_from(peak),
     joined,
   }
-}
-
-pub fn Pairing.has_joined(self, swell: Swell) -> Bool {
-  @joins.any(join => join.number == swell.number)
 }

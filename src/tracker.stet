@@ -2,7 +2,7 @@
 import json { Json }
 import ./drifts
 import ./endings
-import ./pairings { Pairing }
+import ./pairings { Fate, Pairing }
 import ./peaks { Peak }
 import ./surveys { Survey }
 import ./swells { Sighting, Swell }
@@ -120,7 +120,7 @@ pub fn Tracker.observe(edit self, reading: Reading) -> Outcome {
             reading.time,
             reading.time - read_at,
             survey,
-            pairing_of(old @swells, reading.time, survey),
+            has_join(pairing_of(old @swells, reading.time, survey), before),
           )
         }
       }
@@ -167,18 +167,22 @@ spec fn is_one_of(sighting: Sighting, survey: Survey, pairing: Pairing) -> Bool 
       }
 }
 
+spec fn has_join(pairing: Pairing, swell: Swell) -> Bool {
+  any join in pairing.joins { join.number == swell.number }
+}
+
 spec fn is_missed(
   before: Swell,
   after: Swell,
   time: Moment,
   gap: Duration,
   survey: Survey,
-  pairing: Pairing,
+  is_joined: Bool,
 ) -> Bool {
   if endings.has_rows_around(survey, before)
       and endings.has_rows_below(survey, before, drifts.fallen_period_ms(before, time))
       and (survey.bad_row_ms is none or not endings.may_be_hidden(before, time, survey))
-      and (every join in pairing.joins { join.number != before.number }) {
+      and not is_joined {
     after.missed_seconds == before.missed_seconds + min(gap.seconds(), 3 * 3600)
       and after.spacing_ms == before.spacing_ms
       and after.reach_ms == before.reach_ms
@@ -216,8 +220,8 @@ fn Tracker.advance(edit self, time: Moment, survey: Survey) {
   gap = time - (@read_at else time)
   known = @swells.filter(swell => not swell.has_ended())
   pairing = pairings.pair(known, time, survey)
-  carried =
-    List.filled_by(known.size, i => carry(known[i], pairing.links[i], time, gap, survey, pairing))
+  fates = pairing.fates(known, time, survey)
+  carried = List.filled_by(known.size, i => carry(known[i], fates[i], time, gap, survey))
   fresh = newcomers(pairing, time, survey, @names_given)
 
   // No two share a peak, whether both were carried over, one is new or both are.
@@ -257,38 +261,28 @@ proof fn stay_apart(a: Swell, b: Swell, next_a: Swell, next_b: Swell, time: Mome
   claim next_a.is_apart_from(next_b)
 }
 
-// Returns a swell as it is after a reading, in which it has the peak of this rank or none.
-fn carry(
-  take swell: Swell,
-  link: Size?,
-  time: Moment,
-  gap: Duration,
-  survey: Survey,
-  pairing: Pairing,
-) -> Swell {
+// Returns a swell as it is after a reading.
+fn carry(take swell: Swell, fate: Fate, time: Moment, gap: Duration, survey: Survey) -> Swell {
   require swell.latest.time < time
   require gap >= 0s
+  proved require if fate is :seen(appearance) { appearance.sighting.time == time }
   claim continues(old swell, result, time)
   claim if (old swell).is_in_order() { result.is_in_order() }
-  claim result.missed_seconds
-    <= if link is none { old swell.missed_seconds + gap.seconds() } else { 0 }
-  claim if link is none {
-    is_missed(old swell, result, time, gap, survey, pairing)
-  } else {
-    has_spacing_of(result, survey) and has_furthest_reach(old swell, result, survey)
+  claim match fate {
+    :seen(appearance) => result.latest == appearance.sighting
+      and result.missed_seconds == 0
+      and result.spacing_ms == appearance.spacing_ms
+      and result.reach_ms == min(old swell.reach_ms, appearance.reach_ms)
+    :unseen(is_joined) => result.latest == old swell.latest
+      and result.missed_seconds <= old swell.missed_seconds + gap.seconds()
+      and is_missed(old swell, result, time, gap, survey, is_joined)
   }
 
-  claim result.latest
-    == if link is some(rank) {
-      pairing.appearance(rank, time, survey).sighting
-    } else {
-      old swell.latest
+  match fate {
+    :seen(appearance) => swell.see(appearance)
+    :unseen(is_joined) => if endings.table_counts(swell, time, survey, is_joined) {
+      swell.miss(gap)
     }
-
-  if link is some(rank) {
-    swell.see(pairing.appearance(rank, time, survey))
-  } else if endings.table_counts(swell, time, survey, is_joined: pairing.has_joined(swell)) {
-    swell.miss(gap)
   }
 
   swell
