@@ -28,6 +28,16 @@ pub type Fate = seen(Appearance) | unseen(is_joined: Bool)
 
 // Takes the swells that were paired, and returns the fate of each.
 pub fn Pairing.fates(self, known: [Swell], time: Moment, survey: Survey) -> List<Fate> {
+  claim result.size == known.size
+  claim every index, fate in result {
+    match fate {
+      :seen(appearance) =>
+        @links[index] is some(rank) and appearance == @appearance(rank, time, survey)
+      :unseen(is_joined) => @links[index] is none
+        and is_joined == any join in @joins { join.number == known[index].number }
+    }
+  }
+
   List<Fate>.filled_by(known.size, index => match @links[index] {
     some(rank) => :seen(@appearance(rank, time, survey))
     none => :unseen(@joins.any(join => join.number == known[index].number))

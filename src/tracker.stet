@@ -243,6 +243,8 @@ fn Tracker.advance(edit self, time: Moment, survey: Survey) {
     every j in 0..i { fresh[i].is_apart_from(fresh[j]) }
   }
 
+  prove every swell in carried { swell.is_in_order() }
+  prove every swell in fresh { swell.is_in_order() }
   spec all = carried + fresh
   prove every swell in all { swell.is_in_order() }
   prove every i in 0..all.size {
