@@ -3,7 +3,7 @@ import server/scenarios {
   CommandResult, check_all_or_nothing, check_concurrent, move_clock, read_file, remove_file,
   run_command, start_command, write_file,
 }
-import ./ocean
+import ./ocean { Buoy, Cell, buoy, chop }
 import ./states
 
 const small_table =
@@ -382,13 +382,14 @@ fn read_tables(tables: [Text]) -> CommandResult {
 }
 
 test "a filler never shows as a huge swell" with scenarios {
+  narrow = Buoy { longest: 17, shortest: 13, column_degrees: 10 }
   with_tool(() => {
     expect read_tables([
-      ocean.sparse_table(0, 17, 13, [(15, 270, "1.4")], 10),
-      ocean.sparse_table(3, 17, 13, [(15, 270, "999.00")], 10),
-      ocean.sparse_table(6, 17, 13, [(16, 90, "99"), (15, 270, "1.6")], 10),
-      ocean.sparse_table(9, 17, 13, [(15, 270, "1.8"), (13, 0, "-9999")], 10),
-      ocean.sparse_table(12, 17, 13, [(15, 270, "2.0")], 10),
+      narrow.table(0, [(15, 270, "1.4")]),
+      narrow.table(3, [(15, 270, "999.00")]),
+      narrow.table(6, [(16, 90, "99"), (15, 270, "1.6")]),
+      narrow.table(9, [(15, 270, "1.8"), (13, 0, "-9999")]),
+      narrow.table(12, [(15, 270, "2.0")]),
     ])
       == CommandResult {
         stdout: """
@@ -442,13 +443,14 @@ test "a filler in any cell counts as MM does, and in a second row makes an outag
   period: Period,
   column: Column,
 ) with scenarios {
+  large = Buoy { longest: 32, column_degrees: 10 }
   with_tool(() => {
-    _ = read_tables([ocean.sparse_table(0, 32, 4, [(15, 270, "1.4")], 10)])
+    _ = read_tables([large.table(0, [(15, 270, "1.4")])])
     before = read_file("swells.json") else panic("the reading was saved")
     var outcomes = List<(CommandResult, Text?)>()
     for cell in ["MM", sign.text + filler.spellings[spelling]] {
       write_file("swells.json", before)
-      table = ocean.sparse_table(3, 32, 4, [(period, 10 * column, cell), (15, 270, "1.6")], 10)
+      table = large.table(3, [(period, 10 * column, cell), (15, 270, "1.6")])
       expect read_tables([table + "3{",0".repeat(35)},{cell}\n"]) == CommandResult {
         stdout: "The buoy was down at 2024-01-01 03:00 UTC, so nothing has changed.\n",
       }
@@ -467,18 +469,15 @@ test "a filler in any cell counts as MM does, and in a second row makes an outag
   })
 }
 
-// Returns a table whose rows run from 22 s down to `shortest`, with one swell from the west.
-fn west_swell(hours: Int, period: Int, density: Str, shortest: Int = 5) -> Text {
-  ocean.sparse_table(hours, 22, shortest, [(period, 270, density)])
-}
+const fine_buoy = Buoy { shortest: 5, column_degrees: 30 }
 
 test "a table that stops at a swell's period doesn't turn its trend around" with scenarios {
   with_tool(() => {
     expect read_tables([
-      west_swell(0, 15, "0.9"),
-      west_swell(3, 15, "0.7"),
-      west_swell(6, 15, "0.1", shortest: 15),
-      west_swell(9, 15, "0.5"),
+      fine_buoy.table(0, [(15, 270, "0.9")]),
+      fine_buoy.table(3, [(15, 270, "0.7")]),
+      Buoy { ..fine_buoy, shortest: 15 }.table(6, [(15, 270, "0.1")]),
+      fine_buoy.table(9, [(15, 270, "0.5")]),
     ])
       == CommandResult {
         stdout: """
@@ -511,14 +510,14 @@ test "a swell that's cut off is at least so high, and fades no sooner than it wo
     with scenarios {
   with_tool(() => {
     expect read_tables([
-      ocean.sparse_table(0, 21, 5, [(21, 270, "0.2")]),
-      west_swell(6, 20, "0.6"),
-      west_swell(12, 19, "1.2"),
-      west_swell(18, 18, "1.6"),
-      west_swell(24, 17, "1.0"),
-      west_swell(30, 16, "0.6"),
-      west_swell(36, 15, "0.35"),
-      west_swell(42, 15, "0.1", shortest: 15),
+      Buoy { ..fine_buoy, longest: 21 }.table(0, [(21, 270, "0.2")]),
+      fine_buoy.table(6, [(20, 270, "0.6")]),
+      fine_buoy.table(12, [(19, 270, "1.2")]),
+      fine_buoy.table(18, [(18, 270, "1.6")]),
+      fine_buoy.table(24, [(17, 270, "1.0")]),
+      fine_buoy.table(30, [(16, 270, "0.6")]),
+      fine_buoy.table(36, [(15, 270, "0.35")]),
+      Buoy { ..fine_buoy, shortest: 15 }.table(42, [(15, 270, "0.1")]),
     ])
       == CommandResult {
         stdout: """
@@ -571,19 +570,23 @@ test "a swell that's cut off is at least so high, and fades no sooner than it wo
 
 test "weeks of lost rows don't turn a swell's trend around" with scenarios {
   with_tool(() => {
-    _ = read_tables([west_swell(0, 15, "0.9")])
+    _ = read_tables([fine_buoy.table(0, [(15, 270, "0.9")])])
     for day in 1..=20 {
-      _ = read_tables([west_swell(24 * day, 15, "0.1", shortest: 15)])
+      _ = read_tables([Buoy { ..fine_buoy, shortest: 15 }.table(24 * day, [(15, 270, "0.1")])])
     }
 
-    expect read_tables([west_swell(24 * 21, 15, "0.5")]).stdout.contains("Ada-1 is fading: 1.0 m")
+    expect read_tables([fine_buoy.table(24 * 21, [(15, 270, "0.5")])]).stdout
+      .contains("Ada-1 is fading: 1.0 m")
   })
 }
+
+const west_swell_table =
+  Buoy { longest: 17, shortest: 13, column_degrees: 30 }.table(0, [(15, 270, "0.5")])
 
 test "a list of beaches with a misnamed window column is refused" with scenarios {
   with_tool(() => {
     write_file("beaches.csv", "name,faces,windows\nCove,325,10\n")
-    expect read_tables([ocean.sparse_table(0, 17, 13, [(15, 270, "0.5")])]) == CommandResult {
+    expect read_tables([west_swell_table]) == CommandResult {
       exit_code: 2,
       stderr: "swells: beaches.csv: windows: the column of windows has to be headed \"window\", on line 1\n",
     }
@@ -599,9 +602,7 @@ test "a spreadsheet's blank rows and extra columns are skipped" with scenarios {
       "name,faces,window,window notes,wind\nCove,325,10,measured from the map,E\nStrand,270,,,NE\n",
     )
     blank = ",,,,,,,,,,,,\n"
-    table = ocean.sparse_table(0, 17, 13, [(15, 270, "0.5")])
-      .replace("period,", "{blank}period,")
-      .replace("15,0,", "{blank}15,0,")
+    table = west_swell_table.replace("period,", "{blank}period,").replace("15,0,", "{blank}15,0,")
     expect read_tables([table + blank]) == CommandResult {
       stdout: """
         Reading of 2024-01-01 00:00 UTC
@@ -618,8 +619,15 @@ test "a spreadsheet's blank rows and extra columns are skipped" with scenarios {
 test "short tables don't end a swell that was first seen in one, and then in a whole one"
     with scenarios {
   with_tool(() => {
-    calm = [51, 54, 57].map(hours => ocean.sparse_table(hours, 22, 14, [(20, 90, "0.0001")]))
-    expect read_tables([west_swell(0, 16, "0.5", shortest: 14), west_swell(3, 16, "0.5")] + calm)
+    calm = [51, 54, 57].map(hours => Buoy { ..fine_buoy, shortest: 14 }.table(hours, [
+      (20, 90, "0.0001"),
+    ]))
+    expect read_tables(
+      [
+        Buoy { ..fine_buoy, shortest: 14 }.table(0, [(16, 270, "0.5")]),
+        fine_buoy.table(3, [(16, 270, "0.5")]),
+      ] + calm
+    )
       == CommandResult {
         stdout: """
           Reading of 2024-01-01 00:00 UTC
@@ -652,13 +660,13 @@ test "short tables don't end a swell that was first seen in one, and then in a w
 test "a swell keeps its name through an outage in which its period fell slowly" with scenarios {
   with_tool(() => {
     expect read_tables([
-      west_swell(0, 20, "0.3"),
-      west_swell(6, 19, "0.6"),
-      west_swell(12, 18, "1.0"),
-      west_swell(18, 17, "1.4"),
-      west_swell(24, 16, "1.0"),
-      west_swell(30, 15, "0.6"),
-      west_swell(96, 12, "0.1"),
+      fine_buoy.table(0, [(20, 270, "0.3")]),
+      fine_buoy.table(6, [(19, 270, "0.6")]),
+      fine_buoy.table(12, [(18, 270, "1.0")]),
+      fine_buoy.table(18, [(17, 270, "1.4")]),
+      fine_buoy.table(24, [(16, 270, "1.0")]),
+      fine_buoy.table(30, [(15, 270, "0.6")]),
+      fine_buoy.table(96, [(12, 270, "0.1")]),
     ])
       == CommandResult {
         stdout: """
@@ -710,7 +718,7 @@ test "a beach is listed if a swell is at the very edge of its window" with scena
       "beaches.csv",
       "name,faces,window\nFar South,239,30\nSouth,240,30\nNorth,300,30\nFar North,301,30\nWest,271,1\n",
     )
-    expect read_tables([ocean.sparse_table(0, 17, 13, [(15, 270, "0.5")])]) == CommandResult {
+    expect read_tables([west_swell_table]) == CommandResult {
       stdout: """
         Reading of 2024-01-01 00:00 UTC
 
@@ -742,7 +750,9 @@ test "a report lists exactly the beaches whose window a swell is in, the most di
   with_tool(() => {
     write_file("beaches.csv", "name,faces,window\n" + rows.join(""))
     for hours, shortest in [14, 14, 15] {
-      report = read_tables([ocean.sparse_table(hours, 17, shortest, [(15, direction, "5")], 1)])
+      report = read_tables([
+        Buoy { longest: 17, shortest, column_degrees: 1 }.table(hours, [(15, direction, "5")]),
+      ])
       expect report.stdout.contains("({direction}°)")
       expect report.stdout.ends_with("\n  Beaches: {listed.join(", ")}\n")
       expect run_command("show") == report
@@ -1074,21 +1084,16 @@ test "a forecast that's lost exits as a report does" with scenarios {
   })
 }
 
-// Returns a table with four directions, whose rows run from 20 s down to 4 s.
-fn compass_table(hours: Int, cells: [(Int, Int, Str)]) -> Text {
-  ocean.sparse_table(hours, 20, 4, cells, 90)
-}
-
 test "a band that stays dead doesn't stop a swell being followed, and a mended table is skipped"
     with scenarios {
   with_tool(() => {
     expect read_tables([
-      compass_table(0, [(18, 270, "0.3"), (5, 90, "MM")]),
-      compass_table(6, [(17, 270, "0.45"), (5, 90, "")]),
-      compass_table(12, [(16, 270, "0.5"), (5, 90, "NaN")]),
-      compass_table(18, [(15, 270, "0.4"), (5, 90, "999")]),
-      compass_table(24, [(14, 270, "0.25"), (5, 90, "MM")]),
-      compass_table(30, [(13, 270, "0.15"), (5, 90, "-99.0")]),
+      buoy.table(0, [(18, 270, "0.3"), (5, 90, "MM")]),
+      buoy.table(6, [(17, 270, "0.45"), (5, 90, "")]),
+      buoy.table(12, [(16, 270, "0.5"), (5, 90, "NaN")]),
+      buoy.table(18, [(15, 270, "0.4"), (5, 90, "999")]),
+      buoy.table(24, [(14, 270, "0.25"), (5, 90, "MM")]),
+      buoy.table(30, [(13, 270, "0.15"), (5, 90, "-99.0")]),
     ])
       == CommandResult {
         stdout: """
@@ -1127,7 +1132,7 @@ test "a band that stays dead doesn't stop a swell being followed, and a mended t
       }
 
     before = read_file("swells.json")
-    expect read_tables([compass_table(30, [(13, 270, "0.15")])]) == CommandResult {
+    expect read_tables([buoy.table(30, [(13, 270, "0.15")])]) == CommandResult {
       stdout: "Skipped the table of 2024-01-02 06:00 UTC, which is no newer than the latest reading.\n",
     }
 
@@ -1138,8 +1143,8 @@ test "a band that stays dead doesn't stop a swell being followed, and a mended t
 test "the other cells of a bad row make no swell, and don't get the table refused" with scenarios {
   with_tool(() => {
     expect read_tables([
-      compass_table(0, [(15, 270, "0.5"), (8, 0, "MM"), (8, 90, "5000"), (8, 180, "9999")]),
-      compass_table(3, [(15, 270, "0.7"), (8, 0, ""), (8, 90, ""), (8, 180, ""), (8, 270, "")]),
+      buoy.table(0, [(15, 270, "0.5"), (8, 0, "MM"), (8, 90, "5000"), (8, 180, "9999")]),
+      buoy.table(3, [(15, 270, "0.7"), (8, 0, ""), (8, 90, ""), (8, 180, ""), (8, 270, "")]),
     ])
       == CommandResult {
         stdout: """
@@ -1161,11 +1166,11 @@ test "the other cells of a bad row make no swell, and don't get the table refuse
 test "a table is an outage if it has two bad rows, or too little remains" with scenarios {
   with_tool(() => {
     expect read_tables([
-      compass_table(0, [(15, 270, "0.5")]),
-      compass_table(3, [(20, 0, "MM"), (15, 270, "0.5"), (4, 0, "999")]),
-      ocean.sparse_table(6, 16, 14, [(16, 0, "MM"), (15, 270, "0.5")], 90),
-      compass_table(9, [(5, 0, "0.01"), (5, 90, "MM")]),
-      ocean.sparse_table(12, 17, 14, [(17, 0, "MM"), (15, 270, "0.5")], 90),
+      buoy.table(0, [(15, 270, "0.5")]),
+      buoy.table(3, [(22, 0, "MM"), (15, 270, "0.5"), (4, 0, "999")]),
+      Buoy { longest: 16, shortest: 14 }.table(6, [(16, 0, "MM"), (15, 270, "0.5")]),
+      buoy.table(9, [(5, 0, "0.01"), (5, 90, "MM")]),
+      Buoy { longest: 17, shortest: 14 }.table(12, [(17, 0, "MM"), (15, 270, "0.5")]),
     ])
       == CommandResult {
         stdout: """
@@ -1193,10 +1198,10 @@ test "a table is an outage if it has two bad rows, or too little remains" with s
 test "tables with a bad row far from a swell end it as any others do" with scenarios {
   with_tool(() => {
     expect read_tables([
-      compass_table(0, [(11, 270, "0.2")]),
-      compass_table(3, [(19, 90, "MM"), (5, 0, "0.001")]),
-      compass_table(6, [(5, 0, "0.001"), (4, 90, "MM")]),
-      compass_table(9, [(19, 90, "MM"), (5, 0, "0.001")]),
+      buoy.table(0, [(11, 270, "0.2")]),
+      buoy.table(3, [(19, 90, "MM"), (5, 0, "0.001")]),
+      buoy.table(6, [(5, 0, "0.001"), (4, 90, "MM")]),
+      buoy.table(9, [(19, 90, "MM"), (5, 0, "0.001")]),
     ])
       == CommandResult {
         stdout: """
@@ -1224,28 +1229,28 @@ test "tables with a bad row far from a swell end it as any others do" with scena
 
 test "a negative energy in a bad row is refused" with scenarios {
   with_tool(() => {
-    expect read_tables([compass_table(0, [(15, 270, "0.5"), (8, 0, "MM"), (8, 90, "-0.5")])])
+    expect read_tables([buoy.table(0, [(15, 270, "0.5"), (8, 0, "MM"), (8, 90, "-0.5")])])
       == CommandResult {
         exit_code: 2,
-        stderr: "swells: 1.csv: line 15: an energy has to be a number that isn't negative, or MM if it's missing\n",
+        stderr: "swells: 1.csv: line 17: an energy has to be a number that isn't negative, or MM if it's missing\n",
       }
   })
 }
 
-// Puts the rows of a `compass_table` out of order.
+// Puts the rows of one of `buoy`'s tables out of order.
 fn shuffled(table: Str) -> Text {
   lines = table.lines()
-  periods = [12, 20, 15, 4, 9, 17, 6, 14, 19, 10, 5, 16, 8, 13, 18, 7, 11]
-  "{lines[0]}\n{lines[1]}\n" + periods.map(period => "{lines[22 - period]}\n").join("")
+  periods = [12, 20, 15, 4, 22, 9, 17, 6, 21, 14, 19, 10, 5, 16, 8, 13, 18, 7, 11]
+  "{lines[0]}\n{lines[1]}\n" + periods.map(period => "{lines[24 - period]}\n").join("")
 }
 
 test "a swell beside a bad row is partly measured, whatever order the rows are in" with scenarios {
   with_tool(() => {
     expect read_tables([
-      compass_table(0, [(15, 270, "0.5")]),
-      shuffled(compass_table(3, [(15, 270, "0.2"), (14, 90, "MM")])),
-      shuffled(compass_table(6, [(15, 270, "0.2"), (16, 0, "NaN")])),
-      compass_table(9, [(15, 270, "0.35"), (13, 0, "")]),
+      buoy.table(0, [(15, 270, "0.5")]),
+      shuffled(buoy.table(3, [(15, 270, "0.2"), (14, 90, "MM")])),
+      shuffled(buoy.table(6, [(15, 270, "0.2"), (16, 0, "NaN")])),
+      buoy.table(9, [(15, 270, "0.35"), (13, 0, "")]),
     ])
       == CommandResult {
         stdout: """
@@ -1274,33 +1279,28 @@ test "a swell beside a bad row is partly measured, whatever order the rows are i
   })
 }
 
-// There's some chop, so the rows that remain aren't all zeros.
-fn with_dead_band(hours: Int, dead_period: Int, cells: [(Int, Int, Str)] = []) -> Text {
-  compass_table(hours, [(dead_period, 0, "MM"), (5, 90, "0.001"), (4, 90, "0.001")] + cells)
-}
-
 test "a dead band doesn't end a swell that's in it, or that may have fallen into it"
     with scenarios {
-  dead_period = each(15, 14)
+  dead_row = each(15, 14)
   with_tool(() => {
-    _ = read_tables([compass_table(0, [(15, 270, "0.5")])])
+    _ = read_tables([buoy.table(0, [(15, 270, "0.5")])])
     for hours in [3, 6, 9, 12] {
-      expect read_tables([with_dead_band(hours, dead_period, [(dead_period, 270, "0.5")])]).stdout
+      expect read_tables([buoy.table(hours, chop + [(dead_row, 270, "0.5")], dead_row)]).stdout
         .ends_with("\n\nAda-1 is missing: last seen 2024-01-01 00:00 UTC\n")
     }
 
-    expect read_tables([compass_table(15, [(14, 270, "0.5")])]).stdout.contains("Ada-1 is steady")
+    expect read_tables([buoy.table(15, [(14, 270, "0.5")])]).stdout.contains("Ada-1 is steady")
   })
 }
 
 test "a swell that's gone is ended on time, unless it may be in the dead band" with scenarios {
-  dead_period = each(4..=20)
+  dead_row = each(4..=22)
   with_tool(() => {
-    _ = read_tables([compass_table(0, [(15, 270, "0.5")])])
+    _ = read_tables([buoy.table(0, [(15, 270, "0.5")])])
 
     // With no storm known, it may have risen a row, or fallen to 13.3 s by the first of these.
-    report = read_tables([3, 6, 9].map(hours => with_dead_band(hours, dead_period))).stdout
-    news = if 13 <= dead_period <= 16 { "is missing" } else { "has ended" }
+    report = read_tables([3, 6, 9].map(hours => buoy.table(hours, chop, dead_row))).stdout
+    news = if 13 <= dead_row <= 16 { "is missing" } else { "has ended" }
     expect report.ends_with("09:00 UTC\n\nAda-1 {news}: last seen 2024-01-01 00:00 UTC\n")
   })
 }
@@ -1317,9 +1317,25 @@ test "a table that stops on a swell's flat top doesn't give it a trend" with sce
   with_tool(() => {
     expect_news(
       [
-        ocean.west_table(0, [(15, "0.1"), (14, "0.3"), (13, "0.3"), (12, "0.25"), (11, "0.1")]),
-        ocean.without_rows(ocean.west_table(3, [(15, "0.1"), (14, "0.3"), (13, "0.3")]), 0.0, 12.0),
-        ocean.west_table(6, [(15, "0.1"), (14, "0.3"), (13, "0.3"), (12, "0.25"), (11, "0.1")]),
+        buoy.table(0, [
+          (15, 270, "0.1"),
+          (14, 270, "0.3"),
+          (13, 270, "0.3"),
+          (12, 270, "0.25"),
+          (11, 270, "0.1"),
+        ]),
+        ocean.without_rows(
+          buoy.table(3, [(15, 270, "0.1"), (14, 270, "0.3"), (13, 270, "0.3")]),
+          0.0,
+          12.0,
+        ),
+        buoy.table(6, [
+          (15, 270, "0.1"),
+          (14, 270, "0.3"),
+          (13, 270, "0.3"),
+          (12, 270, "0.25"),
+          (11, 270, "0.1"),
+        ]),
       ],
       """
         Reading of 2024-01-01 00:00 UTC
@@ -1337,14 +1353,14 @@ test "a bad row doesn't make a swell higher, or move its fading time" with scena
   with_tool(() => {
     expect_news(
       [
-        ocean.west_table(0, [(20, "0.1")]),
-        ocean.west_table(6, [(19, "0.2")]),
-        ocean.west_table(12, [(18, "0.3")]),
-        ocean.west_table(18, [(17, "0.4")]),
-        ocean.west_table(24, [(16, "0.5")]),
-        ocean.west_table(30, [(15, "0.38")]),
-        ocean.west_table(36, [(14, "0.3")], dead_row: 13),
-        ocean.west_table(42, [(13, "0.2")]),
+        buoy.table(0, [(20, 270, "0.1")]),
+        buoy.table(6, [(19, 270, "0.2")]),
+        buoy.table(12, [(18, 270, "0.3")]),
+        buoy.table(18, [(17, 270, "0.4")]),
+        buoy.table(24, [(16, 270, "0.5")]),
+        buoy.table(30, [(15, 270, "0.38")]),
+        buoy.table(36, [(14, 270, "0.3")], dead_row: 13),
+        buoy.table(42, [(13, 270, "0.2")]),
       ],
       """
         Reading of 2024-01-01 00:00 UTC
@@ -1378,18 +1394,18 @@ test "a falling swell keeps its name as it passes one that has gone missing" wit
   with_tool(() => {
     expect_news(
       [
-        ocean.west_table(0, [(14, "0.1")]),
-        ocean.west_table(6, [(14, "0.1")]),
-        ocean.west_table(12, [(14, "0.1")]),
-        ocean.west_table(18, [(14, "0.1")]),
-        ocean.west_table(24, [(14, "0.1")]),
-        ocean.west_table(30, [(14, "0.1")]),
-        ocean.west_table(36, [(20, "0.2"), (14, "0.1")]),
-        ocean.west_table(42, [(18, "0.5")]),
-        ocean.west_table(48, [(16, "1")]),
-        ocean.west_table(54, [(14, "1")]),
-        ocean.west_table(60, [(13, "0.8")]),
-        ocean.west_table(66, [(12, "0.5")]),
+        buoy.table(0, [(14, 270, "0.1")]),
+        buoy.table(6, [(14, 270, "0.1")]),
+        buoy.table(12, [(14, 270, "0.1")]),
+        buoy.table(18, [(14, 270, "0.1")]),
+        buoy.table(24, [(14, 270, "0.1")]),
+        buoy.table(30, [(14, 270, "0.1")]),
+        buoy.table(36, [(20, 270, "0.2"), (14, 270, "0.1")]),
+        buoy.table(42, [(18, 270, "0.5")]),
+        buoy.table(48, [(16, 270, "1")]),
+        buoy.table(54, [(14, 270, "1")]),
+        buoy.table(60, [(13, 270, "0.8")]),
+        buoy.table(66, [(12, 270, "0.5")]),
       ],
       """
         Reading of 2024-01-01 00:00 UTC
@@ -1432,21 +1448,21 @@ test "after an outage, a missing swell doesn't take the name of one that was fol
   with_tool(() => {
     expect_news(
       [
-        ocean.west_table(0, [(12, "0.05")]),
-        ocean.west_table(3, [(12, "0.05")]),
-        ocean.west_table(6, [(12, "0.05")]),
-        ocean.west_table(9, [(12, "0.05")]),
-        ocean.west_table(12, [(12, "0.05")]),
-        ocean.west_table(15, [(12, "0.05")]),
-        ocean.west_table(18, [(20, "0.2"), (12, "0.05")]),
-        ocean.west_table(21, [(19, "0.3"), (12, "0.05")]),
-        ocean.west_table(24, [(18, "0.4"), (12, "0.05")]),
-        ocean.west_table(27, [(17, "0.5"), (12, "0.05")]),
-        ocean.west_table(30, [(16, "0.6")]),
-        ocean.west_table(33, [(15, "0.7")]),
-        ocean.west_table(54, [(11, "0.3")]),
-        ocean.west_table(57, [(11, "0.2")]),
-        ocean.west_table(60, [(10, "0.1")]),
+        buoy.table(0, [(12, 270, "0.05")]),
+        buoy.table(3, [(12, 270, "0.05")]),
+        buoy.table(6, [(12, 270, "0.05")]),
+        buoy.table(9, [(12, 270, "0.05")]),
+        buoy.table(12, [(12, 270, "0.05")]),
+        buoy.table(15, [(12, 270, "0.05")]),
+        buoy.table(18, [(20, 270, "0.2"), (12, 270, "0.05")]),
+        buoy.table(21, [(19, 270, "0.3"), (12, 270, "0.05")]),
+        buoy.table(24, [(18, 270, "0.4"), (12, 270, "0.05")]),
+        buoy.table(27, [(17, 270, "0.5"), (12, 270, "0.05")]),
+        buoy.table(30, [(16, 270, "0.6")]),
+        buoy.table(33, [(15, 270, "0.7")]),
+        buoy.table(54, [(11, 270, "0.3")]),
+        buoy.table(57, [(11, 270, "0.2")]),
+        buoy.table(60, [(10, 270, "0.1")]),
       ],
       """
         Reading of 2024-01-01 00:00 UTC
@@ -1503,20 +1519,20 @@ test "a swell that a dead band has kept missing doesn't take a later one's peak"
   with_tool(() => {
     expect_news(
       [
-        ocean.west_table(0, [(14, "0.25")]),
-        ocean.west_table(6, [(14, "0.25")]),
-        ocean.west_table(12, [(4, "0.01")], dead_row: 14),
-        ocean.west_table(18, [(4, "0.01")], dead_row: 14),
-        ocean.west_table(24, [(4, "0.01")], dead_row: 14),
-        ocean.west_table(96, [(21, "0.25")], dead_row: 14),
-        ocean.west_table(102, [(20, "0.25")], dead_row: 14),
-        ocean.west_table(108, [(19, "0.25")], dead_row: 14),
-        ocean.west_table(114, [(18, "0.25")], dead_row: 14),
-        ocean.west_table(120, [(17, "0.25")], dead_row: 14),
-        ocean.west_table(126, [(16, "0.25")], dead_row: 14),
-        ocean.west_table(132, [(15, "0.25")], dead_row: 14),
-        ocean.west_table(138, [(13, "0.25")], dead_row: 14),
-        ocean.west_table(144, [(12, "0.25")], dead_row: 14),
+        buoy.table(0, [(14, 270, "0.25")]),
+        buoy.table(6, [(14, 270, "0.25")]),
+        buoy.table(12, [(4, 270, "0.01")], dead_row: 14),
+        buoy.table(18, [(4, 270, "0.01")], dead_row: 14),
+        buoy.table(24, [(4, 270, "0.01")], dead_row: 14),
+        buoy.table(96, [(21, 270, "0.25")], dead_row: 14),
+        buoy.table(102, [(20, 270, "0.25")], dead_row: 14),
+        buoy.table(108, [(19, 270, "0.25")], dead_row: 14),
+        buoy.table(114, [(18, 270, "0.25")], dead_row: 14),
+        buoy.table(120, [(17, 270, "0.25")], dead_row: 14),
+        buoy.table(126, [(16, 270, "0.25")], dead_row: 14),
+        buoy.table(132, [(15, 270, "0.25")], dead_row: 14),
+        buoy.table(138, [(13, 270, "0.25")], dead_row: 14),
+        buoy.table(144, [(12, 270, "0.25")], dead_row: 14),
       ],
       """
         Reading of 2024-01-01 00:00 UTC
@@ -1573,11 +1589,11 @@ test "a dead band doesn't end a swell that has moved up into it" with scenarios 
   with_tool(() => {
     expect_news(
       [
-        ocean.west_table(0, [(15, "0.2")]),
-        ocean.west_table(3, [(16, "0.2"), (5, "0.001")], dead_row: 16),
-        ocean.west_table(6, [(16, "0.2"), (5, "0.001")], dead_row: 16),
-        ocean.west_table(9, [(16, "0.2"), (5, "0.001")], dead_row: 16),
-        ocean.west_table(12, [(16, "0.25")]),
+        buoy.table(0, [(15, 270, "0.2")]),
+        buoy.table(3, [(16, 270, "0.2"), (5, 270, "0.001")], dead_row: 16),
+        buoy.table(6, [(16, 270, "0.2"), (5, 270, "0.001")], dead_row: 16),
+        buoy.table(9, [(16, 270, "0.2"), (5, 270, "0.001")], dead_row: 16),
+        buoy.table(12, [(16, 270, "0.25")]),
       ],
       """
         Reading of 2024-01-01 00:00 UTC
@@ -1600,48 +1616,69 @@ test "a dead band joins two swells until one's rows go quiet, and then that one 
   with_tool(() => {
     expect_news(
       [
-        ocean.west_table(0, [
-          (17, "0.5"),
-          (16, "0.4"),
-          (15, "0.2"),
-          (13, "0.2"),
-          (12, "0.22"),
-          (11, "0.25"),
+        buoy.table(0, [
+          (17, 270, "0.5"),
+          (16, 270, "0.4"),
+          (15, 270, "0.2"),
+          (13, 270, "0.2"),
+          (12, 270, "0.22"),
+          (11, 270, "0.25"),
         ]),
-        ocean.west_table(3, [
-          (17, "0.5"),
-          (16, "0.4"),
-          (15, "0.2"),
-          (13, "0.2"),
-          (12, "0.22"),
-          (11, "0.25"),
+        buoy.table(3, [
+          (17, 270, "0.5"),
+          (16, 270, "0.4"),
+          (15, 270, "0.2"),
+          (13, 270, "0.2"),
+          (12, 270, "0.22"),
+          (11, 270, "0.25"),
         ]),
-        ocean.west_table(
+        buoy.table(
           6,
-          [(17, "0.5"), (16, "0.4"), (15, "0.2"), (13, "0.2"), (12, "0.22"), (11, "0.25")],
+          [
+            (17, 270, "0.5"),
+            (16, 270, "0.4"),
+            (15, 270, "0.2"),
+            (13, 270, "0.2"),
+            (12, 270, "0.22"),
+            (11, 270, "0.25"),
+          ],
           dead_row: 14,
         ),
-        ocean.west_table(
+        buoy.table(
           9,
-          [(17, "0.5"), (16, "0.4"), (15, "0.2"), (13, "0.2"), (12, "0.22"), (11, "0.25")],
+          [
+            (17, 270, "0.5"),
+            (16, 270, "0.4"),
+            (15, 270, "0.2"),
+            (13, 270, "0.2"),
+            (12, 270, "0.22"),
+            (11, 270, "0.25"),
+          ],
           dead_row: 14,
         ),
-        ocean.west_table(
+        buoy.table(
           12,
-          [(17, "0.5"), (16, "0.4"), (15, "0.2"), (13, "0.2"), (12, "0.22"), (11, "0.25")],
+          [
+            (17, 270, "0.5"),
+            (16, 270, "0.4"),
+            (15, 270, "0.2"),
+            (13, 270, "0.2"),
+            (12, 270, "0.22"),
+            (11, 270, "0.25"),
+          ],
           dead_row: 14,
         ),
-        ocean.west_table(15, [
-          (17, "0.5"),
-          (16, "0.4"),
-          (15, "0.2"),
-          (13, "0.2"),
-          (12, "0.22"),
-          (11, "0.25"),
+        buoy.table(15, [
+          (17, 270, "0.5"),
+          (16, 270, "0.4"),
+          (15, 270, "0.2"),
+          (13, 270, "0.2"),
+          (12, 270, "0.22"),
+          (11, 270, "0.25"),
         ]),
-        ocean.west_table(18, [(17, "0.5"), (16, "0.4"), (15, "0.2")], dead_row: 14),
-        ocean.west_table(21, [(17, "0.5"), (16, "0.4"), (15, "0.2")], dead_row: 14),
-        ocean.west_table(24, [(17, "0.5"), (16, "0.4"), (15, "0.2")], dead_row: 14),
+        buoy.table(18, [(17, 270, "0.5"), (16, 270, "0.4"), (15, 270, "0.2")], dead_row: 14),
+        buoy.table(21, [(17, 270, "0.5"), (16, 270, "0.4"), (15, 270, "0.2")], dead_row: 14),
+        buoy.table(24, [(17, 270, "0.5"), (16, 270, "0.4"), (15, 270, "0.2")], dead_row: 14),
       ],
       """
         Reading of 2024-01-01 00:00 UTC
@@ -1680,24 +1717,60 @@ test "a swell that's joined to a smaller one by a dead band is partly measured" 
   with_tool(() => {
     expect_news(
       [
-        ocean.west_table(0, [(16, "0.3"), (15, "0.35"), (13, "0.35"), (12, "0.45"), (11, "0.33")]),
-        ocean.west_table(3, [(16, "0.3"), (15, "0.35"), (13, "0.35"), (12, "0.45"), (11, "0.33")]),
-        ocean.west_table(
+        buoy.table(0, [
+          (16, 270, "0.3"),
+          (15, 270, "0.35"),
+          (13, 270, "0.35"),
+          (12, 270, "0.45"),
+          (11, 270, "0.33"),
+        ]),
+        buoy.table(3, [
+          (16, 270, "0.3"),
+          (15, 270, "0.35"),
+          (13, 270, "0.35"),
+          (12, 270, "0.45"),
+          (11, 270, "0.33"),
+        ]),
+        buoy.table(
           6,
-          [(16, "0.3"), (15, "0.35"), (13, "0.35"), (12, "0.45"), (11, "0.33")],
+          [
+            (16, 270, "0.3"),
+            (15, 270, "0.35"),
+            (13, 270, "0.35"),
+            (12, 270, "0.45"),
+            (11, 270, "0.33"),
+          ],
           dead_row: 14,
         ),
-        ocean.west_table(
+        buoy.table(
           9,
-          [(16, "0.3"), (15, "0.35"), (13, "0.35"), (12, "0.45"), (11, "0.33")],
+          [
+            (16, 270, "0.3"),
+            (15, 270, "0.35"),
+            (13, 270, "0.35"),
+            (12, 270, "0.45"),
+            (11, 270, "0.33"),
+          ],
           dead_row: 14,
         ),
-        ocean.west_table(
+        buoy.table(
           12,
-          [(16, "0.3"), (15, "0.35"), (13, "0.35"), (12, "0.45"), (11, "0.33")],
+          [
+            (16, 270, "0.3"),
+            (15, 270, "0.35"),
+            (13, 270, "0.35"),
+            (12, 270, "0.45"),
+            (11, 270, "0.33"),
+          ],
           dead_row: 14,
         ),
-        ocean.west_table(15, [(16, "0.3"), (15, "0.35"), (13, "0.35"), (12, "0.45"), (11, "0.33")]),
+        buoy.table(15, [
+          (16, 270, "0.3"),
+          (15, 270, "0.35"),
+          (13, 270, "0.35"),
+          (12, 270, "0.45"),
+          (11, 270, "0.33"),
+        ]),
       ],
       """
         Reading of 2024-01-01 00:00 UTC
@@ -1724,13 +1797,13 @@ test "a swell that's joined to a smaller one by a dead band is partly measured" 
 }
 
 test "a missing swell can be joined to one that's been measured whole once since" with scenarios {
-  later: List<(Int, Str)> = [(18, "0.5"), (17, "0.3"), (16, "0.18"), (15, "0.11")]
+  later: List<Cell> = [(18, 270, "0.5"), (17, 270, "0.3"), (16, 270, "0.18"), (15, 270, "0.11")]
   with_tool(() => {
     expect_news(
       [
-        ocean.west_table(0, [(13, "0.05")]),
-        ocean.west_table(3, later, dead_row: 14),
-        ocean.west_table(6, later + [(13, "0.05"), (12, "0.01")], dead_row: 14),
+        buoy.table(0, [(13, 270, "0.05")]),
+        buoy.table(3, later, dead_row: 14),
+        buoy.table(6, later + [(13, 270, "0.05"), (12, 270, "0.01")], dead_row: 14),
       ],
       """
         Reading of 2024-01-01 00:00 UTC
@@ -1747,14 +1820,14 @@ test "a missing swell can be joined to one that's been measured whole once since
 }
 
 test "a missing swell isn't joined to one that's been measured whole twice since" with scenarios {
-  later: List<(Int, Str)> = [(18, "0.5"), (17, "0.3"), (16, "0.18"), (15, "0.11")]
+  later: List<Cell> = [(18, 270, "0.5"), (17, 270, "0.3"), (16, 270, "0.18"), (15, 270, "0.11")]
   with_tool(() => {
     expect_news(
       [
-        ocean.west_table(0, [(13, "0.05")]),
-        ocean.west_table(3, later, dead_row: 14),
-        ocean.west_table(6, later, dead_row: 14),
-        ocean.west_table(9, later + [(13, "0.05"), (12, "0.01")], dead_row: 14),
+        buoy.table(0, [(13, 270, "0.05")]),
+        buoy.table(3, later, dead_row: 14),
+        buoy.table(6, later, dead_row: 14),
+        buoy.table(9, later + [(13, 270, "0.05"), (12, 270, "0.01")], dead_row: 14),
       ],
       """
         Reading of 2024-01-01 00:00 UTC
@@ -1775,13 +1848,17 @@ test "a missing swell isn't joined to one that's been measured whole twice since
 
 test "a swell that was joined to a newcomer gets its own waves back once they've parted"
     with scenarios {
-  first: List<(Int, Str)> = [(13, "0.04"), (12, "0.045"), (11, "0.05")]
+  first: List<Cell> = [(13, 270, "0.04"), (12, 270, "0.045"), (11, 270, "0.05")]
   with_tool(() => {
     expect_news(
       [
-        ocean.west_table(0, first),
-        ocean.west_table(3, [(17, "0.5"), (16, "0.45"), (15, "0.4")] + first, dead_row: 14),
-        ocean.west_table(27, [(13, "0.08"), (12, "0.05")]),
+        buoy.table(0, first),
+        buoy.table(
+          3,
+          [(17, 270, "0.5"), (16, 270, "0.45"), (15, 270, "0.4")] + first,
+          dead_row: 14,
+        ),
+        buoy.table(27, [(13, 270, "0.08"), (12, 270, "0.05")]),
       ],
       """
         Reading of 2024-01-01 00:00 UTC
@@ -1802,10 +1879,16 @@ test "a missing swell gets its peak back from one that may have been only its fl
   with_tool(() => {
     expect_news(
       [
-        ocean.west_table(0, [(16, "0.3"), (15, "0.2"), (14, "0.1"), (13, "0.05"), (12, "0.02")]),
-        ocean.sparse_table(1, 12, 4, [(12, 270, "0.02")], 90),
-        ocean.sparse_table(2, 12, 4, [(12, 270, "0.02")], 90),
-        ocean.west_table(12, [(14, "0.3"), (13, "0.25"), (12, "0.05")]),
+        buoy.table(0, [
+          (16, 270, "0.3"),
+          (15, 270, "0.2"),
+          (14, 270, "0.1"),
+          (13, 270, "0.05"),
+          (12, 270, "0.02"),
+        ]),
+        Buoy { longest: 12 }.table(1, [(12, 270, "0.02")]),
+        Buoy { longest: 12 }.table(2, [(12, 270, "0.02")]),
+        buoy.table(12, [(14, 270, "0.3"), (13, 270, "0.25"), (12, 270, "0.05")]),
       ],
       """
         Reading of 2024-01-01 00:00 UTC
@@ -1839,11 +1922,10 @@ test "no peak reaches across a bad row that leaves a gap" with scenarios {
 }
 
 test "a swell's last whole height outlasts the two weeks of its history" with scenarios {
-  cut_off =
-    [5, 10, 15, 20].map(day => ocean.sparse_table(24 * day, 22, 15, [(15, 270, "0.03")], 90))
+  cut_off = [5, 10, 15, 20].map(day => Buoy { shortest: 15 }.table(24 * day, [(15, 270, "0.03")]))
   with_tool(() => {
     expect_news(
-      [ocean.west_table(0, [(15, "0.3")])] + cut_off + [ocean.west_table(24 * 21, [(15, "0.15")])],
+      [buoy.table(0, [(15, 270, "0.3")])] + cut_off + [buoy.table(24 * 21, [(15, 270, "0.15")])],
       """
         Reading of 2024-01-01 00:00 UTC
         Ada-1 is new: 1.4 m at 15.0 s from W (270°)
@@ -1872,7 +1954,7 @@ test "a swell from a state file that doesn't record its rows needs only those ar
         + `"peak":{"period_ms":15000,"direction":270,"height_mm":1000}}}]}`,
     )
     expect_news(
-      [48, 51, 54].map(hours => ocean.sparse_table(hours, 22, 14, [(20, 270, "0.0001")], 90)),
+      [48, 51, 54].map(hours => Buoy { shortest: 14 }.table(hours, [(20, 270, "0.0001")])),
       """
         Reading of 2024-01-03 00:00 UTC
         Ada-1 is missing: last seen 2024-01-01 00:00 UTC

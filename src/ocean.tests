@@ -52,36 +52,33 @@ pub fn table_text(hours: Int, sea: [Waves], noise: F64 = 0.0, seed: Int = 0) -> 
   text
 }
 
-// Returns a table that has a row for each second, and is all zeros apart from these cells. Each is
-// a period, a direction and what's written there.
-pub fn sparse_table(
-  hours: Int,
-  longest: Int,
-  shortest: Int,
-  cells: [(Int, Int, Str)],
-  column_degrees: Int = 30,
-) -> Text {
-  directions = List.filled_by(360 / column_degrees, index => index * column_degrees)
+// A buoy whose tables have a row for each second, from `longest` down to `shortest`.
+pub data Buoy { longest: Int = 22, shortest: Int = 4, column_degrees: Int = 90 }
+
+pub const buoy = Buoy {}
+
+// A period, a direction and what's written there.
+pub type Cell = (Int, Int, Text)
+
+// This is too short to be a swell. It keeps a table that has none from being an outage.
+pub const chop: List<Cell> = [(5, 90, "0.001"), (4, 90, "0.001")]
+
+// Returns a table that's all zeros apart from these cells. A dead row's first cell is missing.
+pub fn Buoy.table(self, hours: Int, cells: [Cell], dead_row: Int? = none) -> Text {
+  directions = List.filled_by(360 / @column_degrees, index => index * @column_degrees)
   var text = "time,{time.format(hour(hours))}\n"
   text += "period,{directions.map(degrees => "{degrees}").join(",")}\n"
-  for period in reverse shortest..=longest {
+  for period in reverse @shortest..=@longest {
     text += "{period}"
     for direction in directions {
-      text += ",{cells.first_where(cell => cell.0 == period and cell.1 == direction)?.2 else "0"}"
+      written = cells.first_where(cell => cell.0 == period and cell.1 == direction)?.2 else "0"
+      text += if period == dead_row and direction == 0 { ",MM" } else { ",{written}" }
     }
 
     text += "\n"
   }
 
   text
-}
-
-// Returns a table with rows of 22 to 4 s, whose energy is all from the west. Each cell is a period
-// and its density. A dead row has a missing cell in another column.
-pub fn west_table(hours: Int, cells: [(Int, Str)], dead_row: Int? = none) -> Text {
-  var placed: List<(Int, Int, Str)> = cells.map(((period, density)) => (period, 270, density))
-  if dead_row is some(period) { placed.push((period, 90, "MM")) }
-  sparse_table(hours, 22, 4, placed, 90)
 }
 
 // Returns a table as it would be if it had lost its rows for these periods, in seconds.

@@ -1,4 +1,4 @@
-import ./ocean { Waves }
+import ./ocean { Buoy, Cell, Waves }
 
 fn sea_of(text: Str) -> Spectrum {
   spectrum.parse(text).spectrum else panic("the buoy was working")
@@ -164,14 +164,14 @@ test "a peak is cut off exactly if any part of its top is at a table's end or be
   longer: Beyond,
   shorter: Beyond,
 ) {
-  var cells = List<(Int, Int, Str)>()
+  var cells = List<Cell>()
   for index, row in tiers {
     for column, tier in row {
       cells.push((17 - index, 240 + 30 * column, ["0.48", "0.49", "0.5"][tier]))
     }
   }
 
-  var text = ocean.sparse_table(0, 28, 4, cells)
+  var text = Buoy { longest: 28, column_degrees: 30 }.table(0, cells)
   text = ocean.without_rows(text, 18.0, F64(17 + longer.lost_rows))
   text = ocean.without_rows(text, F64(13 - shorter.lost_rows), 12.0)
   top = tiers.flat_map(row => [row[0], row[1]]).max() else panic("the hill has cells")
@@ -220,16 +220,16 @@ test "a bad row cuts off exactly the peaks whose top is next to it, even in part
   top = each(10..=18)
   top_rows = each(1, 2, 3)
   bad_period = F64(each(4..=22)) + 0.5
-  var cells: List<(Int, Int, Str)> = [(top + 1, 270, "0.3"), (top - top_rows, 270, "0.3")]
+  var cells: List<Cell> = [(top + 1, 270, "0.3"), (top - top_rows, 270, "0.3")]
   for row in 0..top_rows { cells.push((top - row, 270, "0.5")) }
 
-  text = ocean.sparse_table(0, 22, 5, cells, 90) + "{bad_period},0,MM,0,0.9\n"
+  text = Buoy { shortest: 5 }.table(0, cells) + "{bad_period},0,MM,0,0.9\n"
   is_next_to_top = F64(top - top_rows) < bad_period < F64(top + 1)
   expect peaks_in(sea_of(text)) is [peak] and peak.is_cut_off == is_next_to_top
 }
 
 test "in a table with a gap, a bad row cuts off only the peak that's next to it" {
-  rows = ocean.sparse_table(0, 22, 5, [(20, 270, "0.5"), (8, 90, "0.05")], 90)
+  rows = Buoy { shortest: 5 }.table(0, [(20, 270, "0.5"), (8, 90, "0.05")])
   (bad_period, cut_off) = each((20.5, [true, false]), (8.5, [false, true]), (7.5, [false, true]))
   text = ocean.without_rows(rows, 11.0, 17.0) + "{bad_period},MM,0,0,0\n"
   expect peaks_in(sea_of(text)).map(peak => peak.is_cut_off) == cut_off

@@ -1,4 +1,4 @@
-import ./ocean { Gale, Waves, hour }
+import ./ocean { Buoy, Cell, Gale, Waves, buoy, chop, hour }
 import ./outlook
 import ./peaks { Peak }
 import ./spectrum
@@ -330,12 +330,14 @@ test "a swell with a storm keeps its name through any loss of rows" (
   expect_same_name_after(6, loss, damaged)
 }
 
+const wide_buoy = Buoy { longest: 25 }
+
 // Returns what a buoy finds if its row for this many seconds is dead, and all of a swell's energy
 // is in the row nearest its period.
 fn with_dead_row(hours: Int, dead_row: Int, period: F64?) -> Reading {
-  var cells: List<(Int, Int, Str)> = [(dead_row, 0, "MM"), (5, 90, "0.001"), (4, 90, "0.001")]
+  var cells = copy chop
   if period?.round().to_int() is some(row) { cells.push((row, 270, "0.5")) }
-  reading_of(ocean.sparse_table(hours, 25, 4, cells, 90))
+  reading_of(wide_buoy.table(hours, cells, dead_row))
 }
 
 fn reading_of(text: Str) -> Reading {
@@ -401,12 +403,12 @@ test "a dead row doesn't end either of the swells that it joins" {
   var tracker = Tracker.new()
   for hours in 0..=15 by 3 {
     is_dead = 0 < hours < 15
-    cells: List<(Int, Int, Str)> = [
+    cells: List<Cell> = [
       (dead_row + 1, 270, longer),
       (dead_row, 270, if is_dead { "MM" } else { "0" }),
       (dead_row - 1, 270, shorter),
     ]
-    _ = tracker.observe(reading_of(ocean.sparse_table(hours, 25, 4, cells, 90)))
+    _ = tracker.observe(reading_of(wide_buoy.table(hours, cells)))
     expect tracker.swells.size >= 2 and not tracker.swells.any(swell => swell.has_ended())
   }
 
@@ -418,7 +420,7 @@ test "a swell beside a dead row isn't kept by a peak that it couldn't have been 
   var tracker = Tracker.new()
   tracker.feed(0, [peak(14_400, 270)])
   for hours in [3, 6, 9] {
-    text = ocean.sparse_table(hours, 25, 4, [(16, 0, "MM"), (period, direction, "0.5")], 90)
+    text = wide_buoy.table(hours, [(16, 0, "MM"), (period, direction, "0.5")])
     _ = tracker.observe(reading_of(text))
   }
 
@@ -436,13 +438,13 @@ test "a swell with no storm isn't ended by moving into a dead row next to its ow
   misses: Misses,
   step: Hours,
 ) {
-  var cells: List<(Int, Int, Str)> = [(row, 270, "0.5")]
+  var cells: List<Cell> = [(row, 270, "0.5")]
   if has_flank_above is some(is_above) {
     cells.push((row + if is_above { 1 } else { -1 }, 270, "0.05"))
   }
 
   var tracker = Tracker.new()
-  _ = tracker.observe(reading_of(ocean.sparse_table(0, 25, 4, cells, 90)))
+  _ = tracker.observe(reading_of(wide_buoy.table(0, cells)))
   for count in 1..=misses { tracker.feed(step * count, []) }
 
   dead_row = row + if is_upward { 1 } else { -1 }
@@ -469,21 +471,15 @@ type HeapRows = Int where 1 <= it <= 4
 type Hundredths = Int where 2 <= it <= 60
 
 // `away` is 1 for a swell that's longer than the dead row, and -1 for one that's shorter.
-fn Heap.cells(self, dead_row: Int, away: Int, share: F64 = 1.0) -> List<(Int, Text)> {
+fn Heap.cells(self, dead_row: Int, away: Int, share: F64 = 1.0) -> List<Cell> {
   List.filled_by(@rows, index => {
     slope = if @is_steep { 0.6 } else { 0.9 }
     density = F64(@hundredths) / 100.0 * slope.powi((index + 1 - min(@top, @rows)).abs())
-    (dead_row + away * (index + 1), "{share * density}")
+    (dead_row + away * (index + 1), 270, "{share * density}")
   })
 }
 
-fn west_reading(hours: Int, cells: [(Int, Text)], dead_row: Int?) -> Reading {
-  reading_of(ocean.west_table(hours, cells.map(cell => (cell.0, cell.1[..])), dead_row))
-}
-
-fn Tracker.feed_west(edit self, hours: Int, cells: [(Int, Text)], dead_row: Int? = none) {
-  expect @observe(west_reading(hours, cells, dead_row)) == :followed
-}
+fn Tracker.feed_table(edit self, text: Str) { expect @observe(reading_of(text)) == :followed }
 
 type MiddleRow = Int where 10 <= it <= 17
 
@@ -502,20 +498,22 @@ test "a dead row between two unchanging swells ends neither, and changes no name
 ) {
   sea = longer.cells(dead_row, 1) + shorter.cells(dead_row, -1)
   var tracker = Tracker.new()
-  tracker.feed_west(0, sea)
+  tracker.feed_table(buoy.table(0, sea))
   before = tracker.periods()
   expect before.size == 2
 
   // They may be left as two peaks, one of which has taken the row across the dead one. A table
   // can't tell whose that row is, and it can move their trends.
-  damaged = west_reading(0, sea, dead_row).survey else panic("the buoy was working")
+  damaged = reading_of(buoy.table(0, sea, dead_row)).survey else panic("the buoy was working")
   has_row_moved = damaged.peaks.size == 2 and not damaged.straddles.is_empty()
 
   for count in 1..=spell.tables + 1 {
-    tracker.feed_west(
-      count * spell.step_hours,
-      sea,
-      if count <= spell.tables { dead_row } else { none },
+    tracker.feed_table(
+      buoy.table(
+        count * spell.step_hours,
+        sea,
+        dead_row: if count <= spell.tables { dead_row } else { none },
+      )
     )
     expect tracker.names_given == 2
     for swell in tracker.swells {
@@ -540,16 +538,22 @@ test "when either of two joined swells goes, the other goes on under its own nam
   sea = longer.cells(dead_row, 1) + shorter.cells(dead_row, -1)
   var tracker = Tracker.new()
   for hours in -3..0 {
-    tracker.feed_west(hours, sea.filter(cell => (cell.0 > dead_row) == is_longer_older))
+    tracker.feed_table(
+      buoy.table(hours, sea.filter(cell => (cell.0 > dead_row) == is_longer_older))
+    )
   }
 
-  tracker.feed_west(0, sea)
+  tracker.feed_table(buoy.table(0, sea))
   left = tracker.periods().filter(swell => (swell.1 > 1000 * dead_row) == is_longer_left)
-  for count in 1..=spell.tables { tracker.feed_west(count * spell.step_hours, sea, dead_row) }
+  for count in 1..=spell.tables {
+    tracker.feed_table(buoy.table(count * spell.step_hours, sea, dead_row))
+  }
 
   rest = sea.filter(cell => (cell.0 > dead_row) == is_longer_left)
   for count in spell.tables + 1..=spell.tables + 3 {
-    tracker.feed_west(count * spell.step_hours, rest, if is_mended { none } else { dead_row })
+    tracker.feed_table(
+      buoy.table(count * spell.step_hours, rest, dead_row: if is_mended { none } else { dead_row })
+    )
     seen = tracker.swells.filter(swell => swell.latest.time == tracker.read_at)
     expect seen.map(swell => (Int(swell.number), Int(swell.latest.peak.period_ms))) == left
   }
@@ -558,11 +562,17 @@ test "when either of two joined swells goes, the other goes on under its own nam
 // Its own row is 11 s. Its neighbor's is 17 s, with a flank that goes on across the dead 14 s row.
 test "a joined swell ends once its own rows have under a third of its height" {
   (density, is_kept) = each(("0.024", true), ("0.021", false), ("0", false))
-  neighbor: List<(Int, Text)> = [(17, "0.5"), (16, "0.4"), (15, "0.2"), (13, "0.1"), (12, "0.03")]
+  neighbor: List<Cell> = [
+    (17, 270, "0.5"),
+    (16, 270, "0.4"),
+    (15, 270, "0.2"),
+    (13, 270, "0.1"),
+    (12, 270, "0.03"),
+  ]
   var tracker = Tracker.new()
-  tracker.feed_west(0, neighbor[..4] + [(14, "0.15"), (11, "0.2")])
+  tracker.feed_table(buoy.table(0, neighbor[..4] + [(14, 270, "0.15"), (11, 270, "0.2")]))
   for hours in [3, 6, 9] {
-    tracker.feed_west(hours, neighbor + [(11, copy density)], 14)
+    tracker.feed_table(buoy.table(hours, neighbor + [(11, 270, copy density)], dead_row: 14))
     expect tracker.swells is [longer, shorter]
       and shorter.latest.time == hour(0)
       and longer.latest.peak.is_cut_off == is_kept
@@ -576,29 +586,29 @@ const long_heap = Heap { rows: 3, top: 3, hundredths: 50, is_steep: false }
 test "a swell that a dead row joins to a newcomer is kept, and the newcomer is partly measured" {
   small = Heap { ..long_heap, hundredths: 5 }.cells(14, -1)
   var tracker = Tracker.new()
-  tracker.feed_west(0, small)
+  tracker.feed_table(buoy.table(0, small))
   for hours in 3..=12 by 3 {
-    tracker.feed_west(hours, small + long_heap.cells(14, 1), 14)
+    tracker.feed_table(buoy.table(hours, small + long_heap.cells(14, 1), dead_row: 14))
     expect tracker.swells is [kept, newcomer]
       and kept.missed_seconds == 0
       and newcomer.latest.peak.is_cut_off
   }
 
-  tracker.feed_west(15, small + long_heap.cells(14, 1))
+  tracker.feed_table(buoy.table(15, small + long_heap.cells(14, 1)))
   expect tracker.periods().map(swell => (swell.0, swell.1 > 14_000)) == [(1, false), (2, true)]
 }
 
 test "swells from different directions can be joined too" {
   var tracker = Tracker.new()
   for hours in 0..=15 by 3 {
-    cells: List<(Int, Int, Str)> = [
+    cells: List<Cell> = [
       (16, 270, "0.5"),
       (15, 270, "0.45"),
       (14, 0, if 0 < hours < 15 { "MM" } else { "0" }),
       (13, 180, "0.1"),
       (12, 180, "0.11"),
     ]
-    _ = tracker.observe(reading_of(ocean.sparse_table(hours, 22, 4, cells, 90)))
+    _ = tracker.observe(reading_of(buoy.table(hours, cells)))
     expect tracker.swells is [west, south]
       and south.missed_seconds == 0
       and west.latest.peak.is_cut_off == (south.latest.time < hour(hours))
@@ -609,7 +619,9 @@ test "a swell isn't kept by a peak across the dead row whose waves come from els
   var tracker = Tracker.new()
   tracker.feed(0, [peak(11_000, 180)])
   for hours in [3, 6, 9] {
-    tracker.feed_west(hours, long_heap.cells(14, 1) + long_heap.cells(14, -1, 0.2), 14)
+    tracker.feed_table(
+      buoy.table(hours, long_heap.cells(14, 1) + long_heap.cells(14, -1, 0.2), dead_row: 14)
+    )
   }
 
   expect tracker.swells is [south, west] and south.has_ended() and not west.latest.peak.is_cut_off
@@ -619,7 +631,13 @@ test "a swell that merges with one on its own side of a dead row ends as usual" 
   var tracker = Tracker.new()
   tracker.feed(0, [peak(12_000, 270), peak(10_000, 270)])
   for hours in [3, 6, 9] {
-    tracker.feed_west(hours, [(15, "0.05"), (13, "0.1"), (12, "0.5"), (11, "0.3"), (10, "0.1")], 14)
+    tracker.feed_table(
+      buoy.table(
+        hours,
+        [(15, 270, "0.05"), (13, 270, "0.1"), (12, 270, "0.5"), (11, 270, "0.3"), (10, 270, "0.1")],
+        dead_row: 14,
+      )
+    )
   }
 
   expect tracker.swells is [main, merged] and merged.has_ended() and not main.latest.peak.is_cut_off
@@ -627,14 +645,14 @@ test "a swell that merges with one on its own side of a dead row ends as usual" 
 
 test "a swell whose top is in the dead row can be joined to its neighbor, on either side" {
   away = each(1, -1)
-  var sea = List<(Int, Text)>()
+  var sea = List<Cell>()
   for (row, density) in [(3, "0.5"), (2, "0.3"), (1, "0.02"), (0, "0.2"), (-1, "0.03")] {
-    sea.push((14 + away * row, density))
+    sea.push((14 + away * row, 270, density))
   }
 
   var tracker = Tracker.new()
-  tracker.feed_west(0, sea)
-  tracker.feed_west(3, sea, 14)
+  tracker.feed_table(buoy.table(0, sea))
+  tracker.feed_table(buoy.table(3, sea, dead_row: 14))
   expect tracker.swells is [neighbor, hidden]
     and hidden.latest.time == hour(0)
     and neighbor.latest.peak.is_cut_off
@@ -642,21 +660,24 @@ test "a swell whose top is in the dead row can be joined to its neighbor, on eit
 
 test "a swell that a dead row keeps missing isn't found in the flank of a later one" {
   var tracker = Tracker.new()
-  tracker.feed_west(0, [(each(13, 14), "0.05")])
+  tracker.feed_table(buoy.table(0, [(each(13, 14), 270, "0.05")]))
   sea = Heap { ..long_heap, rows: 4, top: 4, is_steep: true }.cells(14, 1)
-  for hours in [3, 6] { tracker.feed_west(hours, sea, 14) }
-  tracker.feed_west(9, sea + [(13, "0.05"), (12, "0.02")], 14)
+  for hours in [3, 6] { tracker.feed_table(buoy.table(hours, sea, dead_row: 14)) }
+  tracker.feed_table(buoy.table(9, sea + [(13, 270, "0.05"), (12, 270, "0.02")], dead_row: 14))
   expect tracker.swells is [_, later]
     and later.latest.time == hour(9)
     and not later.latest.peak.is_cut_off
 }
 
 test "a swell that's been cut off for weeks keeps its peak when its neighbor goes" {
-  neighbor: List<(Int, Text)> = [(14, "0.012"), (13, "0.02"), (12, "0.012")]
+  neighbor: List<Cell> = [(14, 270, "0.012"), (13, 270, "0.02"), (12, 270, "0.012")]
   var tracker = Tracker.new()
-  tracker.feed_west(0, neighbor + [(9, "0.03")])
-  for day in 1..=20 { tracker.feed_west(24 * day, neighbor + [(9, "0.03")], 10) }
-  tracker.feed_west(24 * 21, [(9, "0.03")], 10)
+  tracker.feed_table(buoy.table(0, neighbor + [(9, 270, "0.03")]))
+  for day in 1..=20 {
+    tracker.feed_table(buoy.table(24 * day, neighbor + [(9, 270, "0.03")], dead_row: 10))
+  }
+
+  tracker.feed_table(buoy.table(24 * 21, [(9, 270, "0.03")], dead_row: 10))
   expect tracker.swells is [beside_dead_row, gone]
     and beside_dead_row.latest.time == hour(24 * 21)
     and gone.latest.peak.period_ms > 12_000
