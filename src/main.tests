@@ -22,20 +22,12 @@ fn with_tool(scene: fn()) {
 
 test "tables are taken in order of time, and a swell keeps its name" with scenarios {
   with_tool(() => {
-    expect run_command("read later.csv small.csv") == CommandResult {
-      stdout: """
-        Reading of 2024-01-09 06:00 UTC
-
-        Ada-1 is new: 1.9 m at 14.0 s from W (270°)
-          Storm:   unknown until enough readings show the period falling
-
-        Reading of 2024-01-09 09:00 UTC
-
-        Ada-1 is steady: 1.9 m at 14.0 s from W (270°)
-          Storm:   unknown until enough readings show the period falling
-
-        """,
-    }
+    expect run_command("read later.csv small.csv") == reports("""
+      Reading of 2024-01-09 06:00 UTC
+      Ada-1 is new: 1.9 m at 14.0 s from W (270°)
+      Reading of 2024-01-09 09:00 UTC
+      Ada-1 is steady: 1.9 m at 14.0 s from W (270°)
+      """)
   })
 }
 
@@ -43,30 +35,19 @@ test "an outage is reported, and only a working buoy ends a swell" with scenario
   with_tool(() => {
     write_file("down.csv", ocean.table_text(300, []).replace("0.000001", "MM"))
     for hours in [400, 403, 406, 409] { write_file("{hours}.csv", ocean.table_text(hours, [])) }
-    expect run_command("read small.csv down.csv 400.csv 403.csv 406.csv 409.csv").stdout == """
+    expect run_command("read small.csv down.csv 400.csv 403.csv 406.csv 409.csv") == reports("""
       Reading of 2024-01-09 06:00 UTC
-
       Ada-1 is new: 1.9 m at 14.0 s from W (270°)
-        Storm:   unknown until enough readings show the period falling
-
       The buoy was down at 2024-01-13 12:00 UTC, so nothing has changed.
-
       Reading of 2024-01-17 16:00 UTC
-
       Ada-1 is missing: last seen 2024-01-09 06:00 UTC
-
       Reading of 2024-01-17 19:00 UTC
-
       Ada-1 is missing: last seen 2024-01-09 06:00 UTC
-
       Reading of 2024-01-17 22:00 UTC
-
       Ada-1 has ended: last seen 2024-01-09 06:00 UTC
-
       Reading of 2024-01-18 01:00 UTC
       No swells.
-
-      """
+      """)
   })
 }
 
@@ -118,10 +99,10 @@ test "a repeated, late, bad or future table leaves the state as it was" with sce
   with_tool(() => {
     _ = run_command("read later.csv")
     before = read_file("swells.json")
-    expect run_command("read small.csv later.csv") == CommandResult {
-      stdout: "Skipped the table of 2024-01-09 06:00 UTC, which is no newer than the latest reading.\n"
-        + "\nSkipped the table of 2024-01-09 09:00 UTC, which is no newer than the latest reading.\n",
-    }
+    expect run_command("read small.csv later.csv") == reports("""
+      Skipped the table of 2024-01-09 06:00 UTC, which is no newer than the latest reading.
+      Skipped the table of 2024-01-09 09:00 UTC, which is no newer than the latest reading.
+      """)
 
     write_file("good.csv", small_table.replace("T06", "T12"))
     write_file("future.csv", small_table.replace("2024", "2204"))
@@ -371,6 +352,23 @@ test "a swell's fading isn't timed from waves that came before its storm blew" w
   })
 }
 
+// Returns all that a run prints, from its reports as they're written in these tests. They leave out
+// the blank lines, and the line that says that a swell's storm is unknown.
+fn reports(news: Str) -> CommandResult {
+  lines = news.lines()
+  var stdout = ""
+  for index, line in lines {
+    starts_paragraph = index > 0 and not line.starts_with("  ") and line != "No swells."
+    stdout += if starts_paragraph { "\n{line}\n" } else { "{line}\n" }
+    has_storm = lines.get(index + 1) is some(next) and next.starts_with("  Storm:")
+    if line.ends_with("°)") and not has_storm {
+      stdout += "  Storm:   unknown until enough readings show the period falling\n"
+    }
+  }
+
+  CommandResult { stdout }
+}
+
 fn read_tables(tables: [Text]) -> CommandResult {
   var command = "read"
   for index, table in tables {
@@ -391,32 +389,17 @@ test "a filler never shows as a huge swell" with scenarios {
       narrow.table(9, [(15, 270, "1.8"), (13, 0, "-9999")]),
       narrow.table(12, [(15, 270, "2.0")]),
     ])
-      == CommandResult {
-        stdout: """
-          Reading of 2024-01-01 00:00 UTC
-
-          Ada-1 is new: 1.0 m at 15.0 s from W (270°)
-            Storm:   unknown until enough readings show the period falling
-
-          The buoy was down at 2024-01-01 03:00 UTC, so nothing has changed.
-
-          Reading of 2024-01-01 06:00 UTC
-
-          Ada-1 is partly measured: at least 1.1 m at 15.0 s from W (270°)
-            Storm:   unknown until enough readings show the period falling
-
-          Reading of 2024-01-01 09:00 UTC
-
-          Ada-1 is building: 1.1 m at 15.0 s from W (270°)
-            Storm:   unknown until enough readings show the period falling
-
-          Reading of 2024-01-01 12:00 UTC
-
-          Ada-1 is building: 1.2 m at 15.0 s from W (270°)
-            Storm:   unknown until enough readings show the period falling
-
-          """,
-      }
+      == reports("""
+        Reading of 2024-01-01 00:00 UTC
+        Ada-1 is new: 1.0 m at 15.0 s from W (270°)
+        The buoy was down at 2024-01-01 03:00 UTC, so nothing has changed.
+        Reading of 2024-01-01 06:00 UTC
+        Ada-1 is partly measured: at least 1.1 m at 15.0 s from W (270°)
+        Reading of 2024-01-01 09:00 UTC
+        Ada-1 is building: 1.1 m at 15.0 s from W (270°)
+        Reading of 2024-01-01 12:00 UTC
+        Ada-1 is building: 1.2 m at 15.0 s from W (270°)
+        """)
   })
 }
 
@@ -451,9 +434,8 @@ test "a filler in any cell counts as MM does, and in a second row makes an outag
     for cell in ["MM", sign.text + filler.spellings[spelling]] {
       write_file("swells.json", before)
       table = large.table(3, [(period, 10 * column, cell), (15, 270, "1.6")])
-      expect read_tables([table + "3{",0".repeat(35)},{cell}\n"]) == CommandResult {
-        stdout: "The buoy was down at 2024-01-01 03:00 UTC, so nothing has changed.\n",
-      }
+      expect read_tables([table + "3{",0".repeat(35)},{cell}\n"])
+        == reports("The buoy was down at 2024-01-01 03:00 UTC, so nothing has changed.")
 
       expect read_file("swells.json") == before
 
@@ -479,30 +461,16 @@ test "a table that stops at a swell's period doesn't turn its trend around" with
       Buoy { ..fine_buoy, shortest: 15 }.table(6, [(15, 270, "0.1")]),
       fine_buoy.table(9, [(15, 270, "0.5")]),
     ])
-      == CommandResult {
-        stdout: """
-          Reading of 2024-01-01 00:00 UTC
-
-          Ada-1 is new: 1.4 m at 15.0 s from W (270°)
-            Storm:   unknown until enough readings show the period falling
-
-          Reading of 2024-01-01 03:00 UTC
-
-          Ada-1 is fading: 1.2 m at 15.0 s from W (270°)
-            Storm:   unknown until enough readings show the period falling
-
-          Reading of 2024-01-01 06:00 UTC
-
-          Ada-1 is partly measured: at least 0.4 m at 15.0 s from W (270°)
-            Storm:   unknown until enough readings show the period falling
-
-          Reading of 2024-01-01 09:00 UTC
-
-          Ada-1 is fading: 1.0 m at 15.0 s from W (270°)
-            Storm:   unknown until enough readings show the period falling
-
-          """,
-      }
+      == reports("""
+        Reading of 2024-01-01 00:00 UTC
+        Ada-1 is new: 1.4 m at 15.0 s from W (270°)
+        Reading of 2024-01-01 03:00 UTC
+        Ada-1 is fading: 1.2 m at 15.0 s from W (270°)
+        Reading of 2024-01-01 06:00 UTC
+        Ada-1 is partly measured: at least 0.4 m at 15.0 s from W (270°)
+        Reading of 2024-01-01 09:00 UTC
+        Ada-1 is fading: 1.0 m at 15.0 s from W (270°)
+        """)
   })
 }
 
@@ -519,52 +487,28 @@ test "a swell that's cut off is at least so high, and fades no sooner than it wo
       fine_buoy.table(36, [(15, 270, "0.35")]),
       Buoy { ..fine_buoy, shortest: 15 }.table(42, [(15, 270, "0.1")]),
     ])
-      == CommandResult {
-        stdout: """
-          Reading of 2024-01-01 00:00 UTC
-
-          Ada-1 is new: at least 0.5 m at 21.0 s from W (270°)
-            Storm:   unknown until enough readings show the period falling
-
-          Reading of 2024-01-01 06:00 UTC
-
-          Ada-1 is building: 0.8 m at 20.0 s from W (270°)
-            Storm:   unknown until enough readings show the period falling
-
-          Reading of 2024-01-01 12:00 UTC
-
-          Ada-1 is building: 1.3 m at 19.0 s from W (270°)
-            Storm:   unknown until enough readings show the period falling
-
-          Reading of 2024-01-01 18:00 UTC
-
-          Ada-1 is building: 1.5 m at 18.0 s from W (270°)
-            Storm:   unknown until enough readings show the period falling
-
-          Reading of 2024-01-02 00:00 UTC
-
-          Ada-1 is fading: 1.3 m at 17.0 s from W (270°)
-            Storm:   unknown until enough readings show the period falling
-
-          Reading of 2024-01-02 06:00 UTC
-
-          Ada-1 is fading: 1.1 m at 16.0 s from W (270°)
-            Storm:   unknown until enough readings show the period falling
-
-          Reading of 2024-01-02 12:00 UTC
-
-          Ada-1 is fading: 0.9 m at 15.0 s from W (270°)
-            Storm:   about 5,100 km away, on 2023-12-28
-            Fades:   around 2024-01-03 20:00 UTC, when the period is down to 12.0 s
-
-          Reading of 2024-01-02 18:00 UTC
-
-          Ada-1 is partly measured: at least 0.4 m at 15.0 s from W (270°)
-            Storm:   about 5,100 km away, on 2023-12-28
-            Fades:   not before 2024-01-03 20:00 UTC, when the period is down to 12.0 s
-
-          """,
-      }
+      == reports("""
+        Reading of 2024-01-01 00:00 UTC
+        Ada-1 is new: at least 0.5 m at 21.0 s from W (270°)
+        Reading of 2024-01-01 06:00 UTC
+        Ada-1 is building: 0.8 m at 20.0 s from W (270°)
+        Reading of 2024-01-01 12:00 UTC
+        Ada-1 is building: 1.3 m at 19.0 s from W (270°)
+        Reading of 2024-01-01 18:00 UTC
+        Ada-1 is building: 1.5 m at 18.0 s from W (270°)
+        Reading of 2024-01-02 00:00 UTC
+        Ada-1 is fading: 1.3 m at 17.0 s from W (270°)
+        Reading of 2024-01-02 06:00 UTC
+        Ada-1 is fading: 1.1 m at 16.0 s from W (270°)
+        Reading of 2024-01-02 12:00 UTC
+        Ada-1 is fading: 0.9 m at 15.0 s from W (270°)
+          Storm:   about 5,100 km away, on 2023-12-28
+          Fades:   around 2024-01-03 20:00 UTC, when the period is down to 12.0 s
+        Reading of 2024-01-02 18:00 UTC
+        Ada-1 is partly measured: at least 0.4 m at 15.0 s from W (270°)
+          Storm:   about 5,100 km away, on 2023-12-28
+          Fades:   not before 2024-01-03 20:00 UTC, when the period is down to 12.0 s
+        """)
   })
 }
 
@@ -603,16 +547,11 @@ test "a spreadsheet's blank rows and extra columns are skipped" with scenarios {
     )
     blank = ",,,,,,,,,,,,\n"
     table = west_swell_table.replace("period,", "{blank}period,").replace("15,0,", "{blank}15,0,")
-    expect read_tables([table + blank]) == CommandResult {
-      stdout: """
-        Reading of 2024-01-01 00:00 UTC
-
-        Ada-1 is new: 1.0 m at 15.0 s from W (270°)
-          Storm:   unknown until enough readings show the period falling
-          Beaches: Strand
-
-        """,
-    }
+    expect read_tables([table + blank]) == reports("""
+      Reading of 2024-01-01 00:00 UTC
+      Ada-1 is new: 1.0 m at 15.0 s from W (270°)
+        Beaches: Strand
+      """)
   })
 }
 
@@ -628,32 +567,18 @@ test "short tables don't end a swell that was first seen in one, and then in a w
         fine_buoy.table(3, [(16, 270, "0.5")]),
       ] + calm
     )
-      == CommandResult {
-        stdout: """
-          Reading of 2024-01-01 00:00 UTC
-
-          Ada-1 is new: 1.0 m at 16.0 s from W (270°)
-            Storm:   unknown until enough readings show the period falling
-
-          Reading of 2024-01-01 03:00 UTC
-
-          Ada-1 is steady: 1.0 m at 16.0 s from W (270°)
-            Storm:   unknown until enough readings show the period falling
-
-          Reading of 2024-01-03 03:00 UTC
-
-          Ada-1 is missing: last seen 2024-01-01 03:00 UTC
-
-          Reading of 2024-01-03 06:00 UTC
-
-          Ada-1 is missing: last seen 2024-01-01 03:00 UTC
-
-          Reading of 2024-01-03 09:00 UTC
-
-          Ada-1 is missing: last seen 2024-01-01 03:00 UTC
-
-          """,
-      }
+      == reports("""
+        Reading of 2024-01-01 00:00 UTC
+        Ada-1 is new: 1.0 m at 16.0 s from W (270°)
+        Reading of 2024-01-01 03:00 UTC
+        Ada-1 is steady: 1.0 m at 16.0 s from W (270°)
+        Reading of 2024-01-03 03:00 UTC
+        Ada-1 is missing: last seen 2024-01-01 03:00 UTC
+        Reading of 2024-01-03 06:00 UTC
+        Ada-1 is missing: last seen 2024-01-01 03:00 UTC
+        Reading of 2024-01-03 09:00 UTC
+        Ada-1 is missing: last seen 2024-01-01 03:00 UTC
+        """)
   })
 }
 
@@ -668,47 +593,26 @@ test "a swell keeps its name through an outage in which its period fell slowly" 
       fine_buoy.table(30, [(15, 270, "0.6")]),
       fine_buoy.table(96, [(12, 270, "0.1")]),
     ])
-      == CommandResult {
-        stdout: """
-          Reading of 2024-01-01 00:00 UTC
-
-          Ada-1 is new: 0.6 m at 20.0 s from W (270°)
-            Storm:   unknown until enough readings show the period falling
-
-          Reading of 2024-01-01 06:00 UTC
-
-          Ada-1 is building: 0.9 m at 19.0 s from W (270°)
-            Storm:   unknown until enough readings show the period falling
-
-          Reading of 2024-01-01 12:00 UTC
-
-          Ada-1 is building: 1.2 m at 18.0 s from W (270°)
-            Storm:   unknown until enough readings show the period falling
-
-          Reading of 2024-01-01 18:00 UTC
-
-          Ada-1 is building: 1.5 m at 17.0 s from W (270°)
-            Storm:   unknown until enough readings show the period falling
-
-          Reading of 2024-01-02 00:00 UTC
-
-          Ada-1 is fading: 1.4 m at 16.0 s from W (270°)
-            Storm:   unknown until enough readings show the period falling
-
-          Reading of 2024-01-02 06:00 UTC
-
-          Ada-1 is fading: 1.1 m at 15.0 s from W (270°)
-            Storm:   about 5,100 km away, on 2023-12-28
-            Fades:   around 2024-01-03 23:00 UTC, when the period is down to 11.3 s
-
-          Reading of 2024-01-05 00:00 UTC
-
-          Ada-1 is fading: 0.6 m at 12.0 s from W (270°)
-            Storm:   about 8,300 km away, on 2023-12-25
-            Fades:   around 2024-01-05 10:00 UTC, when the period is down to 11.3 s
-
-          """,
-      }
+      == reports("""
+        Reading of 2024-01-01 00:00 UTC
+        Ada-1 is new: 0.6 m at 20.0 s from W (270°)
+        Reading of 2024-01-01 06:00 UTC
+        Ada-1 is building: 0.9 m at 19.0 s from W (270°)
+        Reading of 2024-01-01 12:00 UTC
+        Ada-1 is building: 1.2 m at 18.0 s from W (270°)
+        Reading of 2024-01-01 18:00 UTC
+        Ada-1 is building: 1.5 m at 17.0 s from W (270°)
+        Reading of 2024-01-02 00:00 UTC
+        Ada-1 is fading: 1.4 m at 16.0 s from W (270°)
+        Reading of 2024-01-02 06:00 UTC
+        Ada-1 is fading: 1.1 m at 15.0 s from W (270°)
+          Storm:   about 5,100 km away, on 2023-12-28
+          Fades:   around 2024-01-03 23:00 UTC, when the period is down to 11.3 s
+        Reading of 2024-01-05 00:00 UTC
+        Ada-1 is fading: 0.6 m at 12.0 s from W (270°)
+          Storm:   about 8,300 km away, on 2023-12-25
+          Fades:   around 2024-01-05 10:00 UTC, when the period is down to 11.3 s
+        """)
   })
 }
 
@@ -718,16 +622,11 @@ test "a beach is listed if a swell is at the very edge of its window" with scena
       "beaches.csv",
       "name,faces,window\nFar South,239,30\nSouth,240,30\nNorth,300,30\nFar North,301,30\nWest,271,1\n",
     )
-    expect read_tables([west_swell_table]) == CommandResult {
-      stdout: """
-        Reading of 2024-01-01 00:00 UTC
-
-        Ada-1 is new: 1.0 m at 15.0 s from W (270°)
-          Storm:   unknown until enough readings show the period falling
-          Beaches: West, South, North
-
-        """,
-    }
+    expect read_tables([west_swell_table]) == reports("""
+      Reading of 2024-01-01 00:00 UTC
+      Ada-1 is new: 1.0 m at 15.0 s from W (270°)
+        Beaches: West, South, North
+      """)
   })
 }
 
@@ -1095,46 +994,27 @@ test "a band that stays dead doesn't stop a swell being followed, and a mended t
       buoy.table(24, [(14, 270, "0.25"), (5, 90, "MM")]),
       buoy.table(30, [(13, 270, "0.15"), (5, 90, "-99.0")]),
     ])
-      == CommandResult {
-        stdout: """
-          Reading of 2024-01-01 00:00 UTC
-
-          Ada-1 is new: 1.2 m at 18.0 s from W (270°)
-            Storm:   unknown until enough readings show the period falling
-
-          Reading of 2024-01-01 06:00 UTC
-
-          Ada-1 is building: 1.5 m at 17.0 s from W (270°)
-            Storm:   unknown until enough readings show the period falling
-
-          Reading of 2024-01-01 12:00 UTC
-
-          Ada-1 is building: 1.7 m at 16.0 s from W (270°)
-            Storm:   unknown until enough readings show the period falling
-
-          Reading of 2024-01-01 18:00 UTC
-
-          Ada-1 is building: 1.6 m at 15.0 s from W (270°)
-            Storm:   unknown until enough readings show the period falling
-
-          Reading of 2024-01-02 00:00 UTC
-
-          Ada-1 is fading: 1.4 m at 14.0 s from W (270°)
-            Storm:   unknown until enough readings show the period falling
-
-          Reading of 2024-01-02 06:00 UTC
-
-          Ada-1 is fading: 1.1 m at 13.0 s from W (270°)
-            Storm:   about 4,000 km away, on 2023-12-28
-            Fades:   around 2024-01-03 08:00 UTC, when the period is down to 10.7 s
-
-          """,
-      }
+      == reports("""
+        Reading of 2024-01-01 00:00 UTC
+        Ada-1 is new: 1.2 m at 18.0 s from W (270°)
+        Reading of 2024-01-01 06:00 UTC
+        Ada-1 is building: 1.5 m at 17.0 s from W (270°)
+        Reading of 2024-01-01 12:00 UTC
+        Ada-1 is building: 1.7 m at 16.0 s from W (270°)
+        Reading of 2024-01-01 18:00 UTC
+        Ada-1 is building: 1.6 m at 15.0 s from W (270°)
+        Reading of 2024-01-02 00:00 UTC
+        Ada-1 is fading: 1.4 m at 14.0 s from W (270°)
+        Reading of 2024-01-02 06:00 UTC
+        Ada-1 is fading: 1.1 m at 13.0 s from W (270°)
+          Storm:   about 4,000 km away, on 2023-12-28
+          Fades:   around 2024-01-03 08:00 UTC, when the period is down to 10.7 s
+        """)
 
     before = read_file("swells.json")
-    expect read_tables([buoy.table(30, [(13, 270, "0.15")])]) == CommandResult {
-      stdout: "Skipped the table of 2024-01-02 06:00 UTC, which is no newer than the latest reading.\n",
-    }
+    expect read_tables([buoy.table(30, [(13, 270, "0.15")])]) == reports(
+      "Skipped the table of 2024-01-02 06:00 UTC, which is no newer than the latest reading."
+    )
 
     expect read_file("swells.json") == before
   })
@@ -1146,20 +1026,12 @@ test "the other cells of a bad row make no swell, and don't get the table refuse
       buoy.table(0, [(15, 270, "0.5"), (8, 0, "MM"), (8, 90, "5000"), (8, 180, "9999")]),
       buoy.table(3, [(15, 270, "0.7"), (8, 0, ""), (8, 90, ""), (8, 180, ""), (8, 270, "")]),
     ])
-      == CommandResult {
-        stdout: """
-          Reading of 2024-01-01 00:00 UTC
-
-          Ada-1 is new: 1.8 m at 15.0 s from W (270°)
-            Storm:   unknown until enough readings show the period falling
-
-          Reading of 2024-01-01 03:00 UTC
-
-          Ada-1 is building: 2.1 m at 15.0 s from W (270°)
-            Storm:   unknown until enough readings show the period falling
-
-          """,
-      }
+      == reports("""
+        Reading of 2024-01-01 00:00 UTC
+        Ada-1 is new: 1.8 m at 15.0 s from W (270°)
+        Reading of 2024-01-01 03:00 UTC
+        Ada-1 is building: 2.1 m at 15.0 s from W (270°)
+        """)
   })
 }
 
@@ -1172,26 +1044,15 @@ test "a table is an outage if it has two bad rows, or too little remains" with s
       buoy.table(9, [(5, 0, "0.01"), (5, 90, "MM")]),
       Buoy { longest: 17, shortest: 14 }.table(12, [(17, 0, "MM"), (15, 270, "0.5")]),
     ])
-      == CommandResult {
-        stdout: """
-          Reading of 2024-01-01 00:00 UTC
-
-          Ada-1 is new: 1.8 m at 15.0 s from W (270°)
-            Storm:   unknown until enough readings show the period falling
-
-          The buoy was down at 2024-01-01 03:00 UTC, so nothing has changed.
-
-          The buoy was down at 2024-01-01 06:00 UTC, so nothing has changed.
-
-          The buoy was down at 2024-01-01 09:00 UTC, so nothing has changed.
-
-          Reading of 2024-01-01 12:00 UTC
-
-          Ada-1 is steady: 1.8 m at 15.0 s from W (270°)
-            Storm:   unknown until enough readings show the period falling
-
-          """,
-      }
+      == reports("""
+        Reading of 2024-01-01 00:00 UTC
+        Ada-1 is new: 1.8 m at 15.0 s from W (270°)
+        The buoy was down at 2024-01-01 03:00 UTC, so nothing has changed.
+        The buoy was down at 2024-01-01 06:00 UTC, so nothing has changed.
+        The buoy was down at 2024-01-01 09:00 UTC, so nothing has changed.
+        Reading of 2024-01-01 12:00 UTC
+        Ada-1 is steady: 1.8 m at 15.0 s from W (270°)
+        """)
   })
 }
 
@@ -1203,27 +1064,16 @@ test "tables with a bad row far from a swell end it as any others do" with scena
       buoy.table(6, [(5, 0, "0.001"), (4, 90, "MM")]),
       buoy.table(9, [(19, 90, "MM"), (5, 0, "0.001")]),
     ])
-      == CommandResult {
-        stdout: """
-          Reading of 2024-01-01 00:00 UTC
-
-          Ada-1 is new: 1.5 m at 11.0 s from W (270°)
-            Storm:   unknown until enough readings show the period falling
-
-          Reading of 2024-01-01 03:00 UTC
-
-          Ada-1 is missing: last seen 2024-01-01 00:00 UTC
-
-          Reading of 2024-01-01 06:00 UTC
-
-          Ada-1 is missing: last seen 2024-01-01 00:00 UTC
-
-          Reading of 2024-01-01 09:00 UTC
-
-          Ada-1 has ended: last seen 2024-01-01 00:00 UTC
-
-          """,
-      }
+      == reports("""
+        Reading of 2024-01-01 00:00 UTC
+        Ada-1 is new: 1.5 m at 11.0 s from W (270°)
+        Reading of 2024-01-01 03:00 UTC
+        Ada-1 is missing: last seen 2024-01-01 00:00 UTC
+        Reading of 2024-01-01 06:00 UTC
+        Ada-1 is missing: last seen 2024-01-01 00:00 UTC
+        Reading of 2024-01-01 09:00 UTC
+        Ada-1 has ended: last seen 2024-01-01 00:00 UTC
+        """)
   })
 }
 
@@ -1252,30 +1102,16 @@ test "a swell beside a bad row is partly measured, whatever order the rows are i
       shuffled(buoy.table(6, [(15, 270, "0.2"), (16, 0, "NaN")])),
       buoy.table(9, [(15, 270, "0.35"), (13, 0, "")]),
     ])
-      == CommandResult {
-        stdout: """
-          Reading of 2024-01-01 00:00 UTC
-
-          Ada-1 is new: 1.8 m at 15.0 s from W (270°)
-            Storm:   unknown until enough readings show the period falling
-
-          Reading of 2024-01-01 03:00 UTC
-
-          Ada-1 is partly measured: at least 1.1 m at 15.0 s from W (270°)
-            Storm:   unknown until enough readings show the period falling
-
-          Reading of 2024-01-01 06:00 UTC
-
-          Ada-1 is partly measured: at least 1.1 m at 15.0 s from W (270°)
-            Storm:   unknown until enough readings show the period falling
-
-          Reading of 2024-01-01 09:00 UTC
-
-          Ada-1 is fading: 1.5 m at 15.0 s from W (270°)
-            Storm:   unknown until enough readings show the period falling
-
-          """,
-      }
+      == reports("""
+        Reading of 2024-01-01 00:00 UTC
+        Ada-1 is new: 1.8 m at 15.0 s from W (270°)
+        Reading of 2024-01-01 03:00 UTC
+        Ada-1 is partly measured: at least 1.1 m at 15.0 s from W (270°)
+        Reading of 2024-01-01 06:00 UTC
+        Ada-1 is partly measured: at least 1.1 m at 15.0 s from W (270°)
+        Reading of 2024-01-01 09:00 UTC
+        Ada-1 is fading: 1.5 m at 15.0 s from W (270°)
+        """)
   })
 }
 
@@ -1305,64 +1141,53 @@ test "a swell that's gone is ended on time, unless it may be in the dead band" w
   })
 }
 
-// Compares the whole report, apart from its blank lines and those that say a storm is unknown.
-fn expect_news(tables: [Text], expected: Str) {
-  result = read_tables(tables)
-  expect result.exit_code == 0 and result.stderr == ""
-  news = result.stdout.lines().filter(line => line != "" and not line.contains("Storm:   unknown"))
-  expect news.join("\n") == expected
-}
-
 test "a table that stops on a swell's flat top doesn't give it a trend" with scenarios {
   with_tool(() => {
-    expect_news(
-      [
-        buoy.table(0, [
-          (15, 270, "0.1"),
-          (14, 270, "0.3"),
-          (13, 270, "0.3"),
-          (12, 270, "0.25"),
-          (11, 270, "0.1"),
-        ]),
-        ocean.without_rows(
-          buoy.table(3, [(15, 270, "0.1"), (14, 270, "0.3"), (13, 270, "0.3")]),
-          0.0,
-          12.0,
-        ),
-        buoy.table(6, [
-          (15, 270, "0.1"),
-          (14, 270, "0.3"),
-          (13, 270, "0.3"),
-          (12, 270, "0.25"),
-          (11, 270, "0.1"),
-        ]),
-      ],
-      """
+    expect read_tables([
+      buoy.table(0, [
+        (15, 270, "0.1"),
+        (14, 270, "0.3"),
+        (13, 270, "0.3"),
+        (12, 270, "0.25"),
+        (11, 270, "0.1"),
+      ]),
+      ocean.without_rows(
+        buoy.table(3, [(15, 270, "0.1"), (14, 270, "0.3"), (13, 270, "0.3")]),
+        0.0,
+        12.0,
+      ),
+      buoy.table(6, [
+        (15, 270, "0.1"),
+        (14, 270, "0.3"),
+        (13, 270, "0.3"),
+        (12, 270, "0.25"),
+        (11, 270, "0.1"),
+      ]),
+    ])
+      == reports("""
         Reading of 2024-01-01 00:00 UTC
         Ada-1 is new: 3.0 m at 12.9 s from W (270°)
         Reading of 2024-01-01 03:00 UTC
         Ada-1 is partly measured: at least 2.3 m at 13.5 s from W (270°)
         Reading of 2024-01-01 06:00 UTC
         Ada-1 is steady: 3.0 m at 12.9 s from W (270°)
-        """,
-    )
+        """)
   })
 }
 
 test "a bad row doesn't make a swell higher, or move its fading time" with scenarios {
   with_tool(() => {
-    expect_news(
-      [
-        buoy.table(0, [(20, 270, "0.1")]),
-        buoy.table(6, [(19, 270, "0.2")]),
-        buoy.table(12, [(18, 270, "0.3")]),
-        buoy.table(18, [(17, 270, "0.4")]),
-        buoy.table(24, [(16, 270, "0.5")]),
-        buoy.table(30, [(15, 270, "0.38")]),
-        buoy.table(36, [(14, 270, "0.3")], dead_row: 13),
-        buoy.table(42, [(13, 270, "0.2")]),
-      ],
-      """
+    expect read_tables([
+      buoy.table(0, [(20, 270, "0.1")]),
+      buoy.table(6, [(19, 270, "0.2")]),
+      buoy.table(12, [(18, 270, "0.3")]),
+      buoy.table(18, [(17, 270, "0.4")]),
+      buoy.table(24, [(16, 270, "0.5")]),
+      buoy.table(30, [(15, 270, "0.38")]),
+      buoy.table(36, [(14, 270, "0.3")], dead_row: 13),
+      buoy.table(42, [(13, 270, "0.2")]),
+    ])
+      == reports("""
         Reading of 2024-01-01 00:00 UTC
         Ada-1 is new: 0.6 m at 20.0 s from W (270°)
         Reading of 2024-01-01 06:00 UTC
@@ -1385,29 +1210,27 @@ test "a bad row doesn't make a swell higher, or move its fading time" with scena
         Ada-1 is fading: 1.3 m at 13.0 s from W (270°)
           Storm:   about 4,400 km away, on 2023-12-28
           Fades:   around 2024-01-04 00:00 UTC, when the period is down to 10.7 s
-        """,
-    )
+        """)
   })
 }
 
 test "a falling swell keeps its name as it passes one that has gone missing" with scenarios {
   with_tool(() => {
-    expect_news(
-      [
-        buoy.table(0, [(14, 270, "0.1")]),
-        buoy.table(6, [(14, 270, "0.1")]),
-        buoy.table(12, [(14, 270, "0.1")]),
-        buoy.table(18, [(14, 270, "0.1")]),
-        buoy.table(24, [(14, 270, "0.1")]),
-        buoy.table(30, [(14, 270, "0.1")]),
-        buoy.table(36, [(20, 270, "0.2"), (14, 270, "0.1")]),
-        buoy.table(42, [(18, 270, "0.5")]),
-        buoy.table(48, [(16, 270, "1")]),
-        buoy.table(54, [(14, 270, "1")]),
-        buoy.table(60, [(13, 270, "0.8")]),
-        buoy.table(66, [(12, 270, "0.5")]),
-      ],
-      """
+    expect read_tables([
+      buoy.table(0, [(14, 270, "0.1")]),
+      buoy.table(6, [(14, 270, "0.1")]),
+      buoy.table(12, [(14, 270, "0.1")]),
+      buoy.table(18, [(14, 270, "0.1")]),
+      buoy.table(24, [(14, 270, "0.1")]),
+      buoy.table(30, [(14, 270, "0.1")]),
+      buoy.table(36, [(20, 270, "0.2"), (14, 270, "0.1")]),
+      buoy.table(42, [(18, 270, "0.5")]),
+      buoy.table(48, [(16, 270, "1")]),
+      buoy.table(54, [(14, 270, "1")]),
+      buoy.table(60, [(13, 270, "0.8")]),
+      buoy.table(66, [(12, 270, "0.5")]),
+    ])
+      == reports("""
         Reading of 2024-01-01 00:00 UTC
         Ada-1 is new: 0.9 m at 14.0 s from W (270°)
         Reading of 2024-01-01 06:00 UTC
@@ -1438,33 +1261,31 @@ test "a falling swell keeps its name as it passes one that has gone missing" wit
         Bruno-2 is fading: 2.2 m at 12.0 s from W (270°)
           Storm:   about 2,500 km away, on 2023-12-31
           Fades:   around 2024-01-04 15:00 UTC, when the period is down to 9.3 s
-        """,
-    )
+        """)
   })
 }
 
 test "after an outage, a missing swell doesn't take the name of one that was followed"
     with scenarios {
   with_tool(() => {
-    expect_news(
-      [
-        buoy.table(0, [(12, 270, "0.05")]),
-        buoy.table(3, [(12, 270, "0.05")]),
-        buoy.table(6, [(12, 270, "0.05")]),
-        buoy.table(9, [(12, 270, "0.05")]),
-        buoy.table(12, [(12, 270, "0.05")]),
-        buoy.table(15, [(12, 270, "0.05")]),
-        buoy.table(18, [(20, 270, "0.2"), (12, 270, "0.05")]),
-        buoy.table(21, [(19, 270, "0.3"), (12, 270, "0.05")]),
-        buoy.table(24, [(18, 270, "0.4"), (12, 270, "0.05")]),
-        buoy.table(27, [(17, 270, "0.5"), (12, 270, "0.05")]),
-        buoy.table(30, [(16, 270, "0.6")]),
-        buoy.table(33, [(15, 270, "0.7")]),
-        buoy.table(54, [(11, 270, "0.3")]),
-        buoy.table(57, [(11, 270, "0.2")]),
-        buoy.table(60, [(10, 270, "0.1")]),
-      ],
-      """
+    expect read_tables([
+      buoy.table(0, [(12, 270, "0.05")]),
+      buoy.table(3, [(12, 270, "0.05")]),
+      buoy.table(6, [(12, 270, "0.05")]),
+      buoy.table(9, [(12, 270, "0.05")]),
+      buoy.table(12, [(12, 270, "0.05")]),
+      buoy.table(15, [(12, 270, "0.05")]),
+      buoy.table(18, [(20, 270, "0.2"), (12, 270, "0.05")]),
+      buoy.table(21, [(19, 270, "0.3"), (12, 270, "0.05")]),
+      buoy.table(24, [(18, 270, "0.4"), (12, 270, "0.05")]),
+      buoy.table(27, [(17, 270, "0.5"), (12, 270, "0.05")]),
+      buoy.table(30, [(16, 270, "0.6")]),
+      buoy.table(33, [(15, 270, "0.7")]),
+      buoy.table(54, [(11, 270, "0.3")]),
+      buoy.table(57, [(11, 270, "0.2")]),
+      buoy.table(60, [(10, 270, "0.1")]),
+    ])
+      == reports("""
         Reading of 2024-01-01 00:00 UTC
         Ada-1 is new: 0.7 m at 12.0 s from W (270°)
         Reading of 2024-01-01 03:00 UTC
@@ -1510,31 +1331,29 @@ test "after an outage, a missing swell doesn't take the name of one that was fol
         Bruno-2 is fading: 1.2 m at 10.0 s from W (270°)
           Storm:   about 2,400 km away, on 2023-12-30
           Fades:   around 2024-01-03 15:00 UTC, when the period is down to 10.0 s
-        """,
-    )
+        """)
   })
 }
 
 test "a swell that a dead band has kept missing doesn't take a later one's peak" with scenarios {
   with_tool(() => {
-    expect_news(
-      [
-        buoy.table(0, [(14, 270, "0.25")]),
-        buoy.table(6, [(14, 270, "0.25")]),
-        buoy.table(12, [(4, 270, "0.01")], dead_row: 14),
-        buoy.table(18, [(4, 270, "0.01")], dead_row: 14),
-        buoy.table(24, [(4, 270, "0.01")], dead_row: 14),
-        buoy.table(96, [(21, 270, "0.25")], dead_row: 14),
-        buoy.table(102, [(20, 270, "0.25")], dead_row: 14),
-        buoy.table(108, [(19, 270, "0.25")], dead_row: 14),
-        buoy.table(114, [(18, 270, "0.25")], dead_row: 14),
-        buoy.table(120, [(17, 270, "0.25")], dead_row: 14),
-        buoy.table(126, [(16, 270, "0.25")], dead_row: 14),
-        buoy.table(132, [(15, 270, "0.25")], dead_row: 14),
-        buoy.table(138, [(13, 270, "0.25")], dead_row: 14),
-        buoy.table(144, [(12, 270, "0.25")], dead_row: 14),
-      ],
-      """
+    expect read_tables([
+      buoy.table(0, [(14, 270, "0.25")]),
+      buoy.table(6, [(14, 270, "0.25")]),
+      buoy.table(12, [(4, 270, "0.01")], dead_row: 14),
+      buoy.table(18, [(4, 270, "0.01")], dead_row: 14),
+      buoy.table(24, [(4, 270, "0.01")], dead_row: 14),
+      buoy.table(96, [(21, 270, "0.25")], dead_row: 14),
+      buoy.table(102, [(20, 270, "0.25")], dead_row: 14),
+      buoy.table(108, [(19, 270, "0.25")], dead_row: 14),
+      buoy.table(114, [(18, 270, "0.25")], dead_row: 14),
+      buoy.table(120, [(17, 270, "0.25")], dead_row: 14),
+      buoy.table(126, [(16, 270, "0.25")], dead_row: 14),
+      buoy.table(132, [(15, 270, "0.25")], dead_row: 14),
+      buoy.table(138, [(13, 270, "0.25")], dead_row: 14),
+      buoy.table(144, [(12, 270, "0.25")], dead_row: 14),
+    ])
+      == reports("""
         Reading of 2024-01-01 00:00 UTC
         Ada-1 is new: 1.4 m at 14.0 s from W (270°)
         Reading of 2024-01-01 06:00 UTC
@@ -1580,22 +1399,20 @@ test "a swell that a dead band has kept missing doesn't take a later one's peak"
         Bruno-2 is building: 1.6 m at 12.0 s from W (270°)
           Storm:   about 3,900 km away, on 2024-01-02
           Fades:   not before 2024-01-09 16:00 UTC, when the period is down to 8.0 s
-        """,
-    )
+        """)
   })
 }
 
 test "a dead band doesn't end a swell that has moved up into it" with scenarios {
   with_tool(() => {
-    expect_news(
-      [
-        buoy.table(0, [(15, 270, "0.2")]),
-        buoy.table(3, [(16, 270, "0.2"), (5, 270, "0.001")], dead_row: 16),
-        buoy.table(6, [(16, 270, "0.2"), (5, 270, "0.001")], dead_row: 16),
-        buoy.table(9, [(16, 270, "0.2"), (5, 270, "0.001")], dead_row: 16),
-        buoy.table(12, [(16, 270, "0.25")]),
-      ],
-      """
+    expect read_tables([
+      buoy.table(0, [(15, 270, "0.2")]),
+      buoy.table(3, [(16, 270, "0.2"), (5, 270, "0.001")], dead_row: 16),
+      buoy.table(6, [(16, 270, "0.2"), (5, 270, "0.001")], dead_row: 16),
+      buoy.table(9, [(16, 270, "0.2"), (5, 270, "0.001")], dead_row: 16),
+      buoy.table(12, [(16, 270, "0.25")]),
+    ])
+      == reports("""
         Reading of 2024-01-01 00:00 UTC
         Ada-1 is new: 1.1 m at 15.0 s from W (270°)
         Reading of 2024-01-01 03:00 UTC
@@ -1606,81 +1423,79 @@ test "a dead band doesn't end a swell that has moved up into it" with scenarios 
         Ada-1 is missing: last seen 2024-01-01 00:00 UTC
         Reading of 2024-01-01 12:00 UTC
         Ada-1 is steady: 1.2 m at 16.0 s from W (270°)
-        """,
-    )
+        """)
   })
 }
 
 test "a dead band joins two swells until one's rows go quiet, and then that one ends"
     with scenarios {
   with_tool(() => {
-    expect_news(
-      [
-        buoy.table(0, [
+    expect read_tables([
+      buoy.table(0, [
+        (17, 270, "0.5"),
+        (16, 270, "0.4"),
+        (15, 270, "0.2"),
+        (13, 270, "0.2"),
+        (12, 270, "0.22"),
+        (11, 270, "0.25"),
+      ]),
+      buoy.table(3, [
+        (17, 270, "0.5"),
+        (16, 270, "0.4"),
+        (15, 270, "0.2"),
+        (13, 270, "0.2"),
+        (12, 270, "0.22"),
+        (11, 270, "0.25"),
+      ]),
+      buoy.table(
+        6,
+        [
           (17, 270, "0.5"),
           (16, 270, "0.4"),
           (15, 270, "0.2"),
           (13, 270, "0.2"),
           (12, 270, "0.22"),
           (11, 270, "0.25"),
-        ]),
-        buoy.table(3, [
+        ],
+        dead_row: 14,
+      ),
+      buoy.table(
+        9,
+        [
           (17, 270, "0.5"),
           (16, 270, "0.4"),
           (15, 270, "0.2"),
           (13, 270, "0.2"),
           (12, 270, "0.22"),
           (11, 270, "0.25"),
-        ]),
-        buoy.table(
-          6,
-          [
-            (17, 270, "0.5"),
-            (16, 270, "0.4"),
-            (15, 270, "0.2"),
-            (13, 270, "0.2"),
-            (12, 270, "0.22"),
-            (11, 270, "0.25"),
-          ],
-          dead_row: 14,
-        ),
-        buoy.table(
-          9,
-          [
-            (17, 270, "0.5"),
-            (16, 270, "0.4"),
-            (15, 270, "0.2"),
-            (13, 270, "0.2"),
-            (12, 270, "0.22"),
-            (11, 270, "0.25"),
-          ],
-          dead_row: 14,
-        ),
-        buoy.table(
-          12,
-          [
-            (17, 270, "0.5"),
-            (16, 270, "0.4"),
-            (15, 270, "0.2"),
-            (13, 270, "0.2"),
-            (12, 270, "0.22"),
-            (11, 270, "0.25"),
-          ],
-          dead_row: 14,
-        ),
-        buoy.table(15, [
+        ],
+        dead_row: 14,
+      ),
+      buoy.table(
+        12,
+        [
           (17, 270, "0.5"),
           (16, 270, "0.4"),
           (15, 270, "0.2"),
           (13, 270, "0.2"),
           (12, 270, "0.22"),
           (11, 270, "0.25"),
-        ]),
-        buoy.table(18, [(17, 270, "0.5"), (16, 270, "0.4"), (15, 270, "0.2")], dead_row: 14),
-        buoy.table(21, [(17, 270, "0.5"), (16, 270, "0.4"), (15, 270, "0.2")], dead_row: 14),
-        buoy.table(24, [(17, 270, "0.5"), (16, 270, "0.4"), (15, 270, "0.2")], dead_row: 14),
-      ],
-      """
+        ],
+        dead_row: 14,
+      ),
+      buoy.table(15, [
+        (17, 270, "0.5"),
+        (16, 270, "0.4"),
+        (15, 270, "0.2"),
+        (13, 270, "0.2"),
+        (12, 270, "0.22"),
+        (11, 270, "0.25"),
+      ]),
+      buoy.table(18, [(17, 270, "0.5"), (16, 270, "0.4"), (15, 270, "0.2")], dead_row: 14),
+      buoy.table(21, [(17, 270, "0.5"), (16, 270, "0.4"), (15, 270, "0.2")], dead_row: 14),
+      buoy.table(24, [(17, 270, "0.5"), (16, 270, "0.4"), (15, 270, "0.2")], dead_row: 14),
+    ])
+      == reports("""
         Reading of 2024-01-01 00:00 UTC
         Ada-1 is new: 2.6 m at 11.7 s from W (270°)
         Bruno-2 is new: 2.5 m at 16.4 s from W (270°)
@@ -1708,71 +1523,69 @@ test "a dead band joins two swells until one's rows go quiet, and then that one 
         Reading of 2024-01-02 00:00 UTC
         Ada-1 has ended: last seen 2024-01-01 15:00 UTC
         Bruno-2 is steady: 2.5 m at 16.4 s from W (270°)
-        """,
-    )
+        """)
   })
 }
 
 test "a swell that's joined to a smaller one by a dead band is partly measured" with scenarios {
   with_tool(() => {
-    expect_news(
-      [
-        buoy.table(0, [
+    expect read_tables([
+      buoy.table(0, [
+        (16, 270, "0.3"),
+        (15, 270, "0.35"),
+        (13, 270, "0.35"),
+        (12, 270, "0.45"),
+        (11, 270, "0.33"),
+      ]),
+      buoy.table(3, [
+        (16, 270, "0.3"),
+        (15, 270, "0.35"),
+        (13, 270, "0.35"),
+        (12, 270, "0.45"),
+        (11, 270, "0.33"),
+      ]),
+      buoy.table(
+        6,
+        [
           (16, 270, "0.3"),
           (15, 270, "0.35"),
           (13, 270, "0.35"),
           (12, 270, "0.45"),
           (11, 270, "0.33"),
-        ]),
-        buoy.table(3, [
+        ],
+        dead_row: 14,
+      ),
+      buoy.table(
+        9,
+        [
           (16, 270, "0.3"),
           (15, 270, "0.35"),
           (13, 270, "0.35"),
           (12, 270, "0.45"),
           (11, 270, "0.33"),
-        ]),
-        buoy.table(
-          6,
-          [
-            (16, 270, "0.3"),
-            (15, 270, "0.35"),
-            (13, 270, "0.35"),
-            (12, 270, "0.45"),
-            (11, 270, "0.33"),
-          ],
-          dead_row: 14,
-        ),
-        buoy.table(
-          9,
-          [
-            (16, 270, "0.3"),
-            (15, 270, "0.35"),
-            (13, 270, "0.35"),
-            (12, 270, "0.45"),
-            (11, 270, "0.33"),
-          ],
-          dead_row: 14,
-        ),
-        buoy.table(
-          12,
-          [
-            (16, 270, "0.3"),
-            (15, 270, "0.35"),
-            (13, 270, "0.35"),
-            (12, 270, "0.45"),
-            (11, 270, "0.33"),
-          ],
-          dead_row: 14,
-        ),
-        buoy.table(15, [
+        ],
+        dead_row: 14,
+      ),
+      buoy.table(
+        12,
+        [
           (16, 270, "0.3"),
           (15, 270, "0.35"),
           (13, 270, "0.35"),
           (12, 270, "0.45"),
           (11, 270, "0.33"),
-        ]),
-      ],
-      """
+        ],
+        dead_row: 14,
+      ),
+      buoy.table(15, [
+        (16, 270, "0.3"),
+        (15, 270, "0.35"),
+        (13, 270, "0.35"),
+        (12, 270, "0.45"),
+        (11, 270, "0.33"),
+      ]),
+    ])
+      == reports("""
         Reading of 2024-01-01 00:00 UTC
         Ada-1 is new: 3.4 m at 11.9 s from W (270°)
         Bruno-2 is new: 2.0 m at 15.4 s from W (270°)
@@ -1791,21 +1604,19 @@ test "a swell that's joined to a smaller one by a dead band is partly measured" 
         Reading of 2024-01-01 15:00 UTC
         Ada-1 is steady: 3.4 m at 11.9 s from W (270°)
         Bruno-2 is steady: 2.0 m at 15.4 s from W (270°)
-        """,
-    )
+        """)
   })
 }
 
 test "a missing swell can be joined to one that's been measured whole once since" with scenarios {
   later: List<Cell> = [(18, 270, "0.5"), (17, 270, "0.3"), (16, 270, "0.18"), (15, 270, "0.11")]
   with_tool(() => {
-    expect_news(
-      [
-        buoy.table(0, [(13, 270, "0.05")]),
-        buoy.table(3, later, dead_row: 14),
-        buoy.table(6, later + [(13, 270, "0.05"), (12, 270, "0.01")], dead_row: 14),
-      ],
-      """
+    expect read_tables([
+      buoy.table(0, [(13, 270, "0.05")]),
+      buoy.table(3, later, dead_row: 14),
+      buoy.table(6, later + [(13, 270, "0.05"), (12, 270, "0.01")], dead_row: 14),
+    ])
+      == reports("""
         Reading of 2024-01-01 00:00 UTC
         Ada-1 is new: 0.7 m at 13.0 s from W (270°)
         Reading of 2024-01-01 03:00 UTC
@@ -1814,22 +1625,20 @@ test "a missing swell can be joined to one that's been measured whole once since
         Reading of 2024-01-01 06:00 UTC
         Ada-1 is missing: last seen 2024-01-01 00:00 UTC
         Bruno-2 is partly measured: at least 2.4 m at 17.3 s from W (270°)
-        """,
-    )
+        """)
   })
 }
 
 test "a missing swell isn't joined to one that's been measured whole twice since" with scenarios {
   later: List<Cell> = [(18, 270, "0.5"), (17, 270, "0.3"), (16, 270, "0.18"), (15, 270, "0.11")]
   with_tool(() => {
-    expect_news(
-      [
-        buoy.table(0, [(13, 270, "0.05")]),
-        buoy.table(3, later, dead_row: 14),
-        buoy.table(6, later, dead_row: 14),
-        buoy.table(9, later + [(13, 270, "0.05"), (12, 270, "0.01")], dead_row: 14),
-      ],
-      """
+    expect read_tables([
+      buoy.table(0, [(13, 270, "0.05")]),
+      buoy.table(3, later, dead_row: 14),
+      buoy.table(6, later, dead_row: 14),
+      buoy.table(9, later + [(13, 270, "0.05"), (12, 270, "0.01")], dead_row: 14),
+    ])
+      == reports("""
         Reading of 2024-01-01 00:00 UTC
         Ada-1 is new: 0.7 m at 13.0 s from W (270°)
         Reading of 2024-01-01 03:00 UTC
@@ -1841,8 +1650,7 @@ test "a missing swell isn't joined to one that's been measured whole twice since
         Reading of 2024-01-01 09:00 UTC
         Ada-1 is missing: last seen 2024-01-01 00:00 UTC
         Bruno-2 is steady: 2.4 m at 17.3 s from W (270°)
-        """,
-    )
+        """)
   })
 }
 
@@ -1850,17 +1658,12 @@ test "a swell that was joined to a newcomer gets its own waves back once they've
     with scenarios {
   first: List<Cell> = [(13, 270, "0.04"), (12, 270, "0.045"), (11, 270, "0.05")]
   with_tool(() => {
-    expect_news(
-      [
-        buoy.table(0, first),
-        buoy.table(
-          3,
-          [(17, 270, "0.5"), (16, 270, "0.45"), (15, 270, "0.4")] + first,
-          dead_row: 14,
-        ),
-        buoy.table(27, [(13, 270, "0.08"), (12, 270, "0.05")]),
-      ],
-      """
+    expect read_tables([
+      buoy.table(0, first),
+      buoy.table(3, [(17, 270, "0.5"), (16, 270, "0.45"), (15, 270, "0.4")] + first, dead_row: 14),
+      buoy.table(27, [(13, 270, "0.08"), (12, 270, "0.05")]),
+    ])
+      == reports("""
         Reading of 2024-01-01 00:00 UTC
         Ada-1 is new: 1.2 m at 11.7 s from W (270°)
         Reading of 2024-01-01 03:00 UTC
@@ -1869,28 +1672,26 @@ test "a swell that was joined to a newcomer gets its own waves back once they've
         Reading of 2024-01-02 03:00 UTC
         Ada-1 is steady: 1.1 m at 12.7 s from W (270°)
         Bruno-2 is missing: last seen 2024-01-01 03:00 UTC
-        """,
-    )
+        """)
   })
 }
 
 test "a missing swell gets its peak back from one that may have been only its flank"
     with scenarios {
   with_tool(() => {
-    expect_news(
-      [
-        buoy.table(0, [
-          (16, 270, "0.3"),
-          (15, 270, "0.2"),
-          (14, 270, "0.1"),
-          (13, 270, "0.05"),
-          (12, 270, "0.02"),
-        ]),
-        Buoy { longest: 12 }.table(1, [(12, 270, "0.02")]),
-        Buoy { longest: 12 }.table(2, [(12, 270, "0.02")]),
-        buoy.table(12, [(14, 270, "0.3"), (13, 270, "0.25"), (12, 270, "0.05")]),
-      ],
-      """
+    expect read_tables([
+      buoy.table(0, [
+        (16, 270, "0.3"),
+        (15, 270, "0.2"),
+        (14, 270, "0.1"),
+        (13, 270, "0.05"),
+        (12, 270, "0.02"),
+      ]),
+      Buoy { longest: 12 }.table(1, [(12, 270, "0.02")]),
+      Buoy { longest: 12 }.table(2, [(12, 270, "0.02")]),
+      buoy.table(12, [(14, 270, "0.3"), (13, 270, "0.25"), (12, 270, "0.05")]),
+    ])
+      == reports("""
         Reading of 2024-01-01 00:00 UTC
         Ada-1 is new: 2.1 m at 15.4 s from W (270°)
         Reading of 2024-01-01 01:00 UTC
@@ -1902,8 +1703,7 @@ test "a missing swell gets its peak back from one that may have been only its fl
         Reading of 2024-01-01 12:00 UTC
         Ada-1 is steady: 2.2 m at 13.5 s from W (270°)
         Bruno-2 is missing: last seen 2024-01-01 02:00 UTC
-        """,
-    )
+        """)
   })
 }
 
@@ -1913,7 +1713,7 @@ test "no peak reaches across a bad row that leaves a gap" with scenarios {
     + "17,0,0,0,0\n16,0,0,0,0\n15,0,0,0,0.2\n14,0,0,0,0.3\n12,0,MM,0,0\n"
     + "10,0,0,0,0.1\n9.5,0,0,0,0.05\n9,0,0,0,0\n8.5,0,0,0,0\n"
   with_tool(() => {
-    expect_news([table], """
+    expect read_tables([table]) == reports("""
       Reading of 2024-01-01 00:00 UTC
       Ada-1 is new: at least 2.2 m at 14.2 s from W (270°)
       Bruno-2 is new: at least 1.4 m at 9.9 s from W (270°)
@@ -1923,24 +1723,23 @@ test "no peak reaches across a bad row that leaves a gap" with scenarios {
 
 test "a swell's last whole height outlasts the two weeks of its history" with scenarios {
   cut_off = [5, 10, 15, 20].map(day => Buoy { shortest: 15 }.table(24 * day, [(15, 270, "0.03")]))
+  tables =
+    [buoy.table(0, [(15, 270, "0.3")])] + cut_off + [buoy.table(24 * 21, [(15, 270, "0.15")])]
   with_tool(() => {
-    expect_news(
-      [buoy.table(0, [(15, 270, "0.3")])] + cut_off + [buoy.table(24 * 21, [(15, 270, "0.15")])],
-      """
-        Reading of 2024-01-01 00:00 UTC
-        Ada-1 is new: 1.4 m at 15.0 s from W (270°)
-        Reading of 2024-01-06 00:00 UTC
-        Ada-1 is partly measured: at least 0.4 m at 15.0 s from W (270°)
-        Reading of 2024-01-11 00:00 UTC
-        Ada-1 is partly measured: at least 0.4 m at 15.0 s from W (270°)
-        Reading of 2024-01-16 00:00 UTC
-        Ada-1 is partly measured: at least 0.4 m at 15.0 s from W (270°)
-        Reading of 2024-01-21 00:00 UTC
-        Ada-1 is partly measured: at least 0.4 m at 15.0 s from W (270°)
-        Reading of 2024-01-22 00:00 UTC
-        Ada-1 is fading: 1.0 m at 15.0 s from W (270°)
-        """,
-    )
+    expect read_tables(tables) == reports("""
+      Reading of 2024-01-01 00:00 UTC
+      Ada-1 is new: 1.4 m at 15.0 s from W (270°)
+      Reading of 2024-01-06 00:00 UTC
+      Ada-1 is partly measured: at least 0.4 m at 15.0 s from W (270°)
+      Reading of 2024-01-11 00:00 UTC
+      Ada-1 is partly measured: at least 0.4 m at 15.0 s from W (270°)
+      Reading of 2024-01-16 00:00 UTC
+      Ada-1 is partly measured: at least 0.4 m at 15.0 s from W (270°)
+      Reading of 2024-01-21 00:00 UTC
+      Ada-1 is partly measured: at least 0.4 m at 15.0 s from W (270°)
+      Reading of 2024-01-22 00:00 UTC
+      Ada-1 is fading: 1.0 m at 15.0 s from W (270°)
+      """)
   })
 }
 
@@ -1953,17 +1752,15 @@ test "a swell from a state file that doesn't record its rows needs only those ar
         + `"missed_seconds":0,"latest":{"time":"2024-01-01T00:00:00Z","rank":0,`
         + `"peak":{"period_ms":15000,"direction":270,"height_mm":1000}}}]}`,
     )
-    expect_news(
-      [48, 51, 54].map(hours => Buoy { shortest: 14 }.table(hours, [(20, 270, "0.0001")])),
-      """
-        Reading of 2024-01-03 00:00 UTC
-        Ada-1 is missing: last seen 2024-01-01 00:00 UTC
-        Reading of 2024-01-03 03:00 UTC
-        Ada-1 is missing: last seen 2024-01-01 00:00 UTC
-        Reading of 2024-01-03 06:00 UTC
-        Ada-1 has ended: last seen 2024-01-01 00:00 UTC
-        """,
-    )
+    calm = [48, 51, 54].map(hours => Buoy { shortest: 14 }.table(hours, [(20, 270, "0.0001")]))
+    expect read_tables(calm) == reports("""
+      Reading of 2024-01-03 00:00 UTC
+      Ada-1 is missing: last seen 2024-01-01 00:00 UTC
+      Reading of 2024-01-03 03:00 UTC
+      Ada-1 is missing: last seen 2024-01-01 00:00 UTC
+      Reading of 2024-01-03 06:00 UTC
+      Ada-1 has ended: last seen 2024-01-01 00:00 UTC
+      """)
   })
 }
 
