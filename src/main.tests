@@ -1142,29 +1142,11 @@ test "a swell that's gone is ended on time, unless it may be in the dead band" w
 }
 
 test "a table that stops on a swell's flat top doesn't give it a trend" with scenarios {
+  top: List<Cell> = [(15, 270, "0.1"), (14, 270, "0.3"), (13, 270, "0.3")]
+  sea = top + [(12, 270, "0.25"), (11, 270, "0.1")]
+  tables = [buoy.table(0, sea), Buoy { shortest: 13 }.table(3, sea), buoy.table(6, sea)]
   with_tool(() => {
-    expect read_tables([
-      buoy.table(0, [
-        (15, 270, "0.1"),
-        (14, 270, "0.3"),
-        (13, 270, "0.3"),
-        (12, 270, "0.25"),
-        (11, 270, "0.1"),
-      ]),
-      ocean.without_rows(
-        buoy.table(3, [(15, 270, "0.1"), (14, 270, "0.3"), (13, 270, "0.3")]),
-        0.0,
-        12.0,
-      ),
-      buoy.table(6, [
-        (15, 270, "0.1"),
-        (14, 270, "0.3"),
-        (13, 270, "0.3"),
-        (12, 270, "0.25"),
-        (11, 270, "0.1"),
-      ]),
-    ])
-      == reports("""
+    expect read_tables(tables) == reports("""
         Reading of 2024-01-01 00:00 UTC
         Ada-1 is new: 3.0 m at 12.9 s from W (270°)
         Reading of 2024-01-01 03:00 UTC
@@ -1429,73 +1411,14 @@ test "a dead band doesn't end a swell that has moved up into it" with scenarios 
 
 test "a dead band joins two swells until one's rows go quiet, and then that one ends"
     with scenarios {
+  longer: List<Cell> = [(17, 270, "0.5"), (16, 270, "0.4"), (15, 270, "0.2")]
+  both = longer + [(13, 270, "0.2"), (12, 270, "0.22"), (11, 270, "0.25")]
+  tables = [0, 3].map(hours => buoy.table(hours, both))
+    + [6, 9, 12].map(hours => buoy.table(hours, both, dead_row: 14))
+    + [buoy.table(15, both)]
+    + [18, 21, 24].map(hours => buoy.table(hours, longer, dead_row: 14))
   with_tool(() => {
-    expect read_tables([
-      buoy.table(0, [
-        (17, 270, "0.5"),
-        (16, 270, "0.4"),
-        (15, 270, "0.2"),
-        (13, 270, "0.2"),
-        (12, 270, "0.22"),
-        (11, 270, "0.25"),
-      ]),
-      buoy.table(3, [
-        (17, 270, "0.5"),
-        (16, 270, "0.4"),
-        (15, 270, "0.2"),
-        (13, 270, "0.2"),
-        (12, 270, "0.22"),
-        (11, 270, "0.25"),
-      ]),
-      buoy.table(
-        6,
-        [
-          (17, 270, "0.5"),
-          (16, 270, "0.4"),
-          (15, 270, "0.2"),
-          (13, 270, "0.2"),
-          (12, 270, "0.22"),
-          (11, 270, "0.25"),
-        ],
-        dead_row: 14,
-      ),
-      buoy.table(
-        9,
-        [
-          (17, 270, "0.5"),
-          (16, 270, "0.4"),
-          (15, 270, "0.2"),
-          (13, 270, "0.2"),
-          (12, 270, "0.22"),
-          (11, 270, "0.25"),
-        ],
-        dead_row: 14,
-      ),
-      buoy.table(
-        12,
-        [
-          (17, 270, "0.5"),
-          (16, 270, "0.4"),
-          (15, 270, "0.2"),
-          (13, 270, "0.2"),
-          (12, 270, "0.22"),
-          (11, 270, "0.25"),
-        ],
-        dead_row: 14,
-      ),
-      buoy.table(15, [
-        (17, 270, "0.5"),
-        (16, 270, "0.4"),
-        (15, 270, "0.2"),
-        (13, 270, "0.2"),
-        (12, 270, "0.22"),
-        (11, 270, "0.25"),
-      ]),
-      buoy.table(18, [(17, 270, "0.5"), (16, 270, "0.4"), (15, 270, "0.2")], dead_row: 14),
-      buoy.table(21, [(17, 270, "0.5"), (16, 270, "0.4"), (15, 270, "0.2")], dead_row: 14),
-      buoy.table(24, [(17, 270, "0.5"), (16, 270, "0.4"), (15, 270, "0.2")], dead_row: 14),
-    ])
-      == reports("""
+    expect read_tables(tables) == reports("""
         Reading of 2024-01-01 00:00 UTC
         Ada-1 is new: 2.6 m at 11.7 s from W (270°)
         Bruno-2 is new: 2.5 m at 16.4 s from W (270°)
@@ -1528,64 +1451,13 @@ test "a dead band joins two swells until one's rows go quiet, and then that one 
 }
 
 test "a swell that's joined to a smaller one by a dead band is partly measured" with scenarios {
+  longer: List<Cell> = [(16, 270, "0.3"), (15, 270, "0.35")]
+  both = longer + [(13, 270, "0.35"), (12, 270, "0.45"), (11, 270, "0.33")]
+  tables = [0, 3].map(hours => buoy.table(hours, both))
+    + [6, 9, 12].map(hours => buoy.table(hours, both, dead_row: 14))
+    + [buoy.table(15, both)]
   with_tool(() => {
-    expect read_tables([
-      buoy.table(0, [
-        (16, 270, "0.3"),
-        (15, 270, "0.35"),
-        (13, 270, "0.35"),
-        (12, 270, "0.45"),
-        (11, 270, "0.33"),
-      ]),
-      buoy.table(3, [
-        (16, 270, "0.3"),
-        (15, 270, "0.35"),
-        (13, 270, "0.35"),
-        (12, 270, "0.45"),
-        (11, 270, "0.33"),
-      ]),
-      buoy.table(
-        6,
-        [
-          (16, 270, "0.3"),
-          (15, 270, "0.35"),
-          (13, 270, "0.35"),
-          (12, 270, "0.45"),
-          (11, 270, "0.33"),
-        ],
-        dead_row: 14,
-      ),
-      buoy.table(
-        9,
-        [
-          (16, 270, "0.3"),
-          (15, 270, "0.35"),
-          (13, 270, "0.35"),
-          (12, 270, "0.45"),
-          (11, 270, "0.33"),
-        ],
-        dead_row: 14,
-      ),
-      buoy.table(
-        12,
-        [
-          (16, 270, "0.3"),
-          (15, 270, "0.35"),
-          (13, 270, "0.35"),
-          (12, 270, "0.45"),
-          (11, 270, "0.33"),
-        ],
-        dead_row: 14,
-      ),
-      buoy.table(15, [
-        (16, 270, "0.3"),
-        (15, 270, "0.35"),
-        (13, 270, "0.35"),
-        (12, 270, "0.45"),
-        (11, 270, "0.33"),
-      ]),
-    ])
-      == reports("""
+    expect read_tables(tables) == reports("""
         Reading of 2024-01-01 00:00 UTC
         Ada-1 is new: 3.4 m at 11.9 s from W (270°)
         Bruno-2 is new: 2.0 m at 15.4 s from W (270°)
@@ -1608,13 +1480,20 @@ test "a swell that's joined to a smaller one by a dead band is partly measured" 
   })
 }
 
+// Its flank runs down to a dead row at 14 s.
+const long_swell: List<Cell> = [
+  (18, 270, "0.5"),
+  (17, 270, "0.3"),
+  (16, 270, "0.18"),
+  (15, 270, "0.11"),
+]
+
 test "a missing swell can be joined to one that's been measured whole once since" with scenarios {
-  later: List<Cell> = [(18, 270, "0.5"), (17, 270, "0.3"), (16, 270, "0.18"), (15, 270, "0.11")]
   with_tool(() => {
     expect read_tables([
       buoy.table(0, [(13, 270, "0.05")]),
-      buoy.table(3, later, dead_row: 14),
-      buoy.table(6, later + [(13, 270, "0.05"), (12, 270, "0.01")], dead_row: 14),
+      buoy.table(3, long_swell, dead_row: 14),
+      buoy.table(6, long_swell + [(13, 270, "0.05"), (12, 270, "0.01")], dead_row: 14),
     ])
       == reports("""
         Reading of 2024-01-01 00:00 UTC
@@ -1630,13 +1509,12 @@ test "a missing swell can be joined to one that's been measured whole once since
 }
 
 test "a missing swell isn't joined to one that's been measured whole twice since" with scenarios {
-  later: List<Cell> = [(18, 270, "0.5"), (17, 270, "0.3"), (16, 270, "0.18"), (15, 270, "0.11")]
   with_tool(() => {
     expect read_tables([
       buoy.table(0, [(13, 270, "0.05")]),
-      buoy.table(3, later, dead_row: 14),
-      buoy.table(6, later, dead_row: 14),
-      buoy.table(9, later + [(13, 270, "0.05"), (12, 270, "0.01")], dead_row: 14),
+      buoy.table(3, long_swell, dead_row: 14),
+      buoy.table(6, long_swell, dead_row: 14),
+      buoy.table(9, long_swell + [(13, 270, "0.05"), (12, 270, "0.01")], dead_row: 14),
     ])
       == reports("""
         Reading of 2024-01-01 00:00 UTC
@@ -1656,11 +1534,12 @@ test "a missing swell isn't joined to one that's been measured whole twice since
 
 test "a swell that was joined to a newcomer gets its own waves back once they've parted"
     with scenarios {
+  newcomer: List<Cell> = [(17, 270, "0.5"), (16, 270, "0.45"), (15, 270, "0.4")]
   first: List<Cell> = [(13, 270, "0.04"), (12, 270, "0.045"), (11, 270, "0.05")]
   with_tool(() => {
     expect read_tables([
       buoy.table(0, first),
-      buoy.table(3, [(17, 270, "0.5"), (16, 270, "0.45"), (15, 270, "0.4")] + first, dead_row: 14),
+      buoy.table(3, newcomer + first, dead_row: 14),
       buoy.table(27, [(13, 270, "0.08"), (12, 270, "0.05")]),
     ])
       == reports("""
