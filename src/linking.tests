@@ -1,11 +1,9 @@
 import ./ocean { hour }
-import ./states
-import ./swells { Sighting }
+import ./states { peak }
 
-fn peak(period_ms: Int, direction: Int) -> Peak { Peak { period_ms, direction, height_mm: 1000 } }
-
-fn swell(period_ms: Int, direction: Int) -> Swell {
-  Swell { number: 1, latest: Sighting { time: hour(0), rank: 0, peak: peak(period_ms, direction) } }
+// Returns a swell that's seen at hour 0, and is the same at each of the later hours.
+fn swell(period_ms: Int, direction: Int, later_hours: [Int] = []) -> Swell {
+  states.swell(1, direction, ([0] + later_hours).map(hours => (hours, period_ms, 1000)))
 }
 
 fn link_at(known: [Swell], time: Moment, found: [Peak]) -> List<Size?> {
@@ -68,12 +66,12 @@ fn peak_at(frequency: F64) -> Peak {
 
 // Returns that storm's swell, seen six times up to this hour.
 fn traced_swell(kilometers: Int, last_hour: Int) -> Swell {
-  sightings = List.filled_by(6, index => {
+  history = List.filled_by(6, index => {
     hours = last_hour - 15 + 3 * index
-    Sighting { time: hour(hours), rank: 0, peak: peak_at(arriving_frequency(kilometers, hours)) }
+    (hours, Int(peak_at(arriving_frequency(kilometers, hours)).period_ms), 1000)
   })
 
-  Swell { number: 1, latest: sightings[5], earlier: sightings[..5] }
+  states.swell(1, 290, history)
 }
 
 // The swell is last seen at about 16 s. The outage is a share of the time since its storm.
@@ -133,13 +131,8 @@ test "a swell with no storm may rise as fast as one from 1,000 km, until it has 
 }
 
 test "when a peak splits for one reading, the older swell gets it back" {
-  var older = swell(15_000, 290)
-  for hours in 1..=5 { states.see(edit older, hours, older.latest.peak) }
-  splinter = Swell {
-    number: 2,
-    latest: Sighting { time: hour(5), rank: 1, peak: peak(14_000, 300) },
-  }
-
+  older = swell(15_000, 290, [1, 2, 3, 4, 5])
+  splinter = states.swell(2, 300, [(5, 14_000, 1000)])
   expect link_at([older, splinter], hour(6), [peak(14_300, 297)]) == [0, none]
   expect link_at([older, splinter], hour(6), [peak(13_500, 315)]) == [none, 0]
 }
@@ -168,10 +161,7 @@ fn Beside.peak(self) -> Peak {
 }
 
 fn followed_for_six_hours(found: Peak) -> Swell {
-  var followed = swell(found.period_ms, found.direction)
-  for hours in 1..=6 { states.see(edit followed, hours, followed.latest.peak) }
-
-  followed
+  swell(found.period_ms, found.direction, [1, 2, 3, 4, 5, 6])
 }
 
 test "a swell that's just where it's expected keeps its peak, whatever comes and goes beside it" (
@@ -195,12 +185,8 @@ fn Spot.peak(self) -> Peak { peak(1000 * @row, 290 + 10 * @turn) }
 data Rival { spot: Spot, is_seen: [Bool; 4] }
 
 fn Rival.swell(self) -> Swell {
-  var rival = swell(@spot.peak().period_ms, @spot.peak().direction)
-  for index, is_seen in @is_seen {
-    if is_seen { states.see(edit rival, 3 * (index + 1), rival.latest.peak) }
-  }
-
-  rival
+  later_hours = [3, 6, 9, 12].filter(hours => @is_seen[hours / 3 - 1])
+  swell(@spot.peak().period_ms, @spot.peak().direction, later_hours)
 }
 
 test "a swell loses no peak to one that it has been seen twice without, nor to a new name" (
@@ -222,37 +208,32 @@ test "a swell loses no peak to one that it has been seen twice without, nor to a
   }
 }
 
-fn seen_at(hours: [Int], period_ms: Int) -> Swell {
-  var seen = swell(period_ms, 290)
-  for later in hours { states.see(edit seen, later, seen.latest.peak) }
-  seen
-}
-
 test "a missing swell gives way only to one that's been seen twice since, and has no other peak" {
-  missing = seen_at([3], 14_000)
+  missing = swell(14_000, 290, [3])
   own = peak(14_000, 290)
-  expect link_at([missing, seen_at([6, 9], 15_500)], hour(12), [own]) == [none, 0]
-  expect link_at([missing, seen_at([3, 9], 15_500)], hour(12), [own]) == [0, none]
-  expect link_at([missing, seen_at([6, 9], 15_500)], hour(12), [own, peak(15_500, 290)]) == [0, 1]
+  expect link_at([missing, swell(15_500, 290, [6, 9])], hour(12), [own]) == [none, 0]
+  expect link_at([missing, swell(15_500, 290, [3, 9])], hour(12), [own]) == [0, none]
+  expect link_at([missing, swell(15_500, 290, [6, 9])], hour(12), [own, peak(15_500, 290)])
+    == [0, 1]
 }
 
 test "of two missing swells, only one has to give way" {
-  known = [seen_at([3], 14_000), seen_at([3], 18_000), seen_at([6, 9], 15_800)]
+  known = [swell(14_000, 290, [3]), swell(18_000, 290, [3]), swell(15_800, 290, [6, 9])]
   expect link_at(known, hour(12), [peak(14_000, 290), peak(18_000, 290)]) == [none, 1, 0]
 }
 
 test "a missing swell doesn't make two others swap their names after an outage" {
-  known = [seen_at([], 11_500), seen_at([3, 6], 14_000), seen_at([3, 6], 18_000)]
+  known = [swell(11_500, 290), swell(14_000, 290, [3, 6]), swell(18_000, 290, [3, 6])]
   expect link_at(known, hour(30), [peak(14_100, 290), peak(11_500, 290)]) == [none, 1, 0]
 }
 
 test "a swell that was never seen whole has no say over one that only lost rows have hidden" {
   (is_ever_whole, missed_seconds, keeps_peak) =
     each((false, 0, false), (true, 0, true), (false, 3600, true))
-  var followed = seen_at([6, 9], 15_500)
+  var followed = swell(15_500, 290, [6, 9])
   followed.latest.peak.is_cut_off = true
   for index, edit past in followed.earlier { past.peak.is_cut_off = index > 0 or not is_ever_whole }
 
-  missing = Swell { ..seen_at([3], 14_000), missed_seconds }
+  missing = Swell { ..swell(14_000, 290, [3]), missed_seconds }
   expect (link_at([missing, followed], hour(12), [peak(14_000, 290)])[1] == 0) == keeps_peak
 }

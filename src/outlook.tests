@@ -4,17 +4,11 @@ import ./states
 
 // Its period starts at 18 s, and falls by a second with each sighting, down to 10 s.
 fn swell_of(step_hours: Int, heights_mm: [Int]) -> Swell {
-  sightings = List.filled_by(heights_mm.size, index => {
-    period_ms = max(18_000 - 1000 * index, 10_000)
-    peak = Peak { period_ms, direction: 290, height_mm: heights_mm[index] }
-    Sighting { time: hour(index * step_hours), rank: 0, peak }
+  history = List.filled_by(heights_mm.size, index => {
+    (index * step_hours, max(18_000 - 1000 * index, 10_000), heights_mm[index])
   })
 
-  Swell {
-    number: 1,
-    latest: sightings[sightings.size - 1],
-    earlier: sightings[..sightings.size - 1],
-  }
+  states.swell(1, 290, history)
 }
 
 test "a second reading gives a trend, however soon or late it comes" {
@@ -58,11 +52,8 @@ test "a swell fades when two thirds of its highest reading's period arrives" {
 test "a swell's highest may be before a long outage, if it's within 15% of the storm's line" {
   // The line is at 17.8 s when the first sighting is made.
   (period_ms, is_used) = each((15_200, true), (15_000, false), (20_400, true), (20_600, false))
-  own = swell_of(80, [1000, 1000])
-  first = Sighting { ..own.earlier[0], peak: Peak { period_ms, direction: 290, height_mm: 2000 } }
-  latest = Sighting { ..own.latest, peak: Peak { ..own.latest.peak, period_ms: 9900 } }
-  faded =
-    fade(Swell { ..own, earlier: [first], latest }, Storm { distance_km: 5000, time: hour(-100) })
+  swell = states.swell(1, 290, [(0, period_ms, 2000), (80, 9900, 1000)])
+  faded = fade(swell, Storm { distance_km: 5000, time: hour(-100) })
   expect (faded.period_ms != 6600) == is_used
 }
 

@@ -1,4 +1,4 @@
-// Makes state files for the tests, with swells that no tables had to be read for.
+// Makes peaks, swells and state files for the tests, with no tables to read.
 import json { Json }
 import ./ocean
 import ./peaks { Peak }
@@ -17,6 +17,10 @@ pub fn memory(read_at: Moment, known: [Swell]) -> Tracker {
   json.decode_saved<Tracker>(text(read_at, known))
 }
 
+pub fn peak(period_ms: Int, direction: Int) -> Peak {
+  Peak { period_ms, direction, height_mm: 1000 }
+}
+
 // Takes each sighting as an hour, a period in ms and a height in mm, with the latest one last.
 pub fn swell(
   number: Int,
@@ -27,8 +31,8 @@ pub fn swell(
   past_the_hour: Duration = 0s,
 ) -> Swell {
   var earlier = history.map(((hours, period_ms, height_mm)) => {
-    peak = Peak { period_ms, direction, height_mm }
-    Sighting { time: ocean.hour(hours) + past_the_hour, rank: number, peak }
+    time = ocean.hour(hours) + past_the_hour
+    Sighting { time, rank: number, peak: Peak { period_ms, direction, height_mm } }
   })
 
   var latest = earlier.pop() else panic("a swell has a sighting")
@@ -37,7 +41,7 @@ pub fn swell(
 }
 
 // Adds a sighting, from a table whose rows don't matter to the test.
-pub fn see(edit known: Swell, hours: Int, peak: Peak) {
-  sighting = Sighting { time: ocean.hour(hours), rank: known.number, peak }
+pub fn see(edit known: Swell, hours: Int, found: Peak) {
+  sighting = Sighting { time: ocean.hour(hours), rank: known.number, peak: found }
   known.see(Appearance { sighting, spacing_ms: 0, reach_ms: 30_000, joined: [] })
 }

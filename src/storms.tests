@@ -1,22 +1,10 @@
 import random
 import ./ocean { hour }
-import ./peaks { Peak }
+import ./states
 
 // Takes pairs of an hour and a period in milliseconds.
 fn swell_of(periods: [(Int, Int)]) -> Swell {
-  sightings = periods.map(((hours, period_ms)) => {
-    Sighting {
-      time: hour(hours),
-      rank: 0,
-      peak: Peak { period_ms, direction: 290, height_mm: 1000 },
-    }
-  })
-
-  Swell {
-    number: 1,
-    latest: sightings[sightings.size - 1],
-    earlier: sightings[..sightings.size - 1],
-  }
+  states.swell(1, 290, periods.map(((hours, period_ms)) => (hours, period_ms, 1000)))
 }
 
 fn spaced(step: Int, periods: [Int]) -> Swell {

@@ -2,9 +2,8 @@ import ./ocean { Buoy, Cell, Gale, Waves, buoy, chop, hour }
 import ./outlook
 import ./peaks { Peak }
 import ./spectrum
+import ./states { peak }
 import ./storms
-
-fn peak(period_ms: Int, direction: Int) -> Peak { Peak { period_ms, direction, height_mm: 1000 } }
 
 // A row for each second from 4 to 25.
 const all_rows = List<Size>.filled_by(22, index => 4000 + 1000 * index)
@@ -251,7 +250,7 @@ test "a swell keeps its name when the one ahead of it goes and one behind it arr
 // Follows a gale 4,000 km away, from when its period is 19.8 s. Each item is a table, three hours
 // after the last, with the range of periods that it has lost. Returns the tracker after each.
 fn follow_despite(losses: [(F64, F64)?], height: F64 = 1.5) -> List<Tracker> {
-  var tracker = Tracker.new(), states = List<Tracker>()
+  var tracker = Tracker.new(), stages = List<Tracker>()
   for index, loss in losses {
     hours = 72 + 3 * index
     period = ocean.arriving_period(4000.0, F64(hours))
@@ -265,10 +264,10 @@ fn follow_despite(losses: [(F64, F64)?], height: F64 = 1.5) -> List<Tracker> {
     )
     survey = table.spectrum.map(measured => surveys.of(measured))
     _ = tracker.observe(Reading { time: table.time, survey })
-    states.push(tracker)
+    stages.push(tracker)
   }
 
-  states
+  stages
 }
 
 fn distances_despite(losses: [(F64, F64)?]) -> List<Int> {

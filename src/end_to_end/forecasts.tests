@@ -3,7 +3,7 @@ import server/scenarios {
   CommandResult, move_clock, read_file, remove_file, run_command, start_command, write_file,
 }
 import ../main { with_tool }
-import ../ocean { buoy }
+import ../ocean
 import ../states
 
 // The swells are those that the tables in examples/ leave.
