@@ -12,8 +12,17 @@ fn reading(hours: Int, found: [Peak], rows_ms: [Size] = all_rows) -> Reading {
   Reading { time: hour(hours), survey: Survey { peaks: found, rows_ms } }
 }
 
+fn reading_of(text: Str) -> Reading {
+  table = spectrum.parse(text)
+  Reading { time: table.time, survey: table.spectrum.map(measured => surveys.of(measured)) }
+}
+
 fn Tracker.feed(edit self, hours: Int, found: [Peak]) {
   expect @observe(reading(hours, found)) == :followed
+}
+
+fn Tracker.feed_table(edit self, hours: Int, cells: [Cell], dead_row: Int? = none) {
+  expect @observe(reading_of(buoy.table(hours, cells, dead_row))) == :followed
 }
 
 fn Tracker.periods(self) -> List<(Int, Int)> {
@@ -155,9 +164,7 @@ test "three gales keep a name each through noise and an outage, and are traced b
 
     var sea = gales.filter_map(gale => gale.waves(hours))
     sea.push(Waves { period: 4.5, direction: 320.0, height: 0.8, width: 0.03 })
-    table = spectrum.parse(ocean.table_text(hours, sea, 0.25, seed))
-    survey = table.spectrum.map(measured => surveys.of(measured))
-    expect tracker.observe(Reading { time: table.time, survey }) == :followed
+    expect tracker.observe(reading_of(ocean.table_text(hours, sea, 0.25, seed))) == :followed
 
     for index, gale in gales {
       waves = gale.waves(hours) else continue
@@ -255,15 +262,13 @@ fn follow_despite(losses: [(F64, F64)?], height: F64 = 1.5) -> List<Tracker> {
     hours = 72 + 3 * index
     period = ocean.arriving_period(4000.0, F64(hours))
     whole = ocean.table_text(hours, [Waves { period, direction: 290.0, height }])
-    table = spectrum.parse(
-      if loss is some((shortest, longest)) {
-        ocean.without_rows(whole, shortest, longest)
-      } else {
-        whole
-      }
-    )
-    survey = table.spectrum.map(measured => surveys.of(measured))
-    _ = tracker.observe(Reading { time: table.time, survey })
+    text = if loss is some((shortest, longest)) {
+      ocean.without_rows(whole, shortest, longest)
+    } else {
+      whole
+    }
+
+    _ = tracker.observe(reading_of(text))
     stages.push(tracker)
   }
 
@@ -337,11 +342,6 @@ fn with_dead_row(hours: Int, dead_row: Int, period: F64?) -> Reading {
   var cells = copy chop
   if period?.round().to_int() is some(row) { cells.push((row, 270, "0.5")) }
   reading_of(wide_buoy.table(hours, cells, dead_row))
-}
-
-fn reading_of(text: Str) -> Reading {
-  table = spectrum.parse(text)
-  Reading { time: table.time, survey: table.spectrum.map(measured => surveys.of(measured)) }
 }
 
 type DeadRow = Int where 4 <= it <= 25
@@ -478,8 +478,6 @@ fn Heap.cells(self, dead_row: Int, away: Int, share: F64 = 1.0) -> List<Cell> {
   })
 }
 
-fn Tracker.feed_table(edit self, text: Str) { expect @observe(reading_of(text)) == :followed }
-
 type MiddleRow = Int where 10 <= it <= 17
 
 // Twenty tables a day apart are more than a swell's history keeps.
@@ -497,7 +495,7 @@ test "a dead row between two unchanging swells ends neither, and changes no name
 ) {
   sea = longer.cells(dead_row, 1) + shorter.cells(dead_row, -1)
   var tracker = Tracker.new()
-  tracker.feed_table(buoy.table(0, sea))
+  tracker.feed_table(0, sea)
   before = tracker.periods()
   expect before.size == 2
 
@@ -508,11 +506,9 @@ test "a dead row between two unchanging swells ends neither, and changes no name
 
   for count in 1..=spell.tables + 1 {
     tracker.feed_table(
-      buoy.table(
-        count * spell.step_hours,
-        sea,
-        dead_row: if count <= spell.tables { dead_row } else { none },
-      )
+      count * spell.step_hours,
+      sea,
+      dead_row: if count <= spell.tables { dead_row } else { none },
     )
     expect tracker.names_given == 2
     for swell in tracker.swells {
@@ -537,21 +533,19 @@ test "when either of two joined swells goes, the other goes on under its own nam
   sea = longer.cells(dead_row, 1) + shorter.cells(dead_row, -1)
   var tracker = Tracker.new()
   for hours in -3..0 {
-    tracker.feed_table(
-      buoy.table(hours, sea.filter(cell => (cell.0 > dead_row) == is_longer_older))
-    )
+    tracker.feed_table(hours, sea.filter(cell => (cell.0 > dead_row) == is_longer_older))
   }
 
-  tracker.feed_table(buoy.table(0, sea))
+  tracker.feed_table(0, sea)
   left = tracker.periods().filter(swell => (swell.1 > 1000 * dead_row) == is_longer_left)
-  for count in 1..=spell.tables {
-    tracker.feed_table(buoy.table(count * spell.step_hours, sea, dead_row))
-  }
+  for count in 1..=spell.tables { tracker.feed_table(count * spell.step_hours, sea, dead_row) }
 
   rest = sea.filter(cell => (cell.0 > dead_row) == is_longer_left)
   for count in spell.tables + 1..=spell.tables + 3 {
     tracker.feed_table(
-      buoy.table(count * spell.step_hours, rest, dead_row: if is_mended { none } else { dead_row })
+      count * spell.step_hours,
+      rest,
+      dead_row: if is_mended { none } else { dead_row },
     )
     seen = tracker.swells.filter(swell => swell.latest.time == tracker.read_at)
     expect seen.map(swell => (Int(swell.number), Int(swell.latest.peak.period_ms))) == left
@@ -569,9 +563,9 @@ test "a joined swell ends once its own rows have under a third of its height" {
     (12, 270, "0.03"),
   ]
   var tracker = Tracker.new()
-  tracker.feed_table(buoy.table(0, neighbor[..4] + [(14, 270, "0.15"), (11, 270, "0.2")]))
+  tracker.feed_table(0, neighbor[..4] + [(14, 270, "0.15"), (11, 270, "0.2")])
   for hours in [3, 6, 9] {
-    tracker.feed_table(buoy.table(hours, neighbor + [(11, 270, copy density)], dead_row: 14))
+    tracker.feed_table(hours, neighbor + [(11, 270, copy density)], dead_row: 14)
     expect tracker.swells is [longer, shorter]
       and shorter.latest.time == hour(0)
       and longer.latest.peak.is_cut_off == is_kept
@@ -585,15 +579,15 @@ const long_heap = Heap { rows: 3, top: 3, hundredths: 50, is_steep: false }
 test "a swell that a dead row joins to a newcomer is kept, and the newcomer is partly measured" {
   small = Heap { ..long_heap, hundredths: 5 }.cells(14, -1)
   var tracker = Tracker.new()
-  tracker.feed_table(buoy.table(0, small))
+  tracker.feed_table(0, small)
   for hours in 3..=12 by 3 {
-    tracker.feed_table(buoy.table(hours, small + long_heap.cells(14, 1), dead_row: 14))
+    tracker.feed_table(hours, small + long_heap.cells(14, 1), dead_row: 14)
     expect tracker.swells is [kept, newcomer]
       and kept.missed_seconds == 0
       and newcomer.latest.peak.is_cut_off
   }
 
-  tracker.feed_table(buoy.table(15, small + long_heap.cells(14, 1)))
+  tracker.feed_table(15, small + long_heap.cells(14, 1))
   expect tracker.periods().map(swell => (swell.0, swell.1 > 14_000)) == [(1, false), (2, true)]
 }
 
@@ -618,9 +612,7 @@ test "a swell isn't kept by a peak across the dead row whose waves come from els
   var tracker = Tracker.new()
   tracker.feed(0, [peak(11_000, 180)])
   for hours in [3, 6, 9] {
-    tracker.feed_table(
-      buoy.table(hours, long_heap.cells(14, 1) + long_heap.cells(14, -1, 0.2), dead_row: 14)
-    )
+    tracker.feed_table(hours, long_heap.cells(14, 1) + long_heap.cells(14, -1, 0.2), dead_row: 14)
   }
 
   expect tracker.swells is [south, west] and south.has_ended() and not west.latest.peak.is_cut_off
@@ -631,11 +623,9 @@ test "a swell that merges with one on its own side of a dead row ends as usual" 
   tracker.feed(0, [peak(12_000, 270), peak(10_000, 270)])
   for hours in [3, 6, 9] {
     tracker.feed_table(
-      buoy.table(
-        hours,
-        [(15, 270, "0.05"), (13, 270, "0.1"), (12, 270, "0.5"), (11, 270, "0.3"), (10, 270, "0.1")],
-        dead_row: 14,
-      )
+      hours,
+      [(15, 270, "0.05"), (13, 270, "0.1"), (12, 270, "0.5"), (11, 270, "0.3"), (10, 270, "0.1")],
+      dead_row: 14,
     )
   }
 
@@ -650,8 +640,8 @@ test "a swell whose top is in the dead row can be joined to its neighbor, on eit
   }
 
   var tracker = Tracker.new()
-  tracker.feed_table(buoy.table(0, sea))
-  tracker.feed_table(buoy.table(3, sea, dead_row: 14))
+  tracker.feed_table(0, sea)
+  tracker.feed_table(3, sea, dead_row: 14)
   expect tracker.swells is [neighbor, hidden]
     and hidden.latest.time == hour(0)
     and neighbor.latest.peak.is_cut_off
@@ -659,10 +649,10 @@ test "a swell whose top is in the dead row can be joined to its neighbor, on eit
 
 test "a swell that a dead row keeps missing isn't found in the flank of a later one" {
   var tracker = Tracker.new()
-  tracker.feed_table(buoy.table(0, [(each(13, 14), 270, "0.05")]))
+  tracker.feed_table(0, [(each(13, 14), 270, "0.05")])
   sea = Heap { ..long_heap, rows: 4, top: 4, is_steep: true }.cells(14, 1)
-  for hours in [3, 6] { tracker.feed_table(buoy.table(hours, sea, dead_row: 14)) }
-  tracker.feed_table(buoy.table(9, sea + [(13, 270, "0.05"), (12, 270, "0.02")], dead_row: 14))
+  for hours in [3, 6] { tracker.feed_table(hours, sea, dead_row: 14) }
+  tracker.feed_table(9, sea + [(13, 270, "0.05"), (12, 270, "0.02")], dead_row: 14)
   expect tracker.swells is [_, later]
     and later.latest.time == hour(9)
     and not later.latest.peak.is_cut_off
@@ -671,12 +661,12 @@ test "a swell that a dead row keeps missing isn't found in the flank of a later 
 test "a swell that's been cut off for weeks keeps its peak when its neighbor goes" {
   neighbor: List<Cell> = [(14, 270, "0.012"), (13, 270, "0.02"), (12, 270, "0.012")]
   var tracker = Tracker.new()
-  tracker.feed_table(buoy.table(0, neighbor + [(9, 270, "0.03")]))
+  tracker.feed_table(0, neighbor + [(9, 270, "0.03")])
   for day in 1..=20 {
-    tracker.feed_table(buoy.table(24 * day, neighbor + [(9, 270, "0.03")], dead_row: 10))
+    tracker.feed_table(24 * day, neighbor + [(9, 270, "0.03")], dead_row: 10)
   }
 
-  tracker.feed_table(buoy.table(24 * 21, [(9, 270, "0.03")], dead_row: 10))
+  tracker.feed_table(24 * 21, [(9, 270, "0.03")], dead_row: 10)
   expect tracker.swells is [beside_dead_row, gone]
     and beside_dead_row.latest.time == hour(24 * 21)
     and gone.latest.peak.period_ms > 12_000
