@@ -56,6 +56,7 @@ pub fn table_text(hours: Int, sea: [Waves], noise: F64 = 0.0, seed: Int = 0) -> 
 pub data Buoy { longest: Int = 22, shortest: Int = 4, column_degrees: Int = 90 }
 
 pub const buoy = Buoy {}
+pub const wide_buoy = Buoy { longest: 25 }
 pub const fine_buoy = Buoy { shortest: 5, column_degrees: 30 }
 
 // A period, a direction and what's written there.

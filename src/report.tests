@@ -1,6 +1,7 @@
 // These tests judge the rules from the printed words alone, as a forecaster would.
 import json
 import ./ocean { hour }
+import ./readings { all_rows }
 import ./surveys { Survey }
 import ./tracker { Reading }
 
@@ -73,7 +74,6 @@ fn Forecaster.read(edit self, text: Str, hours: Int, found: [Peak], is_whole: Bo
 
 // Saves and reloads the state after each step, as separate runs would.
 fn read_reports(steps: [(Wait, Buoy)]) -> Forecaster {
-  all_rows = List<Size>.filled_by(22, index => 4000 + 1000 * index)
   var memory = Tracker.new(), forecaster = Forecaster {}, hours = 0
   for (wait, buoy) in steps {
     hours += wait.hours

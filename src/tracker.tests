@@ -1,51 +1,25 @@
-import ./ocean { Buoy, Cell, Gale, Waves, buoy, chop, hour }
-import ./outlook
-import ./peaks { Peak }
-import ./spectrum
+import ./ocean { Cell, Gale, Waves, chop, hour, wide_buoy }
+import ./readings { all_rows, feed, feed_table, periods_in, reading, reading_of }
 import ./states { peak }
 import ./storms
 
-// A row for each second from 4 to 25.
-const all_rows = List<Size>.filled_by(22, index => 4000 + 1000 * index)
-
-fn reading(hours: Int, found: [Peak], rows_ms: [Size] = all_rows) -> Reading {
-  Reading { time: hour(hours), survey: Survey { peaks: found, rows_ms } }
-}
-
-fn reading_of(text: Str) -> Reading {
-  table = spectrum.parse(text)
-  Reading { time: table.time, survey: table.spectrum.map(measured => surveys.of(measured)) }
-}
-
-fn Tracker.feed(edit self, hours: Int, found: [Peak]) {
-  expect @observe(reading(hours, found)) == :followed
-}
-
-fn Tracker.feed_table(edit self, hours: Int, cells: [Cell], dead_row: Int? = none) {
-  expect @observe(reading_of(buoy.table(hours, cells, dead_row))) == :followed
-}
-
-fn Tracker.periods(self) -> List<(Int, Int)> {
-  @swells.map(swell => (Int(swell.number), Int(swell.latest.peak.period_ms)))
-}
-
 test "swells keep their names when their peaks change places, and a new peak gets a new one" {
   var tracker = Tracker.new()
-  tracker.feed(0, [peak(15_000, 290), peak(17_000, 190)])
-  tracker.feed(3, [peak(16_800, 195), peak(21_000, 290), peak(14_500, 285)])
-  expect tracker.periods() == [(1, 14_500), (2, 16_800), (3, 21_000)]
+  feed(edit tracker, 0, [peak(15_000, 290), peak(17_000, 190)])
+  feed(edit tracker, 3, [peak(16_800, 195), peak(21_000, 290), peak(14_500, 285)])
+  expect periods_in(tracker) == [(1, 14_500), (2, 16_800), (3, 21_000)]
   expect tracker.swells.map(swell => swell.is_new()) == [false, false, true]
 }
 
 test "a swell that lasts for months keeps its name, and two weeks of history" {
   var tracker = Tracker.new()
-  for day in 0..100 { tracker.feed(24 * day, [peak(8_000, 60)]) }
+  for day in 0..100 { feed(edit tracker, 24 * day, [peak(8_000, 60)]) }
   expect tracker.swells is [swell] and swell.number == 1 and swell.earlier.size == 15
 }
 
 fn with_one_swell() -> Tracker {
   var tracker = Tracker.new()
-  tracker.feed(0, [peak(15_000, 290)])
+  feed(edit tracker, 0, [peak(15_000, 290)])
   tracker
 }
 
@@ -53,19 +27,19 @@ test "a swell ends after nine hours and at least three readings without it" {
   (step, readings) = each((1, 9), (3, 3), (24, 3), (24 * 365, 3))
   var tracker = with_one_swell()
   for count in 1..=readings {
-    tracker.feed(step * count, [])
+    feed(edit tracker, step * count, [])
     expect tracker.swells is [swell] and swell.has_ended() == (count == readings)
   }
 
   // The very same peak is now another swell.
-  tracker.feed(step * readings + 1, [peak(15_000, 290)])
-  expect tracker.periods() == [(2, 15_000)]
+  feed(edit tracker, step * readings + 1, [peak(15_000, 290)])
+  expect periods_in(tracker) == [(2, 15_000)]
 }
 
 test "a swell that's seen again in time has its full nine hours again" {
   var tracker = with_one_swell()
   for step in 1..=20 {
-    tracker.feed(3 * step, if step % 3 == 0 { [peak(15_000, 290)] } else { [] })
+    feed(edit tracker, 3 * step, if step % 3 == 0 { [peak(15_000, 290)] } else { [] })
   }
 
   expect tracker.swells is [swell] and swell.number == 1 and not swell.has_ended()
@@ -78,8 +52,8 @@ test "a month of outages changes nothing, and the swell then goes on" {
   }
 
   expect tracker == with_one_swell()
-  tracker.feed(720, [peak(14_000, 290)])
-  expect tracker.periods() == [(1, 14_000)]
+  feed(edit tracker, 720, [peak(14_000, 290)])
+  expect periods_in(tracker) == [(1, 14_000)]
 }
 
 test "tables that leave out a swell's period don't end it" {
@@ -127,7 +101,7 @@ test "a table needs only the rows that a swell may have fallen to, and none unde
     each((15_000, 3, 13_000), (15_000, 500, 7000), (9000, 500, 6000))
   is_reached = each(true, false)
   var tracker = Tracker.new()
-  tracker.feed(0, [peak(period_ms, 290)])
+  feed(edit tracker, 0, [peak(period_ms, 290)])
   rows_ms = all_rows.filter(row => if is_reached { row >= shortest_ms } else { row > shortest_ms })
   _ = tracker.observe(reading(hours, [], rows_ms))
   expect (tracker.swells[0].missed_seconds > 0) == is_reached
@@ -240,18 +214,18 @@ test "short tables never end a swell that a whole table has shown, whichever cam
     expect tracker.swells is [swell] and swell.missed_seconds == 0
   }
 
-  tracker.feed(showing.size + 60, [peak(9_000, 290)])
-  expect tracker.periods() == [(1, 9_000)]
+  feed(edit tracker, showing.size + 60, [peak(9_000, 290)])
+  expect periods_in(tracker) == [(1, 9_000)]
 }
 
 test "a swell keeps its name when the one ahead of it goes and one behind it arrives" {
   var tracker = Tracker.new()
   for index, period_ms in [16_810, 16_420, 16_050, 15_700, 15_360, 15_030] {
-    tracker.feed(3 * index, [peak(period_ms, 290), peak(12_900, 290)])
+    feed(edit tracker, 3 * index, [peak(period_ms, 290), peak(12_900, 290)])
   }
 
-  tracker.feed(18, [peak(14_720, 290), peak(17_300, 290)])
-  expect tracker.periods() == [(1, 14_720), (2, 12_900), (3, 17_300)]
+  feed(edit tracker, 18, [peak(14_720, 290), peak(17_300, 290)])
+  expect periods_in(tracker) == [(1, 14_720), (2, 12_900), (3, 17_300)]
 }
 
 // Follows a gale 4,000 km away, from when its period is 19.8 s. Each item is a table, three hours
@@ -334,8 +308,6 @@ test "a swell with a storm keeps its name through any loss of rows" (
   expect_same_name_after(6, loss, damaged)
 }
 
-const wide_buoy = Buoy { longest: 25 }
-
 // Returns what a buoy finds if its row for this many seconds is dead, and all of a swell's energy
 // is in the row nearest its period.
 fn with_dead_row(hours: Int, dead_row: Int, period: F64?) -> Reading {
@@ -390,40 +362,9 @@ test "a dead row of chop doesn't keep a swell from ending, however long the outa
 
 test "a swell that was missed once isn't then ended by a dead row where it's likeliest to be" {
   var tracker = with_one_swell()
-  tracker.feed(3, [])
+  feed(edit tracker, 3, [])
   for hours in 6..=30 by 3 { _ = tracker.observe(with_dead_row(hours, 15, 15.0)) }
   expect tracker.swells is [swell] and swell.missed_seconds == 3 * 3600
-}
-
-// With the row between them set aside, their two peaks are measured as one.
-test "a dead row doesn't end either of the swells that it joins" {
-  dead_row = each(8, 15)
-  (longer, shorter) = each(("0.5", "0.1"), ("0.1", "0.5"), ("0.5", "0.5"))
-  var tracker = Tracker.new()
-  for hours in 0..=15 by 3 {
-    is_dead = 0 < hours < 15
-    cells: List<Cell> = [
-      (dead_row + 1, 270, longer),
-      (dead_row, 270, if is_dead { "MM" } else { "0" }),
-      (dead_row - 1, 270, shorter),
-    ]
-    _ = tracker.observe(reading_of(wide_buoy.table(hours, cells)))
-    expect tracker.swells.size >= 2 and not tracker.swells.any(swell => swell.has_ended())
-  }
-
-  expect tracker.swells.first_items(2).all(swell => swell.latest.time == hour(15))
-}
-
-test "a swell beside a dead row isn't kept by a peak that it couldn't have been joined to" {
-  (period, direction) = each((20, 90), (9, 270))
-  var tracker = Tracker.new()
-  tracker.feed(0, [peak(14_400, 270)])
-  for hours in [3, 6, 9] {
-    text = wide_buoy.table(hours, [(16, 0, "MM"), (period, direction, "0.5")])
-    _ = tracker.observe(reading_of(text))
-  }
-
-  expect tracker.swells is [gone, _] and gone.has_ended()
 }
 
 type SwellRow = Int where 7 <= it <= 24
@@ -444,7 +385,7 @@ test "a swell with no storm isn't ended by moving into a dead row next to its ow
 
   var tracker = Tracker.new()
   _ = tracker.observe(reading_of(wide_buoy.table(0, cells)))
-  for count in 1..=misses { tracker.feed(step * count, []) }
+  for count in 1..=misses { feed(edit tracker, step * count, []) }
 
   dead_row = row + if is_upward { 1 } else { -1 }
   for count in misses + 1..=12 {
@@ -452,221 +393,27 @@ test "a swell with no storm isn't ended by moving into a dead row next to its ow
     expect tracker.swells is [swell] and not swell.has_ended()
   }
 
-  tracker.feed(step * 13, [peak(1000 * dead_row, 270)])
-  expect tracker.periods() == [(1, 1000 * dead_row)]
+  feed(edit tracker, step * 13, [peak(1000 * dead_row, 270)])
+  expect periods_in(tracker) == [(1, 1000 * dead_row)]
 }
 
 test "a swell was last seen in the row nearest its period, and is kept in a tie" {
   (period_ms, is_kept) = each((14_499, false), (14_500, true))
   var tracker = Tracker.new()
-  tracker.feed(0, [peak(period_ms, 270)])
+  feed(edit tracker, 0, [peak(period_ms, 270)])
   for hours in [3, 6, 9] { _ = tracker.observe(with_dead_row(hours, 16, none)) }
   expect tracker.swells is [swell] and swell.has_ended() != is_kept
-}
-
-// A swell with no dips, whose rows begin next to the dead one. It's highest in its `top` row.
-data Heap { rows: HeapRows, top: HeapRows, hundredths: Hundredths, is_steep: Bool }
-type HeapRows = Int where 1 <= it <= 4
-type Hundredths = Int where 2 <= it <= 60
-
-// `away` is 1 for a swell that's longer than the dead row, and -1 for one that's shorter.
-fn Heap.cells(self, dead_row: Int, away: Int, share: F64 = 1.0) -> List<Cell> {
-  List.filled_by(@rows, index => {
-    slope = if @is_steep { 0.6 } else { 0.9 }
-    density = F64(@hundredths) / 100.0 * slope.powi((index + 1 - min(@top, @rows)).abs())
-    (dead_row + away * (index + 1), 270, "{share * density}")
-  })
-}
-
-type MiddleRow = Int where 10 <= it <= 17
-
-// Twenty tables a day apart are more than a swell's history keeps.
-table Spell | step_hours: Int | tables: Int {
-  hourly    | 1               | 12
-  usual     | 3               | 4
-  daily     | 24              | 20
-}
-
-test "a dead row between two unchanging swells ends neither, and changes no name or trend" (
-  dead_row: MiddleRow,
-  longer: Heap,
-  shorter: Heap,
-  spell: Spell,
-) {
-  sea = longer.cells(dead_row, 1) + shorter.cells(dead_row, -1)
-  var tracker = Tracker.new()
-  tracker.feed_table(0, sea)
-  before = tracker.periods()
-  expect before.size == 2
-
-  // They may be left as two peaks, one of which has taken the row across the dead one. A table
-  // can't tell whose that row is, and it can move their trends.
-  damaged = reading_of(buoy.table(0, sea, dead_row)).survey else panic("the buoy was working")
-  has_row_moved = damaged.peaks.size == 2 and not damaged.straddles.is_empty()
-
-  for count in 1..=spell.tables + 1 {
-    tracker.feed_table(
-      count * spell.step_hours,
-      sea,
-      dead_row: if count <= spell.tables { dead_row } else { none },
-    )
-    expect tracker.names_given == 2
-    for swell in tracker.swells {
-      expect swell.missed_seconds == 0
-      expect has_row_moved or outlook.trend(swell) is not :building | :fading
-    }
-  }
-
-  expect tracker.periods() == before
-  expect tracker.swells.all(swell => swell.latest.time == tracker.read_at)
-}
-
-test "when either of two joined swells goes, the other goes on under its own name" (
-  dead_row: MiddleRow,
-  longer: Heap,
-  shorter: Heap,
-  spell: Spell,
-  is_longer_left: Bool,
-  is_mended: Bool,
-  is_longer_older: Bool,
-) {
-  sea = longer.cells(dead_row, 1) + shorter.cells(dead_row, -1)
-  var tracker = Tracker.new()
-  for hours in -3..0 {
-    tracker.feed_table(hours, sea.filter(cell => (cell.0 > dead_row) == is_longer_older))
-  }
-
-  tracker.feed_table(0, sea)
-  left = tracker.periods().filter(swell => (swell.1 > 1000 * dead_row) == is_longer_left)
-  for count in 1..=spell.tables { tracker.feed_table(count * spell.step_hours, sea, dead_row) }
-
-  rest = sea.filter(cell => (cell.0 > dead_row) == is_longer_left)
-  for count in spell.tables + 1..=spell.tables + 3 {
-    tracker.feed_table(
-      count * spell.step_hours,
-      rest,
-      dead_row: if is_mended { none } else { dead_row },
-    )
-    seen = tracker.swells.filter(swell => swell.latest.time == tracker.read_at)
-    expect seen.map(swell => (Int(swell.number), Int(swell.latest.peak.period_ms))) == left
-  }
-}
-
-// Its own row is 11 s. Its neighbor's is 17 s, with a flank that goes on across the dead 14 s row.
-test "a joined swell ends once its own rows have under a third of its height" {
-  (density, is_kept) = each(("0.024", true), ("0.021", false), ("0", false))
-  neighbor: List<Cell> = [
-    (17, 270, "0.5"),
-    (16, 270, "0.4"),
-    (15, 270, "0.2"),
-    (13, 270, "0.1"),
-    (12, 270, "0.03"),
-  ]
-  var tracker = Tracker.new()
-  tracker.feed_table(0, neighbor[..4] + [(14, 270, "0.15"), (11, 270, "0.2")])
-  for hours in [3, 6, 9] {
-    tracker.feed_table(hours, neighbor + [(11, 270, copy density)], dead_row: 14)
-    expect tracker.swells is [longer, shorter]
-      and shorter.latest.time == hour(0)
-      and longer.latest.peak.is_cut_off == is_kept
-  }
-
-  expect tracker.swells[1].has_ended() != is_kept
-}
-
-const long_heap = Heap { rows: 3, top: 3, hundredths: 50, is_steep: false }
-
-test "a swell that a dead row joins to a newcomer is kept, and the newcomer is partly measured" {
-  small = Heap { ..long_heap, hundredths: 5 }.cells(14, -1)
-  var tracker = Tracker.new()
-  tracker.feed_table(0, small)
-  for hours in 3..=12 by 3 {
-    tracker.feed_table(hours, small + long_heap.cells(14, 1), dead_row: 14)
-    expect tracker.swells is [kept, newcomer]
-      and kept.missed_seconds == 0
-      and newcomer.latest.peak.is_cut_off
-  }
-
-  tracker.feed_table(15, small + long_heap.cells(14, 1))
-  expect tracker.periods().map(swell => (swell.0, swell.1 > 14_000)) == [(1, false), (2, true)]
-}
-
-test "swells from different directions can be joined too" {
-  var tracker = Tracker.new()
-  for hours in 0..=15 by 3 {
-    cells: List<Cell> = [
-      (16, 270, "0.5"),
-      (15, 270, "0.45"),
-      (14, 0, if 0 < hours < 15 { "MM" } else { "0" }),
-      (13, 180, "0.1"),
-      (12, 180, "0.11"),
-    ]
-    _ = tracker.observe(reading_of(buoy.table(hours, cells)))
-    expect tracker.swells is [west, south]
-      and south.missed_seconds == 0
-      and west.latest.peak.is_cut_off == (south.latest.time < hour(hours))
-  }
-}
-
-test "a swell isn't kept by a peak across the dead row whose waves come from elsewhere" {
-  var tracker = Tracker.new()
-  tracker.feed(0, [peak(11_000, 180)])
-  for hours in [3, 6, 9] {
-    tracker.feed_table(hours, long_heap.cells(14, 1) + long_heap.cells(14, -1, 0.2), dead_row: 14)
-  }
-
-  expect tracker.swells is [south, west] and south.has_ended() and not west.latest.peak.is_cut_off
-}
-
-test "a swell that merges with one on its own side of a dead row ends as usual" {
-  var tracker = Tracker.new()
-  tracker.feed(0, [peak(12_000, 270), peak(10_000, 270)])
-  for hours in [3, 6, 9] {
-    tracker.feed_table(
-      hours,
-      [(15, 270, "0.05"), (13, 270, "0.1"), (12, 270, "0.5"), (11, 270, "0.3"), (10, 270, "0.1")],
-      dead_row: 14,
-    )
-  }
-
-  expect tracker.swells is [main, merged] and merged.has_ended() and not main.latest.peak.is_cut_off
-}
-
-test "a swell whose top is in the dead row can be joined to its neighbor, on either side" {
-  away = each(1, -1)
-  var sea = List<Cell>()
-  for (row, density) in [(3, "0.5"), (2, "0.3"), (1, "0.02"), (0, "0.2"), (-1, "0.03")] {
-    sea.push((14 + away * row, 270, density))
-  }
-
-  var tracker = Tracker.new()
-  tracker.feed_table(0, sea)
-  tracker.feed_table(3, sea, dead_row: 14)
-  expect tracker.swells is [neighbor, hidden]
-    and hidden.latest.time == hour(0)
-    and neighbor.latest.peak.is_cut_off
-}
-
-test "a swell that a dead row keeps missing isn't found in the flank of a later one" {
-  var tracker = Tracker.new()
-  tracker.feed_table(0, [(each(13, 14), 270, "0.05")])
-  sea = Heap { ..long_heap, rows: 4, top: 4, is_steep: true }.cells(14, 1)
-  for hours in [3, 6] { tracker.feed_table(hours, sea, dead_row: 14) }
-  tracker.feed_table(9, sea + [(13, 270, "0.05"), (12, 270, "0.02")], dead_row: 14)
-  expect tracker.swells is [_, later]
-    and later.latest.time == hour(9)
-    and not later.latest.peak.is_cut_off
 }
 
 test "a swell that's been cut off for weeks keeps its peak when its neighbor goes" {
   neighbor: List<Cell> = [(14, 270, "0.012"), (13, 270, "0.02"), (12, 270, "0.012")]
   var tracker = Tracker.new()
-  tracker.feed_table(0, neighbor + [(9, 270, "0.03")])
+  feed_table(edit tracker, 0, neighbor + [(9, 270, "0.03")])
   for day in 1..=20 {
-    tracker.feed_table(24 * day, neighbor + [(9, 270, "0.03")], dead_row: 10)
+    feed_table(edit tracker, 24 * day, neighbor + [(9, 270, "0.03")], dead_row: 10)
   }
 
-  tracker.feed_table(24 * 21, [(9, 270, "0.03")], dead_row: 10)
+  feed_table(edit tracker, 24 * 21, [(9, 270, "0.03")], dead_row: 10)
   expect tracker.swells is [beside_dead_row, gone]
     and beside_dead_row.latest.time == hour(24 * 21)
     and gone.latest.peak.period_ms > 12_000
