@@ -2,6 +2,7 @@
 import ./ocean { Cell, buoy, hour }
 import ./peaks { Peak }
 import ./spectrum
+import ./states { peak }
 import ./surveys { Survey }
 import ./tracker { Reading, Tracker }
 
@@ -28,4 +29,10 @@ pub fn feed_table(edit memory: Tracker, hours: Int, cells: [Cell], dead_row: Int
 // Returns each swell's number and its latest period.
 pub fn periods_in(memory: Tracker) -> List<(Int, Int)> {
   memory.swells.map(swell => (Int(swell.number), Int(swell.latest.peak.period_ms)))
+}
+
+pub fn with_one_swell() -> Tracker {
+  var memory = Tracker.new()
+  feed(edit memory, 0, [peak(15_000, 290)])
+  memory
 }
