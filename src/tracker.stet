@@ -224,6 +224,11 @@ fn Tracker.advance(edit self, time: Moment, survey: Survey) {
   carried = List.filled_by(known.size, i => carry(known[i], fates[i], time, gap, survey))
   fresh = newcomers(pairing, time, survey, @names_given)
 
+  // A swell that was seen has one of this reading's peaks.
+  prove every swell in carried {
+    if swell.latest.time == time { is_one_of(swell.latest, survey, pairing) }
+  }
+
   // No two share a peak, whether both were carried over, one is new or both are.
   prove every i in 0..known.size {
     every j in 0..i { known[i].is_apart_from(known[j]) }
